@@ -1,0 +1,27 @@
+// What the builder asks for, and the steel that it can be cut from.
+
+// These limits are far beyond any house. They keep every sum of lengths or prices within an Int.
+pub const max_length = 1_000_000
+pub const max_pieces = 1_000_000
+
+// Lengths are in whole millimetres.
+pub type Length = Int where 1 <= it <= max_length
+pub type Kerf = Int where 0 <= it <= max_length
+pub type Count = Int where 1 <= it <= max_pieces
+
+// A diameter is in millimetres too, but has decimals for sizes such as 9.5.
+pub type Millimetres = Decimal(2)
+pub type Diameter = Millimetres where 0 < it <= 1000
+
+pub type Money = Decimal(2)
+pub type Price = Money where 0 <= it <= 1_000_000_000
+
+// `count` pieces that are all alike. The name may be empty.
+pub data Piece { diameter: Diameter, length: Length, count: Count, name: Text }
+
+pub type Source = shop(Price) | offcuts(Count)
+
+pub data Stock { diameter: Diameter, length: Length, source: Source }
+
+// The kerf is the width of steel that one saw cut turns to dust.
+pub data Job { kerf: Kerf, stock: List<Stock>, pieces: List<Piece> }

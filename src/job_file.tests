@@ -1,0 +1,71 @@
+test "it reads every kind of line" {
+  text = """
+    # The garage
+    kerf 2
+
+    bar 9.5 6000 7.40  # from the yard
+    offcut 12 2300
+    offcut 12 900 4
+    piece 12 2450 14 footing   strip#2 # north side
+    piece 9.5 800 3
+    """
+  expect parse(text) == Job {
+    kerf: 2,
+    stock: [
+      Stock { diameter: 9.5, length: 6000, source: :shop(7.40) },
+      Stock { diameter: 12, length: 2300, source: :offcuts(1) },
+      Stock { diameter: 12, length: 900, source: :offcuts(4) },
+    ],
+    pieces: [
+      Piece { diameter: 12, length: 2450, count: 14, name: "footing strip#2" },
+      Piece { diameter: 9.5, length: 800, count: 3, name: "" },
+    ],
+  }
+}
+
+test "the kerf is 3 mm unless it's given" {
+  expect parse("") == Job { kerf: 3, stock: [], pieces: [] }
+}
+
+test "it reads a file that was saved on Windows" {
+  expect parse("\u{feff}kerf 1\r\npiece 8 500 2 tie\r\n") == parse("kerf 1\npiece 8 500 2 tie")
+}
+
+fn mistake_in(line: Str) -> Mistake? {
+  _ = parse(line) catch bad { return bad.mistake }
+  none
+}
+
+test mistake_in {
+  "rod 12 6000 5"             => :unknown_word
+  "kerf"                      => :kerf_form
+  "kerf -1"                   => :bad_kerf
+  "kerf 2.5"                  => :bad_kerf
+  "kerf 0"                    => none
+  "bar 12 6000"               => :bar_form
+  "bar 12 6000 7 40"          => :bar_form
+  "bar 12 6000 7,40"          => :bad_price
+  "bar 12 6000 7.405"         => :bad_price
+  "bar 12 6000 -1"            => :bad_price
+  "bar 12 6000 1000000000.01" => :bad_price
+  "bar 0 6000 5"              => :bad_diameter
+  "bar 12 1000001 5"          => :bad_length
+  "bar 1000 1000000 0"        => none
+  "offcut 12"                 => :offcut_form
+  "offcut 12 900 1 shed"      => :offcut_form
+  "offcut 12 900 0"           => :bad_count
+  "piece 12 900"              => :piece_form
+  "piece 12 0 1"              => :bad_length
+  "piece 12 2.45 1"           => :bad_length
+  "piece 12 900 tie"          => :bad_count
+  "piece 12 900 1000000"      => none
+}
+
+test "a mistake has its line's number" {
+  expect parse("kerf 1\n\nkerf 1") fails BadLine { number: 3, mistake: :second_kerf }
+  expect parse([u8('\n'), 0xff]) fails BadLine { number: 2, mistake: :not_utf8 }
+  expect parse("piece 8 1 1000000\npiece 8 2 1") fails BadLine {
+    number: 2,
+    mistake: :too_many_pieces,
+  }
+}
