@@ -23,5 +23,13 @@ pub type Source = shop(Price) | offcuts(Count)
 
 pub data Stock { diameter: Diameter, length: Length, source: Source }
 
+// What it costs to use one more of these bars.
+pub fn Stock.price(self) -> Price {
+  match @source {
+    :shop(price) => price
+    :offcuts(_) => 0
+  }
+}
+
 // The kerf is the width of steel that one saw cut turns to dust.
 pub data Job { kerf: Kerf, stock: List<Stock>, pieces: List<Piece> }

@@ -1,0 +1,138 @@
+// A cutting plan, and the check that it has to pass before anyone sees it.
+//
+// The search is free to be clever, because only `Plan.checked` can make a Plan.
+import ./job { Count, Job, Money, Stock }
+
+// `count` pieces in a row, of the job's piece at index `piece`.
+pub data Run { piece: Size, count: Count }
+
+// `bars` bars of the job's stock at index `stock`, which are all cut the same way.
+pub data Layout { stock: Size, bars: Count, runs: List<Run> }
+
+pub type Plan {
+  pub readonly job: Job,
+  pub readonly layouts: List<Layout>,
+  pub readonly bars_used: List<Int>,  // for each of the job's stock
+  pub readonly cost: Money,
+}
+  claim is_valid(@job, @layouts)
+  claim @bars_used.size == @job.stock.size
+  claim every stock, used in @bars_used { used == times_used(@layouts, stock) }
+  claim @cost.units == cents_spent(@job, @layouts)
+
+// Returns none if the layouts break any rule of the job.
+pub fn Plan.checked(take job: Job, take layouts: List<Layout>) -> Plan? {
+  claim (result is not none) == is_valid(old job, old layouts)
+  claim if result is some(plan) { plan.job == old job and plan.layouts == old layouts }
+
+  if not layouts.all(layout => can_saw(job, layout)) { return none }
+
+  made = count_pieces(layouts, job.pieces.size)
+  for index, piece in job.pieces {
+    if made[index] != piece.count { return none }
+  }
+
+  bars_used = count_bars(layouts, job.stock.size)
+  for index, stock in job.stock {
+    if stock.source is :offcuts(on_hand) and bars_used[index] > on_hand { return none }
+  }
+
+  cents = layouts.sum(layout => layout.bars * job.stock[layout.stock].price().units)
+  Plan { job, layouts, bars_used, cost: Money.units(cents) }
+}
+
+fn can_saw(job: Job, layout: Layout) -> Bool {
+  claim result == is_possible(job, layout)
+
+  stock = job.stock.get(layout.stock) else return false
+  is_right_steel = layout.runs.all(run => {
+    job.pieces.get(run.piece) is some(piece) and piece.diameter == stock.diameter
+  })
+
+  if not is_right_steel { return false }
+  steel = layout.runs.sum(run => run.count * job.pieces[run.piece].length)
+  cuts = layout.runs.sum(run => run.count) - 1
+  cuts >= 0 and steel + cuts * job.kerf <= stock.length
+}
+
+fn count_pieces(layouts: [Layout], size: Size) -> List<Int> {
+  claim result.size == size
+  claim every piece, count in result { count == times_cut(layouts, piece) }
+
+  var made = List.filled(size, 0)
+  for at, layout in layouts {
+    invariant made.size == size
+    invariant every piece, count in made { count == times_cut(layouts[..at], piece) }
+
+    for done, run in layout.runs {
+      invariant made.size == size
+      invariant every piece, count in made {
+        count
+          == times_cut(layouts[..at], piece) + copies_in(layout.runs[..done], layout.bars, piece)
+      }
+
+      made[run.piece] += layout.bars * run.count
+    }
+  }
+
+  made
+}
+
+fn count_bars(layouts: [Layout], size: Size) -> List<Int> {
+  claim result.size == size
+  claim every stock, count in result { count == times_used(layouts, stock) }
+
+  var used = List.filled(size, 0)
+  for at, layout in layouts {
+    invariant used.size == size
+    invariant every stock, count in used { count == times_used(layouts[..at], stock) }
+
+    used[layout.stock] += layout.bars
+  }
+
+  used
+}
+
+// The rules of a plan, as the spec words them. They share no code with the check above.
+pub spec fn is_valid(job: Job, layouts: [Layout]) -> Bool {
+  (every layout in layouts { is_possible(job, layout) })
+    and (every index, piece in job.pieces { times_cut(layouts, index) == piece.count })
+    and (every index, stock in job.stock {
+      if stock.source is :offcuts(on_hand) { times_used(layouts, index) <= on_hand }
+    })
+}
+
+// The bar has at least one piece, they're all of its diameter, and they fit with a kerf between
+// each two.
+spec fn is_possible(job: Job, layout: Layout) -> Bool {
+  stock = job.stock.get(layout.stock) else return false
+  pieces = layout.runs.sum(run => run.count)
+  steel = layout.runs.sum(run => run.count * (job.pieces.get(run.piece)?.length else 0))
+  (every run in layout.runs {
+    run.piece < job.pieces.size and job.pieces[run.piece].diameter == stock.diameter
+  })
+    and pieces >= 1
+    and steel + (pieces - 1) * job.kerf <= stock.length
+}
+
+spec fn times_cut(layouts: [Layout], piece: Int) -> Int {
+  layouts.sum(layout => copies_in(layout.runs, layout.bars, piece))
+}
+
+spec fn copies_in(runs: [Run], bars: Int, piece: Int) -> Int {
+  runs.sum(run => if run.piece == piece { bars * run.count } else { 0 })
+}
+
+spec fn times_used(layouts: [Layout], stock: Int) -> Int {
+  layouts.sum(layout => if layout.stock == stock { layout.bars } else { 0 })
+}
+
+spec fn cents_spent(job: Job, layouts: [Layout]) -> Int {
+  layouts.sum(layout => {
+    if job.stock.get(layout.stock) is some(Stock { source: :shop(price), .. }) {
+      layout.bars * price.units
+    } else {
+      0
+    }
+  })
+}
