@@ -1,0 +1,31 @@
+import ./plan { Plan }
+import ./samples { problem_of, small_job }
+
+fn greedy_cost(text: Str) -> Int? {
+  problem = problem_of(text)
+  Draft.new(problem).finish_greedily(problem)?.cost
+}
+
+test greedy_cost {
+  "bar 8 6000 3\npiece 8 2000 3"                => 600
+  "kerf 0\nbar 8 6000 3\npiece 8 2000 3"        => 300
+  "bar 8 6000 3\noffcut 8 2000\npiece 8 2000 3" => 300
+  "bar 8 6000 3\nbar 8 12000 5\npiece 8 5000 3" => 800
+  "bar 8 6000 3\npiece 8 6001 1"                => none
+  "bar 8 6000 3\noffcut 8 7000\npiece 8 6001 2" => none
+}
+
+test "a pattern is topped up only with pieces that every bar can have" {
+  problem = problem_of("kerf 0\nbar 8 100 1\npiece 8 50 2\npiece 8 30 1\npiece 8 20 9")
+  start = Pattern { kind: 0, parts: [Part { item: 0, count: 1 }] }
+  expect Draft.new(problem).topped_up(problem, start, 2).parts
+    == [Part { item: 0, count: 1 }, Part { item: 2, count: 2 }]
+}
+
+test "a greedy solution is a valid plan, at the cost that it states" (seed: u64) {
+  job = small_job(seed)
+  whole = problem.split(job)[0]
+  solution = Draft.new(whole).finish_greedily(whole) else return
+  plan = Plan.checked(job, whole.layouts(job, solution.batches))
+  expect plan?.cost.units == solution.cost
+}

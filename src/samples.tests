@@ -1,0 +1,36 @@
+// Jobs for the tests of every module.
+import random
+import ./job { Job, Money, Piece, Stock }
+import ./job_file
+import ./problem { Problem }
+
+// The problem of a job that has one diameter.
+pub fn problem_of(text: Str) -> Problem { problem.split(job_file.parse(text))[0] }
+
+// A job of one diameter that's small enough to solve by trying everything. Its lengths are short,
+// so that ties, exact fits and pieces that only an offcut can hold are all common.
+pub fn small_job(seed: u64) -> Job {
+  var rng = random.new(seed), stock = List<Stock>(), pieces = List<Piece>()
+  for _ in 0..rng.between(1, 3) {
+    length = rng.between(14, 40)
+    price = Money.units(if rng.chance(0.05) { 0 } else { length * 10 + rng.between(-60, 60) })
+    stock.push(Stock { diameter: 10, length, source: :shop(price) })
+  }
+
+  for _ in 0..rng.between(0, 3) {
+    stock.push(Stock {
+      diameter: 10,
+      length: rng.between(3, 30),
+      source: :offcuts(rng.between(1, 2)),
+    })
+  }
+
+  var left = rng.between(1, 11)
+  while left > 0 {
+    count = rng.between(1, min(left, 4))
+    pieces.push(Piece { diameter: 10, length: rng.between(2, 20), count, name: "" })
+    left -= count
+  }
+
+  Job { kerf: rng.between(0, 2), stock, pieces }
+}
