@@ -5,6 +5,8 @@ import cli
 import io
 import system
 import ./job_file
+import ./planner { NoPlan }
+import ./report
 
 // Finds a cheap way to cut reinforcing bars, and prints a shopping list and cutting diagrams.
 data Options {
@@ -14,8 +16,10 @@ data Options {
 Options is cli.Cli { job as "JOB" }
 
 table Exit    | code: u8 {
+  impossible  | 1
   bad_input   | 2
   output_lost | 3
+  not_found   | 4
 }
 
 data Failure { exit: Exit, message: Text }
@@ -25,13 +29,27 @@ fn read_input(file: cli.File?) -> List<u8> {
   reader.read_all()
 }
 
+fn explain(reason: NoPlan) -> Failure {
+  match reason {
+    :nothing_fits(piece) => Failure {
+      exit: :impossible,
+      message: "no {report.millimetres(piece.diameter)} bar or offcut is long enough for a piece of {piece.length} mm",
+    }
+    :not_found(diameter) => Failure {
+      exit: :not_found,
+      message: "no plan was found for the {report.millimetres(diameter)} pieces",
+    }
+  }
+}
+
 fn run(options: Options) {
   input = read_input(options.job) catch e { fail Failure { exit: :bad_input, message: "{e}" } }
   job = job_file.parse(input) catch bad {
     fail Failure { exit: :bad_input, message: "line {bad.number}: {bad.mistake.message}" }
   }
 
-  output = "{job.pieces.sum(piece => piece.count)} pieces\n"
+  plan = planner.find_plan(job) catch reason { fail explain(reason) }
+  output = "{report.shopping_list(plan)}\n{report.cutting_diagrams(plan)}"
   io.with_stdout(add => add(output)) catch e {
     fail Failure { exit: :output_lost, message: "the output is incomplete: {e.text()}" }
   }

@@ -6,13 +6,28 @@ const shed = """
   piece 12 2450 4 footing
   """
 
+const shed_plan = """
+  Shopping list
+    Bars  Diameter   Length  Price   Cost
+       2     12 mm  6000 mm   7.40  14.80
+                             Total  14.80
+
+  Cutting diagrams, allowing 3 mm for each saw cut
+
+  12 mm steel: 2 new bars of 6000 mm
+    [=============2450=============|=============2450=============|.............]
+    2 x 2450 mm  footing
+    1094 mm left over
+
+  """
+
 fn with_tool(scene: fn()) {
   scenarios.run(main, autostart: false, files: [("shed.txt", shed)], scene)
 }
 
 test "the job comes from a file or from standard input" with scenarios {
   with_tool(() => {
-    expect run_command("shed.txt") == CommandResult { stdout: "4 pieces\n" }
+    expect run_command("shed.txt") == CommandResult { stdout: shed_plan }
     expect run_command("", input: shed) == run_command("shed.txt")
   })
 }
@@ -24,6 +39,15 @@ test "bad input is refused" with scenarios {
     expect run_command("", input: "\nbar 12 6000") == CommandResult {
       exit_code: 2,
       stderr: "barcut: line 2: expected bar DIAMETER LENGTH PRICE\n",
+    }
+  })
+}
+
+test "a piece that no stock of its diameter can hold makes the job impossible" with scenarios {
+  with_tool(() => {
+    expect run_command("", input: "bar 8 6000 3\nbar 10 9000 5\npiece 8 6001 1") == CommandResult {
+      exit_code: 1,
+      stderr: "barcut: no 8 mm bar or offcut is long enough for a piece of 6001 mm\n",
     }
   })
 }

@@ -20,7 +20,7 @@ expect_text() {
 
 printf 'bar 12 6000 7.40\npiece 12 2450 4\n' > shed
 expect_exit 0 "$PROGRAM" shed
-expect_text out '4 pieces'
+expect_text out 'Total  14.80'
 
 expect_exit 2 "$PROGRAM" missing
 expect_text err 'no such file or folder'

@@ -1,0 +1,82 @@
+import ./job_file
+import ./plan { Run }
+
+fn plan_of(text: Str, layouts: [(Size, Int, List<(Size, Int)>)]) -> Plan {
+  built = layouts.map(((stock, bars, runs)) => {
+    Layout { stock, bars, runs: runs.map(((piece, count)) => Run { piece, count }) }
+  })
+
+  Plan.checked(job_file.parse(text), built) else panic("the test's plan is valid")
+}
+
+fn porch() -> Plan {
+  text = """
+    offcut 12 3000 2
+    bar 12 6000 7.40
+    bar 12 12000 14
+    bar 9.5 6000 3.1
+    piece 12 2450 4 footing
+    piece 12 900 2
+    piece 12 3000 1 lintel
+    piece 9.5 180 33 pin
+    """
+  plan_of(text, [(0, 1, [(2, 1)]), (1, 2, [(0, 2), (1, 1)]), (3, 1, [(3, 32)]), (3, 1, [(3, 1)])])
+}
+
+test "the shopping list has what's bought, its total, and the offcuts that are used" {
+  expect shopping_list(porch()) == """
+    Shopping list
+      Bars  Diameter   Length  Price   Cost
+         2    9.5 mm  6000 mm   3.10   6.20
+         2     12 mm  6000 mm   7.40  14.80
+                               Total  21.00
+
+    Offcuts to use
+      Bars  Diameter   Length
+         1     12 mm  3000 mm
+
+    """
+}
+
+test "each layout is drawn to scale, with its list of cuts" {
+  expect cutting_diagrams(porch()) == """
+    Cutting diagrams, allowing 3 mm for each saw cut
+
+    9.5 mm steel: 1 new bar of 6000 mm
+      [=|=|=|==|=|=|==|=|=|==|=|=|==|=|=|==|=|=|==|=|=|=|==|=|=|==|=|=|==|=|=|==|.]
+      32 x 180 mm  pin
+      144 mm left over
+
+    9.5 mm steel: 1 new bar of 6000 mm
+      [=|.........................................................................]
+      1 x 180 mm  pin
+      5817 mm left over
+
+    12 mm steel: 2 new bars of 6000 mm
+      [=============2450=============|=============2450=============|===900====|..]
+      2 x 2450 mm  footing
+      1 x 900 mm
+      191 mm left over
+
+    12 mm steel: 1 offcut of 3000 mm
+      [================3000=================]
+      1 x 3000 mm  lintel
+      nothing left over
+
+    """
+}
+
+test "an empty job has nothing to buy or cut" {
+  expect shopping_list(plan_of("", [])) == "Shopping list\n  Nothing to buy.\n"
+  expect cutting_diagrams(plan_of("", [])) == "Nothing to cut.\n"
+}
+
+test "a name can't send commands to the terminal" {
+  plan = plan_of("bar 8 10 1\npiece 8 1 1 \u{1b}[2J", [(0, 1, [(0, 1)])])
+  expect not cutting_diagrams(plan).contains("\u{1b}")
+}
+
+test "an offcut that's too short to draw to scale still has both ends" {
+  text = "bar 8 12000 1\noffcut 8 5\npiece 8 1 3"
+  expect cutting_diagrams(plan_of(text, [(0, 1, [(0, 1)]), (1, 1, [(0, 2)])])).contains("\n  []\n")
+}
