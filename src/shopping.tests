@@ -1,0 +1,49 @@
+import random
+
+// The plain version tries every list.
+fn plain_cost(offers: [Offer], wanted: Int) -> Int? {
+  [offer, ..] = offers else return if wanted <= 0 { 0 } else { none }
+  var costs = List<Int>()
+  for count in 0..=offer.limit {
+    rest = plain_cost(offers[1..], wanted - count * offer.holds) else continue
+    costs.push(rest + count * offer.price)
+  }
+
+  costs.min()
+}
+
+test "it finds the cheapest list, as the plain version does" (seed: u64) {
+  var rng = random.new(seed), offers = List<Offer>()
+  price_step = rng.between(1, 5)
+  for _ in 0..rng.between(0, 4) {
+    holds = rng.between(0, 12)
+    price = max(holds + rng.between(-2, 2), 0) * price_step
+    offers.push(Offer { price, holds, limit: rng.between(0, 6) })
+  }
+
+  (wanted, cutoff) = (rng.between(-2, 60), rng.between(0, 400))
+  expected = min(plain_cost(offers, wanted) else cutoff, cutoff)
+
+  bound = least_cost(offers, wanted, cutoff, 1_000_000)
+  expect bound.cost == expected
+  expect (bound.counts is not none) == (expected < cutoff)
+  if bound.counts is some(counts) {
+    var cost = 0, held = 0
+    for index, offer in offers {
+      expect counts[index] <= offer.limit
+      cost += counts[index] * offer.price
+      held += counts[index] * offer.holds
+    }
+
+    expect cost == expected and held >= wanted
+  }
+
+  // A search that's cut short still gives a true bound.
+  expect least_cost(offers, wanted, cutoff, rng.below(4)).cost <= expected
+}
+
+test "the largest prices, values and counts don't overflow" {
+  offer = Offer { price: 100_000_000_000, holds: 1 << 30, limit: 1_000_000 }
+  bound = least_cost(List.filled(200, offer), 1_000_000 << 30, Int.max_value(), 1000)
+  expect bound.cost == 100_000_000_000_000_000
+}
