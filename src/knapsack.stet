@@ -146,14 +146,14 @@ fn Knapsack.next_needed(self, from: Int, room: Int) -> Int {
 }
 
 // A filling is allowed if it has a piece, and isn't all part of one banned filling.
-pub fn is_allowed(parts: [Part], banned: [List<Part>]) -> Bool {
+pub fn is_allowed(parts: [Part], banned: [[Part]]) -> Bool {
   not parts.is_empty() and not banned.any(ban => {
     parts.all(part => ban.any(other => other.item == part.item and other.count >= part.count))
   })
 }
 
 // Finds the most valuable allowed filling.
-pub fn Knapsack.best(self, room: Int, banned: [List<Part>], max_visits: Int) -> Outcome {
+pub fn Knapsack.best(self, room: Int, banned: [[Part]], max_visits: Int) -> Outcome {
   var hunt = Hunt { visits_left: max_visits }
   guess = @filling_from(@next_needed(0, room), room)
   if is_allowed(guess.parts, banned) { hunt.best = guess }
@@ -171,7 +171,7 @@ fn Hunt.is_beaten_by(self, value: Int) -> Bool { value > (@best?.value else -1) 
 fn Hunt.extend(
   edit self,
   sack: Knapsack,
-  banned: [List<Part>],
+  banned: [[Part]],
   from: Int,
   room: Int,
   value: Int,

@@ -57,14 +57,16 @@ test "it finds the best allowed filling, as the plain version does" (seed: u64, 
 
   most = allowed.map(counts => worth(goods, counts)).max()
 
-  outcome = sack.best(room, bans.map(ban => parts_of(ban)), 1_000_000)
+  banned_parts = bans.map(ban => parts_of(ban))
+  banned = banned_parts.map(parts => parts[..])
+  outcome = sack.best(room, banned, 1_000_000)
   expect outcome.best?.value == most and outcome.ceiling == (most else 0)
   if outcome.best is some(best) {
     expect allowed.any(counts => parts_of(counts) == best.parts and worth(goods, counts) == most)
   }
 
   // A search that's cut short still gives a true ceiling.
-  expect sack.best(room, bans.map(ban => parts_of(ban)), rng.below(3)).ceiling >= (most else 0)
+  expect sack.best(room, banned, rng.below(3)).ceiling >= (most else 0)
 }
 
 test "a piece that's worth nothing can make a banned filling into an allowed one" {
@@ -73,8 +75,8 @@ test "a piece that's worth nothing can make a banned filling into an allowed one
     [Good { item: 0, size: 6, limit: 1, value: 9 }, Good { item: 1, size: 3, limit: 1, value: 0 }],
     10,
   )
-  expect sack.best(10, [parts_of([1, 0])], 100).best
-    == Filling { parts: parts_of([1, 1]), value: 9 }
+  alone = parts_of([1, 0])
+  expect sack.best(10, [alone[..]], 100).best == Filling { parts: parts_of([1, 1]), value: 9 }
 }
 
 test "a table that's loaded again keeps nothing of the last one" {

@@ -1,0 +1,94 @@
+// Values for the pieces, and the lower bound that follows from them. shopping.stet says why it
+// holds.
+import ./draft { Draft }
+import ./knapsack { Good, Knapsack }
+import ./problem { Pattern, Problem }
+import ./shopping { Offer }
+
+// Work is counted in units of about one table cell, which is what makes a step take a steady time.
+const work_per_filling_visit = 100
+const work_per_shopping_visit = 200
+
+// How far the searches inside one step may go, before they settle for a weaker bound.
+pub data Effort { filling_visits: Int = 20_000, shopping_visits: Int = 5000 }
+
+// `values` has one for each item. No allowed pattern of kind k is worth more than holds[k]. That
+// stays true as more is cut or banned, so a valuation also bounds the branches below its own.
+pub data Valuation { values: List<Int>, holds: List<Int> }
+
+// `best` has the most valuable allowed pattern of each kind that has one.
+pub data Appraisal { valuation: Valuation, best: List<Pattern>, work: Int }
+
+// Values the items in proportion to `prices`, which may be anything, and leaves their table in
+// `sack`.
+pub fn appraise(
+  problem: Problem,
+  draft: Draft,
+  bans: [Frozen<Pattern>],
+  prices: [F64],
+  effort: Effort,
+  edit sack: Knapsack,
+) -> Appraisal {
+  var longest = problem.items[0].size
+  for kind, supply in draft.supplies {
+    if supply.total() > 0 { longest = max(longest, problem.kinds[kind].room) }
+  }
+
+  values = whole_values(problem, prices, longest)
+  var goods = List<Good>()
+  for item, limit in draft.needed {
+    if limit == 0 { continue }
+    goods.push(Good { item, size: problem.items[item].size, limit, value: values[item] })
+  }
+
+  var work = sack.load(goods, longest)
+  var holds = List.filled(problem.kinds.size, 0), best = List<Pattern>()
+  for kind, supply in draft.supplies {
+    if supply.total() == 0 { continue }
+    banned = bans.filter_map(ban => if ban.kind == kind { ban.parts } else { none })
+    outcome = sack.best(problem.kinds[kind].room, banned, effort.filling_visits)
+    holds[kind] = outcome.ceiling
+    if outcome.best is some(filling) { best.push(Pattern { kind, parts: filling.parts }) }
+    work += (outcome.visits + 10) * work_per_filling_visit
+  }
+
+  Appraisal { valuation: Valuation { values, holds }, best, work }
+}
+
+// Scales the prices up as far as the knapsack's cells allow, and rounds them down.
+fn whole_values(problem: Problem, prices: [F64], room: Int) -> List<Int> {
+  var steepest = F64.epsilon()
+  for item, price in prices {
+    steepest = max(steepest, price / F64(problem.items[item].size))
+  }
+
+  scale = F64(knapsack.max_value) / F64(room) / steepest
+  List.filled_by(prices.size, item => {
+    (prices[item] * scale).to_int_clamped(0, problem.items[item].size * knapsack.max_value / room)
+  })
+}
+
+// Returns the least that finishing the draft can cost in all, or `cutoff` if that's less.
+pub fn Valuation.bound(
+  self,
+  problem: Problem,
+  draft: Draft,
+  cutoff: Int,
+  effort: Effort,
+  edit work: Int,
+) -> Int {
+  var wanted = 0, offers = List<Offer>()
+  for item, count in draft.needed { wanted += count * @values[item] }
+  for kind, supply in draft.supplies {
+    wanted = max(wanted - supply.in_hand * @holds[kind], 0)
+    offers.push(Offer {
+      price: problem.kinds[kind].price,
+      holds: @holds[kind],
+      limit: supply.to_buy,
+    })
+  }
+
+  to_spend = shopping.least_cost(offers, wanted, cutoff - draft.spent, effort.shopping_visits)
+  work += (to_spend.visits + offers.size) * work_per_shopping_visit
+  draft.spent + to_spend.cost
+}
