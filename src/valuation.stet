@@ -2,7 +2,7 @@
 // holds.
 import ./draft { Draft }
 import ./knapsack { Good, Knapsack }
-import ./problem { Pattern, Problem }
+import ./problem { Part, Pattern, Problem }
 import ./shopping { Offer }
 
 // Work is counted in units of about one table cell, which is what makes a step take a steady time.
@@ -45,14 +45,17 @@ pub fn appraise(
   var holds = List.filled(problem.kinds.size, 0), best = List<Pattern>()
   for kind, supply in draft.supplies {
     if supply.total() == 0 { continue }
-    banned = bans.filter_map(ban => if ban.kind == kind { ban.parts } else { none })
-    outcome = sack.best(problem.kinds[kind].room, banned, effort.filling_visits)
+    outcome = sack.best(problem.kinds[kind].room, banned_on(kind, bans), effort.filling_visits)
     holds[kind] = outcome.ceiling
     if outcome.best is some(filling) { best.push(Pattern { kind, parts: filling.parts }) }
     work += (outcome.visits + 10) * work_per_filling_visit
   }
 
   Appraisal { valuation: Valuation { values, holds }, best, work }
+}
+
+pub fn banned_on(kind: Int, bans: [Frozen<Pattern>]) -> List<[Part]> {
+  bans.filter_map(ban => if ban.kind == kind { ban.parts } else { none })
 }
 
 // Scales the prices up as far as the knapsack's cells allow, and rounds them down.

@@ -1,0 +1,183 @@
+// Solves a draft as if bars could be cut in fractions, which finds the prices that give a tight
+// bound, and shows which patterns are worth trying.
+//
+// There are too many patterns to list, so this is column generation: solve with the patterns that
+// are known, ask the knapsack for better ones at the resulting prices, and repeat. The work is done
+// a little at a time, so that a round can end at any point.
+import ./draft { Draft }
+import ./knapsack { Knapsack }
+import ./problem { Part, Pattern, Problem }
+import ./simplex { Entry, Simplex }
+import ./valuation { Effort, Valuation }
+
+// Costs are relative to the dearest bar. Leaving a piece uncut is the solution to start from.
+const uncut_cost = 1000.0
+
+// Even a bar that's in hand has a tiny cost, so that solutions keep as much spare steel as they
+// can.
+const steel_cost = 1e-4
+
+// Rounding errors could keep the simplex method going round in circles.
+const max_pivots_per_row = 500
+
+const work_per_simplex_number = 2
+const work_per_pattern = 600
+
+// `bars` bars are cut to the pattern, where that may be a fraction.
+pub data Share { pattern: Pattern, bars: F64 }
+
+// The program has a row for each item that's needed. Each kind that's available has one row that
+// balances the bars cut against those in hand and bought, and if it's on sale, one that limits
+// buying.
+pub type Relaxation {
+  pub readonly draft: Draft,
+  pub readonly bans: List<Frozen<Pattern>>,
+
+  // The best bound so far, and the latest valuation.
+  pub readonly bound: Int = 0,
+  pub readonly valuation: Valuation? = none,
+  pub readonly is_solved: Bool = false,
+
+  program: Simplex,
+  item_rows: List<Int?>,
+  kind_rows: List<Int?>,
+  patterns: List<Pattern> = [],  // for the program's last columns
+  pivots_left: Int,
+  has_new_prices: Bool = true,
+}
+
+// `hints` are patterns to start with, which may be for more pieces than are still needed.
+pub fn Relaxation.new(
+  problem: Problem,
+  take draft: Draft,
+  take bans: List<Frozen<Pattern>>,
+  hints: [Pattern],
+  edit work: Int,
+) -> Relaxation {
+  var targets = List<F64>(), slack_costs = List<F64>()
+  var item_rows = List<Int?>(), kind_rows = List<Int?>()
+  var columns = List<(F64, List<Entry>)>()
+  for count in draft.needed {
+    row = targets.size
+    item_rows.push(if count > 0 { row } else { none })
+    if count == 0 { continue }
+    targets.push(F64(count))
+    slack_costs.push(uncut_cost)
+    columns.push((0.0, [Entry { row, amount: -1.0 }]))  // Cutting spare pieces is free.
+  }
+
+  dearest = max(problem.kinds.map(kind => kind.price).max() else 0, 1)
+  for kind, supply in draft.supplies {
+    row = targets.size
+    kind_rows.push(if supply.total() > 0 { row } else { none })
+    if supply.total() == 0 { continue }
+    targets.push(F64(supply.in_hand))
+    if supply.to_buy == 0 { continue }
+    targets.push(F64(supply.to_buy))
+    price = F64(problem.kinds[kind].price) / F64(dearest)
+    columns.push((price, [Entry { row, amount: -1.0 }, Entry { row: row + 1, amount: 1.0 }]))
+  }
+
+  slack_costs.grow_to(targets.size, 0.0)
+  var program = Simplex.new(targets, slack_costs)
+  for (cost, entries) in columns { program.add_column(cost, entries) }
+
+  pivots_left = max_pivots_per_row * targets.size
+  var relaxation = Relaxation { draft, bans, program, item_rows, kind_rows, pivots_left }
+  for hint in hints {
+    pattern = relaxation.trimmed(hint)
+    if relaxation.allows(pattern) { relaxation.add(problem, pattern) }
+  }
+
+  work += relaxation.program.size() + (hints.size + columns.size) * work_per_pattern
+  relaxation
+}
+
+// Takes one pivot, or else looks for new patterns. It gives up once the bound reaches `cutoff`.
+pub fn Relaxation.advance(
+  edit self,
+  problem: Problem,
+  cutoff: Int,
+  effort: Effort,
+  edit sack: Knapsack,
+  edit work: Int,
+) {
+  work += @program.size() * work_per_simplex_number
+  if @pivots_left > 0 and @program.improve() {
+    @pivots_left -= 1
+    @has_new_prices = true
+    return
+  }
+
+  if not @has_new_prices {
+    @is_solved = true
+    return
+  }
+
+  @has_new_prices = false
+  prices = @item_rows.map(place => if place is some(row) { @program.prices[row] } else { 0.0 })
+  appraisal = valuation.appraise(problem, @draft, @bans, prices, effort, edit sack)
+  work += appraisal.work
+  @bound = max(@bound, appraisal.valuation.bound(problem, @draft, cutoff, effort, edit work))
+  @valuation = appraisal.valuation
+  @is_solved = @bound >= cutoff
+  for pattern in appraisal.best { @consider(problem, pattern, edit work) }
+}
+
+// The patterns of the solution. Some may have a share of 0.
+pub fn Relaxation.shares(self) -> List<Share> {
+  first = @program.column_count() - @patterns.size
+  var shares = List<Share>()
+  for row, column in @program.basis {
+    if column < first { continue }
+    shares.push(Share { pattern: @patterns[column - first], bars: @program.amounts[row] })
+  }
+
+  shares
+}
+
+// Some allowed pattern, if one is known.
+pub fn Relaxation.any_pattern(self) -> Pattern? { @patterns.last() }
+
+fn Relaxation.trimmed(self, pattern: Pattern) -> Pattern {
+  parts = pattern.parts.filter_map(part => {
+    count = min(part.count, @draft.needed[part.item])
+    if count > 0 { Part { item: part.item, count } } else { none }
+  })
+
+  Pattern { kind: pattern.kind, parts }
+}
+
+fn Relaxation.allows(self, pattern: Pattern) -> Bool {
+  @kind_rows[pattern.kind] is not none
+    and knapsack.is_allowed(pattern.parts, valuation.banned_on(pattern.kind, @bans))
+}
+
+// Adds the pattern if it would lower the cost, or if it's the first, which a branch can fall back
+// on.
+fn Relaxation.consider(edit self, problem: Problem, pattern: Pattern, edit work: Int) {
+  work += work_per_pattern
+  saving = @program.saving(cost_of(problem, pattern), @column_of(pattern))
+  if saving > simplex.least_saving or @patterns.is_empty() { @add(problem, pattern) }
+}
+
+fn Relaxation.add(edit self, problem: Problem, take pattern: Pattern) {
+  @program.add_column(cost_of(problem, pattern), @column_of(pattern))
+  @patterns.push(pattern)
+}
+
+fn cost_of(problem: Problem, pattern: Pattern) -> F64 {
+  steel_cost * F64(problem.kinds[pattern.kind].room)
+    / F64(problem.kinds[problem.kinds.size - 1].room)
+}
+
+fn Relaxation.column_of(self, pattern: Pattern) -> List<Entry> {
+  var entries = pattern.parts.map(part => {
+    row = @item_rows[part.item] else panic("a pattern has only pieces that are needed")
+    Entry { row, amount: F64(part.count) }
+  })
+
+  row = @kind_rows[pattern.kind] else panic("a pattern is for a kind that's available")
+  entries.push(Entry { row, amount: 1.0 })
+  entries
+}
