@@ -9,7 +9,7 @@ pub fn problem_of(text: Str) -> Problem { problem.split(job_file.parse(text))[0]
 
 // A job of one diameter that's small enough to solve by trying everything. Its lengths are short,
 // so that ties, exact fits and pieces that only an offcut can hold are all common.
-pub fn small_job(seed: u64) -> Job {
+pub fn small_job(seed: u64, most_pieces: Int = 11) -> Job {
   var rng = random.new(seed), stock = List<Stock>(), pieces = List<Piece>()
   for _ in 0..rng.between(1, 3) {
     length = rng.between(14, 40)
@@ -25,7 +25,7 @@ pub fn small_job(seed: u64) -> Job {
     })
   }
 
-  var left = rng.between(1, 11)
+  var left = rng.between(1, most_pieces)
   while left > 0 {
     count = rng.between(1, min(left, 4))
     pieces.push(Piece { diameter: 10, length: rng.between(2, 20), count, name: "" })

@@ -9,8 +9,13 @@ import ./shopping { Offer }
 const work_per_filling_visit = 100
 const work_per_shopping_visit = 200
 
-// How far the searches inside one step may go, before they settle for a weaker bound.
-pub data Effort { filling_visits: Int = 20_000, shopping_visits: Int = 5000 }
+// How much work makes a step, and how far the searches for a bound may go before they settle for a
+// weaker one. Only tests change these.
+pub data Effort {
+  work_per_step: Int = 500_000,
+  filling_visits: Int = 20_000,
+  shopping_visits: Int = 5000,
+}
 
 // `values` has one for each item. No allowed pattern of kind k is worth more than holds[k]. That
 // stays true as more is cut or banned, so a valuation also bounds the branches below its own.

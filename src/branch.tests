@@ -1,0 +1,61 @@
+import random
+import ./knapsack
+import ./model
+import ./problem { Part }
+import ./samples { small_job }
+import ./valuation
+
+// Every allowed pattern of the kind that extends `parts` with items from `from` on.
+fn patterns(problem: Problem, at: Branch, start: Pattern, from: Int) -> List<Pattern> {
+  if problem.size_of(start) > problem.kinds[start.kind].room { return [] }
+  var found = List<Pattern>()
+  if knapsack.is_allowed(start.parts, valuation.banned_on(start.kind, at.bans)) {
+    found.push(start)
+  }
+
+  for item in from..problem.items.size {
+    for count in 1..=at.draft.needed[item] {
+      var longer = copy start
+      longer.parts.push(Part { item, count })
+      found.append(patterns(problem, at, longer, item + 1))
+    }
+  }
+
+  found
+}
+
+// Walks the whole tree, with no bounds, and with random choices in place of the relaxation's.
+fn cheapest_leaf(problem: Problem, at: Branch, edit rng: random.Rng) -> Int? {
+  if at.draft.is_complete() { return at.draft.spent }
+
+  var choices = List<Pattern>()
+  for kind, supply in at.draft.supplies {
+    if supply.total() > 0 {
+      choices.append(patterns(problem, at, Pattern { kind, parts: [] }, 0))
+    }
+  }
+
+  pattern = try rng.choice(choices)
+  to_buy = at.draft.supplies[pattern.kind].to_buy
+  children = if at.ration is some(ration) {
+    at.spend_ration(problem, ration)
+  } else if to_buy > 0 and rng.chance(0.1) {
+    at.divide_on_purchase(problem, pattern.kind, rng.below(min(to_buy, 3)))
+  } else {
+    at.divide_on_pattern(problem, Share { pattern, bars: 4.0 * rng.float() })
+  }
+
+  var costs = List<Int>()
+  for child in children {
+    if cheapest_leaf(problem, child, edit rng) is some(cost) { costs.push(cost) }
+  }
+
+  costs.min()
+}
+
+test "however branches are divided, one of them has a cheapest plan" (seed: u64) {
+  job = small_job(seed, most_pieces: 6)
+  whole = problem.split(job)[0]
+  var rng = random.new(seed)
+  expect cheapest_leaf(whole, Branch.root(whole), edit rng) == model.cheapest(job)
+}

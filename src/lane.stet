@@ -1,0 +1,113 @@
+// Searches some branches of one problem, a step at a time. A lane shares nothing as it runs, so
+// what it does depends only on what it was given, and not on which thread runs it or when.
+import ./branch { Branch, is_more_promising }
+import ./draft { Solution }
+import ./knapsack { Knapsack }
+import ./problem { Problem }
+import ./relaxation { Relaxation }
+import ./valuation { Effort }
+
+const work_per_branch = 10_000
+
+// The branch that's being worked on.
+data Visit { branch: Branch, relaxation: Relaxation }
+
+pub type Lane {
+  // Only a plan that costs less than this is wanted.
+  pub readonly cutoff: Int,
+
+  // The last plan that this lane found.
+  pub readonly found: Solution? = none,
+
+  visit: Visit? = none,
+  waiting: Heap<Branch> = Heap(),
+  sack: Knapsack = Knapsack.new(),
+
+  // The lowest bound of a branch that couldn't be divided, and so was never searched.
+  skipped_bound: Int = Int.max_value(),
+
+  // Work that's been done beyond what the steps so far have paid for.
+  debt: Int = 0,
+}
+
+pub fn Lane.new(cutoff: Int) -> Lane { Lane { cutoff } }
+
+pub fn Lane.give(edit self, take branch: Branch) {
+  if branch.bound < @cutoff { @waiting.push(branch, is_more_promising) }
+}
+
+pub fn Lane.is_idle(self) -> Bool { @visit is none and @waiting.is_empty() }
+
+// No plan in the branches that this lane was given costs less than this.
+pub fn Lane.bound(self) -> Int {
+  var bound = min(min(@cutoff, @skipped_bound), @waiting.peek()?.bound else @cutoff)
+  if @visit is some(visit) {
+    bound = min(bound, max(visit.branch.bound, visit.relaxation.bound))
+  }
+
+  bound
+}
+
+// Takes up to `steps` steps, and returns how many it took.
+pub fn Lane.run(edit self, problem: Problem, steps: Size, effort: Effort) -> Int {
+  claim 0 <= result <= steps
+
+  for taken in 0..steps {
+    if @is_idle() { return taken }
+    @debt -= effort.work_per_step
+    while @debt < 0 and not @is_idle() { @advance(problem, effort) }
+    @debt = max(@debt, 0)
+  }
+
+  steps
+}
+
+fn Lane.advance(edit self, problem: Problem, effort: Effort) {
+  if edit @visit is some(visit) and not visit.relaxation.is_solved {
+    visit.relaxation.advance(problem, @cutoff, effort, edit @sack, edit @debt)
+  } else if @visit.take() is some(visit) {
+    @finish(problem, visit, effort)
+  } else if @waiting.pop(is_more_promising) is some(next) {
+    @begin(problem, next)
+  }
+}
+
+fn Lane.begin(edit self, problem: Problem, take branch: Branch) {
+  @debt += work_per_branch
+  if branch.bound >= @cutoff { return }
+
+  if branch.ration is some(ration) {
+    @dive(problem, branch.spend_ration(problem, ration))
+  } else if branch.draft.is_complete() {
+    @offer(branch.draft.finish_greedily(problem))
+  } else {
+    relaxation = Relaxation.new(problem, branch.draft, branch.bans, branch.hints.value, edit @debt)
+    @visit = Visit { branch, relaxation }
+  }
+}
+
+fn Lane.finish(edit self, problem: Problem, visit: Visit, effort: Effort) {
+  bound = max(visit.branch.bound, visit.relaxation.bound)
+  if bound >= @cutoff { return }
+
+  @debt += work_per_branch
+  @offer(branch.round_off(problem, visit.relaxation))
+  match visit.branch.divide(problem, visit.relaxation, @cutoff, effort, edit @debt) {
+    some(children) => @dive(problem, children)
+    none => @skipped_bound = min(@skipped_bound, bound)
+  }
+}
+
+// Goes on with the first child, and leaves the others waiting.
+fn Lane.dive(edit self, problem: Problem, take children: List<Branch>) {
+  first = children.remove(0)
+  for child in take children { @give(child) }
+  @begin(problem, first)
+}
+
+fn Lane.offer(edit self, take solution: Solution?) {
+  if solution is some(found) and found.cost < @cutoff {
+    @cutoff = found.cost
+    @found = found
+  }
+}

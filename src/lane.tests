@@ -1,0 +1,45 @@
+import ./model
+import ./plan { Plan }
+import ./samples { problem_of, small_job }
+
+const no_cutoff = 1 << 60
+
+fn lane_for(problem: Problem) -> Lane {
+  var lane = Lane.new(no_cutoff)
+  lane.give(Branch.root(problem))
+  lane
+}
+
+test "a lane that runs to the end finds the model's cheapest plan" (seed: u64) {
+  job = small_job(seed)
+  whole = problem.split(job)[0]
+  var lane = lane_for(whole)
+  _ = lane.run(whole, 1_000_000, Effort {})
+
+  cheapest = model.cheapest(job)
+  expect lane.is_idle() and lane.found?.cost == cheapest and lane.bound() == lane.cutoff
+  if lane.found is some(solution) {
+    expect Plan.checked(job, whole.layouts(job, solution.batches))?.cost.units == cheapest
+  }
+}
+
+// With so few visits, bounds are weak and some branches can't be divided.
+test "after every move, no plan is cheaper than the lane's bound" (seed: u64, visits: u8) {
+  job = small_job(seed)
+  whole = problem.split(job)[0]
+  cheapest = model.cheapest(job) else no_cutoff
+  effort = Effort { filling_visits: visits % 4, shopping_visits: visits / 4 % 4 }
+  var lane = lane_for(whole)
+  for _ in 0..2000 {
+    if lane.is_idle() { break }
+    lane.advance(whole, effort)
+    expect lane.bound() <= cheapest <= lane.cutoff
+  }
+}
+
+test "it beats the greedy plan, which takes a third bar" {
+  tight = problem_of("kerf 0\nbar 8 100 1\npiece 8 40 2\npiece 8 30 4")
+  var lane = lane_for(tight)
+  expect lane.run(tight, 1000, Effort {}) < 1000
+  expect lane.found?.cost == 200
+}
