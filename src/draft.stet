@@ -84,8 +84,8 @@ pub fn Draft.topped_up(self, problem: Problem, pattern: Pattern, bars: Int) -> P
 
 // Completes the draft quickly, or returns none if that leaves a piece with no bar. It fills the
 // bars in hand first, and then whichever bar on sale costs least for the steel that's used of it.
-pub fn Draft.finish_greedily(take self, problem: Problem) -> Solution? {
-  var draft = self
+pub fn Draft.finish_greedily(self, problem: Problem) -> Solution? {
+  var draft = copy self
   for kind in 0..problem.kinds.size {
     while draft.supplies[kind].in_hand > 0 {
       pattern = draft.fill(problem, kind) else break

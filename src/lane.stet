@@ -12,6 +12,8 @@ const work_per_branch = 10_000
 // The branch that's being worked on.
 data Visit { branch: Branch, relaxation: Relaxation }
 
+fn Visit.bound(self) -> Int { max(@branch.bound, @relaxation.bound) }
+
 pub type Lane {
   // Only a plan that costs less than this is wanted.
   pub readonly cutoff: Int,
@@ -36,14 +38,20 @@ pub fn Lane.give(edit self, take branch: Branch) {
   if branch.bound < @cutoff { @waiting.push(branch, is_more_promising) }
 }
 
+pub fn Lane.take_waiting(edit self) -> List<Branch> { replace(edit @waiting, Heap()).into_list() }
+
+// Abandons the branch in hand, if it can't beat a plan that another lane has found.
+pub fn Lane.lower_cutoff(edit self, cutoff: Int) {
+  @cutoff = min(@cutoff, cutoff)
+  if @visit is some(visit) and visit.bound() >= @cutoff { @visit = none }
+}
+
 pub fn Lane.is_idle(self) -> Bool { @visit is none and @waiting.is_empty() }
 
 // No plan in the branches that this lane was given costs less than this.
 pub fn Lane.bound(self) -> Int {
   var bound = min(min(@cutoff, @skipped_bound), @waiting.peek()?.bound else @cutoff)
-  if @visit is some(visit) {
-    bound = min(bound, max(visit.branch.bound, visit.relaxation.bound))
-  }
+  if @visit is some(visit) { bound = min(bound, visit.bound()) }
 
   bound
 }
@@ -87,7 +95,7 @@ fn Lane.begin(edit self, problem: Problem, take branch: Branch) {
 }
 
 fn Lane.finish(edit self, problem: Problem, visit: Visit, effort: Effort) {
-  bound = max(visit.branch.bound, visit.relaxation.bound)
+  bound = visit.bound()
   if bound >= @cutoff { return }
 
   @debt += work_per_branch

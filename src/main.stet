@@ -1,4 +1,4 @@
-// barcut [JOB]
+// barcut [JOB] [--budget STEPS] [--threads N]
 //
 // Finds a cheap way to cut reinforcing bars from stock lengths.
 import cli
@@ -7,13 +7,18 @@ import system
 import ./job_file
 import ./planner { NoPlan }
 import ./report
+import ./search { Threads }
 
 // Finds a cheap way to cut reinforcing bars, and prints a shopping list and cutting diagrams.
 data Options {
   job: cli.File?,  // the job, which is read from standard input if no file is named
+  budget: Size = 100_000,  // the most steps that the search may take
+  threads: Threads?,  // the most threads to use, which doesn't change the plan (default: all cores)
 }
 
-Options is cli.Cli { job as "JOB" }
+Options is cli.Cli {
+  job as "JOB", budget as "--budget STEPS", threads as "--threads N"
+}
 
 table Exit    | code: u8 {
   impossible  | 1
@@ -35,9 +40,13 @@ fn explain(reason: NoPlan) -> Failure {
       exit: :impossible,
       message: "no {report.millimetres(piece.diameter)} bar or offcut is long enough for a piece of {piece.length} mm",
     }
+    :too_few_offcuts(diameter) => Failure {
+      exit: :impossible,
+      message: "there are too few {report.millimetres(diameter)} offcuts for the pieces that no bar on sale can hold",
+    }
     :not_found(diameter) => Failure {
       exit: :not_found,
-      message: "no plan was found for the {report.millimetres(diameter)} pieces",
+      message: "no plan was found for the {report.millimetres(diameter)} pieces, but a larger --budget may find one",
     }
   }
 }
@@ -48,9 +57,8 @@ fn run(options: Options) {
     fail Failure { exit: :bad_input, message: "line {bad.number}: {bad.mistake.message}" }
   }
 
-  plan = planner.find_plan(job) catch reason { fail explain(reason) }
-  output = "{report.shopping_list(plan)}\n{report.cutting_diagrams(plan)}"
-  io.with_stdout(add => add(output)) catch e {
+  answer = planner.find_plan(job, options.budget, options.threads) catch e { fail explain(e) }
+  io.with_stdout(add => add(report.full(answer))) catch e {
     fail Failure { exit: :output_lost, message: "the output is incomplete: {e.text()}" }
   }
 }

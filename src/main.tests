@@ -12,6 +12,8 @@ const shed_plan = """
        2     12 mm  6000 mm   7.40  14.80
                              Total  14.80
 
+  This is the cheapest plan, as the search proved in 1 step.
+
   Cutting diagrams, allowing 3 mm for each saw cut
 
   12 mm steel: 2 new bars of 6000 mm
@@ -49,5 +51,36 @@ test "a piece that no stock of its diameter can hold makes the job impossible" w
       exit_code: 1,
       stderr: "barcut: no 8 mm bar or offcut is long enough for a piece of 6001 mm\n",
     }
+  })
+}
+
+test "too few offcuts make the job impossible, but only once that's proved" with scenarios {
+  job = "bar 8 6000 3\noffcut 8 7000\npiece 8 6500 2"
+  with_tool(() => {
+    expect run_command("", input: job) == CommandResult {
+      exit_code: 1,
+      stderr: "barcut: there are too few 8 mm offcuts for the pieces that no bar on sale can hold\n",
+    }
+
+    expect run_command("--budget 0", input: job) == CommandResult {
+      exit_code: 4,
+      stderr: "barcut: no plan was found for the 8 mm pieces, but a larger --budget may find one\n",
+    }
+  })
+}
+
+test "a plan isn't called cheapest before that's proved, even if it is" with scenarios {
+  with_tool(() => {
+    output = run_command("shed.txt --budget 0").stdout
+    expect output.contains("Total  14.80") and not output.contains("cheapest")
+    expect output.contains("No plan costs less than 0.00, so at most 14.80 could be saved.")
+  })
+}
+
+test "a budget can't be negative, and there's at least one thread" with scenarios {
+  option = each("--budget -1", "--budget lots", "--threads 0")
+  with_tool(() => {
+    result = run_command("shed.txt {option}")
+    expect result.exit_code == 2 and result.stdout == ""
   })
 }

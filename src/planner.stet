@@ -1,23 +1,38 @@
 // Takes a job to a checked plan.
-import ./draft { Draft }
-import ./job { Diameter, Job, Piece }
+import ./job { Diameter, Job, Money, Piece }
 import ./plan { Layout, Plan }
 import ./problem
+import ./search { Threads }
+
+// No plan costs less than `bound`.
+pub data Answer { plan: Plan, bound: Money, steps: Int }
+
+pub fn Answer.is_cheapest(self) -> Bool { @bound == @plan.cost }
 
 pub type NoPlan =
-  | nothing_fits(Piece)  // No bar or offcut can hold this piece.
-  | not_found(Diameter)  // There may be a plan, but none was found.
+  | nothing_fits(Piece)        // No bar or offcut can hold this piece.
+  | too_few_offcuts(Diameter)  // It's proved that there's no plan.
+  | not_found(Diameter)        // There may be a plan, but the budget ran out first.
 
-pub fn find_plan(job: Job) -> Plan {
+pub fn find_plan(job: Job, budget: Size, threads: Threads?) -> Answer {
   if piece_without_stock(job) is some(piece) { fail NoPlan.nothing_fits(piece) }
 
-  var layouts = List<Layout>()
-  for one in problem.split(job) {
-    solution = Draft.new(one).finish_greedily(one) else fail NoPlan.not_found(one.diameter)
-    layouts.append(one.layouts(job, solution.batches))
+  problems = problem.split(job)
+  outcome = search.search(problems, budget, threads)
+  if outcome.findings.find_where(finding => finding is :impossible) is some(index) {
+    fail NoPlan.too_few_offcuts(problems[index].diameter)
   }
 
-  Plan.checked(job, layouts) else panic("the search made a plan that breaks the rules")
+  var layouts = List<Layout>(), cents = 0
+  for index, one in problems {
+    :solved(solution, bound) = outcome.findings[index] else fail NoPlan.not_found(one.diameter)
+    layouts.append(one.layouts(job, solution.batches))
+    cents += bound
+  }
+
+  checked = Plan.checked(job, layouts) else panic("the search made a plan that breaks the rules")
+  if cents > checked.cost.units { panic("the search's lower bound is above its own plan") }
+  Answer { plan: checked, bound: Money.units(cents), steps: outcome.steps }
 }
 
 fn piece_without_stock(job: Job) -> Piece? {

@@ -3,11 +3,27 @@ import printf
 import unicode
 import ./job { Diameter, Job }
 import ./plan { Layout, Plan }
+import ./planner { Answer }
 
 // The longest bar of each diameter is drawn this many columns wide, and the others to scale.
 const diagram_width = 76
 
-pub fn shopping_list(plan: Plan) -> Text {
+pub fn full(answer: Answer) -> Text {
+  "{shopping_list(answer.plan)}\n{verdict(answer)}\n{cutting_diagrams(answer.plan)}"
+}
+
+fn verdict(answer: Answer) -> Text {
+  steps = answer.steps.with_noun("step", "steps")
+  if answer.is_cheapest() {
+    return "This is the cheapest plan, as the search proved in {steps}.\n"
+  }
+
+  saving = answer.plan.cost - answer.bound
+  "This is the best plan found in {steps}, and a larger --budget may improve it.\n"
+    + "No plan costs less than {answer.bound}, so at most {saving} could be saved.\n"
+}
+
+fn shopping_list(plan: Plan) -> Text {
   var to_buy: List<List<Text>> = [["Bars", "Diameter", "Length", "Price", "Cost"]]
   var offcuts: List<List<Text>> = [["Bars", "Diameter", "Length"]]
   for index in stock_in_order(plan.job) {
@@ -33,7 +49,7 @@ pub fn shopping_list(plan: Plan) -> Text {
   text
 }
 
-pub fn cutting_diagrams(plan: Plan) -> Text {
+fn cutting_diagrams(plan: Plan) -> Text {
   if plan.layouts.is_empty() { return "Nothing to cut.\n" }
 
   job = plan.job

@@ -1,0 +1,56 @@
+import ./model
+import ./samples { small_job }
+
+// Steps this short spread even a small job over many rounds and lanes.
+const short_steps = Effort { work_per_step: 400 }
+
+test "with enough steps, it finds the model's cheapest plan and proves it" (seed: u64) {
+  job = small_job(seed)
+  finding = search(problem.split(job), 100_000_000, none, short_steps).findings[0]
+  match model.cheapest(job) {
+    some(cost) => expect finding is :solved(best, bound) and best.cost == cost and bound == cost
+    none => expect finding is :impossible
+  }
+}
+
+test "whenever the budget runs out, what it says is true" (seed: u64, budget: u16, visits: u8) {
+  job = small_job(seed)
+  effort = Effort { ..short_steps, filling_visits: visits, shopping_visits: visits }
+  outcome = search(problem.split(job), budget % 3000, none, effort)
+  expect outcome.steps <= budget % 3000
+
+  cheapest = model.cheapest(job)
+  match outcome.findings[0] {
+    :solved(best, bound) => expect cheapest is some(cost) and bound <= cost <= best.cost
+    :impossible => expect cheapest is none
+    :unknown => {}
+  }
+}
+
+fn problems_from(seeds: [u64]) -> List<Problem> {
+  seeds.map(seed => problem.split(small_job(seed))[0])
+}
+
+// Tests run on one thread, so this only tries the grouping. test/threads.sh tries real threads.
+test "the thread count changes nothing" (seeds: [u64; 3], budget: u16, threads: u8) {
+  problems = problems_from(seeds)
+  expect search(problems, budget, Int(threads) + 1, short_steps)
+    == search(problems, budget, 1, short_steps)
+}
+
+test "a larger budget never gives a dearer plan" (seeds: [u64; 3], budget: u8, extra: u8) {
+  problems = problems_from(seeds)
+  longer = search(problems, 4 * Int(budget) + extra, none, short_steps).findings
+  for index, finding in search(problems, 4 * Int(budget), none, short_steps).findings {
+    if finding is :solved(best, _) {
+      expect longer[index] is :solved(later, _) and later.cost <= best.cost
+    }
+  }
+}
+
+test "more problems than lanes are all finished" {
+  problems = problems_from(List.filled_by(2 * max_lanes + 1, seed => u64(seed)))
+  expect search(problems, 100_000_000, none, short_steps).findings.all(finding => {
+    finding is :impossible or (finding is :solved(best, bound) and best.cost == bound)
+  })
+}
