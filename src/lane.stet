@@ -21,6 +21,9 @@ pub type Lane {
   // The last plan that this lane found.
   pub readonly found: Solution? = none,
 
+  // How many dives it has begun from a waiting branch.
+  dives: Int = 0,
+
   visit: Visit? = none,
   waiting: Heap<Branch> = Heap(),
   sack: Knapsack = Knapsack.new(),
@@ -39,6 +42,9 @@ pub fn Lane.give(edit self, take branch: Branch) {
 }
 
 pub fn Lane.take_waiting(edit self) -> List<Branch> { replace(edit @waiting, Heap()).into_list() }
+
+// Returns the number of dives since the last call.
+pub fn Lane.take_dives(edit self) -> Int { replace(edit @dives, 0) }
 
 // Abandons the branch in hand, if it can't beat a plan that another lane has found.
 pub fn Lane.lower_cutoff(edit self, cutoff: Int) {
@@ -76,6 +82,7 @@ fn Lane.advance(edit self, problem: Problem, effort: Effort) {
   } else if @visit.take() is some(visit) {
     @finish(problem, visit, effort)
   } else if @waiting.pop(is_more_promising) is some(next) {
+    @dives += 1
     @begin(problem, next)
   }
 }

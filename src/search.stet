@@ -13,6 +13,10 @@ import ./valuation { Effort }
 const max_lanes = 16
 const steps_per_round = 50
 
+// The first dive often finds a cheapest plan, and more lanes would only use up the budget. So a
+// problem starts with one lane, and earns others as its dives come to nothing.
+const dives_per_lane = 4
+
 // A lane is dealt spare branches, so that it doesn't sit idle if the first few come to nothing.
 const branches_per_lane = 8
 
@@ -88,6 +92,7 @@ type Tree {
   // The best solution's cost, or until there is one, more than any could cost.
   cutoff: Int,
   waiting: Heap<Branch> = Heap(),
+  dives: Int = 0,
 
   // Each of these is partway through a branch.
   lanes: List<Lane> = [],
@@ -109,9 +114,10 @@ fn Tree.has_branches(self) -> Bool { @waiting.peek() is some(first) and first.bo
 
 fn Tree.is_finished(self) -> Bool { @lanes.is_empty() and not @has_branches() }
 
-// Hands out up to `count` lanes, with the best waiting branches dealt among them. New lanes are
+// Hands out up to `most` lanes, with the best waiting branches dealt among them. New lanes are
 // dealt to first, since the others have work already.
-fn Tree.deal(edit self, count: Int) -> List<Lane> {
+fn Tree.deal(edit self, most: Int) -> List<Lane> {
+  count = min(most, 1 + @dives / dives_per_lane)
   var lanes = List.filled_by(max(count - @lanes.size, 0), _ => Lane.new(@cutoff))
   lanes.append(replace(edit @lanes, []))
   for _ in 0..branches_per_lane {
@@ -130,6 +136,7 @@ fn Tree.gather(edit self, take lane: Lane) {
     @best = found
   }
 
+  @dives += lane.take_dives()
   for one in take lane.take_waiting() { @waiting.push(one, is_more_promising) }
   @lanes.push(lane)
 }
