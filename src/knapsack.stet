@@ -52,31 +52,44 @@ pub fn Knapsack.load(edit self, take goods: List<Good>, room: Int) -> Int {
   var passes = 1
   for row, good in reverse @goods {
     (start, below) = (row * columns, (row + 1) * columns)
-    @cells.copy_items(below, start, columns)
-    passes += 1 + add_good(edit @cells[start..below], good, room / good.size, good.size / @grain)
+    (fit, step) = (room / good.size, good.size / @grain)
+    passes += fill_row(edit @cells[..below][start..], @cells[below..][..columns], good, fit, step)
   }
 
   passes * columns
 }
 
-// Lets a row use one more good, of which `fit` pieces of `step` columns would fill the bar. Returns
-// the number of passes over the row.
-simd fn add_good(edit row: [u32], good: Good, fit: Int, step: Int) -> Int {
-  if good.value == 0 or fit == 0 { return 0 }
+// Makes a row from the one below and one more good, of which `fit` pieces of `step` columns would
+// fill the bar. Returns the number of passes over the row.
+simd fn fill_row(edit row: [u32], below: [u32], good: Good, fit: Int, step: Int) -> Int {
+  require row.size == below.size
 
-  // If the limit doesn't matter, going upward lets each cell build on one that has the good
-  // already.
+  if good.value == 0 or fit == 0 {
+    row.copy_from(below)
+    return 1
+  }
+
+  gain = u32(good.value)
+  row[..step].copy_from(below[..step])
+
+  // If the limit doesn't matter, each cell can build on an earlier one that has the good already.
   if good.limit >= fit and step > 0 {
     for start in step..row.size by step {
       end = min(start + step, row.size)
-      raise(edit row[start..end], row[..start][start - step..end - step], u32(good.value))
+      take_better(
+        edit row[start..end],
+        below[start..end],
+        row[..start][start - step..end - step],
+        gain,
+      )
     }
 
     return 1
   }
 
   // Otherwise, offer bundles of 1, 2, 4 and so on, each once, which can make any count.
-  var left = min(good.limit, fit), bundle = 1, passes = 0
+  take_better(edit row[step..], below[step..], below[..row.size - step], gain)
+  var left = min(good.limit, fit) - 1, bundle = 2, passes = 1
   while left > 0 {
     count = min(bundle, left)
     add_bundle(edit row, count * step, u32(count * good.value))
@@ -90,7 +103,7 @@ simd fn add_good(edit row: [u32], good: Good, fit: Int, step: Int) -> Int {
 
 inline fn add_bundle(edit row: [u32], shift: Int, gain: u32) {
   if shift == 0 {
-    for edit cell in row { cell = min(cell + gain, max_value) }
+    for edit cell in row { cell = plus(cell, gain) }
     return
   }
 
@@ -102,13 +115,21 @@ inline fn add_bundle(edit row: [u32], shift: Int, gain: u32) {
   }
 }
 
-// Both terms of the sum are at most max_value, so it can't wrap. A coarse table could overstate a
-// cell past max_value, which no real bar holds, so cutting it off there keeps it an upper bound.
+inline fn take_better(edit cells: [u32], without: [u32], shorter: [u32], gain: u32) {
+  require cells.size == without.size, cells.size == shorter.size
+
+  for i in 0..cells.size { cells[i] = max(without[i], plus(shorter[i], gain)) }
+}
+
 inline fn raise(edit cells: [u32], shorter: [u32], gain: u32) {
   require cells.size == shorter.size
 
-  for i in 0..cells.size { cells[i] = max(cells[i], min(shorter[i] +% gain, max_value)) }
+  for i in 0..cells.size { cells[i] = max(cells[i], plus(shorter[i], gain)) }
 }
+
+// Both terms are at most max_value, so the sum can't wrap. A coarse table could overstate a cell
+// past max_value, which no real bar holds, so cutting it off there keeps it an upper bound.
+inline fn plus(cell: u32, gain: u32) -> u32 { min(cell +% gain, max_value) }
 
 // The most that goods[from..] can add in this much room.
 fn Knapsack.ceiling(self, from: Int, room: Int) -> Int { @cells[from * @columns + room / @grain] }
