@@ -1,7 +1,7 @@
 // The search tree: what a branch is, and how it divides.
 //
 // A branch divides first on how many bars of a kind are bought, and once those are whole numbers,
-// on how many bars are cut to one pattern. The relaxation only chooses the kind or the pattern.
+// on how many bars are cut to some patterns. The relaxation only chooses the kind or the patterns.
 // Whichever it chooses, a cheapest plan is always in one of the branches.
 import ./draft { Draft, Solution }
 import ./problem { Batch, Pattern, Problem }
@@ -74,9 +74,7 @@ pub fn Branch.divide(
   var children = if fractional_purchase(problem, @draft, shares) is some((kind, bars)) {
     child.divide_on_purchase(problem, kind, bars)
   } else {
-    largest = shares.max_by(share => share.bars)
-      else Share { pattern: try solved.any_pattern(), bars: 1.0 }
-    child.divide_on_pattern(problem, largest)
+    child.divide_on_batches(problem, try next_batches(problem, solved, shares))
   }
 
   if solved.valuation is some(valuation) {
@@ -86,7 +84,7 @@ pub fn Branch.divide(
   }
 
   children.sort_by(one => one.bound)
-  children[1].detours += 1
+  for edit other in children[1..] { other.detours += 1 }
   children
 }
 
@@ -113,13 +111,39 @@ fn Branch.divide_on_purchase(self, problem: Problem, kind: Int, bars: Int) -> Li
   [more, fewer]
 }
 
-// Either the pattern is cut at least as often as its share says, or it's rationed to less.
-fn Branch.divide_on_pattern(self, problem: Problem, share: Share) -> List<Branch> {
-  bars = max(whole_bars(share.bars, @draft.most_bars(share.pattern)), 1)
-  pattern = @draft.topped_up(problem, share.pattern, bars)
-  var often = copy self
-  often.draft.cut(problem, pattern, bars)
-  [often, Branch { ..self, ration: Batch { pattern, bars: bars - 1 } }]
+// The whole bars of the relaxation's solution, or if it has none, one bar of its largest share.
+fn next_batches(problem: Problem, solved: Relaxation, shares: [Share]) -> List<Batch>? {
+  whole = shares.filter_map(share => {
+    bars = whole_bars(share.bars, solved.draft.most_bars(share.pattern))
+    if bars > 0 { Batch { pattern: share.pattern, bars } } else { none }
+  })
+
+  if not whole.is_empty() { return whole.sorted_by(batch => -batch.bars) }
+
+  largest = if shares.max_by(share => share.bars) is some(share) {
+    copy share.pattern
+  } else {
+    try solved.any_pattern()
+  }
+
+  [Batch { pattern: solved.draft.topped_up(problem, largest), bars: 1 }]
+}
+
+// The first child cuts all the batches. Each of the others cuts those before some batch, and
+// rations that one's pattern to fewer bars.
+fn Branch.divide_on_batches(self, problem: Problem, batches: [Batch]) -> List<Branch> {
+  var all = copy self, children = List<Branch>()
+  for batch in batches {
+    // The earlier batches may have taken some of this one's pieces.
+    bars = min(batch.bars, all.draft.most_bars(batch.pattern))
+    if bars == 0 { continue }
+    children.push(Branch { ..all, ration: Batch { ..batch, bars: bars - 1 } })
+    all.draft.cut(problem, batch.pattern, bars)
+    all.depth += 1
+  }
+
+  children.insert(0, all)
+  children
 }
 
 // Cuts the whole bars of the relaxation's solution, and the rest greedily.

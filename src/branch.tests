@@ -42,7 +42,9 @@ fn cheapest_leaf(problem: Problem, at: Branch, edit rng: random.Rng) -> Int? {
   } else if to_buy > 0 and rng.chance(0.1) {
     at.divide_on_purchase(problem, pattern.kind, rng.below(min(to_buy, 3)))
   } else {
-    at.divide_on_pattern(problem, Share { pattern, bars: 4.0 * rng.float() })
+    others = rng.sample(choices, min(rng.below(3), choices.size))
+    batches = ([pattern] + others).map(one => Batch { pattern: one, bars: rng.between(1, 3) })
+    at.divide_on_batches(problem, batches)
   }
 
   var costs = List<Int>()

@@ -58,9 +58,8 @@ pub fn Draft.cut(edit self, problem: Problem, pattern: Pattern, bars: Int) {
   @batches.push(Frozen.of(Batch { pattern, bars }))
 }
 
-// Adds what pieces still fit to the pattern, longest first, while enough are needed for `bars`
-// bars.
-pub fn Draft.topped_up(self, problem: Problem, pattern: Pattern, bars: Int) -> Pattern {
+// Adds to the pattern whatever needed pieces still fit, longest first.
+pub fn Draft.topped_up(self, problem: Problem, pattern: Pattern) -> Pattern {
   var room = problem.kinds[pattern.kind].room - problem.size_of(pattern)
   var parts = List<Part>(), next = 0
   for index, item in problem.items {
@@ -70,8 +69,8 @@ pub fn Draft.topped_up(self, problem: Problem, pattern: Pattern, bars: Int) -> P
       next += 1
     }
 
-    if item.size <= room and @needed[index] >= (count + 1) * bars {
-      more = min(room / item.size, @needed[index] / bars - count)
+    if item.size <= room and @needed[index] > count {
+      more = min(room / item.size, @needed[index] - count)
       count += more
       room -= more * item.size
     }
@@ -113,6 +112,6 @@ pub fn Draft.finish_greedily(self, problem: Problem) -> Solution? {
 
 // Fills one bar, or returns none if no piece that's needed fits it.
 fn Draft.fill(self, problem: Problem, kind: Int) -> Pattern? {
-  pattern = @topped_up(problem, Pattern { kind, parts: [] }, 1)
+  pattern = @topped_up(problem, Pattern { kind, parts: [] })
   if pattern.parts.is_empty() { none } else { pattern }
 }

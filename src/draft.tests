@@ -15,11 +15,11 @@ test greedy_cost {
   "bar 8 6000 3\noffcut 8 7000\npiece 8 6001 2" => none
 }
 
-test "a pattern is topped up only with pieces that every bar can have" {
-  problem = problem_of("kerf 0\nbar 8 100 1\npiece 8 50 2\npiece 8 30 1\npiece 8 20 9")
-  start = Pattern { kind: 0, parts: [Part { item: 0, count: 1 }] }
-  expect Draft.new(problem).topped_up(problem, start, 2).parts
-    == [Part { item: 0, count: 1 }, Part { item: 2, count: 2 }]
+test "a pattern is topped up with the longest pieces that are needed and fit" {
+  problem = problem_of("kerf 0\nbar 8 130 1\npiece 8 50 1\npiece 8 30 1\npiece 8 20 9")
+  start = Pattern { kind: 0, parts: [Part { item: 2, count: 1 }] }
+  expect Draft.new(problem).topped_up(problem, start).parts
+    == [Part { item: 0, count: 1 }, Part { item: 1, count: 1 }, Part { item: 2, count: 2 }]
 }
 
 test "a greedy solution is a valid plan, at the cost that it states" (seed: u64) {
