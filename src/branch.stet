@@ -6,7 +6,7 @@
 import ./draft { Draft, Solution }
 import ./problem { Batch, Pattern, Problem }
 import ./relaxation { Relaxation, Share }
-import ./valuation { Effort }
+import ./valuation { Effort, Valuation }
 
 // A share that's this close to a whole number of bars is taken as one.
 const tolerance = 1e-6
@@ -29,8 +29,13 @@ pub data Branch {
   hints: Frozen<List<Pattern>>,
 }
 
+// The branch that has every plan. Its bound comes from the total length of steel.
 pub fn Branch.root(problem: Problem) -> Branch {
-  Branch { draft: Draft.new(problem), hints: Frozen.of(List<Pattern>()) }
+  draft = Draft.new(problem)
+  var work = 0
+  bound =
+    Valuation.by_length(problem).bound(problem, draft, problem.cost_ceiling(), Effort {}, edit work)
+  Branch { draft, bound, hints: Frozen.of(List<Pattern>()) }
 }
 
 pub fn is_more_promising(a: Branch, b: Branch) -> Bool {

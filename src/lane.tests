@@ -2,10 +2,8 @@ import ./model
 import ./plan { Plan }
 import ./samples { problem_of, small_job }
 
-const no_cutoff = 1 << 60
-
 fn lane_for(problem: Problem) -> Lane {
-  var lane = Lane.new(no_cutoff)
+  var lane = Lane.new(problem.cost_ceiling())
   lane.give(Branch.root(problem))
   lane
 }
@@ -27,7 +25,7 @@ test "a lane that runs to the end finds the model's cheapest plan" (seed: u64) {
 test "after every move, no plan is cheaper than the lane's bound" (seed: u64, visits: u8) {
   job = small_job(seed)
   whole = problem.split(job)[0]
-  cheapest = model.cheapest(job) else no_cutoff
+  cheapest = model.cheapest(job) else whole.cost_ceiling()
   effort = Effort { filling_visits: visits % 4, shopping_visits: visits / 4 % 4 }
   var lane = lane_for(whole)
   for _ in 0..2000 {
@@ -42,4 +40,16 @@ test "it beats the greedy plan, which takes a third bar" {
   var lane = lane_for(tight)
   expect lane.run(tight, 1000, Effort {}) < 1000
   expect lane.found?.cost == 200
+}
+
+// The pieces add up to less than three bars, and three are enough if bars can be cut in fractions.
+test "it proves a plan cheapest where no bound at the root can" {
+  pieces = [4, 6, 6, 9, 16, 29, 32, 37, 40, 62].map(length => "piece 8 {length} 1\n").join("")
+  awkward = problem_of("kerf 0\nbar 8 81 1\n{pieces}")
+  var lane = lane_for(awkward)
+  while lane.found is none { lane.advance(awkward, Effort {}) }
+  expect lane.bound() == 300
+
+  _ = lane.run(awkward, 1000, Effort {})
+  expect lane.found?.cost == 400 and lane.bound() == 400
 }

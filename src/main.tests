@@ -12,7 +12,7 @@ const shed_plan = """
        2     12 mm  6000 mm   7.40  14.80
                              Total  14.80
 
-  This is the cheapest plan, as the search proved in 1 step.
+  This is the cheapest plan, as the search proved in 0 steps.
 
   Cutting diagrams, allowing 3 mm for each saw cut
 
@@ -71,9 +71,11 @@ test "too few offcuts make the job impossible, but only once that's proved" with
 
 test "a plan isn't called cheapest before that's proved, even if it is" with scenarios {
   with_tool(() => {
-    output = run_command("shed.txt --budget 0").stdout
-    expect output.contains("Total  14.80") and not output.contains("cheapest")
-    expect output.contains("No plan costs less than 0.00, so at most 14.80 could be saved.")
+    job = "bar 12 6000 7.40\npiece 12 3500 3"
+    output = run_command("--budget 0", input: job).stdout
+    expect output.contains("Total  22.20") and not output.contains("cheapest")
+    expect output.contains("No plan costs less than 14.80, so at most 7.40 could be saved.")
+    expect run_command("", input: job).stdout.contains("This is the cheapest plan")
   })
 }
 

@@ -73,6 +73,12 @@ fn kinds_of(job: Job, diameter: Diameter) -> List<Kind> {
 
 pub fn Kind.is_on_sale(self) -> Bool { @on_hand == 0 }
 
+// More than any plan can cost, even with the dearest bar for every piece.
+pub fn Problem.cost_ceiling(self) -> Int {
+  dearest = @kinds.map(kind => kind.price).max() else 0
+  @items.sum(item => item.count) * dearest + 1
+}
+
 pub fn Problem.size_of(self, pattern: Pattern) -> Int {
   pattern.parts.sum(part => part.count * @items[part.item].size)
 }

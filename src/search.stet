@@ -104,8 +104,7 @@ type Tree {
 fn Tree.new(problem: Problem) -> Tree {
   root = Branch.root(problem)
   best = root.draft.finish_greedily(problem)
-  dearest = problem.kinds.map(kind => kind.price).max() else 0
-  var tree = Tree { best, cutoff: best?.cost else (root.draft.needed.sum() * dearest + 1) }
+  var tree = Tree { best, cutoff: best?.cost else problem.cost_ceiling() }
   tree.waiting.push(root, is_more_promising)
   tree
 }

@@ -21,6 +21,14 @@ pub data Effort {
 // stays true as more is cut or banned, so a valuation also bounds the branches below its own.
 pub data Valuation { values: List<Int>, holds: List<Int> }
 
+// Values each piece by its length, which takes no search.
+pub fn Valuation.by_length(problem: Problem) -> Valuation {
+  Valuation {
+    values: problem.items.map(item => item.size),
+    holds: problem.kinds.map(kind => kind.room),
+  }
+}
+
 // `best` has the most valuable allowed pattern of each kind that has one.
 pub data Appraisal { valuation: Valuation, best: List<Pattern>, work: Int }
 
