@@ -28,7 +28,7 @@ pub type Lane {
   waiting: Heap<Branch> = Heap(),
   sack: Knapsack = Knapsack.new(),
 
-  // The lowest bound of a branch that couldn't be divided, and so was never searched.
+  // The lowest bound of a branch that was too large to solve, or that couldn't be divided.
   skipped_bound: Int = Int.max_value(),
 
   // Work that's been done beyond what the steps so far have paid for.
@@ -95,9 +95,11 @@ fn Lane.begin(edit self, problem: Problem, take branch: Branch) {
     @dive(problem, branch.spend_ration(problem, ration))
   } else if branch.draft.is_complete() {
     @offer(branch.draft.finish_greedily(problem))
+  } else if relaxation.fits_in_memory(branch.draft) {
+    relaxed = Relaxation.new(problem, branch.draft, branch.bans, branch.hints.value, edit @debt)
+    @visit = Visit { branch, relaxation: relaxed }
   } else {
-    relaxation = Relaxation.new(problem, branch.draft, branch.bans, branch.hints.value, edit @debt)
-    @visit = Visit { branch, relaxation }
+    @skipped_bound = min(@skipped_bound, branch.bound)
   }
 }
 

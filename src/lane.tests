@@ -53,3 +53,11 @@ test "it proves a plan cheapest where no bound at the root can" {
   _ = lane.run(awkward, 1000, Effort {})
   expect lane.found?.cost == 400 and lane.bound() == 400
 }
+
+test "a branch that's too large for memory is skipped, and keeps the bound down" {
+  pieces = List.filled_by(10_001, index => "piece 8 {20_000 + index} 1\n").join("")
+  huge = problem_of("bar 8 39000 1\n{pieces}")
+  var lane = lane_for(huge)
+  _ = lane.run(huge, 10, Effort {})
+  expect lane.is_idle() and lane.bound() == Branch.root(huge).bound and lane.bound() < 10_001_00
+}

@@ -20,6 +20,9 @@ const steel_cost = 1e-4
 // Rounding errors could keep the simplex method going round in circles.
 const max_pivots_per_row = 500
 
+// The program's memory grows with the square of its rows, and is 800 MB at this many.
+const max_rows = 10_000
+
 const work_per_simplex_number = 2
 const work_per_pattern = 600
 
@@ -44,6 +47,11 @@ pub type Relaxation {
   patterns: List<Pattern> = [],  // for the program's last columns
   pivots_left: Int,
   has_new_prices: Bool = true,
+}
+
+pub fn fits_in_memory(draft: Draft) -> Bool {
+  items = draft.needed.count(count => count > 0)
+  items + draft.supplies.sum(supply => Int(supply.total() > 0) + Int(supply.to_buy > 0)) <= max_rows
 }
 
 // `hints` are patterns to start with, which may be for more pieces than are still needed.
