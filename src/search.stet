@@ -31,7 +31,7 @@ pub type Finding =
 pub data Outcome { findings: List<Finding>, steps: Int }
 
 // A lane's part in one round. `tree` is its problem's index.
-type Turn { tree: Int, lane: Lane, allowed: Size = 0, taken: Int = 0 }
+type Turn { tree: Int, lane: Lane, taken: Int = 0 }
 
 // With no limit on threads, it uses every core.
 pub fn search(
@@ -40,22 +40,15 @@ pub fn search(
   threads: Threads?,
   effort: Effort = Effort {},
 ) -> Outcome uses nothing {
+  claim 0 <= result.steps <= budget
+
   var trees = problems.map(problem => Tree.new(problem)), steps = 0
   while steps < budget {
     var turns = deal(edit trees)
     if turns.is_empty() { break }
 
-    left = budget - steps
-    for index, edit turn in turns { turn.allowed = allowance(left, turns.size, index) }
-    is_last = left < turns.size * steps_per_round
-
-    turns.parallel_chunks(turns.size.ceil_div(threads else turns.size), (_, edit group) => {
-      for edit turn in group {
-        turn.taken = turn.lane.run(problems[turn.tree], turn.allowed, effort)
-      }
-    })
-
-    steps += turns.sum(turn => turn.taken)
+    is_last = budget - steps < turns.size * steps_per_round
+    steps += run_round(problems, edit turns, budget - steps, threads, effort)
     for turn in take turns { trees[turn.tree].gather(take turn.lane) }
     for edit tree in trees { tree.share_cutoff() }
 
@@ -66,11 +59,52 @@ pub fn search(
   Outcome { findings: trees.map(tree => tree.finding()), steps }
 }
 
-// A full round's steps, or else an even share of those that are left.
-fn allowance(left: Size, lanes: Int, index: Int) -> Size {
-  require 0 <= index < lanes
+// Runs each lane for its share of the steps that are left, and returns how many they took in all.
+fn run_round(
+  problems: [Problem],
+  edit turns: [Turn],
+  left: Size,
+  threads: Threads?,
+  effort: Effort,
+) -> Int {
+  require turns.size > 0
+  claim 0 <= result <= left
 
-  min(steps_per_round, left / lanes + Int(index < left % lanes))
+  allowed = allowances(left, turns.size)
+  turns.parallel_chunks(turns.size.ceil_div(threads else turns.size), (start, edit group) => {
+    invariant every i, turn in turns {
+      if i < start { 0 <= turn.taken <= allowed[i] }
+    }
+
+    for index, edit turn in group {
+      invariant every i in 0..index { 0 <= group[i].taken <= allowed[start + i] }
+
+      turn.taken = turn.lane.run(problems[turn.tree], allowed[start + index], effort)
+    }
+  })
+
+  var taken = 0
+  for index, turn in turns {
+    invariant 0 <= taken <= allowed[..index].sum()
+
+    taken += turn.taken
+  }
+
+  taken
+}
+
+// Gives each lane a full round's steps, or an even share if too few are left.
+fn allowances(left: Size, lanes: Size) -> List<Size> {
+  claim result.size == lanes and result.sum() <= left
+
+  var allowed = List<Size>(), unshared = left
+  for index in 0..lanes {
+    share = min(steps_per_round, unshared.ceil_div(lanes - index))
+    allowed.push(share)
+    unshared -= share
+  }
+
+  allowed
 }
 
 // Shares the lanes evenly among the problems that aren't finished.
