@@ -11,9 +11,9 @@ import ./search { Threads }
 
 // Finds a cheap way to cut reinforcing bars, and prints a shopping list and cutting diagrams.
 data Options {
-  job: cli.File?,  // the job, which is read from standard input if no file is named
+  job: cli.File?,          // the job, which is read from standard input if no file is named
   budget: Size = 100_000,  // the most steps that the search may take
-  threads: Threads?,  // the most threads to use, which doesn't change the plan (default: all cores)
+  threads: Threads?,       // use at most N threads, and not every core
 }
 
 Options is cli.Cli {

@@ -15,6 +15,9 @@ pub type NoPlan =
   | not_found(Diameter)        // There may be a plan, but the budget ran out first.
 
 pub fn find_plan(job: Job, budget: Size, threads: Threads?) -> Answer {
+  // A Plan is valid for its own job, so this makes it valid for the one that was asked for.
+  claim if succeeds { result.plan.job == job and result.steps <= budget }
+
   if piece_without_stock(job) is some(piece) { fail NoPlan.nothing_fits(piece) }
 
   problems = problem.split(job)
