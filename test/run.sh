@@ -27,3 +27,11 @@ expect_text err 'no such file or folder'
 
 expect_exit 0 "$PROGRAM" --help
 expect_text out usage
+
+printf 'bar 12 6000 7.40\npiece 12 6001 1\n' > long
+expect_exit 1 "$PROGRAM" long
+expect_text err 'long enough'
+
+if [ -w /dev/full ]; then
+  expect_exit 3 sh -c '"$PROGRAM" shed > /dev/full'
+fi

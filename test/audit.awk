@@ -1,0 +1,42 @@
+# awk -f audit.awk JOB OUTPUT
+#
+# Checks a printed plan against its job, as a builder would with a pencil. The job has to give its
+# kerf, and can't have a comment at the end of a line.
+function complain(what) { print "audit: " what; failed = 1 }
+function name_from(first,    i, name) {
+  for (i = first; i <= NF; i++) name = name " " $i
+  return name
+}
+
+NR == FNR {
+  if ($1 == "kerf") kerf = $2
+  if ($1 == "bar") price[$2 " " $3] = $4
+  if ($1 == "offcut") on_hand[$2 " " $3] += (NF > 3 ? $4 : 1)
+  if ($1 == "piece") needed[$2 " " $3 name_from(5)] += $4
+  next
+}
+
+# A row of the shopping list, and its total.
+NF == 7 && $3 == "mm" && $5 == "mm" { bought[$2 " " $4] += $1; cost += $1 * price[$2 " " $4] }
+$1 == "Total" { total = $2 }
+
+# A diagram's heading, and then its pieces.
+$3 == "steel:" {
+  gsub(",", "", $4)
+  diameter = $1; bars = $4; bar_length = $(NF - 1); used = -kerf
+  if ($5 == "new") bought[diameter " " bar_length] -= bars
+  else on_hand[diameter " " bar_length] -= bars
+}
+$2 == "x" {
+  needed[diameter " " $3 name_from(5)] -= bars * $1
+  used += $1 * ($3 + kerf)
+  if (used > bar_length) complain("too much on one bar, at line " FNR)
+}
+
+END {
+  for (key in needed) if (needed[key] != 0) complain("wrong number of " key)
+  for (key in bought) if (bought[key] != 0) complain("the list and diagrams differ on " key)
+  for (key in on_hand) if (on_hand[key] < 0) complain("too many offcuts of " key)
+  if (sprintf("%.2f", cost) != sprintf("%.2f", total)) complain("wrong total")
+  exit failed
+}

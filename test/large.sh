@@ -1,0 +1,33 @@
+#!/bin/sh
+# Runs the example house, and jobs at the limits, and audits what's printed for each.
+set -eu
+here=$(dirname "$0")
+
+# Plans the file named job, and checks the plan and its verdict.
+expect_plan() {
+  verdict=$1
+  shift
+  "$PROGRAM" job "$@" > out
+  awk -f "$here/audit.awk" job out
+  grep -q "^This is the $verdict" out || { grep '^This is' out; exit 1; }
+}
+
+cp "$here/../examples/house.txt" job
+expect_plan cheapest
+grep -q 'Total  911.55' out
+
+# A million pieces, of 40 lengths.
+printf 'kerf 3\nbar 12 6000 7\nbar 12 12000 13.90\n' > job
+awk 'BEGIN { for (i = 1; i <= 40; i++) print "piece 12", 300 + i * i * 37 % 5600, 25000 }' >> job
+expect_plan cheapest
+
+# A million pieces on one bar, and a million bars at the highest price.
+printf 'kerf 0\nbar 12 1000000 1000000000\npiece 12 1 1000000\n' > job
+expect_plan cheapest
+printf 'kerf 1000000\nbar 12 1000000 1000000000\npiece 12 1 1000000\n' > job
+expect_plan cheapest
+
+# Far more lengths than the budget can deal with.
+printf 'kerf 3\nbar 12 6000 7\nbar 12 12000 13.90\n' > job
+awk 'BEGIN { for (i = 1; i <= 2000; i++) print "piece 12", 300 + i * i * 37 % 5591, 3 }' >> job
+expect_plan 'best plan' --budget 5000
