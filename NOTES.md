@@ -18,3 +18,17 @@
    bound that's printed, and a job is called impossible only if it is.
 5. The same job and budget give the same output, at any number of threads.
 6. The search takes no more steps than its budget.
+
+## Other rules
+- So that sums can't overflow, a job has at most 1,000,000 pieces, a length is at most 1,000,000 mm,
+  a diameter at most 1000 mm, and a price at most 1,000,000,000. Diameters and prices have up to two
+  decimals.
+- A larger budget never gives a dearer plan.
+- The first greedy plan, and a bound from the total length of steel, take no steps. So a budget of 0
+  usually still gives a plan.
+- Among plans of the same cost, none is preferred: not fewer cuts, and not longer leftovers.
+- If any diameter has no plan, nothing is printed for the others.
+- A diameter with over about 10,000 different lengths and offcuts keeps its greedy plan whatever the
+  budget, since searching it would take too much memory.
+- At most 16 diameters are searched at a time, thinnest first.
+- A `#` starts a comment only at the start of a word, so a name can be `lintel#2`.
