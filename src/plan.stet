@@ -61,11 +61,7 @@ fn count_pieces(layouts: [Layout], size: Size) -> List<Int> {
 
   var made = List.filled(size, 0)
   for at, layout in layouts {
-    invariant made.size == size
-    invariant every piece, count in made { count == times_cut(layouts[..at], piece) }
-
     for done, run in layout.runs {
-      invariant made.size == size
       invariant every piece, count in made {
         count
           == times_cut(layouts[..at], piece) + copies_in(layout.runs[..done], layout.bars, piece)
@@ -83,12 +79,7 @@ fn count_bars(layouts: [Layout], size: Size) -> List<Int> {
   claim every stock, count in result { count == times_used(layouts, stock) }
 
   var used = List.filled(size, 0)
-  for at, layout in layouts {
-    invariant used.size == size
-    invariant every stock, count in used { count == times_used(layouts[..at], stock) }
-
-    used[layout.stock] += layout.bars
-  }
+  for layout in layouts { used[layout.stock] += layout.bars }
 
   used
 }
