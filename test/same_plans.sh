@@ -1,0 +1,15 @@
+#!/bin/sh
+# Tests that speed changes nothing that's printed: not the plan, the bound or the count of steps.
+#
+# Each line of same_plans.txt has a generator, its seed, a budget, and the checksum of what the
+# program printed before it was tuned. A change that's meant to alter the search has to record new
+# ones, which a failed run prints.
+set -eu
+here=$(dirname "$0")
+
+while read -r generator seed budget _; do
+  awk -v seed="$seed" -f "$here/../bench/$generator.awk" > job
+  echo "$generator $seed $budget $("$PROGRAM" job --budget "$budget" | cksum)"
+done < "$here/same_plans.txt" > printed
+
+diff "$here/same_plans.txt" printed
