@@ -4,6 +4,7 @@
 // There are too many patterns to list, so this is column generation: solve with the patterns that
 // are known, ask the knapsack for better ones at the resulting prices, and repeat. The work is done
 // a little at a time, so that a round can end at any point.
+import ./assortment { Assortment }
 import ./draft { Draft }
 import ./knapsack { Knapsack }
 import ./problem { Part, Pattern, Problem }
@@ -41,6 +42,7 @@ pub type Relaxation {
   pub readonly valuation: Valuation? = none,
   pub readonly is_solved: Bool = false,
 
+  goods: Assortment,
   program: Simplex,
   item_rows: List<Int?>,
   kind_rows: List<Int?>,
@@ -91,7 +93,8 @@ pub fn Relaxation.new(
   for (cost, entries) in columns { program.add_column(cost, entries) }
 
   pivots_left = max_pivots_per_row * targets.size
-  var relaxation = Relaxation { draft, bans, program, item_rows, kind_rows, pivots_left }
+  goods = valuation.assortment_for(problem, draft)
+  var relaxation = Relaxation { draft, bans, goods, program, item_rows, kind_rows, pivots_left }
   for hint in hints {
     pattern = relaxation.trimmed(hint)
     if relaxation.allows(pattern) { relaxation.add(problem, pattern) }
@@ -123,8 +126,8 @@ pub fn Relaxation.advance(
   }
 
   @has_new_prices = false
-  prices = @item_rows.map(place => if place is some(row) { @program.prices[row] } else { 0.0 })
-  appraisal = valuation.appraise(problem, @draft, @bans, prices, effort, edit sack)
+  prices = @program.prices[..@goods.goods.size]
+  appraisal = valuation.appraise(problem, @draft, @bans, prices, effort, edit @goods, edit sack)
   work += appraisal.work
   @bound = max(@bound, appraisal.valuation.bound(problem, @draft, cutoff, effort, edit work))
   @valuation = appraisal.valuation

@@ -1,7 +1,8 @@
 // Values for the pieces, and the lower bound that follows from them. shopping.stet says why it
 // holds.
+import ./assortment { Assortment, Need }
 import ./draft { Draft }
-import ./knapsack { Good, Knapsack }
+import ./knapsack { Knapsack }
 import ./problem { Part, Pattern, Problem }
 import ./shopping { Offer }
 
@@ -32,36 +33,48 @@ pub fn Valuation.by_length(problem: Problem) -> Valuation {
 // `best` has the most valuable allowed pattern of each kind that has one.
 pub data Appraisal { valuation: Valuation, best: List<Pattern>, work: Int }
 
-// Values the items in proportion to `prices`, which may be anything, and leaves their table in
-// `sack`.
+// The pieces that a draft still needs, for the longest bar that it may use.
+pub fn assortment_for(problem: Problem, draft: Draft) -> Assortment {
+  var longest = problem.items[0].size
+  for kind, supply in draft.supplies {
+    if supply.total() > 0 { longest = max(longest, problem.kinds[kind].room) }
+  }
+
+  var needs = List<Need>()
+  needs.reserve(draft.needed.size)
+  for item, limit in draft.needed {
+    if limit > 0 {
+      needs.push(Need { item, size: problem.items[item].size, limit })
+    }
+  }
+
+  Assortment.new(needs, longest)
+}
+
+// Values the goods in proportion to `prices`, which has one for each and may be anything.
 pub fn appraise(
   problem: Problem,
   draft: Draft,
   bans: [Frozen<Pattern>],
   prices: [F64],
   effort: Effort,
+  edit goods: Assortment,
   edit sack: Knapsack,
 ) -> Appraisal {
-  var longest = problem.items[0].size
-  for kind, supply in draft.supplies {
-    if supply.total() > 0 { longest = max(longest, problem.kinds[kind].room) }
-  }
+  set_values(edit goods, prices)
+  var values = List.filled(problem.items.size, 0)
+  for good in goods.goods { values[good.item] = good.value }
 
-  values = whole_values(problem, prices, longest)
-  var goods = List<Good>()
-  for item, limit in draft.needed {
-    if limit == 0 { continue }
-    goods.push(Good { item, size: problem.items[item].size, limit, value: values[item] })
-  }
-
-  var work = sack.load(goods, longest)
+  sack.load(goods)
+  var work = goods.cells_to_fill()
   var holds = List.filled(problem.kinds.size, 0), best = List<Pattern>()
   for kind, supply in draft.supplies {
     if supply.total() == 0 { continue }
-    outcome = sack.best(problem.kinds[kind].room, banned_on(kind, bans), effort.filling_visits)
+    room = problem.kinds[kind].room
+    outcome = sack.best(goods, room, banned_on(kind, bans), effort.filling_visits)
     holds[kind] = outcome.ceiling
-    if outcome.best is some(filling) { best.push(Pattern { kind, parts: filling.parts }) }
     work += (outcome.visits + 10) * work_per_filling_visit
+    if take outcome.best is some(filling) { best.push(Pattern { kind, parts: take filling.parts }) }
   }
 
   Appraisal { valuation: Valuation { values, holds }, best, work }
@@ -72,16 +85,12 @@ pub fn banned_on(kind: Int, bans: [Frozen<Pattern>]) -> List<[Part]> {
 }
 
 // Scales the prices up as far as the knapsack's cells allow, and rounds them down.
-fn whole_values(problem: Problem, prices: [F64], room: Int) -> List<Int> {
+fn set_values(edit goods: Assortment, prices: [F64]) {
   var steepest = F64.epsilon()
-  for item, price in prices {
-    steepest = max(steepest, price / F64(problem.items[item].size))
-  }
+  for row, good in goods.goods { steepest = max(steepest, prices[row] / F64(good.size)) }
 
-  scale = F64(knapsack.max_value) / F64(room) / steepest
-  List.filled_by(prices.size, item => {
-    (prices[item] * scale).to_int_clamped(0, problem.items[item].size * knapsack.max_value / room)
-  })
+  scale = F64(assortment.max_value) / F64(goods.room) / steepest
+  goods.set_values((row, top_value) => (prices[row] * scale).to_int_clamped(0, top_value))
 }
 
 // Returns the least that finishing the draft can cost in all, or `cutoff` if that's less.

@@ -8,7 +8,8 @@ const no_cutoff = 1 << 60
 fn bound_at(problem: Problem, bans: [Frozen<Pattern>], prices: [F64], effort: Effort) -> Int {
   var sack = Knapsack.new(), work = 0
   start = Draft.new(problem)
-  appraisal = appraise(problem, start, bans, prices, effort, edit sack)
+  var goods = assortment_for(problem, start)
+  appraisal = appraise(problem, start, bans, prices, effort, edit goods, edit sack)
   appraisal.valuation.bound(problem, start, no_cutoff, effort, edit work)
 }
 
