@@ -32,7 +32,10 @@ pub data Filling { parts: List<Part>, value: Int }
 
 pub type Assortment {
   pub readonly goods: List<Good>,
-  pub readonly room: Int,  // of the longest bar
+
+  // The room on each bar that's to be filled, and the most that a table has to cover.
+  pub readonly rooms: List<Int>,
+  pub readonly room: Int,
 
   // A table has a column for each grain of room. It's exact if every size is whole grains.
   pub readonly grain: Int,
@@ -43,8 +46,8 @@ pub type Assortment {
 }
 
 // The needs go from longest to shortest.
-pub fn Assortment.new(needs: [Need], room: Int) -> Assortment {
-  require needs.is_sorted_by(need => -need.size)
+pub fn Assortment.new(needs: [Need], take rooms: List<Int>, room: Int) -> Assortment {
+  require needs.is_sorted_by(need => -need.size), rooms.all(one => one <= room)
 
   var exact_grain = 0
   for need in needs {
@@ -59,7 +62,7 @@ pub fn Assortment.new(needs: [Need], room: Int) -> Assortment {
 
   // A coarse table's answers aren't the first best, so no other table can stand in for it.
   grid = if is_exact { Grid.of(goods, room) } else { none }
-  Assortment { goods, room, grain, columns: room / grain + 1, is_exact, grid }
+  Assortment { goods, rooms, room, grain, columns: room / grain + 1, is_exact, grid }
 }
 
 fn good_for(need: Need, room: Int, grain: Int) -> Good {

@@ -16,9 +16,11 @@ pub inline fn place_of(column: Int) -> Int { column + block_size }
 pub inline fn block_of(column: Int) -> Int { place_of(column) / block_size }
 
 // Makes the row for no goods at all.
-pub fn clear(edit row: [i32]) {
-  row[..block_size].fill(-max_value)
-  row[block_size..].fill(0)
+pub inline fn clear(edit row: [i32]) {
+  for block in 0..row.size / block_size {
+    cell: i32 = if block == 0 { -max_value } else { 0 }
+    for k in 0..16 { row[block * block_size + k] = cell }
+  }
 }
 
 pub inline fn block_at(row: [i32], at: Int) -> [i32; 16] {

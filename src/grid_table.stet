@@ -13,6 +13,9 @@ import ./problem { Part }
 // If a bar's kerfs could add up to more steps than this, the ceilings would be too loose to help.
 const max_drift = 2
 
+// With more steps than this, the table is too large for the processor's cache.
+const max_steps = 1500
+
 // A search that needs more tries than this is slower than a full table.
 const max_tries = 20_000
 
@@ -28,7 +31,7 @@ pub fn Grid.of(goods: [Good], room: Int) -> Grid? {
   if step > shortest { return none }
 
   offset = shortest % step
-  if offset * (room / shortest) > max_drift * step { return none }
+  if room / step > max_steps or offset * (room / shortest) > max_drift * step { return none }
   Grid { step, offset, shortest }
 }
 

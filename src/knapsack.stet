@@ -4,6 +4,7 @@
 // One table answers for every length of bar. A depth-first search, pruned by that table, takes over
 // when the table's own answer is banned, or when the table had to be coarse to fit in memory.
 import ./assortment { Assortment, Filling, Good }
+import ./choice_table { ChoiceTable }
 import ./full_table { FullTable }
 import ./grid_table { GridTable }
 import ./problem { Part }
@@ -15,6 +16,7 @@ pub data Outcome { best: Filling?, ceiling: Int, visits: Int }
 // The full table is only filled if a smaller one can't answer.
 pub type Knapsack {
   grid: GridTable = GridTable.new(),
+  choices: ChoiceTable = ChoiceTable.new(),
   full: FullTable = FullTable.new(),
   is_full_loaded: Bool = false,
 }
@@ -24,22 +26,34 @@ pub fn Knapsack.new() -> Knapsack { Knapsack {} }
 // Gets ready to answer for these goods, at their present values.
 pub fn Knapsack.load(edit self, assortment: Assortment) {
   @is_full_loaded = false
-  if assortment.grid is some(grid) { @grid.load(assortment.goods, grid, assortment.room) }
+  if assortment.grid is some(grid) {
+    @grid.load(assortment.goods, grid, assortment.room)
+  } else if assortment.is_exact {
+    @choices.load(assortment)
+  }
 }
 
-// Finds the most valuable allowed filling. The assortment is the one that was loaded.
+// Finds the most valuable allowed filling of rooms[bar], in the assortment that was loaded.
 pub fn Knapsack.best(
   edit self,
   assortment: Assortment,
-  room: Int,
+  bar: Int,
   banned: [[Part]],
   max_visits: Int,
 ) -> Outcome {
-  goods = assortment.goods
+  (goods, room) = (assortment.goods, assortment.rooms[bar])
+  if (goods.last()?.size else room + 1) > room {
+    return Outcome { best: none, ceiling: 0, visits: 0 }
+  }
+
   if assortment.grid is not none {
     if (best_by_grid(@grid, goods, room, banned, max_visits) catch _ { none }) is some(outcome) {
       return outcome
     }
+  } else if assortment.is_exact {
+    guess = @choices.first_best(bar)
+    ceiling = guess.value
+    if is_allowed(guess.parts, banned) { return Outcome { best: guess, ceiling, visits: 0 } }
   }
 
   if not @is_full_loaded { @full.load(assortment) }

@@ -51,9 +51,9 @@ fn longest_first(goods: [plain.Good]) -> List<plain.Good> {
   sorted
 }
 
-fn load(edit sack: Knapsack, goods: [plain.Good], room: Int) -> Assortment {
+fn load(edit sack: Knapsack, goods: [plain.Good], rooms: [Int]) -> Assortment {
   needs = goods.map(good => Need { item: good.item, size: good.size, limit: good.limit })
-  var loaded = Assortment.new(needs, room)
+  var loaded = Assortment.new(needs, rooms, rooms[0])
   loaded.set_values((row, _) => goods[row].value)
   sack.load(loaded)
   loaded
@@ -64,9 +64,9 @@ test "it finds the best allowed filling, as the plain version does" (seed: u64, 
   var rng = random.new(seed), sack = Knapsack.new()
   longest = if is_long { 33_000 * rng.between(1, 60) } else { 40 }
   goods = random_goods(edit rng, longest)
-  loaded = load(edit sack, goods, longest)
-
   room = rng.between(longest / 3, longest)
+  loaded = load(edit sack, goods, [longest, room])
+
   fillings = all_counts(goods, room).sorted_by(counts => -worth(goods, counts))
   bans = fillings.first_items(4).filter(_ => rng.chance(0.5))
   allowed = fillings.filter(counts => {
@@ -77,14 +77,14 @@ test "it finds the best allowed filling, as the plain version does" (seed: u64, 
 
   banned_parts = bans.map(ban => parts_of(ban))
   banned = banned_parts.map(parts => parts[..])
-  outcome = sack.best(loaded, room, banned, 1_000_000)
+  outcome = sack.best(loaded, 1, banned, 1_000_000)
   expect outcome.best?.value == most and outcome.ceiling == (most else 0)
   if outcome.best is some(best) {
     expect allowed.any(counts => parts_of(counts) == best.parts and worth(goods, counts) == most)
   }
 
   // A search that's cut short still gives a true ceiling.
-  expect sack.best(loaded, room, banned, rng.below(3)).ceiling >= (most else 0)
+  expect sack.best(loaded, 1, banned, rng.below(3)).ceiling >= (most else 0)
 }
 
 test "a piece that's worth nothing can make a banned filling into an allowed one" {
@@ -95,18 +95,18 @@ test "a piece that's worth nothing can make a banned filling into an allowed one
       plain.Good { item: 0, size: 6, limit: 1, value: 9 },
       plain.Good { item: 1, size: 3, limit: 1, value: 0 },
     ],
-    10,
+    [10],
   )
   alone = parts_of([1, 0])
-  expect sack.best(loaded, 10, [alone[..]], 100).best
+  expect sack.best(loaded, 0, [alone[..]], 100).best
     == Filling { parts: parts_of([1, 1]), value: 9 }
 }
 
 test "a table that's loaded again keeps nothing of the last one" {
   var sack = Knapsack.new()
-  _ = load(edit sack, [plain.Good { item: 0, size: 1, limit: 50, value: 99 }], 50)
-  loaded = load(edit sack, [plain.Good { item: 0, size: 3, limit: 2, value: 5 }], 10)
-  expect sack.best(loaded, 10, [], 0).ceiling == 10
+  _ = load(edit sack, [plain.Good { item: 0, size: 1, limit: 50, value: 99 }], [50])
+  loaded = load(edit sack, [plain.Good { item: 0, size: 3, limit: 2, value: 5 }], [10])
+  expect sack.best(loaded, 0, [], 0).ceiling == 10
 }
 
 // Sizes are on a grid, plus a kerf. Values that are nearly in proportion to them, or nearly all the
@@ -134,14 +134,13 @@ fn goods_on_grid(edit rng: random.Rng, room: Int, spacing: Int, kerf: Int) -> Li
 // Bans each answer in turn, so that the search has more and more to get round.
 fn expect_same_as_plain(edit sack: Knapsack, goods: [plain.Good], rooms: [Int], visits: Int) {
   var model = plain.Knapsack.new()
-  loaded = load(edit sack, goods, rooms[0])
+  loaded = load(edit sack, goods, rooms)
   expect loaded.cells_to_fill() == model.load(goods, rooms[0])
-  for room in rooms {
+  for bar, room in rooms {
     var bans = List<List<Part>>()
     for _ in 0..3 {
       banned = bans.map(parts => parts[..])
-      (found, expected) =
-        (sack.best(loaded, room, banned, visits), model.best(room, banned, visits))
+      (found, expected) = (sack.best(loaded, bar, banned, visits), model.best(room, banned, visits))
       expect (found.ceiling, found.visits) == (expected.ceiling, expected.visits)
       expect found.best?.value == expected.best?.value and found.best?.parts == expected.best?.parts
       bans.push((found.best else break).parts)
@@ -153,7 +152,7 @@ test "every table gives the plain one's fillings, cells and visits" (seed: u64) 
   var rng = random.new(seed), sack = Knapsack.new()
   for _ in 0..2 {
     (spacing, kerf) = (rng.between(1, 6).pow(rng.between(1, 2)), rng.below(5))
-    longest = rng.between(4, 70) * spacing + kerf
+    longest = rng.between(4, if rng.chance(0.1) { 2000 } else { 70 }) * spacing + kerf
     goods = goods_on_grid(edit rng, longest, spacing, kerf)
     rooms = [longest, rng.between(1, longest), longest - rng.below(4) * spacing]
     expect_same_as_plain(edit sack, goods, rooms, if rng.chance(0.2) { rng.below(9) } else { 300 })

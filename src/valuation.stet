@@ -33,13 +33,14 @@ pub fn Valuation.by_length(problem: Problem) -> Valuation {
 // `best` has the most valuable allowed pattern of each kind that has one.
 pub data Appraisal { valuation: Valuation, best: List<Pattern>, work: Int }
 
-// The pieces that a draft still needs, for the longest bar that it may use.
+// The pieces that a draft still needs, and a bar of each kind that it may use.
 pub fn assortment_for(problem: Problem, draft: Draft) -> Assortment {
-  var longest = problem.items[0].size
+  var rooms = List<Int>()
   for kind, supply in draft.supplies {
-    if supply.total() > 0 { longest = max(longest, problem.kinds[kind].room) }
+    if supply.total() > 0 { rooms.push(problem.kinds[kind].room) }
   }
 
+  longest = max(rooms.max() else 0, problem.items[0].size)
   var needs = List<Need>()
   needs.reserve(draft.needed.size)
   for item, limit in draft.needed {
@@ -48,7 +49,7 @@ pub fn assortment_for(problem: Problem, draft: Draft) -> Assortment {
     }
   }
 
-  Assortment.new(needs, longest)
+  Assortment.new(needs, rooms, longest)
 }
 
 // Values the goods in proportion to `prices`, which has one for each and may be anything.
@@ -67,11 +68,11 @@ pub fn appraise(
 
   sack.load(goods)
   var work = goods.cells_to_fill()
-  var holds = List.filled(problem.kinds.size, 0), best = List<Pattern>()
+  var holds = List.filled(problem.kinds.size, 0), best = List<Pattern>(), bar = 0
   for kind, supply in draft.supplies {
     if supply.total() == 0 { continue }
-    room = problem.kinds[kind].room
-    outcome = sack.best(goods, room, banned_on(kind, bans), effort.filling_visits)
+    outcome = sack.best(goods, bar, banned_on(kind, bans), effort.filling_visits)
+    bar += 1
     holds[kind] = outcome.ceiling
     work += (outcome.visits + 10) * work_per_filling_visit
     if take outcome.best is some(filling) { best.push(Pattern { kind, parts: take filling.parts }) }
