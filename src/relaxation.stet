@@ -5,10 +5,11 @@
 // are known, ask the knapsack for better ones at the resulting prices, and repeat. The work is done
 // a little at a time, so that a round can end at any point.
 import ./assortment { Assortment }
+import ./columns { Entry }
 import ./draft { Draft }
 import ./knapsack { Knapsack }
 import ./problem { Part, Pattern, Problem }
-import ./simplex { Entry, Simplex }
+import ./simplex { Simplex }
 import ./valuation { Effort, Valuation }
 
 // Costs are relative to the dearest bar. Leaving a piece uncut is the solution to start from.
@@ -73,8 +74,9 @@ pub fn Relaxation.new(
     if count == 0 { continue }
     targets.push(F64(count))
     slack_costs.push(uncut_cost)
-    columns.push((0.0, [Entry { row, amount: -1.0 }]))  // Cutting spare pieces is free.
   }
+
+  items = targets.size  // Cutting spare pieces is free.
 
   dearest = max(problem.kinds.map(kind => kind.price).max() else 0, 1)
   for kind, supply in draft.supplies {
@@ -89,7 +91,7 @@ pub fn Relaxation.new(
   }
 
   slack_costs.grow_to(targets.size, 0.0)
-  var program = Simplex.new(targets, slack_costs)
+  var program = Simplex.new(targets, slack_costs, items)
   for (cost, entries) in columns { program.add_column(cost, entries) }
 
   pivots_left = max_pivots_per_row * targets.size
@@ -100,7 +102,7 @@ pub fn Relaxation.new(
     if relaxation.allows(pattern) { relaxation.add(problem, pattern) }
   }
 
-  work += relaxation.program.size() + (hints.size + columns.size) * work_per_pattern
+  work += relaxation.program.size() + (hints.size + items + columns.size) * work_per_pattern
   relaxation
 }
 
