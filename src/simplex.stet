@@ -4,6 +4,7 @@
 // This is the revised simplex method, with the basis's inverse kept whole. It's in floating point,
 // so its answers only steer the search, and no verdict depends on their being right. But they do
 // decide which plan is found, so every sum here keeps the order of plain_simplex.tests.
+import masks
 import cpu/simd512
 import ./columns { Choice, Columns, Entry, Leaders }
 
@@ -15,9 +16,6 @@ const least_pivot = 1e-7
 
 // Rows are worked on in blocks of eight, and the last block is filled out with rows of zeros.
 type Block = [F64; 8]
-
-// A column of the inverse that a pivot changes, and the multiple of the direction that it gains.
-data Change { column: Size, factor: F64 }
 
 pub type Simplex {
   rows: Size,
@@ -36,7 +34,8 @@ pub type Simplex {
   // Scratch space.
   direction: List<Block>,
   moving: List<Size>,  // the blocks where the direction isn't all zeros
-  changes: List<Change>,
+  factors: List<F64>,
+  changed: List<u32>,
   is_sweeping_up: Bool = true,
 
   // For each row, a column that's in use, and how much of it.
@@ -71,7 +70,8 @@ pub fn Simplex.new(targets: [F64], slack_costs: [F64], spare_rows: Size) -> Simp
     inverse,
     direction: List.filled(blocks, [0.0; 8]),
     moving: List.filled(blocks, 0),
-    changes: List.filled(rows, Change { column: 0, factor: 0.0 }),
+    factors: List.filled(blocks * 8, 0.0),
+    changed: List.filled(rows, u32(0)),
     basis: List.filled_by(rows, row => row),
     amounts: padded(targets, blocks, 0.0),
     prices: padded(slack_costs, blocks, 0.0),
@@ -168,13 +168,8 @@ simd fn Simplex.find_direction(edit self) -> Size {
 
   var moving: Size = 0
   for index, block in direction {
-    var is_moving: u8 = 0
-    for k in 0..8 {
-      is_moving |= if block[k] != 0.0 { u8(1) << k } else { 0 }
-    }
-
     @moving[moving] = index
-    moving += Int(is_moving != 0)
+    moving += Int(nonzero_lanes(k => block[k]) != 0)
   }
 
   @direction = direction
@@ -223,35 +218,115 @@ simd fn Simplex.pivot(edit self, leaving: Size, moving: Size) {
   @amounts[leaving] = amount
   @basis[leaving] = @next.number
 
-  var count: Size = 0
-  for column, block in @inverse.chunk(home, rows) {
-    @changes[count] = Change { column, factor: block[lane] }
-    count += Int(block[lane] != 0.0)
-  }
-
-  edit changes = @changes[..count]
-  for edit change in changes {
-    factor = change.factor / rate
-    @prices[change.column] -= @next.saving * factor
-    change.factor = -factor
-  }
+  count = find_changes(@inverse.chunk(home, rows), lane, rate, edit @factors, edit @changed)
+  add_all_scaled(edit @prices, @factors, -@next.saving)
 
   // The inverse is a little too large for the fastest cache, so each sweep starts where the last
   // one ended.
-  for i in 0..moving {
-    index = @moving[if @is_sweeping_up { i } else { moving - 1 - i }]
-    update_strip(edit @inverse.chunk(index, rows), changes, @direction[index])
+  changed = @changed[..count]
+  for i in 0..moving / 2 {
+    pair = if @is_sweeping_up { i } else { moving / 2 - 1 - i }
+    (low, high) = (@moving[2 * pair], @moving[2 * pair + 1])
+    middle = high * rows
+    update_strips(
+      edit @inverse[..middle][low * rows..][..rows],
+      edit @inverse[middle..][..rows],
+      @direction[low],
+      @direction[high],
+      changed,
+      @factors[..rows],
+    )
+  }
+
+  if moving % 2 == 1 {
+    last = @moving[moving - 1]
+    update_strip(edit @inverse.chunk(last, rows), @direction[last], changed, @factors[..rows])
   }
 
   @is_sweeping_up = not @is_sweeping_up
   edit strip = @inverse.chunk(home, rows)
-  for change in changes { strip[change.column][lane] = -change.factor }
+  for column in changed { strip[column][lane] = @factors[column] }
 }
 
-inline fn update_strip(edit strip: [Block], changes: [Change], direction: Block) {
-  var rates = [0.0; 8]
-  for k in 0..8 { rates[k] = direction[k] }
-  for change in changes { add_scaled(edit strip[change.column], rates, change.factor) }
+// Divides one row of the inverse by the rate, to make `factors`. Lists the columns where that row
+// isn't 0, which are the only ones that change, and returns how many there are.
+inline fn find_changes(
+  strip: [Block],
+  lane: Int,
+  rate: F64,
+  edit factors: [F64],
+  edit changed: [u32],
+) -> Size {
+  require 0 <= lane < 8, strip.size <= factors.size
+
+  for column, block in strip { factors[column] = block[lane] }
+
+  var count: Size = 0
+  for start in 0..factors.size by 64 {
+    var found: u64 = 0
+    for at in start..min(start + 64, factors.size) by 8 {
+      edit block = factors[at..][..8]
+      found |= u64(nonzero_lanes(k => block[k])) << (at - start)
+      for k in 0..8 { block[k] /= rate }
+    }
+
+    while found != 0 {
+      changed[count] = u32(start + found.trailing_zeros())
+      count += 1
+      found = masks.clear_first_set_bit(found)
+    }
+  }
+
+  count
+}
+
+inline fn nonzero_lanes(number: fn(Int) -> F64) -> u8 {
+  var lanes: u8 = 0
+  for k in 0..8 {
+    lanes |= if number(k) != 0.0 { u8(1) << k } else { 0 }
+  }
+
+  lanes
+}
+
+inline fn update_strip(edit strip: [Block], rates: Block, changed: [u32], factors: [F64]) {
+  require factors.size == strip.size
+
+  falls = negated(rates)
+  for column in changed { add_scaled(edit strip[column], falls, factors[column]) }
+}
+
+// Two at a time share the work of reading the changes.
+inline fn update_strips(
+  edit low: [Block],
+  edit high: [Block],
+  low_rates: Block,
+  high_rates: Block,
+  changed: [u32],
+  factors: [F64],
+) {
+  require factors.size == low.size, factors.size == high.size
+
+  (low_falls, high_falls) = (negated(low_rates), negated(high_rates))
+  for column in changed {
+    factor = factors[column]
+    add_scaled(edit low[column], low_falls, factor)
+    add_scaled(edit high[column], high_falls, factor)
+  }
+}
+
+inline fn negated(block: Block) -> Block {
+  var opposite = [0.0; 8]
+  for k in 0..8 { opposite[k] = -block[k] }
+  opposite
+}
+
+inline fn add_all_scaled(edit sums: [F64], terms: [F64], factor: F64) {
+  require sums.size == terms.size
+
+  for block in 0..sums.size / 8 {
+    for k in 0..8 { sums[block * 8 + k] += terms[block * 8 + k] * factor }
+  }
 }
 
 inline fn add_scaled(edit sums: Block, terms: Block, factor: F64) {
