@@ -34,3 +34,32 @@ pub fn small_job(seed: u64, most_pieces: Int = 11) -> Job {
 
   Job { kerf: rng.between(0, 2), stock, pieces }
 }
+
+// A job of one diameter that often takes many branches, since its bars cost nearly the same a metre
+// and most of its pieces are too long to share a bar with many others.
+pub fn branchy_job(edit rng: random.Rng) -> Job {
+  var stock = List<Stock>(), pieces = List<Piece>()
+  for _ in 0..rng.between(2, 6) {
+    length = rng.between(60, 120)
+    stock.push(Stock {
+      diameter: 10,
+      length,
+      source: :shop(Money.units(length * 10 + rng.below(9))),
+    })
+  }
+
+  if rng.chance(0.5) {
+    stock.push(Stock { diameter: 10, length: 50, source: :offcuts(2) })
+  }
+
+  for _ in 0..rng.between(3, 9) {
+    pieces.push(Piece {
+      diameter: 10,
+      length: rng.between(9, 58),
+      count: rng.between(1, 5),
+      name: "",
+    })
+  }
+
+  Job { kerf: 1, stock, pieces }
+}

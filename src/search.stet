@@ -4,28 +4,19 @@
 // what the lanes found, in order, tells each the cost to beat, and deals out the most promising
 // branches again. The lanes never depend on the number of threads, which only decides how many of
 // them run at once. So the same budget always gives the same result.
-import ./branch { Branch, is_more_promising }
-import ./draft { Solution }
+//
+// While the budget can't run out, problems needn't wait for each other at the end of a round.
+// stretch.stet runs those rounds, to the same result.
 import ./lane { Lane }
 import ./problem { Problem }
+import ./stretch
+import ./tree { Finding, Tree }
 import ./valuation { Effort }
 
-const max_lanes = 16
-const steps_per_round = 50
-
-// The first dive often finds a cheapest plan, and more lanes would only use up the budget. So a
-// problem starts with one lane, and earns others as its dives come to nothing.
-const dives_per_lane = 4
-
-// A lane is dealt spare branches, so that it doesn't sit idle if the first few come to nothing.
-const branches_per_lane = 8
+pub const max_lanes = 16
+pub const steps_per_round = 50
 
 pub type Threads = Int where it >= 1
-
-pub type Finding =
-  | solved(Solution, bound: Int)  // No solution costs less than the bound.
-  | impossible
-  | unknown
 
 // There's a finding for each problem.
 pub data Outcome { findings: List<Finding>, steps: Int }
@@ -39,11 +30,17 @@ pub fn search(
   budget: Size,
   threads: Threads?,
   effort: Effort = Effort {},
-) -> Outcome uses nothing {
-  claim 0 <= result.steps <= budget
+) -> Outcome {
+  tested claim 0 <= result.steps <= budget
 
   var trees = problems.map(problem => Tree.new(problem)), steps = 0
   while steps < budget {
+    safe_rounds = (budget - steps) / (max_lanes * steps_per_round)
+    if safe_rounds > 0 and 1 <= trees.count(tree => not tree.is_finished()) <= max_lanes {
+      steps += stretch.run(problems, edit trees, safe_rounds, threads else max_lanes, effort)
+      continue
+    }
+
     var turns = deal(edit trees)
     if turns.is_empty() { break }
 
@@ -117,78 +114,4 @@ fn deal(edit trees: List<Tree>) -> List<Turn> {
   }
 
   turns
-}
-
-// The search of one problem, between rounds.
-type Tree {
-  best: Solution?,
-
-  // The best solution's cost, or until there is one, more than any could cost.
-  cutoff: Int,
-  waiting: Heap<Branch> = Heap(),
-  dives: Int = 0,
-
-  // Each of these is partway through a branch.
-  lanes: List<Lane> = [],
-
-  // The lowest bound of the lanes that have been let go.
-  retired_bound: Int = Int.max_value(),
-}
-
-fn Tree.new(problem: Problem) -> Tree {
-  root = Branch.root(problem)
-  best = root.draft.finish_greedily(problem)
-  var tree = Tree { best, cutoff: best?.cost else problem.cost_ceiling() }
-  tree.waiting.push(root, is_more_promising)
-  tree
-}
-
-fn Tree.has_branches(self) -> Bool { @waiting.peek() is some(first) and first.bound < @cutoff }
-
-fn Tree.is_finished(self) -> Bool { @lanes.is_empty() and not @has_branches() }
-
-// Hands out up to `most` lanes, with the best waiting branches dealt among them. New lanes are
-// dealt to first, since the others have work already.
-fn Tree.deal(edit self, most: Int) -> List<Lane> {
-  count = min(most, 1 + @dives / dives_per_lane)
-  var lanes = List.filled_by(max(count - @lanes.size, 0), _ => Lane.new(@cutoff))
-  lanes.append(replace(edit @lanes, []))
-  for _ in 0..branches_per_lane {
-    for edit lane in lanes {
-      if @waiting.pop(is_more_promising) is some(next) { lane.give(next) }
-    }
-  }
-
-  lanes.retain(lane => not lane.is_idle())
-  lanes
-}
-
-fn Tree.gather(edit self, take lane: Lane) {
-  if lane.found is some(found) and found.cost < @cutoff {
-    @cutoff = found.cost
-    @best = found
-  }
-
-  @dives += lane.take_dives()
-  for one in take lane.take_waiting() { @waiting.push(one, is_more_promising) }
-  @lanes.push(lane)
-}
-
-// Tells every lane the cost to beat, and lets go of those that then have nothing to do.
-fn Tree.share_cutoff(edit self) {
-  for edit lane in @lanes {
-    lane.lower_cutoff(@cutoff)
-    if lane.is_idle() { @retired_bound = min(@retired_bound, lane.bound()) }
-  }
-
-  @lanes.retain(lane => not lane.is_idle())
-}
-
-fn Tree.finding(self) -> Finding {
-  var bound = min(min(@cutoff, @retired_bound), @waiting.peek()?.bound else @cutoff)
-  for lane in @lanes { bound = min(bound, lane.bound()) }
-  match @best {
-    some(solution) => :solved(solution, bound)
-    none => if bound == @cutoff { :impossible } else { :unknown }
-  }
 }

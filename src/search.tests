@@ -1,5 +1,7 @@
+import random
 import ./model
-import ./samples { small_job }
+import ./plain_rounds
+import ./samples { branchy_job, small_job }
 
 // Steps this short spread even a small job over many rounds and lanes.
 const short_steps = Effort { work_per_step: 400 }
@@ -53,4 +55,20 @@ test "more problems than lanes are all finished" {
   expect search(problems, 100_000_000, none, short_steps).findings.all(finding => {
     finding is :impossible or (finding is :solved(best, bound) and best.cost == bound)
   })
+}
+
+test "running ahead changes nothing, wherever the budget ends" (seed: u64) {
+  var rng = random.new(seed)
+  count = if rng.chance(0.1) { max_lanes + 2 } else { rng.between(1, 5) }
+  problems = List.filled_by(count, _ => problem.split(branchy_job(edit rng))[0])
+  (budget, effort) = (rng.below(5000), Effort { work_per_step: rng.between(500, 6000) })
+
+  var trees = problems.map(one => Tree.new(one)), steps = 0, goes_on = true
+  while goes_on and steps < budget {
+    (taken, is_full) = plain_rounds.round(problems, edit trees, budget - steps, effort)
+    (steps, goes_on) = (steps + taken, is_full)
+  }
+
+  expect search(problems, budget, none, effort)
+    == Outcome { findings: trees.map(tree => tree.finding()), steps }
 }
