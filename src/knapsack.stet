@@ -51,7 +51,7 @@ pub fn Knapsack.best(
       return outcome
     }
   } else if assortment.is_exact {
-    guess = @choices.first_best(bar)
+    guess = @choices.first_best(goods, bar)
     ceiling = guess.value
     if is_allowed(guess.parts, banned) { return Outcome { best: guess, ceiling, visits: 0 } }
   }
