@@ -24,10 +24,9 @@ pub fn least_cost(offers: [Offer], wanted: Int, cutoff: Int, max_visits: Int) ->
     visits_left: max_visits,
   }
 
-  rough = hunt.rough_cost(0, wanted)
-  is_finished = rough >= cutoff or hunt.extend(0, wanted, 0)
+  is_finished = not hunt.is_roughly_under(0, wanted, cutoff) or hunt.extend(0, wanted, 0)
   Bound {
-    cost: if is_finished { hunt.best_cost } else { Int(rough) },
+    cost: if is_finished { hunt.best_cost } else { Int(hunt.rough_cost(wanted)) },
     visits: max_visits - hunt.visits_left,
   }
 }
@@ -37,10 +36,10 @@ fn is_better_value(a: Offer, b: Offer) -> Bool { i128(a.price) * b.holds < i128(
 // The offers are in order, best value first. Every list costs a multiple of `price_step`.
 type Hunt { offers: [Offer], price_step: Int, best_cost: Int, visits_left: Int }
 
-// The least that offers[from..] can cost, if the last bar may be bought in part.
-fn Hunt.rough_cost(self, from: Int, wanted: Int) -> i128 {
+// The least that the offers can cost, if the last bar may be bought in part.
+fn Hunt.rough_cost(self, wanted: Int) -> i128 {
   var cost: i128 = 0, left = wanted
-  for offer in @offers[from..] {
+  for offer in @offers {
     if left <= 0 { break }
     held = min(left, offer.limit * offer.holds)
     cost += divide_up(i128(held) * offer.price, offer.holds)
@@ -48,6 +47,26 @@ fn Hunt.rough_cost(self, from: Int, wanted: Int) -> i128 {
   }
 
   if left > 0 { Int.max_value() } else { divide_up(cost, @price_step) * @price_step }
+}
+
+// Whether the rough cost of offers[from..] is less than `sum`. This is the inner loop, so it
+// multiplies and doesn't divide.
+inline fn Hunt.is_roughly_under(self, from: Int, wanted: Int, sum: Int) -> Bool {
+  if sum <= 0 { return false }
+
+  var to_spend = if @price_step == 1 { sum - 1 } else { (sum - 1).round_down(@price_step) }
+  var left = wanted
+  for offer in @offers[from..] {
+    if left <= offer.limit * offer.holds {
+      return i128(left) * offer.price <= i128(to_spend) * offer.holds
+    }
+
+    left -= offer.limit * offer.holds
+    to_spend -= offer.limit * offer.price
+    if to_spend < 0 { return false }
+  }
+
+  left <= 0
 }
 
 fn divide_up(amount: i128, divisor: Int) -> i128 { (amount + divisor - 1) / divisor }
@@ -65,7 +84,7 @@ fn Hunt.extend(edit self, from: Int, wanted: Int, spent: Int) -> Bool {
     @visits_left -= 1
 
     (left, cost) = (wanted - count * offer.holds, spent + count * offer.price)
-    if @rough_cost(from + 1, left) + cost < @best_cost {
+    if @is_roughly_under(from + 1, left, @best_cost - cost) {
       if not @extend(from + 1, left, cost) { return false }
     } else if left > 0 {
       break  // Any fewer would only be made up for with bars of worse value.

@@ -1,4 +1,5 @@
 import random
+import ./plain_shopping as plain
 
 // The plain version tries every list.
 fn plain_cost(offers: [Offer], wanted: Int) -> Int? {
@@ -28,6 +29,12 @@ test "it finds the cheapest list, as the plain version does" (seed: u64) {
 
   // A search that's cut short still gives a true bound.
   expect least_cost(offers, wanted, cutoff, rng.below(4)).cost <= expected
+
+  visits = rng.below(30)
+  found = least_cost(offers, wanted, cutoff, visits)
+  same = offers.map(one => plain.Offer { price: one.price, holds: one.holds, limit: one.limit })
+  expect plain.least_cost(same, wanted, cutoff, visits)
+    == plain.Bound { cost: found.cost, visits: found.visits }
 }
 
 test "the largest prices, values and counts don't overflow" {
