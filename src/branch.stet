@@ -3,6 +3,7 @@
 // A branch divides first on how many bars of a kind are bought, and once those are whole numbers,
 // on how many bars are cut to some patterns. The relaxation only chooses the kind or the patterns.
 // Whichever it chooses, a cheapest plan is always in one of the branches.
+import ./batches { Batches }
 import ./draft { Draft, Solution }
 import ./problem { Batch, Pattern, Problem }
 import ./relaxation { Relaxation, Share }
@@ -26,7 +27,7 @@ pub data Branch {
   detours: Int = 0,
   depth: Int = 0,
 
-  hints: Frozen<List<Pattern>>,
+  hints: Frozen<Batches>,
 }
 
 // The branch that has every plan. Its bound comes from the total length of steel.
@@ -35,7 +36,7 @@ pub fn Branch.root(problem: Problem) -> Branch {
   var work = 0
   bound =
     Valuation.by_length(problem).bound(problem, draft, problem.cost_ceiling(), Effort {}, edit work)
-  Branch { draft, bound, hints: Frozen.of(List<Pattern>()) }
+  Branch { draft, bound, hints: Frozen.of(Batches.new()) }
 }
 
 pub fn is_more_promising(a: Branch, b: Branch) -> Bool {
@@ -64,16 +65,18 @@ pub fn Branch.divide(
   self,
   problem: Problem,
   solved: Relaxation,
+  shares: [Share],
   cutoff: Int,
   effort: Effort,
   edit work: Int,
 ) -> List<Branch>? {
-  shares = solved.shares()
+  var hints = Batches.new()
+  for share in shares { hints.push(share.pattern, 0) }
   child = Branch {
     ..self,
     bound: max(@bound, solved.bound),
     depth: @depth + 1,
-    hints: Frozen.of(shares.map(share => share.pattern)),
+    hints: Frozen.of(hints),
   }
 
   var children = if fractional_purchase(problem, @draft, shares) is some((kind, bars)) {
@@ -152,9 +155,8 @@ fn Branch.divide_on_batches(self, problem: Problem, batches: [Batch]) -> List<Br
 }
 
 // Cuts the whole bars of the relaxation's solution, and the rest greedily.
-pub fn round_off(problem: Problem, solved: Relaxation) -> Solution? {
-  var draft = solved.draft
-  for share in solved.shares() {
+pub fn round_off(problem: Problem, take draft: Draft, shares: [Share]) -> Solution? {
+  for share in shares {
     draft.cut(problem, share.pattern, whole_bars(share.bars, draft.most_bars(share.pattern)))
   }
 

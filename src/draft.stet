@@ -1,20 +1,22 @@
 // A plan in the making for one diameter: what's been cut, and what's left to cut it from.
-import ./problem { Batch, Part, Pattern, Problem }
+import ./batches { Batches }
+import ./problem { Part, Pattern, Problem }
 
 // The bars of one kind that a draft may still use. Those in hand are offcuts, or are paid for.
 pub data Supply { in_hand: Int, to_buy: Int }
 
-// `needed` has a count for each item, and `supplies` an entry for each kind. The batches are
-// shared, since drafts that branch from one another have most of them in common.
+// `needed` has a count for each item, and `supplies` an entry for each kind. `cut_cost` can be less
+// than was spent, since a bar that's paid for may not have been cut.
 pub data Draft {
   needed: List<Int>,
   supplies: List<Supply>,
-  spent: Int,
-  batches: List<Frozen<Batch>>,
+  spent: Int = 0,
+  cut_cost: Int = 0,
+  batches: Batches = Batches.new(),
 }
 
 // A way to cut all of a problem's pieces.
-pub data Solution { batches: List<Batch>, cost: Int }
+pub data Solution { batches: Batches, cost: Int }
 
 pub fn Supply.total(self) -> Int { @in_hand + @to_buy }
 
@@ -27,7 +29,7 @@ pub fn Draft.new(problem: Problem) -> Draft {
     Supply { in_hand: kind.on_hand, to_buy: if kind.is_on_sale() { most_bars } else { 0 } }
   })
 
-  Draft { needed, supplies, spent: 0, batches: [] }
+  Draft { needed, supplies }
 }
 
 pub fn Draft.is_complete(self) -> Bool { @needed.all(count => count == 0) }
@@ -55,7 +57,8 @@ pub fn Draft.cut(edit self, problem: Problem, pattern: Pattern, bars: Int) {
   @buy(problem, pattern.kind, max(bars - @supplies[pattern.kind].in_hand, 0))
   @supplies[pattern.kind].in_hand -= bars
   for part in pattern.parts { @needed[part.item] -= bars * part.count }
-  @batches.push(Frozen.of(Batch { pattern, bars }))
+  @cut_cost += bars * problem.kinds[pattern.kind].price
+  @batches.push(pattern, bars)
 }
 
 // Adds to the pattern whatever needed pieces still fit, longest first.
@@ -105,9 +108,7 @@ pub fn Draft.finish_greedily(self, problem: Problem) -> Solution? {
     draft.cut(problem, pattern, draft.most_bars(pattern))
   }
 
-  // This can be less than was spent, since a bar that's paid for may not have been cut.
-  cost = draft.batches.sum(batch => batch.bars * problem.kinds[batch.pattern.kind].price)
-  Solution { batches: draft.batches.map(batch => batch.value), cost }
+  Solution { batches: take draft.batches, cost: draft.cut_cost }
 }
 
 // Fills one bar, or returns none if no piece that's needed fits it.

@@ -26,6 +26,6 @@ test "a greedy solution is a valid plan, at the cost that it states" (seed: u64)
   job = small_job(seed)
   whole = problem.split(job)[0]
   solution = Draft.new(whole).finish_greedily(whole) else return
-  plan = Plan.checked(job, whole.layouts(job, solution.batches))
+  plan = Plan.checked(job, whole.layouts(job, solution.batches.list()))
   expect plan?.cost.units == solution.cost
 }

@@ -100,9 +100,11 @@ fn best_by_full(
 
 // A filling is allowed if it has a piece, and isn't all part of one banned filling.
 pub fn is_allowed(parts: [Part], banned: [[Part]]) -> Bool {
-  not parts.is_empty() and not banned.any(ban => {
-    parts.all(part => ban.any(other => other.item == part.item and other.count >= part.count))
-  })
+  not parts.is_empty() and not banned.any(ban => is_part_of(parts, ban))
+}
+
+pub fn is_part_of(parts: [Part], whole: [Part]) -> Bool {
+  parts.all(part => whole.any(other => other.item == part.item and other.count >= part.count))
 }
 
 type Hunt { best: Filling? = none, parts: List<Part> = [], visits_left: Int }

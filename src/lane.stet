@@ -108,8 +108,9 @@ fn Lane.finish(edit self, problem: Problem, visit: Visit, effort: Effort) {
   if bound >= @cutoff { return }
 
   @debt += work_per_branch
-  @offer(branch.round_off(problem, visit.relaxation))
-  match visit.branch.divide(problem, visit.relaxation, @cutoff, effort, edit @debt) {
+  shares = visit.relaxation.shares()
+  @offer(branch.round_off(problem, visit.relaxation.draft, shares))
+  match visit.branch.divide(problem, visit.relaxation, shares, @cutoff, effort, edit @debt) {
     some(children) => @dive(problem, children)
     none => @skipped_bound = min(@skipped_bound, bound)
   }

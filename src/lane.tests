@@ -17,7 +17,7 @@ test "a lane that runs to the end finds the model's cheapest plan" (seed: u64) {
   cheapest = model.cheapest(job)
   expect lane.is_idle() and lane.found?.cost == cheapest and lane.bound() == lane.cutoff
   if lane.found is some(solution) {
-    expect Plan.checked(job, whole.layouts(job, solution.batches))?.cost.units == cheapest
+    expect Plan.checked(job, whole.layouts(job, solution.batches.list()))?.cost.units == cheapest
   }
 }
 

@@ -29,7 +29,7 @@ pub fn find_plan(job: Job, budget: Size, threads: Threads?) -> Answer {
   var layouts = List<Layout>(), cents = 0
   for index, one in problems {
     :solved(solution, bound) = outcome.findings[index] else fail NoPlan.not_found(one.diameter)
-    layouts.append(one.layouts(job, solution.batches))
+    layouts.append(one.layouts(job, solution.batches.list()))
     cents += bound
   }
 

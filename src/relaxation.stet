@@ -5,6 +5,7 @@
 // are known, ask the knapsack for better ones at the resulting prices, and repeat. The work is done
 // a little at a time, so that a round can end at any point.
 import ./assortment { Assortment }
+import ./batches { Batches }
 import ./columns { Entry }
 import ./draft { Draft }
 import ./knapsack { Knapsack }
@@ -47,7 +48,8 @@ pub type Relaxation {
   program: Simplex,
   item_rows: List<Int?>,
   kind_rows: List<Int?>,
-  patterns: List<Pattern> = [],  // for the program's last columns
+  first_pattern: Int,         // The program's columns from here on are patterns.
+  entries: List<Entry> = [],  // scratch space
   pivots_left: Int,
   has_new_prices: Bool = true,
 }
@@ -62,7 +64,7 @@ pub fn Relaxation.new(
   problem: Problem,
   take draft: Draft,
   take bans: List<Frozen<Pattern>>,
-  hints: [Pattern],
+  hints: Batches,
   edit work: Int,
 ) -> Relaxation {
   var targets = List<F64>(), slack_costs = List<F64>()
@@ -94,15 +96,23 @@ pub fn Relaxation.new(
   var program = Simplex.new(targets, slack_costs, items)
   for (cost, entries) in columns { program.add_column(cost, entries) }
 
+  first_pattern = program.column_count()
   pivots_left = max_pivots_per_row * targets.size
   goods = valuation.assortment_for(problem, draft)
-  var relaxation = Relaxation { draft, bans, goods, program, item_rows, kind_rows, pivots_left }
-  for hint in hints {
-    pattern = relaxation.trimmed(hint)
-    if relaxation.allows(pattern) { relaxation.add(problem, pattern) }
+  var relaxation = Relaxation {
+    draft,
+    bans,
+    goods,
+    program,
+    item_rows,
+    kind_rows,
+    first_pattern,
+    pivots_left,
   }
 
-  work += relaxation.program.size() + (hints.size + items + columns.size) * work_per_pattern
+  relaxation.add_hints(problem, hints)
+
+  work += relaxation.program.size() + (hints.count + items + columns.size) * work_per_pattern
   relaxation
 }
 
@@ -139,44 +149,58 @@ pub fn Relaxation.advance(
 
 // The patterns of the solution. Some may have a share of 0.
 pub fn Relaxation.shares(self) -> List<Share> {
-  first = @program.column_count() - @patterns.size
   var shares = List<Share>()
+  shares.reserve(@program.basis.size)
   for row, column in @program.basis {
-    if column < first { continue }
-    shares.push(Share { pattern: @patterns[column - first], bars: @program.amounts[row] })
+    if column < @first_pattern { continue }
+    shares.push(Share { pattern: @pattern_of(column), bars: @program.amounts[row] })
   }
 
   shares
 }
 
 // Some allowed pattern, if one is known.
-pub fn Relaxation.any_pattern(self) -> Pattern? { @patterns.last() }
+pub fn Relaxation.any_pattern(self) -> Pattern? {
+  if @has_patterns() { @pattern_of(@program.column_count() - 1) } else { none }
+}
 
-fn Relaxation.trimmed(self, pattern: Pattern) -> Pattern {
-  parts = pattern.parts.filter_map(part => {
-    count = min(part.count, @draft.needed[part.item])
-    if count > 0 { Part { item: part.item, count } } else { none }
+fn Relaxation.has_patterns(self) -> Bool { @program.column_count() > @first_pattern }
+
+// Adds those that are allowed, once they're trimmed to what's needed.
+fn Relaxation.add_hints(edit self, problem: Problem, hints: Batches) {
+  var trimmed = Pattern { kind: 0, parts: [] }
+  hints.each(hint => {
+    trimmed.kind = hint.pattern.kind
+    trimmed.parts.clear()
+    for part in hint.pattern.parts {
+      count = min(part.count, @draft.needed[part.item])
+      if count > 0 { trimmed.parts.push(Part { item: part.item, count }) }
+    }
+
+    if @allows(trimmed) {
+      @set_entries(trimmed)
+      @program.add_column(cost_of(problem, trimmed), @entries)
+    }
   })
-
-  Pattern { kind: pattern.kind, parts }
 }
 
 fn Relaxation.allows(self, pattern: Pattern) -> Bool {
   @kind_rows[pattern.kind] is not none
-    and knapsack.is_allowed(pattern.parts, valuation.banned_on(pattern.kind, @bans))
+    and not pattern.parts.is_empty()
+    and not @bans.any(
+      ban => ban.kind == pattern.kind and knapsack.is_part_of(pattern.parts, ban.parts)
+    )
 }
 
 // Adds the pattern if it would lower the cost, or if it's the first, which a branch can fall back
 // on.
 fn Relaxation.consider(edit self, problem: Problem, pattern: Pattern, edit work: Int) {
   work += work_per_pattern
-  saving = @program.saving(cost_of(problem, pattern), @column_of(pattern))
-  if saving > simplex.least_saving or @patterns.is_empty() { @add(problem, pattern) }
-}
-
-fn Relaxation.add(edit self, problem: Problem, take pattern: Pattern) {
-  @program.add_column(cost_of(problem, pattern), @column_of(pattern))
-  @patterns.push(pattern)
+  cost = cost_of(problem, pattern)
+  @set_entries(pattern)
+  if @program.saving(cost, @entries) > simplex.least_saving or not @has_patterns() {
+    @program.add_column(cost, @entries)
+  }
 }
 
 fn cost_of(problem: Problem, pattern: Pattern) -> F64 {
@@ -184,13 +208,29 @@ fn cost_of(problem: Problem, pattern: Pattern) -> F64 {
     / F64(problem.kinds[problem.kinds.size - 1].room)
 }
 
-fn Relaxation.column_of(self, pattern: Pattern) -> List<Entry> {
-  var entries = pattern.parts.map(part => {
+// Puts the pattern's column in `entries`.
+fn Relaxation.set_entries(edit self, pattern: Pattern) {
+  @entries.clear()
+  for part in pattern.parts {
     row = @item_rows[part.item] else panic("a pattern has only pieces that are needed")
-    Entry { row, amount: F64(part.count) }
-  })
+    @entries.push(Entry { row, amount: F64(part.count) })
+  }
 
   row = @kind_rows[pattern.kind] else panic("a pattern is for a kind that's available")
-  entries.push(Entry { row, amount: 1.0 })
-  entries
+  @entries.push(Entry { row, amount: 1.0 })
+}
+
+// Reads a pattern back from its column. The goods have the first rows, in order.
+fn Relaxation.pattern_of(self, column: Int) -> Pattern {
+  var pattern = Pattern { kind: 0, parts: [] }
+  @program.each_entry(column, entry => {
+    if @goods.goods.get(entry.row) is some(good) {
+      count = entry.amount.to_int() else panic("a pattern has whole pieces")
+      pattern.parts.push(Part { item: good.item, count })
+    } else {
+      pattern.kind = @kind_rows.find(entry.row) else panic("a pattern's last row is its kind's")
+    }
+  })
+
+  pattern
 }

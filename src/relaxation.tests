@@ -5,7 +5,9 @@ const no_cutoff = 1 << 60
 
 fn solved(problem: Problem, bans: [Frozen<Pattern>], hints: [Pattern]) -> Relaxation {
   var sack = Knapsack.new(), work = 0
-  var relaxation = Relaxation.new(problem, Draft.new(problem), bans, hints, edit work)
+  var packed = Batches.new()
+  for hint in hints { packed.push(hint, 0) }
+  var relaxation = Relaxation.new(problem, Draft.new(problem), bans, packed, edit work)
   while not relaxation.is_solved {
     relaxation.advance(problem, no_cutoff, Effort {}, edit sack, edit work)
   }
