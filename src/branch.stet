@@ -4,7 +4,7 @@
 // on how many bars are cut to some patterns. The relaxation only chooses the kind or the patterns.
 // Whichever it chooses, a cheapest plan is always in one of the branches.
 import ./batches { Batches }
-import ./draft { Draft, Solution }
+import ./draft { Draft, Shelved, Solution }
 import ./problem { Batch, Pattern, Problem }
 import ./relaxation { Relaxation, Share }
 import ./valuation { Effort, Valuation }
@@ -12,22 +12,35 @@ import ./valuation { Effort, Valuation }
 // A share that's this close to a whole number of bars is taken as one.
 const tolerance = 1e-6
 
-// A branch is all the ways to finish its draft without a banned pattern, or any part of one.
-pub data Branch {
-  draft: Draft,
-  bans: List<Frozen<Pattern>> = [],
+// All the ways to finish a draft without a banned pattern, or any part of one.
+pub data Scope { draft: Draft, bans: List<Frozen<Pattern>> = [] }
 
-  // This pattern can be cut at most so many more times.
-  ration: Batch? = none,
+// A place where the search divided. Most branches are never visited, so they share their fork, and
+// only say which way they went from it.
+type Fork {
+  draft: Shelved,
+  bans: List<Frozen<Pattern>>,
+  hints: Batches,
+  batches: Batches,  // the ones that it divided on, if any
+}
+
+type Way =
+  | buy(kind: u32, bars: u32)  // So many more bars of the kind are bought, at least.
+  | buy_at_most(kind: u32, bars: u32)
+  | cut_all                        // All of the fork's batches are cut.
+  | ration(place: u32, bars: u32)  // Those before one are, and its pattern at most so often.
+  | cut_exactly(place: u32, bars: u32)
+
+pub type Branch {
+  fork: Frozen<Fork>,
+  way: Way,
 
   // None of the branch's plans costs less.
-  bound: Int = 0,
+  pub readonly bound: Int,
 
   // How often the way here went against the relaxation's advice, and how long that way is.
   detours: Int = 0,
   depth: Int = 0,
-
-  hints: Frozen<Batches>,
 }
 
 // The branch that has every plan. Its bound comes from the total length of steel.
@@ -36,27 +49,60 @@ pub fn Branch.root(problem: Problem) -> Branch {
   var work = 0
   bound =
     Valuation.by_length(problem).bound(problem, draft, problem.cost_ceiling(), Effort {}, edit work)
-  Branch { draft, bound, hints: Frozen.of(Batches.new()) }
+  fork = fork_at(Scope { draft }, Batches.new(), Batches.new())
+  Branch { fork, way: :cut_all, bound }
+}
+
+fn fork_at(scope: Scope, hints: Batches, batches: Batches) -> Frozen<Fork> {
+  Frozen.of(Fork { draft: scope.draft.shelved(), bans: scope.bans, hints, batches })
 }
 
 pub fn is_more_promising(a: Branch, b: Branch) -> Bool {
   (a.bound, a.detours, -a.depth) < (b.bound, b.detours, -b.depth)
 }
 
+// The patterns that solved the relaxation before this one.
+pub fn Branch.hints(self) -> read Batches { @fork.hints }
+
 // Divides a branch that has a ration into one that uses all of it, and one with a smaller ration.
+// Returns none for any other branch.
 //
 // The first bans the pattern, and that rules out its parts too. Nothing is lost by that: a plan
 // that cuts a part of it on some bar can move the missing pieces to that bar from others, at no
 // cost, and then it cuts the pattern once more, which a sibling branch covers.
-pub fn Branch.spend_ration(self, problem: Problem, ration: Batch) -> List<Branch> {
-  var exact = Branch { ..self, ration: none }
-  exact.draft.cut(problem, ration.pattern, ration.bars)
-  exact.bans.push(Frozen.of(ration.pattern))
-  if ration.bars == 0 { return [exact] }
-  [
-    exact,
-    Branch { ..self, ration: Batch { ..ration, bars: ration.bars - 1 }, detours: @detours + 1 },
-  ]
+pub fn Branch.spend_ration(self) -> List<Branch>? {
+  :ration(place, bars) = @way else return none
+  var children: List<Branch> = [Branch { ..self, way: :cut_exactly(place, bars) }]
+  if bars > 0 {
+    children.push(Branch { ..self, way: :ration(place, bars - 1), detours: @detours + 1 })
+  }
+
+  children
+}
+
+// Works out what the branch has decided. One that has a ration has to spend it first.
+pub fn Branch.scope(self, problem: Problem) -> Scope {
+  var scope = Scope { draft: @fork.draft.resumed(problem), bans: @fork.bans }
+  match @way {
+    :buy(kind, bars) => scope.draft.buy(problem, kind, bars)
+    :buy_at_most(kind, bars) => scope.draft.supplies[kind].to_buy = bars
+    :cut_all => @fork.batches.each(batch => scope.draft.cut(problem, batch.pattern, batch.bars))
+    :ration(_, _) => panic("a ration is spent before its branch is visited")
+    :cut_exactly(place, bars) => {
+      var index = 0
+      @fork.batches.each(batch => {
+        if index < place { scope.draft.cut(problem, batch.pattern, batch.bars) }
+        if index == place {
+          scope.draft.cut(problem, batch.pattern, bars)
+          scope.bans.push(Frozen.of(batch.pattern))
+        }
+
+        index += 1
+      })
+    }
+  }
+
+  scope
 }
 
 // Divides a branch by its solved relaxation, with the likelier child first. Returns none if no
@@ -72,28 +118,66 @@ pub fn Branch.divide(
 ) -> List<Branch>? {
   var hints = Batches.new()
   for share in shares { hints.push(share.pattern, 0) }
-  child = Branch {
-    ..self,
-    bound: max(@bound, solved.bound),
-    depth: @depth + 1,
-    hints: Frozen.of(hints),
-  }
 
-  var children = if fractional_purchase(problem, @draft, shares) is some((kind, bars)) {
-    child.divide_on_purchase(problem, kind, bars)
+  scope = Scope { draft: solved.draft, bans: solved.bans }
+  division = if fractional_purchase(problem, scope.draft, shares) is some((kind, bars)) {
+    Division.purchase(kind, bars)
   } else {
-    child.divide_on_batches(problem, try next_batches(problem, solved, shares))
+    Division.batches(try next_batches(problem, solved, shares))
   }
 
-  if solved.valuation is some(valuation) {
-    for edit one in children {
-      one.bound = max(one.bound, valuation.bound(problem, one.draft, cutoff, effort, edit work))
-    }
-  }
+  least = max(@bound, solved.bound)
+  var children = @children(problem, scope, hints, division, draft => {
+    valuation = solved.valuation else return least
+    max(least, valuation.bound(problem, draft, cutoff, effort, edit work))
+  })
 
   children.sort_by(one => one.bound)
   for edit other in children[1..] { other.detours += 1 }
   children
+}
+
+type Division =
+  | purchase(kind: Int, bars: Int)  // Either more than so many are bought, or no more than that.
+  | batches(List<Batch>)
+
+// For batches, the first child cuts them all. Each of the others cuts those before some batch, and
+// rations that one's pattern to fewer bars.
+fn Branch.children(
+  self,
+  problem: Problem,
+  scope: Scope,
+  hints: Batches,
+  division: Division,
+  bound_of: fn(Draft) -> Int,
+) -> List<Branch> {
+  var draft = copy scope.draft, cut = Batches.new(), ways = List<(Way, Int, Int)>()
+  match division {
+    :purchase(kind, bars) => {
+      draft.buy(problem, kind, bars + 1)
+      ways.push((:buy(u32(kind), u32(bars + 1)), bound_of(draft), 0))
+      draft = scope.draft
+      draft.supplies[kind].to_buy = bars
+      ways.push((:buy_at_most(u32(kind), u32(bars)), bound_of(draft), 0))
+    }
+    :batches(batches) => {
+      for batch in batches {
+        // The earlier batches may have taken some of this one's pieces.
+        bars = min(batch.bars, draft.most_bars(batch.pattern))
+        if bars == 0 { continue }
+        ways.push((:ration(u32(cut.count), u32(bars - 1)), bound_of(draft), cut.count))
+        draft.cut(problem, batch.pattern, bars)
+        cut.push(batch.pattern, bars)
+      }
+
+      ways.insert(0, (:cut_all, bound_of(draft), cut.count))
+    }
+  }
+
+  fork = fork_at(scope, hints, cut)
+  ways.map(((way, bound, cuts)) => {
+    Branch { fork, way, bound, detours: @detours, depth: @depth + 1 + cuts }
+  })
 }
 
 // The longest kind of which a fraction of a bar is bought, with the whole bars bought of it.
@@ -111,14 +195,6 @@ fn fractional_purchase(problem: Problem, draft: Draft, shares: [Share]) -> (Int,
 
 fn whole_bars(bars: F64, most: Int) -> Int { (bars + tolerance).to_int_clamped(0, most) }
 
-// Either more than `bars` further bars of the kind are bought, or no more than that.
-fn Branch.divide_on_purchase(self, problem: Problem, kind: Int, bars: Int) -> List<Branch> {
-  var more = copy self, fewer = copy self
-  more.draft.buy(problem, kind, bars + 1)
-  fewer.draft.supplies[kind].to_buy = bars
-  [more, fewer]
-}
-
 // The whole bars of the relaxation's solution, or if it has none, one bar of its largest share.
 fn next_batches(problem: Problem, solved: Relaxation, shares: [Share]) -> List<Batch>? {
   whole = shares.filter_map(share => {
@@ -135,23 +211,6 @@ fn next_batches(problem: Problem, solved: Relaxation, shares: [Share]) -> List<B
   }
 
   [Batch { pattern: solved.draft.topped_up(problem, largest), bars: 1 }]
-}
-
-// The first child cuts all the batches. Each of the others cuts those before some batch, and
-// rations that one's pattern to fewer bars.
-fn Branch.divide_on_batches(self, problem: Problem, batches: [Batch]) -> List<Branch> {
-  var all = copy self, children = List<Branch>()
-  for batch in batches {
-    // The earlier batches may have taken some of this one's pieces.
-    bars = min(batch.bars, all.draft.most_bars(batch.pattern))
-    if bars == 0 { continue }
-    children.push(Branch { ..all, ration: Batch { ..batch, bars: bars - 1 } })
-    all.draft.cut(problem, batch.pattern, bars)
-    all.depth += 1
-  }
-
-  children.insert(0, all)
-  children
 }
 
 // Cuts the whole bars of the relaxation's solution, and the rest greedily.

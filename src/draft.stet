@@ -32,6 +32,22 @@ pub fn Draft.new(problem: Problem) -> Draft {
   Draft { needed, supplies }
 }
 
+// A draft that's put away takes less room, since what it needs follows from its batches.
+pub type Shelved { supplies: List<Supply>, spent: Int, cut_cost: Int, batches: Batches }
+
+pub fn Draft.shelved(self) -> Shelved {
+  Shelved { supplies: @supplies, spent: @spent, cut_cost: @cut_cost, batches: @batches }
+}
+
+pub fn Shelved.resumed(self, problem: Problem) -> Draft {
+  var needed = problem.items.map(item => item.count)
+  @batches.each(batch => {
+    for part in batch.pattern.parts { needed[part.item] -= batch.bars * part.count }
+  })
+
+  Draft { needed, supplies: @supplies, spent: @spent, cut_cost: @cut_cost, batches: @batches }
+}
+
 pub fn Draft.is_complete(self) -> Bool { @needed.all(count => count == 0) }
 
 // How many bars could be cut to this pattern before the bars or the need for its pieces ran out.

@@ -1,6 +1,6 @@
 // Searches some branches of one problem, a step at a time. A lane shares nothing as it runs, so
 // what it does depends only on what it was given, and not on which thread runs it or when.
-import ./branch { Branch, is_more_promising }
+import ./branch { Branch, Scope, is_more_promising }
 import ./draft { Solution }
 import ./knapsack { Knapsack }
 import ./problem { Problem }
@@ -91,12 +91,16 @@ fn Lane.begin(edit self, problem: Problem, take branch: Branch) {
   @debt += work_per_branch
   if branch.bound >= @cutoff { return }
 
-  if branch.ration is some(ration) {
-    @dive(problem, branch.spend_ration(problem, ration))
-  } else if branch.draft.is_complete() {
-    @offer(branch.draft.finish_greedily(problem))
-  } else if relaxation.fits_in_memory(branch.draft) {
-    relaxed = Relaxation.new(problem, branch.draft, branch.bans, branch.hints.value, edit @debt)
+  if branch.spend_ration() is some(children) {
+    @dive(problem, children)
+    return
+  }
+
+  Scope { draft, bans } = branch.scope(problem)
+  if draft.is_complete() {
+    @offer(draft.finish_greedily(problem))
+  } else if relaxation.fits_in_memory(draft) {
+    relaxed = Relaxation.new(problem, draft, bans, branch.hints(), edit @debt)
     @visit = Visit { branch, relaxation: relaxed }
   } else {
     @skipped_bound = min(@skipped_bound, branch.bound)

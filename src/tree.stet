@@ -33,7 +33,7 @@ pub type Tree {
 
 pub fn Tree.new(problem: Problem) -> Tree {
   root = Branch.root(problem)
-  best = root.draft.finish_greedily(problem)
+  best = root.scope(problem).draft.finish_greedily(problem)
   var tree = Tree { best, cutoff: best?.cost else problem.cost_ceiling() }
   tree.waiting.push(root, is_more_promising)
   tree
