@@ -27,7 +27,7 @@ pub data Good {
 // The parts are in the order of the goods.
 //
 // Of the fillings that are worth most, the "first best" has the fewest of the first good, then the
-// fewest of the second, and so on. Every table finds that one, so it never shows which was used.
+// fewest of the second, and so on. Every exact table finds that one, so they all agree.
 pub data Filling { parts: List<Part>, value: Int }
 
 pub type Assortment {

@@ -7,6 +7,7 @@
 //
 // While the budget can't run out, problems needn't wait for each other at the end of a round.
 // stretch.stet runs those rounds, to the same result.
+import parallel
 import ./lane { Lane }
 import ./problem { Problem }
 import ./stretch
@@ -30,14 +31,16 @@ pub fn search(
   budget: Size,
   threads: Threads?,
   effort: Effort = Effort {},
-) -> Outcome {
-  tested claim 0 <= result.steps <= budget
+) -> Outcome uses parallel.AgendaSlots {
+  claim 0 <= result.steps <= budget
 
   var trees = problems.map(problem => Tree.new(problem)), steps = 0
   while steps < budget {
     safe_rounds = (budget - steps) / (max_lanes * steps_per_round)
     if safe_rounds > 0 and 1 <= trees.count(tree => not tree.is_finished()) <= max_lanes {
-      steps += stretch.run(problems, edit trees, safe_rounds, threads else max_lanes, effort)
+      taken = stretch.run(problems, edit trees, safe_rounds, threads else max_lanes, effort)
+      if not (0 <= taken <= budget - steps) { panic("a stretch took more steps than were left") }
+      steps += taken
       continue
     }
 

@@ -6,7 +6,8 @@ import ./knapsack { Knapsack }
 import ./problem { Part, Pattern, Problem }
 import ./shopping { Offer }
 
-// Work is counted in units of about one table cell, which is what makes a step take a steady time.
+// Work is counted in units of about one cell of a full table. The counts decide where each round
+// ends, so changing one changes the plans.
 const work_per_filling_visit = 100
 const work_per_shopping_visit = 200
 

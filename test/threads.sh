@@ -39,3 +39,8 @@ for budget in 0 7 333 2500 10000; do expect_same_output 'best plan' $budget; don
 
 write_job 2000
 expect_same_output cheapest 100000
+
+# Here one diameter gets far ahead of the others, and then wants their lanes.
+awk -v seed=9 -f "$here/../bench/house.awk" > job
+expect_same_output cheapest 100000
+expect_same_output 'best plan' 9000
