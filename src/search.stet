@@ -38,9 +38,7 @@ pub fn search(
   while steps < budget {
     safe_rounds = (budget - steps) / (max_lanes * steps_per_round)
     if safe_rounds > 0 and 1 <= trees.count(tree => not tree.is_finished()) <= max_lanes {
-      taken = stretch.run(problems, edit trees, safe_rounds, threads else max_lanes, effort)
-      if not (0 <= taken <= budget - steps) { panic("a stretch took more steps than were left") }
-      steps += taken
+      steps += stretch.run(problems, edit trees, safe_rounds, threads else max_lanes, effort)
       continue
     }
 

@@ -4,32 +4,35 @@
 // stretch is short enough that the budget can't run out. And a problem only starts a round once
 // it's sure how many lanes it gets, which seldom depends on a problem that's behind it. So
 // whichever turn ends first, every tree ends up as it would if they all kept in step.
+part proofs/stretch
+
 import parallel
-import ./lane { Lane }
+import ./course { Course, Deal, Turn }
 import ./problem { Problem }
 import ./search { max_lanes, steps_per_round }
 import ./tree { Tree }
 import ./valuation { Effort }
 
-// A lane's part in one round. `seat` is its place among its problem's lanes.
-data Turn { course: Size, problem: Size, seat: Size, lane: Lane, taken: Int = 0 }
+// These claims hold between any two calls, and so in whatever order the turns end.
+type Stretch { courses: List<Course>, rounds: Size }
+  claim every course in @courses { course.deals.size <= @rounds }
+  claim is_fair(@courses)
 
-// One problem's way through the stretch.
-type Course {
-  problem: Size,
-  weight: Int,  // a guess at how long it will take
-  tree: Tree,
-  round: Int = 0,  // the one that's under way, or else the next
-
-  // The round's lanes. Those before `started` have been handed out, and `running` aren't back yet.
-  seats: List<Lane?> = [],
-  started: Size = 0,
-  running: Size = 0,
+// No problem has had more than an even share of any round's lanes, however many of those that are
+// behind turn out to be in that round too.
+spec fn is_fair(courses: [Course]) -> Bool {
+  every course in courses {
+    every round, deal in course.deals { is_fair_deal(courses, round, deal) }
+  }
 }
 
-fn Course.is_finished(self) -> Bool { @seats.is_empty() and @tree.is_finished() }
+spec fn is_fair_deal(courses: [Course], round: Int, deal: Deal) -> Bool {
+  deal.lanes * courses.count(course => may_be_in(course, round)) <= max_lanes
+}
 
-type Stretch { courses: List<Course>, rounds: Size, steps: Int = 0 }
+spec fn may_be_in(course: Course, round: Int) -> Bool {
+  course.round > round or not course.is_finished()
+}
 
 // At most `max_lanes` of the trees may be unfinished. Returns how many steps it took.
 pub fn run(
@@ -40,94 +43,97 @@ pub fn run(
   effort: Effort,
 ) -> Int {
   require threads > 0
+  claim 0 <= result <= rounds * max_lanes * steps_per_round
 
   ended = parallel.work_through(
     Stretch.new(problems, edit trees, rounds),
     at_once: threads,
     next: (edit stretch) => stretch.next_turn(),
-    run: (take turn) => play(problems, turn, effort),
+    run: (take turn) => turn.play(problems, effort),
     finish: (edit stretch, take turn) => stretch.take_back(turn),
   )
 
+  // Nothing changes `rounds`, but work_through has no claims, so the prover can't see through it.
+  if ended.rounds != rounds { panic("work_through returns the stretch that it was given") }
   ended.close(edit trees)
-}
-
-fn play(problems: [Problem], take turn: Turn, effort: Effort) -> Turn {
-  turn.taken = turn.lane.run(problems[turn.problem], steps_per_round, effort)
-  turn
 }
 
 // Takes the unfinished trees out of the list, until `close` puts them back.
 fn Stretch.new(problems: [Problem], edit trees: List<Tree>, rounds: Size) -> Stretch {
+  claim result.rounds == rounds
+
   var courses = List<Course>()
   for problem, edit tree in trees {
+    invariant every course in courses { course.deals.is_empty() }
+
     if tree.is_finished() { continue }
     weight = problems[problem].items.sum(item => item.count)
-    courses.push(Course { problem, weight, tree: replace(edit tree, Tree.empty()) })
+    courses.push(Course.new(problem, weight, replace(edit tree, Tree.empty())))
   }
 
   Stretch { courses, rounds }
 }
 
 fn Stretch.close(take self, edit trees: List<Tree>) -> Int {
-  for course in take @courses { trees[course.problem] = take course.tree }
-  @steps
+  claim 0 <= result <= old @rounds * max_lanes * steps_per_round
+
+  proof steps_are_limited(@courses, @rounds)
+  steps = @courses.sum(course => course.steps)
+  for course in take @courses {
+    problem = course.problem
+    trees[problem] = course.into_tree()
+  }
+
+  steps
 }
 
 // Prefers a problem with few lanes, which other threads can't help to catch up.
 fn Stretch.next_turn(edit self) -> Turn? {
+  claim @rounds == old @rounds
+
   for index in 0..@courses.size { @begin_round(index) }
 
   index = try @courses.find_min_by(course => {
-    (course.started == course.seats.size, course.seats.size, -course.weight)
+    (not course.has_waiting_lane(), course.seats.size, -course.weight)
   })
 
-  edit course = @courses[index]
-  seat = course.started
-  if seat == course.seats.size { return none }
-  lane = course.seats[seat].take() else panic("a lane is in its seat until its turn")
-  course.started += 1
-  course.running += 1
-  Turn { course: index, problem: course.problem, seat, lane }
+  if not @courses[index].has_waiting_lane() { return none }
+  spec before = @courses
+  turn = @courses[index].next_turn(index)
+  proof stays_fair(before, @courses, index)
+  turn
 }
 
 // Deals the course's next round, if it's ready for one.
-fn Stretch.begin_round(edit self, index: Int) {
+fn Stretch.begin_round(edit self, index: Size) {
+  claim @rounds == old @rounds and @courses.size == old @courses.size
+
   round = @courses[index].round
   if not @courses[index].seats.is_empty() or @courses[index].is_finished() or round == @rounds {
     return
   }
 
   // An unfinished course that's behind may or may not be finished by this round.
-  var surely_open = 0, maybe_open = 0
-  for other in @courses {
-    if other.round > round or (other.round == round and not other.is_finished()) {
-      surely_open += 1
-    } else if not other.is_finished() {
-      maybe_open += 1
-    }
-  }
+  surely_open = @courses.count(other => {
+    other.round > round or (other.round == round and not other.is_finished())
+  })
 
-  edit course = @courses[index]
-  (fewest, most) = (max_lanes / (surely_open + maybe_open), max_lanes / surely_open)
-  if fewest < min(most, course.tree.lanes_wanted()) { return }
-  for lane in take course.tree.deal(fewest) { course.seats.push(lane) }
+  maybe_open = @courses.count(other => other.round > round or not other.is_finished())
+  (fewest, most) = (max_lanes / maybe_open, max_lanes / surely_open)
+  if fewest < min(most, @courses[index].tree.lanes_wanted()) { return }
+
+  spec before = @courses
+  prove maybe_open == before.count(other => may_be_in(other, round))
+  prove is_fair_deal(before, round, course.deal_for(before[index].tree, fewest))
+  @courses[index].begin_round(fewest)
+  proof stays_fair(before, @courses, index)
 }
 
-// The last lane to come back ends its problem's round.
 fn Stretch.take_back(edit self, take turn: Turn) {
-  @steps += turn.taken
-  edit course = @courses[turn.course]
-  course.seats[turn.seat] = take turn.lane
-  course.running -= 1
-  if course.running > 0 or course.started < course.seats.size { return }
+  claim @rounds == old @rounds
 
-  for edit seat in course.seats {
-    course.tree.gather(seat.take() else panic("every lane is back"))
-  }
-
-  course.tree.share_cutoff()
-  course.seats.clear()
-  course.started = 0
-  course.round += 1
+  index = turn.course
+  spec before = @courses
+  @courses[index].take_back(turn)
+  proof stays_fair(before, @courses, index)
 }

@@ -24,7 +24,7 @@ test "whichever turn ends first, the trees end up as if they'd kept in step" (se
 
     // Mostly the latest, so that one problem can get far ahead of another.
     place = if rng.chance(0.8) { out.size - 1 } else { rng.below(out.size) }
-    stretch.take_back(play(problems, out.remove(place), effort))
+    stretch.take_back(out.remove(place).play(problems, effort))
   }
 
   expect stretch.close(edit trees) == steps

@@ -22,7 +22,7 @@ pub type Tree {
   // The best solution's cost, or until there is one, more than any could cost.
   cutoff: Int,
   waiting: Heap<Branch> = Heap(),
-  dives: Int = 0,
+  dives: Size = 0,
 
   // Each of these is partway through a branch.
   lanes: List<Lane> = [],
@@ -51,10 +51,12 @@ pub fn Tree.lanes_wanted(self) -> Int { 1 + @dives / dives_per_lane }
 
 // Hands out up to `most` lanes, with the best waiting branches dealt among them. New lanes are
 // dealt to first, since the others have work already.
-pub fn Tree.deal(edit self, most: Int) -> List<Lane> {
+pub fn Tree.deal(edit self, most: Size) -> List<Lane> {
+  claim result.size <= min(most, (old self).lanes_wanted())
+
   count = min(most, @lanes_wanted())
   var lanes = List.filled_by(max(count - @lanes.size, 0), _ => Lane.new(@cutoff))
-  lanes.append(replace(edit @lanes, []))
+  lanes.append(@lanes.split_off(max(@lanes.size - count, 0)))
   for _ in 0..branches_per_lane {
     for edit lane in lanes {
       if @waiting.pop(is_more_promising) is some(next) { lane.give(next) }
