@@ -35,6 +35,7 @@ pub type Course {
 }
   claim @deals.size == @round + Int(not @seats.is_empty())
   claim @running <= @started <= @seats.size
+  claim @seats.is_empty() or @running > 0 or @started < @seats.size
 
   // Even if each lane that's still to come back takes all its steps, they're within what was dealt.
   claim @steps + (@seats.size - @started + @running) * steps_per_round
@@ -57,8 +58,10 @@ pub fn Course.begin_round(edit self, most_lanes: Size) {
   claim @round == old @round and @has_waiting_lane()
   claim @deals == old @deals + [deal_for(old @tree, most_lanes)]
 
-  @deals = proof_only(@deals + [deal_for(@tree, most_lanes)])
-  for lane in take @tree.deal(most_lanes) { @seats.push(lane) }
+  // The tree isn't told how many lanes were spare, since that can depend on timing.
+  lanes = min(most_lanes, @tree.lanes_wanted())
+  @deals = proof_only(@deals + [Deal { wanted: @tree.lanes_wanted(), lanes }])
+  for lane in take @tree.deal(lanes) { @seats.push(lane) }
   if @seats.is_empty() { panic("a tree that isn't finished has work for a lane") }
 }
 
@@ -70,6 +73,7 @@ pub spec fn deal_for(tree: Tree, most_lanes: Int) -> Deal {
 pub fn Course.next_turn(edit self, index: Size) -> Turn {
   require @has_waiting_lane()
   claim @round == old @round and @deals == old @deals and not @is_finished()
+  claim result.course == index and identical(old @seats[result.seat], some(result.lane))
 
   seat = @started
   lane = @seats[seat].take() else panic("a lane is in its seat until its turn")
@@ -82,6 +86,13 @@ pub fn Course.next_turn(edit self, index: Size) -> Turn {
 pub fn Course.take_back(edit self, take turn: Turn) {
   require @running > 0
   claim @deals == old @deals and @round >= old @round
+  claim @round > old @round or not @is_finished()
+
+  // Until then, the lane waits in its own seat, and the tree knows nothing of it.
+  claim if @round == old @round {
+    identical(@tree, old @tree)
+      and identical(@seats, (old @seats).with_item_at(old turn.seat, some(old turn.lane)))
+  }
 
   @steps += turn.taken
   @seats[turn.seat] = take turn.lane

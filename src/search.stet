@@ -64,18 +64,31 @@ fn run_round(
   left: Size,
   threads: Threads?,
   effort: Effort,
-) -> Int {
+) -> Int uses nothing {
   require turns.size > 0
   claim 0 <= result <= left
+
+  // However the turns are grouped for the threads, each ends as it would by itself.
+  claim every i, turn in turns {
+    identical(turn, played(problems, old turns[i], allowances(left, turns.size)[i], effort))
+  }
 
   allowed = allowances(left, turns.size)
   turns.parallel_chunks(turns.size.ceil_div(threads else turns.size), (start, edit group) => {
     invariant every i, turn in turns {
-      if i < start { 0 <= turn.taken <= allowed[i] }
+      if i < start {
+        0 <= turn.taken <= allowed[i]
+          and identical(turn, played(problems, old turns[i], allowed[i], effort))
+      } else {
+        identical(turn, old turns[i])
+      }
     }
 
     for index, edit turn in group {
       invariant every i in 0..index { 0 <= group[i].taken <= allowed[start + i] }
+      invariant every i in 0..index {
+        identical(group[i], played(problems, old turns[start + i], allowed[start + i], effort))
+      }
 
       turn.taken = turn.lane.run(problems[turn.tree], allowed[start + index], effort)
     }
@@ -89,6 +102,12 @@ fn run_round(
   }
 
   taken
+}
+
+// Only claims call this.
+fn played(problems: [Problem], take turn: Turn, steps: Size, effort: Effort) -> Turn {
+  turn.taken = turn.lane.run(problems[turn.tree], steps, effort)
+  turn
 }
 
 // Gives each lane a full round's steps, or an even share if too few are left.

@@ -18,8 +18,8 @@ type Stretch { courses: List<Course>, rounds: Size }
   claim every course in @courses { course.deals.size <= @rounds }
   claim is_fair(@courses)
 
-// No problem has had more than an even share of any round's lanes, however many of those that are
-// behind turn out to be in that round too.
+// Each problem has had an even share of each round's lanes, or all that it wanted, whichever of the
+// problems that are behind turn out to be in that round too.
 spec fn is_fair(courses: [Course]) -> Bool {
   every course in courses {
     every round, deal in course.deals { is_fair_deal(courses, round, deal) }
@@ -27,11 +27,45 @@ spec fn is_fair(courses: [Course]) -> Bool {
 }
 
 spec fn is_fair_deal(courses: [Course], round: Int, deal: Deal) -> Bool {
-  deal.lanes * courses.count(course => may_be_in(course, round)) <= max_lanes
+  fewest_open = courses.count(course => is_surely_in(course, round))
+  most_open = courses.count(course => may_be_in(course, round))
+  even_share(deal, fewest_open) <= deal.lanes <= even_share(deal, most_open)
+}
+
+spec fn even_share(deal: Deal, open: Int) -> Int { min(deal.wanted, max_lanes / max(open, 1)) }
+
+spec fn is_surely_in(course: Course, round: Int) -> Bool {
+  course.round > round or (course.round == round and not course.is_finished())
 }
 
 spec fn may_be_in(course: Course, round: Int) -> Bool {
   course.round > round or not course.is_finished()
+}
+
+// Every problem is finished, or has had all the rounds.
+spec fn is_over(stretch: Stretch) -> Bool {
+  every course in stretch.courses { course.is_finished() or course.round == stretch.rounds }
+}
+
+// In the end, each problem has had just the lanes that it would if they had all kept in step. That
+// depends on which problems were in the round, and not on when their turns ended.
+pub proof fn lanes_are_as_if_in_step(stretch: Stretch) {
+  require is_over(stretch)
+  claim every course in stretch.courses {
+    every round, deal in course.deals {
+      deal.lanes == even_share(deal, stretch.courses.count(other => other.round > round))
+    }
+  }
+
+  courses = stretch.courses
+  prove every round in 0..stretch.rounds {
+    courses.count(other => is_surely_in(other, round))
+      == courses.count(other => other.round > round)
+  }
+
+  prove every round in 0..stretch.rounds {
+    courses.count(other => may_be_in(other, round)) == courses.count(other => other.round > round)
+  }
 }
 
 // At most `max_lanes` of the trees may be unfinished. Returns how many steps it took.
@@ -91,13 +125,28 @@ fn Stretch.close(take self, edit trees: List<Tree>) -> Int {
 fn Stretch.next_turn(edit self) -> Turn? {
   claim @rounds == old @rounds
 
-  for index in 0..@courses.size { @begin_round(index) }
+  // The problems never all wait for each other, which would end the stretch at some odd place.
+  claim if result is none and every course in @courses { course.running == 0 } { is_over(self) }
+
+  for index in 0..@courses.size {
+    invariant @rounds == old @rounds and @courses.size == old @courses.size
+    invariant if not any course in @courses { course.has_waiting_lane() } {
+      identical(self, old self) and every earlier in 0..index { not is_due(old self, earlier) }
+    }
+
+    @begin_round(index)
+  }
 
   index = try @courses.find_min_by(course => {
     (not course.has_waiting_lane(), course.seats.size, -course.weight)
   })
 
-  if not @courses[index].has_waiting_lane() { return none }
+  if not @courses[index].has_waiting_lane() {
+    prove not any course in @courses { course.has_waiting_lane() }
+    proof one_is_due(self, @rounds)
+    return none
+  }
+
   spec before = @courses
   turn = @courses[index].next_turn(index)
   proof stays_fair(before, @courses, index)
@@ -107,6 +156,8 @@ fn Stretch.next_turn(edit self) -> Turn? {
 // Deals the course's next round, if it's ready for one.
 fn Stretch.begin_round(edit self, index: Size) {
   claim @rounds == old @rounds and @courses.size == old @courses.size
+  claim identical(self, old self) or @courses[index].has_waiting_lane()
+  claim if is_due(old self, index) { @courses[index].has_waiting_lane() }
 
   round = @courses[index].round
   if not @courses[index].seats.is_empty() or @courses[index].is_finished() or round == @rounds {
@@ -120,9 +171,11 @@ fn Stretch.begin_round(edit self, index: Size) {
 
   maybe_open = @courses.count(other => other.round > round or not other.is_finished())
   (fewest, most) = (max_lanes / maybe_open, max_lanes / surely_open)
+  prove if is_due(self, index) { surely_open == maybe_open }
   if fewest < min(most, @courses[index].tree.lanes_wanted()) { return }
 
   spec before = @courses
+  prove surely_open == before.count(other => is_surely_in(other, round))
   prove maybe_open == before.count(other => may_be_in(other, round))
   prove is_fair_deal(before, round, course.deal_for(before[index].tree, fewest))
   @courses[index].begin_round(fewest)

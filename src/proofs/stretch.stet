@@ -6,6 +6,7 @@ proof fn stays_fair(before: [Course], after: [Course], index: Int) {
   require identical(after, before.with_item_at(index, after[index]))
   require is_fair(before), not before[index].is_finished()
   require after[index].round >= before[index].round
+  require after[index].round > before[index].round or not after[index].is_finished()
   require every round, deal in after[index].deals { is_fair_deal(before, round, deal) }
   claim is_fair(after)
 
@@ -15,6 +16,33 @@ proof fn stays_fair(before: [Course], after: [Course], index: Int) {
     prove is_fair_deal(before, round, deal)
     prove after.count(other => may_be_in(other, round))
       <= before.count(other => may_be_in(other, round))
+    prove after.count(other => is_surely_in(other, round))
+      >= before.count(other => is_surely_in(other, round))
+  }
+}
+
+// The course is between rounds, and none that's behind it is unfinished.
+spec fn is_due(stretch: Stretch, index: Int) -> Bool {
+  course = stretch.courses.get(index) else return false
+  course.seats.is_empty()
+    and not course.is_finished()
+    and course.round < stretch.rounds
+    and every other in stretch.courses { other.is_finished() or other.round >= course.round }
+}
+
+// Of the unfinished courses, the one that's furthest behind is due.
+proof fn one_is_due(stretch: Stretch, round: Int) {
+  require round <= stretch.rounds,
+    every index in 0..stretch.courses.size { not is_due(stretch, index) }
+  claim if every course in stretch.courses { course.seats.is_empty() } {
+    every course in stretch.courses { course.is_finished() or course.round >= round }
+  }
+
+  decreases round
+
+  if round > 0 {
+    one_is_due(stretch, round - 1)
+    prove every index, course in stretch.courses { not is_due(stretch, index) }
   }
 }
 
