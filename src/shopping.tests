@@ -16,10 +16,10 @@ fn plain_cost(offers: [Offer], wanted: Int) -> Int? {
 test "it finds the cheapest list, as the plain version does" (seed: u64) {
   var rng = random.new(seed), offers = List<Offer>()
   price_step = rng.between(1, 5)
-  for _ in 0..rng.between(0, 4) {
+  for kind in 0..rng.between(0, 4) {
     holds = rng.between(0, 12)
     price = max(holds + rng.between(-2, 2), 0) * price_step
-    offers.push(Offer { price, holds, limit: rng.between(0, 6) })
+    offers.push(Offer { kind, price, holds, limit: rng.between(0, 6) })
   }
 
   (wanted, cutoff) = (rng.between(-2, 60), rng.between(0, 400))
@@ -38,7 +38,7 @@ test "it finds the cheapest list, as the plain version does" (seed: u64) {
 }
 
 test "the largest prices, values and counts don't overflow" {
-  offer = Offer { price: 100_000_000_000, holds: 1 << 30, limit: 1_000_000 }
+  offer = Offer { kind: 0, price: 100_000_000_000, holds: 1 << 30, limit: 1_000_000 }
   bound = least_cost(List.filled(200, offer), 1_000_000 << 30, Int.max_value(), 1000)
   expect bound.cost == 100_000_000_000_000_000
 }

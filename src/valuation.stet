@@ -109,6 +109,7 @@ pub fn Valuation.bound(
   for kind, supply in draft.supplies {
     wanted = max(wanted - supply.in_hand * @holds[kind], 0)
     offers.push(Offer {
+      kind,
       price: problem.kinds[kind].price,
       holds: @holds[kind],
       limit: supply.to_buy,
