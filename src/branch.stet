@@ -4,6 +4,7 @@
 // on how many bars are cut to some patterns. The relaxation only chooses the kind or the patterns.
 // Whichever it chooses, a cheapest plan is always in one of the branches.
 import ./batches { Batches }
+import ./certificate { Address, Evidence, ForkId, Question, Split, Way }
 import ./draft { Draft, Shelved, Solution }
 import ./problem { Batch, Pattern, Problem }
 import ./relaxation { Relaxation, Share }
@@ -18,18 +19,12 @@ pub data Scope { draft: Draft, bans: List<Frozen<Pattern>> = [] }
 // A place where the search divided. Most branches are never visited, so they share their fork, and
 // only say which way they went from it.
 type Fork {
+  id: ForkId,
   draft: Shelved,
   bans: List<Frozen<Pattern>>,
   hints: Batches,
   batches: Batches,  // the ones that it divided on, if any
 }
-
-type Way =
-  | buy(kind: u32, bars: u32)  // So many more bars of the kind are bought, at least.
-  | buy_at_most(kind: u32, bars: u32)
-  | cut_all                        // All of the fork's batches are cut.
-  | ration(place: u32, bars: u32)  // Those before one are, and its pattern at most so often.
-  | cut_exactly(place: u32, bars: u32)
 
 pub type Branch {
   fork: Frozen<Fork>,
@@ -49,17 +44,19 @@ pub fn Branch.root(problem: Problem) -> Branch {
   var work = 0
   bound =
     Valuation.by_length(problem).bound(problem, draft, problem.cost_ceiling(), Effort {}, edit work)
-  fork = fork_at(Scope { draft }, Batches.new(), Batches.new())
-  Branch { fork, way: :cut_all, bound }
+  fork = fork_at(certificate.root.fork, Scope { draft }, Batches.new(), Batches.new())
+  Branch { fork, way: certificate.root.way, bound }
 }
 
-fn fork_at(scope: Scope, hints: Batches, batches: Batches) -> Frozen<Fork> {
-  Frozen.of(Fork { draft: scope.draft.shelved(), bans: scope.bans, hints, batches })
+fn fork_at(id: ForkId, scope: Scope, hints: Batches, batches: Batches) -> Frozen<Fork> {
+  Frozen.of(Fork { id, draft: scope.draft.shelved(), bans: scope.bans, hints, batches })
 }
 
 pub fn is_more_promising(a: Branch, b: Branch) -> Bool {
   (a.bound, a.detours, -a.depth) < (b.bound, b.detours, -b.depth)
 }
+
+pub fn Branch.address(self) -> Address { Address { fork: @fork.id, way: @way } }
 
 // The patterns that solved the relaxation before this one.
 pub fn Branch.hints(self) -> read Batches { @fork.hints }
@@ -109,6 +106,7 @@ pub fn Branch.scope(self, problem: Problem) -> Scope {
 // allowed pattern is known, which takes a knapsack search that ran out of visits.
 pub fn Branch.divide(
   self,
+  id: ForkId,
   problem: Problem,
   solved: Relaxation,
   shares: [Share],
@@ -127,7 +125,7 @@ pub fn Branch.divide(
   }
 
   least = max(@bound, solved.bound)
-  var children = @children(problem, scope, hints, division, draft => {
+  var children = @children(id, problem, scope, hints, division, draft => {
     valuation = solved.valuation else return least
     max(least, valuation.bound(problem, draft, cutoff, effort, edit work))
   })
@@ -135,6 +133,25 @@ pub fn Branch.divide(
   children.sort_by(one => one.bound)
   for edit other in children[1..] { other.detours += 1 }
   children
+}
+
+// Says how `divide` made these children. Their parent's bound was `least`.
+pub fn split_into(children: [Branch], solved: Relaxation, least: Int) -> Split {
+  first = children[0]
+  question: Question = match first.way {
+    :buy(kind, bars) => :purchase(kind, bars - 1)
+    :buy_at_most(kind, bars) => :purchase(kind, bars)
+    :cut_all | :ration(_, _) | :cut_exactly(_, _) => :batches(first.fork.batches)
+  }
+
+  highest = children[children.size - 1].bound
+  evidence = if highest > least {
+    solved.valuation.map(latest => Evidence.of(latest, highest))
+  } else {
+    none
+  }
+
+  Split { fork: first.fork.id, question, evidence }
 }
 
 type Division =
@@ -145,6 +162,7 @@ type Division =
 // rations that one's pattern to fewer bars.
 fn Branch.children(
   self,
+  id: ForkId,
   problem: Problem,
   scope: Scope,
   hints: Batches,
@@ -174,7 +192,7 @@ fn Branch.children(
     }
   }
 
-  fork = fork_at(scope, hints, cut)
+  fork = fork_at(id, scope, hints, cut)
   ways.map(((way, bound, cuts)) => {
     Branch { fork, way, bound, detours: @detours, depth: @depth + 1 + cuts }
   })

@@ -29,7 +29,14 @@ fn cheapest_leaf(problem: Problem, branch: Branch, edit rng: random.Rng) -> Int?
   children = branch.spend_ration() else {
     at = branch.scope(problem)
     if at.draft.is_complete() { return at.draft.spent }
-    branch.children(problem, at, Batches.new(), try any_division(problem, at, edit rng), _ => 0)
+    branch.children(
+      certificate.root.fork,
+      problem,
+      at,
+      Batches.new(),
+      try any_division(problem, at, edit rng),
+      _ => 0,
+    )
   }
 
   var costs = List<Int>()

@@ -23,6 +23,19 @@ pub fn FullTable.load(edit self, assortment: Assortment) {
   }
 }
 
+// Just the table's first row, which is much quicker to make, since it stays in the processor's
+// cache.
+pub fn first_row(assortment: Assortment) -> List<u32> {
+  var row = List.filled(assortment.columns, u32(0)), below = List.filled(assortment.columns, u32(0))
+  for good in reverse assortment.goods {
+    if good.value == 0 { continue }
+    swap(edit row, edit below)
+    fill_row(edit row, below, good)
+  }
+
+  row
+}
+
 // Makes a row from the one below and one more good.
 simd fn fill_row(edit row: [u32], below: [u32], good: Good) {
   require row.size == below.size

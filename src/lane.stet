@@ -1,6 +1,7 @@
 // Searches some branches of one problem, a step at a time. A lane shares nothing as it runs, so
 // what it does depends only on what it was given, and not on which thread runs it or when.
 import ./branch { Branch, Scope, is_more_promising }
+import ./certificate { ForkId, Note, Split }
 import ./draft { Solution }
 import ./knapsack { Knapsack }
 import ./problem { Problem }
@@ -14,6 +15,11 @@ data Visit { branch: Branch, relaxation: Relaxation }
 
 fn Visit.bound(self) -> Int { max(@branch.bound, @relaxation.bound) }
 
+fn Visit.note(self, take split: Split?) -> Note {
+  evidence = if @relaxation.bound > @branch.bound { @relaxation.evidence } else { none }
+  Note { address: @branch.address(), evidence, split }
+}
+
 pub type Lane {
   // Only a plan that costs less than this is wanted.
   pub readonly cutoff: Int,
@@ -23,6 +29,10 @@ pub type Lane {
 
   // How many dives it has begun from a waiting branch.
   dives: Int = 0,
+
+  // The name for its next fork, and what it has found in the branches that it's done with.
+  next_fork: ForkId,
+  notes: List<Note> = [],
 
   visit: Visit? = none,
   waiting: Heap<Branch> = Heap(),
@@ -35,7 +45,10 @@ pub type Lane {
   debt: Int = 0,
 }
 
-pub fn Lane.new(cutoff: Int) -> Lane { Lane { cutoff } }
+// Each of a problem's lanes needs a number of its own.
+pub fn Lane.new(number: Int, cutoff: Int) -> Lane {
+  Lane { cutoff, next_fork: ForkId { lane: number, number: 0 } }
+}
 
 pub fn Lane.give(edit self, take branch: Branch) {
   if branch.bound < @cutoff { @waiting.push(branch, is_more_promising) }
@@ -46,10 +59,18 @@ pub fn Lane.take_waiting(edit self) -> List<Branch> { replace(edit @waiting, Hea
 // Returns the number of dives since the last call.
 pub fn Lane.take_dives(edit self) -> Int { replace(edit @dives, 0) }
 
+pub fn Lane.take_notes(edit self) -> List<Note> { replace(edit @notes, []) }
+
+// What it has found so far in the branch in hand.
+pub fn Lane.unfinished_note(self) -> Note? { @visit.map(visit => visit.note(none)) }
+
 // Abandons the branch in hand, if it can't beat a plan that another lane has found.
 pub fn Lane.lower_cutoff(edit self, cutoff: Int) {
   @cutoff = min(@cutoff, cutoff)
-  if @visit is some(visit) and visit.bound() >= @cutoff { @visit = none }
+  if @visit is some(visit) and visit.bound() >= @cutoff {
+    @notes.push(visit.note(none))
+    @visit = none
+  }
 }
 
 pub fn Lane.is_idle(self) -> Bool { @visit is none and @waiting.is_empty() }
@@ -109,12 +130,21 @@ fn Lane.begin(edit self, problem: Problem, take branch: Branch) {
 
 fn Lane.finish(edit self, problem: Problem, visit: Visit, effort: Effort) {
   bound = visit.bound()
-  if bound >= @cutoff { return }
+  if bound >= @cutoff {
+    @notes.push(visit.note(none))
+    return
+  }
 
   @debt += work_per_branch
   shares = visit.relaxation.shares()
   @offer(branch.round_off(problem, visit.relaxation.draft, shares))
-  match visit.branch.divide(problem, visit.relaxation, shares, @cutoff, effort, edit @debt) {
+  divided =
+    visit.branch.divide(@next_fork, problem, visit.relaxation, shares, @cutoff, effort, edit @debt)
+  @next_fork.number += 1
+  @notes.push(
+    visit.note(divided.map(children => branch.split_into(children, visit.relaxation, bound)))
+  )
+  match take divided {
     some(children) => @dive(problem, children)
     none => @skipped_bound = min(@skipped_bound, bound)
   }

@@ -3,7 +3,7 @@ import ./plan { Plan }
 import ./samples { problem_of, small_job }
 
 fn lane_for(problem: Problem) -> Lane {
-  var lane = Lane.new(problem.cost_ceiling())
+  var lane = Lane.new(0, problem.cost_ceiling())
   lane.give(Branch.root(problem))
   lane
 }

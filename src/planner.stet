@@ -1,8 +1,10 @@
 // Takes a job to a checked plan.
+import ./certificate { Note }
 import ./job { Diameter, Job, Money, Piece }
 import ./plan { Layout, Plan }
-import ./problem
+import ./problem { Problem }
 import ./search { Threads }
+import ./verifier
 
 // No plan costs less than `bound`.
 pub data Answer { plan: Plan, bound: Money, steps: Int }
@@ -23,6 +25,7 @@ pub fn find_plan(job: Job, budget: Size, threads: Threads?) -> Answer {
   problems = problem.split(job)
   outcome = search.search(problems, budget, threads)
   if outcome.findings.find_where(finding => finding is :impossible) is some(index) {
+    confirm(problems[index], problems[index].cost_ceiling(), outcome.notes[index], threads)
     fail NoPlan.too_few_offcuts(problems[index].diameter)
   }
 
@@ -30,12 +33,19 @@ pub fn find_plan(job: Job, budget: Size, threads: Threads?) -> Answer {
   for index, one in problems {
     :solved(solution, bound) = outcome.findings[index] else fail NoPlan.not_found(one.diameter)
     layouts.append(one.layouts(job, solution.batches.list()))
+    confirm(one, bound, outcome.notes[index], threads)
     cents += bound
   }
 
   checked = Plan.checked(job, layouts) else panic("the search made a plan that breaks the rules")
   if cents > checked.cost.units { panic("the search's lower bound is above its own plan") }
   Answer { plan: checked, bound: Money.units(cents), steps: outcome.steps }
+}
+
+fn confirm(one: Problem, bound: Int, notes: [Note], threads: Threads?) {
+  if not verifier.confirms(one, bound, notes, threads) {
+    panic("the search's notes don't bear out its bound")
+  }
 }
 
 fn piece_without_stock(job: Job) -> Piece? {

@@ -6,6 +6,7 @@
 // a little at a time, so that a round can end at any point.
 import ./assortment { Assortment }
 import ./batches { Batches }
+import ./certificate { Evidence }
 import ./columns { Entry }
 import ./draft { Draft }
 import ./knapsack { Knapsack }
@@ -39,8 +40,9 @@ pub type Relaxation {
   pub readonly draft: Draft,
   pub readonly bans: List<Frozen<Pattern>>,
 
-  // The best bound so far, and the latest valuation.
+  // The best bound so far, the valuation that gave it, and the latest valuation.
   pub readonly bound: Int = 0,
+  pub readonly evidence: Evidence? = none,
   pub readonly valuation: Valuation? = none,
   pub readonly is_solved: Bool = false,
 
@@ -141,7 +143,11 @@ pub fn Relaxation.advance(
   prices = @program.prices[..@goods.goods.size]
   appraisal = valuation.appraise(problem, @draft, @bans, prices, effort, edit @goods, edit sack)
   work += appraisal.work
-  @bound = max(@bound, appraisal.valuation.bound(problem, @draft, cutoff, effort, edit work))
+  bound = appraisal.valuation.bound(problem, @draft, cutoff, effort, edit work)
+  if bound > @bound {
+    (@bound, @evidence) = (bound, Evidence.of(appraisal.valuation, bound))
+  }
+
   @valuation = appraisal.valuation
   @is_solved = @bound >= cutoff
   for pattern in appraisal.best { @consider(problem, pattern, edit work) }

@@ -8,6 +8,7 @@
 // While the budget can't run out, problems needn't wait for each other at the end of a round.
 // stretch.stet runs those rounds, to the same result.
 import parallel
+import ./certificate { Note }
 import ./lane { Lane }
 import ./problem { Problem }
 import ./stretch
@@ -19,8 +20,8 @@ pub const steps_per_round = 50
 
 pub type Threads = Int where it >= 1
 
-// There's a finding for each problem.
-pub data Outcome { findings: List<Finding>, steps: Int }
+// Each problem has a finding, and the notes that back it up.
+pub data Outcome { findings: List<Finding>, notes: List<List<Note>>, steps: Int }
 
 // A lane's part in one round. `tree` is its problem's index.
 type Turn { tree: Int, lane: Lane, taken: Int = 0 }
@@ -54,7 +55,14 @@ pub fn search(
     if is_last { break }
   }
 
-  Outcome { findings: trees.map(tree => tree.finding()), steps }
+  Outcome.of(trees, steps)
+}
+
+fn Outcome.of(take trees: List<Tree>, steps: Int) -> Outcome {
+  findings = trees.map(tree => tree.finding())
+  var notes = List<List<Note>>()
+  for tree in take trees { notes.push(tree.into_notes()) }
+  Outcome { findings, notes, steps }
 }
 
 // Runs each lane for its share of the steps that are left, and returns how many they took in all.

@@ -69,6 +69,5 @@ test "running ahead changes nothing, wherever the budget ends" (seed: u64) {
     (steps, goes_on) = (steps + taken, is_full)
   }
 
-  expect search(problems, budget, none, effort)
-    == Outcome { findings: trees.map(tree => tree.finding()), steps }
+  expect search(problems, budget, none, effort) == Outcome.of(trees, steps)
 }

@@ -31,5 +31,6 @@ test "whichever turn ends first, the trees end up as if they'd kept in step" (se
   for index, tree in trees {
     expect tree.finding() == in_step[index].finding()
     expect tree.lanes_wanted() == in_step[index].lanes_wanted()
+    expect tree.into_notes() == in_step[index].into_notes()
   }
 }

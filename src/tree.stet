@@ -1,5 +1,6 @@
 // The search of one problem, between rounds.
 import ./branch { Branch, is_more_promising }
+import ./certificate { Note }
 import ./draft { Solution }
 import ./lane { Lane }
 import ./problem { Problem }
@@ -26,6 +27,10 @@ pub type Tree {
 
   // Each of these is partway through a branch.
   lanes: List<Lane> = [],
+  lanes_made: Int = 0,
+
+  // What the lanes found in the branches that they're done with.
+  notes: List<Note> = [],
 
   // The lowest bound of the lanes that have been let go.
   retired_bound: Int = Int.max_value(),
@@ -55,7 +60,9 @@ pub fn Tree.deal(edit self, most: Size) -> List<Lane> {
   claim result.size <= min(most, (old self).lanes_wanted())
 
   count = min(most, @lanes_wanted())
-  var lanes = List.filled_by(max(count - @lanes.size, 0), _ => Lane.new(@cutoff))
+  var lanes =
+    List.filled_by(max(count - @lanes.size, 0), index => Lane.new(@lanes_made + index, @cutoff))
+  @lanes_made += lanes.size
   lanes.append(@lanes.split_off(max(@lanes.size - count, 0)))
   for _ in 0..branches_per_lane {
     for edit lane in lanes {
@@ -82,6 +89,7 @@ pub fn Tree.gather(edit self, take lane: Lane) {
 pub fn Tree.share_cutoff(edit self) {
   for edit lane in @lanes {
     lane.lower_cutoff(@cutoff)
+    @notes.append(lane.take_notes())
     if lane.is_idle() { @retired_bound = min(@retired_bound, lane.bound()) }
   }
 
@@ -95,4 +103,9 @@ pub fn Tree.finding(self) -> Finding {
     some(solution) => :solved(solution, bound)
     none => if bound == @cutoff { :impossible } else { :unknown }
   }
+}
+
+// The reasons for the finding's bound.
+pub fn Tree.into_notes(take self) -> List<Note> {
+  take @notes + @lanes.filter_map(lane => lane.unfinished_note())
 }
