@@ -11,7 +11,7 @@ const max_columns = 1 << 15
 const max_cells = 1 << 23
 
 // Up to `limit` pieces of an item may go on a bar.
-pub data Need { item: Int, size: Int, limit: Int }
+pub data Need { item: Size, size: Size where it > 0, limit: Size }
 
 pub data Good {
   item: Int,
@@ -44,10 +44,47 @@ pub type Assortment {
 
   pub readonly grid: Grid?,
 }
+  claim @room > 0 and @grain > 0 and @columns == @room / @grain + 1
+  claim every good in @goods { is_in_scale(good, @room, @grain) }
+
+// No bar can hold more than max_value of such goods.
+pub spec fn is_in_scale(good: Good, room: Int, grain: Int) -> Bool {
+  good.size > 0
+    and grain > 0
+    and good.step == good.size / grain
+    and good.most >= 0
+    and good.most * good.size <= room
+    and 0 <= good.value <= good.top_value
+    and good.top_value * room <= good.size * max_value
+}
+
+// Any choice of pieces, with a count for each item.
+pub spec data Load { counts: List<Int> }
+
+pub spec fn Load.of(self, item: Int) -> Int { @counts.get(item) else 0 }
+
+pub spec fn Load.size(self, goods: [Good]) -> Int { goods.sum(good => @of(good.item) * good.size) }
+
+pub spec fn Load.worth(self, goods: [Good]) -> Int {
+  goods.sum(good => @of(good.item) * good.value)
+}
+
+pub spec fn Load.is_within(self, goods: [Good]) -> Bool {
+  every good in goods { 0 <= @of(good.item) <= good.most }
+}
+
+// No way to fill the room with these goods is worth more than `most`.
+pub spec fn hold_at_most(goods: [Good], room: Int, most: Int) -> Bool {
+  every load: Load {
+    if load.is_within(goods) and load.size(goods) <= room { load.worth(goods) <= most }
+  }
+}
 
 // The needs go from longest to shortest.
 pub fn Assortment.new(needs: [Need], take rooms: List<Int>, room: Int) -> Assortment {
-  require needs.is_sorted_by(need => -need.size), rooms.all(one => one <= room)
+  require needs.is_sorted_by(need => -need.size), rooms.all(one => one <= room), room > 0
+  claim result.room == room and result.goods.size == needs.size
+  claim every row, good in result.goods { is_for(good, needs[row], room) }
 
   var exact_grain = 0
   for need in needs {
@@ -65,7 +102,17 @@ pub fn Assortment.new(needs: [Need], take rooms: List<Int>, room: Int) -> Assort
   Assortment { goods, rooms, room, grain, columns: room / grain + 1, is_exact, grid }
 }
 
+pub spec fn is_for(good: Good, need: Need, room: Int) -> Bool {
+  good.item == need.item
+    and good.size == need.size
+    and good.most == min(need.limit, room / need.size)
+}
+
 fn good_for(need: Need, room: Int, grain: Int) -> Good {
+  claim if room > 0 and grain > 0 {
+    is_in_scale(result, room, grain) and is_for(result, need, room)
+  }
+
   Need { item, size, limit } = need
   (fit, step) = (room / size, size / grain)
   (most, is_unlimited) = (min(limit, fit), limit >= fit)
@@ -75,11 +122,11 @@ fn good_for(need: Need, room: Int, grain: Int) -> Good {
 
 // `value_of` is given each good's place, and the most that it may be worth.
 pub inline fn Assortment.set_values(edit self, value_of: fn(Int, Int) -> Int) {
-  for row, edit good in @goods {
-    value = value_of(row, good.top_value)
-    if not (0 <= value <= good.top_value) { panic("a bar could hold more than max_value") }
-    good.value = value
-  }
+  proved require every row, good in @goods { 0 <= value_of(row, good.top_value) <= good.top_value }
+  claim @room == old @room and @goods.size == old @goods.size
+  claim every row, good in @goods { good == Good { ..old @goods[row], value: good.value } }
+
+  for row, edit good in @goods { good.value = value_of(row, good.top_value) }
 }
 
 // How many cells it takes to fill a full table. That's the work that a step is charged, whichever

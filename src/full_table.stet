@@ -1,15 +1,35 @@
 // The knapsack's table in full, with a cell for every good and every length. It suits any goods and
 // answers any question, but it's slow to fill.
-import ./assortment { Assortment, Filling, Good, max_value }
+part proofs/full_table
+
+import ./assortment { Assortment, Filling, Good, Load, hold_at_most, is_in_scale, max_value }
 import ./problem { Part }
 
 // The cell at row r and column c is the most that goods[r..] can be worth in c grains of room.
 // Sizes are rounded down to whole grains, so a cell may be too high but is never too low.
-pub type FullTable { rows: Int = 0, grain: Int = 1, columns: Int = 1, cells: List<u32> = [] }
+pub type FullTable {
+  rows: Int = 0,
+  grain: Int where it > 0 = 1,
+  columns: Int = 1,
+  cells: List<u32> = [],
+}
 
 pub fn FullTable.new() -> FullTable { FullTable {} }
 
+// The table's ceilings are true of these goods, in any room up to `room`.
+pub spec fn FullTable.is_for(self, goods: [Good], room: Int) -> Bool {
+  every from in 0..goods.size + 1 {
+    every left in 0..room + 1 { hold_at_most(goods[from..], left, @cell(from, left)) }
+  }
+}
+
+pub spec fn FullTable.cell(self, from: Int, room: Int) -> Int {
+  @cells.get(from * @columns + room / @grain) else 0
+}
+
 pub fn FullTable.load(edit self, assortment: Assortment) {
+  claim @is_for(assortment.goods, assortment.room)
+
   (@rows, @grain, @columns) = (assortment.goods.size, assortment.grain, assortment.columns)
 
   columns = @columns
@@ -17,20 +37,67 @@ pub fn FullTable.load(edit self, assortment: Assortment) {
   if @cells.size < end { @cells.grow_to(end, 0) }
   @cells[end - columns..end].fill(0)
 
+  spec goods = assortment.goods
+  proof no_goods_are_worth_nothing(row_of(@cells, columns, goods.size), goods[goods.size..])
   for row, good in reverse assortment.goods {
+    invariant @cells.size >= end and @grain == assortment.grain and @columns == columns
+    invariant every done in row..goods.size + 1 {
+      is_row_for(row_of(@cells, columns, done), goods[done..])
+    }
+
+    spec before = @cells
+    prove is_row_for(row_of(before, columns, row + 1), goods[row + 1..])
+    proof all_of_a_good_is_in_range(good, assortment.room, assortment.grain)
     (start, below) = (row * columns, (row + 1) * columns)
     fill_row(edit @cells[..below][start..], @cells[below..][..columns], good)
+    prove every done in row + 1..goods.size + 1 {
+      row_of(@cells, columns, done) == row_of(before, columns, done)
+    } by {
+      mul_monotonic(row + 1, done, columns)
+      mul_monotonic(done + 1, goods.size + 1, columns)
+    }
+
+    proof one_more_row(row_of(@cells, columns, row), row_of(before, columns, row + 1), goods[row..])
+  }
+
+  prove every from in 0..goods.size + 1 {
+    every left in 0..assortment.room + 1 { hold_at_most(goods[from..], left, @cell(from, left)) }
+  } by {
+    mul_monotonic(from + 1, goods.size + 1, columns)
+    row_is_a_ceiling(row_of(@cells, columns, from), goods[from..], assortment.room, @grain, left)
+    prove @cell(from, left) == row_of(@cells, columns, from)[left / @grain]
   }
 }
 
 // Just the table's first row, which is much quicker to make, since it stays in the processor's
 // cache.
 pub fn first_row(assortment: Assortment) -> List<u32> {
-  var row = List.filled(assortment.columns, u32(0)), below = List.filled(assortment.columns, u32(0))
-  for good in reverse assortment.goods {
-    if good.value == 0 { continue }
-    swap(edit row, edit below)
-    fill_row(edit row, below, good)
+  claim result.size == assortment.columns
+  claim every room in 0..assortment.room + 1 {
+    hold_at_most(assortment.goods, room, result.get(room / assortment.grain) else 0)
+  }
+
+  var row = List.filled(assortment.columns, u32(0)), below = copy row
+  spec goods = assortment.goods
+  proof no_goods_are_worth_nothing(row, goods[goods.size..])
+  for at, good in reverse assortment.goods {
+    invariant row.size == assortment.columns and below.size == row.size
+    invariant is_row_for(row, goods[at..])
+
+    proof all_of_a_good_is_in_range(good, assortment.room, assortment.grain)
+    spec before = row
+    if good.value > 0 {
+      swap(edit row, edit below)
+      fill_row(edit row, below, good)
+    }
+
+    proof one_more_row(row, before, goods[at..])
+  }
+
+  prove every room in 0..assortment.room + 1 {
+    hold_at_most(goods, room, row.get(room / assortment.grain) else 0)
+  } by {
+    row_is_a_ceiling(row, goods, assortment.room, assortment.grain, room)
   }
 
   row
@@ -39,6 +106,9 @@ pub fn first_row(assortment: Assortment) -> List<u32> {
 // Makes a row from the one below and one more good.
 simd fn fill_row(edit row: [u32], below: [u32], good: Good) {
   require row.size == below.size
+  proved require is_capped(below) and is_in_range(good)
+  claim is_capped(row)
+  claim (good.value == 0 and row == below) or offers_up_to(row, below, good, good.most)
 
   if good.value == 0 or good.most == 0 {
     row.copy_from(below)
@@ -51,30 +121,51 @@ simd fn fill_row(edit row: [u32], below: [u32], good: Good) {
   // If the limit doesn't matter, each cell can build on an earlier one that has the good already.
   if good.is_unlimited and step > 0 {
     for start in step..row.size by step {
+      invariant every at in 0..min(start, row.size) { builds_on(row, below, row, step, gain, at) }
+
       end = min(start + step, row.size)
+      spec before = row[..]
       take_better(
         edit row[start..end],
         below[start..end],
         row[..start][start - step..end - step],
         gain,
       )
+      prove every at in 0..start {
+        builds_on(before, below, before, step, gain, at)
+          and builds_on(row, below, row, step, gain, at)
+      }
+
+      prove every at in start..end { builds_on(row, below, row, step, gain, at) }
     }
 
+    proof any_count_is_offered(row, below, good, good.most)
     return
   }
 
   // Otherwise, offer bundles of 1, 2, 4 and so on, each once, which can make any count.
   take_better(edit row[step..], below[step..], below[..row.size - step], gain)
+  prove every at in 0..row.size { builds_on(row, below, below, step, gain, at) }
+  proof bundle_is_offered(row, below, below, good, 0, 1)
   var left = good.most - 1, bundle = 2
   while left > 0 {
+    invariant 0 <= left < good.most and (left == 0 or bundle == good.most - left + 1)
+    invariant is_capped(row) and offers_up_to(row, below, good, good.most - left)
+
     count = min(bundle, left)
+    spec before = row[..]
+    proof mul_monotonic(count, good.most, good.value)
     add_bundle(edit row, count * step, u32(count * good.value))
+    proof bundle_is_offered(row, before, below, good, good.most - left, count)
     left -= count
     bundle *= 2
   }
 }
 
 inline fn add_bundle(edit row: [u32], shift: Int, gain: u32) {
+  proved require is_capped(row) and gain <= max_value and shift >= 0
+  claim every at in 0..row.size { builds_on(row, old row, old row, shift, gain, at) }
+
   if shift == 0 {
     for edit cell in row { cell = plus(cell, gain) }
     return
@@ -82,20 +173,31 @@ inline fn add_bundle(edit row: [u32], shift: Int, gain: u32) {
 
   var end = row.size
   while end > shift {
+    invariant 0 <= end <= row.size and every at in 0..end { row[at] == old row[at] }
+    invariant every at in end..row.size { builds_on(row, old row, old row, shift, gain, at) }
+
     start = max(end - shift, shift)
+    spec before = row[..]
     raise(edit row[start..end], row[..start][start - shift..end - shift], gain)
+    prove every at in end..row.size {
+      builds_on(before, old row, old row, shift, gain, at)
+        and builds_on(row, old row, old row, shift, gain, at)
+    }
+
     end = start
   }
 }
 
 inline fn take_better(edit cells: [u32], without: [u32], shorter: [u32], gain: u32) {
   require cells.size == without.size, cells.size == shorter.size
+  claim every i in 0..cells.size { cells[i] == max(without[i], plus(shorter[i], gain)) }
 
   for i in 0..cells.size { cells[i] = max(without[i], plus(shorter[i], gain)) }
 }
 
 inline fn raise(edit cells: [u32], shorter: [u32], gain: u32) {
   require cells.size == shorter.size
+  claim every i in 0..cells.size { cells[i] == max(old cells[i], plus(shorter[i], gain)) }
 
   for i in 0..cells.size { cells[i] = max(cells[i], plus(shorter[i], gain)) }
 }
@@ -106,6 +208,8 @@ inline fn plus(cell: u32, gain: u32) -> u32 { min(cell +% gain, max_value) }
 
 // The most that goods[from..] can add in this much room.
 pub fn FullTable.ceiling(self, from: Int, room: Int) -> Int {
+  claim if room >= 0 { result == @cell(from, room) }
+
   @cells[from * @columns + room / @grain]
 }
 

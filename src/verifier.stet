@@ -212,6 +212,11 @@ fn is_sound(problem: Problem, goal: Goal, worth: Worth, edit table: FullTable) -
 
   var longest = problem.items[0].size, needs = List<Need>()
   for kind, quota in quotas {
+    invariant every k in 0..kind {
+      quotas[k].cut >= quotas[k].most
+        or (k < problem.kinds.size and problem.kinds[k].room <= longest)
+    }
+
     if quota.cut < quota.most { longest = max(longest, problem.kinds[kind].room) }
   }
 
@@ -228,6 +233,8 @@ fn is_sound(problem: Problem, goal: Goal, worth: Worth, edit table: FullTable) -
   ceilings = full_table.first_row(goods)
   var is_loaded = false
   for kind, quota in quotas {
+    invariant if is_loaded { table.is_for(goods.goods, longest) }
+
     if quota.cut >= quota.most { continue }
     banned = goal.bans.filter_map(ban => if ban.kind == kind { ban.counts[..] } else { none })
     room = problem.kinds[kind].room
