@@ -15,9 +15,11 @@ pub spec fn is_enough(load: Load, goods: [Good], room: Int, wanted: Int) -> Bool
 }
 
 pub spec fn is_banned(load: Load, goods: [Good], banned: [[Int]]) -> Bool {
-  any ban in banned {
-    every good in goods { load.of(good.item) <= max(ban.get(good.item) else 0, 0) }
-  }
+  any ban in banned { is_part_of(load, goods, ban) }
+}
+
+pub spec fn is_part_of(load: Load, goods: [Good], ban: [Int]) -> Bool {
+  every good in goods { load.of(good.item) <= max(ban.get(good.item) else 0, 0) }
 }
 
 // Looks for a way to fill the room from goods[from..] that's worth `wanted`, and isn't part of a

@@ -7,11 +7,11 @@ import ./job { Diameter, Job }
 import ./plan { Layout, Run }
 
 // All the pieces of one length. `pieces` has their indexes in the job.
-pub data Item { size: Int, count: Int, pieces: List<Size> }
+pub data Item { size: Size, count: Int, pieces: List<Size> }
 
 // A kind of bar. `stock` is its index in the job, and `on_hand` is 0 for a bar on sale. Prices are
 // in cents throughout the search.
-pub data Kind { room: Int, price: Int, on_hand: Int, stock: Size }
+pub data Kind { room: Size, price: Size, on_hand: Size, stock: Size }
 
 // The items go from longest to shortest, and the kinds from shortest to longest.
 pub data Problem { diameter: Diameter, items: List<Item>, kinds: List<Kind> }

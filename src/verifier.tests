@@ -1,7 +1,9 @@
 import random
+import ./certificate { Evidence, Split }
 import ./model
 import ./samples { branchy_job, problem_of, small_job }
 import ./search { Outcome }
+import ./valuation { Effort }
 
 // What the search says that no plan is cheaper than, if it says anything.
 fn bound_in(outcome: Outcome, whole: Problem) -> Int? {
