@@ -14,3 +14,16 @@ pub proof fn sum_picks(size: Int, at: Int, f: fn(Int) -> Int) {
 
   if size > 0 { sum_picks(size - 1, at, f) }
 }
+
+pub proof fn sum_of_both<T: Exact>(
+  xs: [T],
+  f: fn(T) -> Int,
+  factor: Int,
+  g: fn(T) -> Int,
+  both: fn(T) -> Int,
+) {
+  require every x in xs { both(x) == f(x) + factor * g(x) }
+  claim xs.sum(both) == xs.sum(f) + factor * xs.sum(g)
+
+  if xs.size > 0 { sum_of_both(xs[..xs.size - 1], f, factor, g, both) }
+}

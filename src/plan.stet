@@ -95,7 +95,7 @@ pub spec fn is_valid(job: Job, layouts: [Layout]) -> Bool {
 
 // The bar has at least one piece, they're all of its diameter, and they fit with a kerf between
 // each two.
-spec fn is_possible(job: Job, layout: Layout) -> Bool {
+pub spec fn is_possible(job: Job, layout: Layout) -> Bool {
   stock = job.stock.get(layout.stock) else return false
   pieces = layout.runs.sum(run => run.count)
   steel = layout.runs.sum(run => run.count * (job.pieces.get(run.piece)?.length else 0))
@@ -106,19 +106,19 @@ spec fn is_possible(job: Job, layout: Layout) -> Bool {
     and steel + (pieces - 1) * job.kerf <= stock.length
 }
 
-spec fn times_cut(layouts: [Layout], piece: Int) -> Int {
+pub spec fn times_cut(layouts: [Layout], piece: Int) -> Int {
   layouts.sum(layout => copies_in(layout.runs, layout.bars, piece))
 }
 
-spec fn copies_in(runs: [Run], bars: Int, piece: Int) -> Int {
+pub spec fn copies_in(runs: [Run], bars: Int, piece: Int) -> Int {
   runs.sum(run => if run.piece == piece { bars * run.count } else { 0 })
 }
 
-spec fn times_used(layouts: [Layout], stock: Int) -> Int {
+pub spec fn times_used(layouts: [Layout], stock: Int) -> Int {
   layouts.sum(layout => if layout.stock == stock { layout.bars } else { 0 })
 }
 
-spec fn cents_spent(job: Job, layouts: [Layout]) -> Int {
+pub spec fn cents_spent(job: Job, layouts: [Layout]) -> Int {
   layouts.sum(layout => {
     if job.stock.get(layout.stock) is some(Stock { source: :shop(price), .. }) {
       layout.bars * price.units
@@ -126,4 +126,17 @@ spec fn cents_spent(job: Job, layouts: [Layout]) -> Int {
       0
     }
   })
+}
+
+// Any way at all to cut bars, whether or not the search could have found it.
+pub spec data Rival { layouts: List<Layout> }
+
+pub spec fn none_is_cheaper(job: Job, cents: Int) -> Bool {
+  every rival: Rival {
+    if is_valid(job, rival.layouts) { cents_spent(job, rival.layouts) >= cents }
+  }
+}
+
+pub spec fn is_impossible(job: Job) -> Bool {
+  every rival: Rival { not is_valid(job, rival.layouts) }
 }

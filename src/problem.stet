@@ -3,7 +3,7 @@
 //
 // One kerf is added to every piece and to every bar. Pieces then fit a bar, with a kerf between
 // each two, exactly when their sizes add up to no more than its room.
-import ./job { Diameter, Job }
+import ./job { Diameter, Job, Piece }
 import ./plan { Layout, Run }
 
 // All the pieces of one length. `pieces` has their indexes in the job.
@@ -23,8 +23,58 @@ pub data Pattern { kind: Int, parts: List<Part> }
 
 pub data Batch { pattern: Pattern, bars: Int }
 
+// The problem has just the job's pieces of its diameter, and bars that are as good as the job's.
+pub spec fn Problem.stands_for(self, job: Job) -> Bool {
+  are_items_of(@items, job, @diameter) and are_kinds_of(@kinds, job, @diameter)
+}
+
+pub spec fn is_of_size(piece: Piece, job: Job, diameter: Diameter, size: Int) -> Bool {
+  piece.diameter == diameter and piece.length + job.kerf == size
+}
+
+pub spec fn count_of_size(pieces: [Piece], job: Job, diameter: Diameter, size: Int) -> Int {
+  pieces.sum(piece => if is_of_size(piece, job, diameter, size) { piece.count } else { 0 })
+}
+
+pub spec fn are_items_of(items: [Item], job: Job, diameter: Diameter) -> Bool {
+  (every item in items {
+    item.count == count_of_size(job.pieces, job, diameter, item.size)
+  })
+    and (every j in 0..items.size {
+      every i in 0..j { items[i].size != items[j].size }
+    })
+    and every piece in job.pieces {
+      if piece.diameter == diameter {
+        any item in items { item.size == piece.length + job.kerf }
+      }
+    }
+}
+
+// The kind is as long and as cheap as the stock. It's that very stock, unless it's on sale.
+pub spec fn Kind.can_replace(self, job: Job, index: Int) -> Bool {
+  stock = job.stock.get(index) else return false
+  @room >= stock.length + job.kerf
+    and @price <= stock.price().units
+    and (@on_hand == 0
+      or (@stock == index and stock.source is :offcuts(count) and count == @on_hand))
+}
+
+pub spec fn are_kinds_of(kinds: [Kind], job: Job, diameter: Diameter) -> Bool {
+  (every kind in kinds { kind.on_hand == 0 or kind.price == 0 })
+    and every index, stock in job.stock {
+      if stock.diameter == diameter {
+        any kind in kinds { kind.can_replace(job, index) }
+      }
+    }
+}
+
 // Returns a problem for each diameter that has pieces, from the thinnest up.
 pub fn split(job: Job) -> List<Problem> {
+  claim every problem in result { problem.stands_for(job) }
+  claim every j in 0..result.size {
+    every i in 0..j { result[i].diameter != result[j].diameter }
+  }
+
   diameters = Set.of(job.pieces.map(piece => piece.diameter)).keys().sorted()
   diameters.map(diameter => {
     Problem { diameter, items: items_of(job, diameter), kinds: kinds_of(job, diameter) }
@@ -32,8 +82,19 @@ pub fn split(job: Job) -> List<Problem> {
 }
 
 fn items_of(job: Job, diameter: Diameter) -> List<Item> {
+  claim are_items_of(result, job, diameter)
+
   var by_size = Map<Int, Item>()
   for index, piece in job.pieces {
+    invariant every size, item in by_size { item.size == size }
+    invariant every size: Int {
+      (by_size.get(size)?.count else 0) == count_of_size(job.pieces[..index], job, diameter, size)
+    }
+
+    invariant every earlier in job.pieces[..index] {
+      earlier.diameter != diameter or by_size.has(earlier.length + job.kerf)
+    }
+
     if piece.diameter != diameter { continue }
     size = piece.length + job.kerf
     edit item = by_size.get_or_insert(size, Item { size, count: 0, pieces: [] })
@@ -41,13 +102,23 @@ fn items_of(job: Job, diameter: Diameter) -> List<Item> {
     item.pieces.push(index)
   }
 
-  by_size.values().sorted_by(item => -item.size)
+  items = by_size.values()
+  prove are_items_of(items, job, diameter)
+  items.sorted_by(item => -item.size)
 }
 
 // Leaves out a bar on sale if another is as long and as cheap.
 fn kinds_of(job: Job, diameter: Diameter) -> List<Kind> {
+  claim are_kinds_of(result, job, diameter)
+
   var offered = List<Kind>()
   for index, stock in job.stock {
+    invariant every kind in offered { kind.on_hand == 0 or kind.price == 0 }
+    invariant every earlier in 0..index {
+      job.stock[earlier].diameter != diameter
+        or any kind in offered { kind.can_replace(job, earlier) }
+    }
+
     if stock.diameter != diameter { continue }
     offered.push(Kind {
       room: stock.length + job.kerf,
@@ -55,11 +126,25 @@ fn kinds_of(job: Job, diameter: Diameter) -> List<Kind> {
       on_hand: if stock.source is :offcuts(count) { count } else { 0 },
       stock: index,
     })
+
+    prove offered[offered.size - 1].can_replace(job, index)
   }
 
   offered.sort_by(kind => (-kind.room, kind.price))
   var kinds = List<Kind>(), lowest_price = Int.max_value()
-  for kind in offered {
+  prove are_kinds_of(offered, job, diameter)
+  for at, kind in offered {
+    invariant every kept in kinds { kept.on_hand == 0 or kept.price == 0 }
+    invariant every kept in kinds {
+      every later in offered[at..] { kept.room >= later.room }
+    }
+
+    invariant lowest_price == Int.max_value()
+      or any kept in kinds { kept.on_hand == 0 and kept.price == lowest_price }
+    invariant every earlier in offered[..at] {
+      any kept in kinds { is_as_good(kept, earlier) }
+    }
+
     if kind.is_on_sale() {
       if kind.price >= lowest_price { continue }
       lowest_price = kind.price
@@ -68,13 +153,22 @@ fn kinds_of(job: Job, diameter: Diameter) -> List<Kind> {
     kinds.push(kind)
   }
 
+  prove are_kinds_of(kinds, job, diameter)
   kinds.reversed()
+}
+
+spec fn is_as_good(kind: Kind, other: Kind) -> Bool {
+  kind == other or (kind.on_hand == 0 and kind.room >= other.room and kind.price <= other.price)
 }
 
 pub fn Kind.is_on_sale(self) -> Bool { @on_hand == 0 }
 
 // More than any plan can cost, even with the dearest bar for every piece.
 pub fn Problem.cost_ceiling(self) -> Int {
+  claim if @items.sum(item => item.count) >= 0 {
+    result > 0 and every kind in @kinds { result > @items.sum(item => item.count) * kind.price }
+  }
+
   dearest = @kinds.map(kind => kind.price).max() else 0
   @items.sum(item => item.count) * dearest + 1
 }
