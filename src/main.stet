@@ -5,6 +5,7 @@ import cli
 import io
 import system
 import ./job_file
+import ./plan
 import ./planner { NoPlan }
 import ./report
 import ./search { Threads }
@@ -35,6 +36,8 @@ fn read_input(file: cli.File?) -> List<u8> {
 }
 
 fn explain(reason: NoPlan) -> Failure {
+  claim (result.exit == :impossible) == (reason is not :not_found(_))
+
   match reason {
     :nothing_fits(piece) => Failure {
       exit: :impossible,
@@ -52,6 +55,23 @@ fn explain(reason: NoPlan) -> Failure {
 }
 
 fn run(options: Options) {
+  // What's printed is the report of a checked answer, for the job that was read and its budget.
+  claim before job_file.parse(text) {
+    any read_input(_) returned input { text == input }
+  }
+
+  claim before planner.find_plan(asked, budget, _) {
+    budget == options.budget and any job_file.parse(_) returned parsed { asked == parsed }
+  }
+
+  claim if succeeds {
+    any planner.find_plan(_, _, _) returned found { io.printed() == report.full(found) }
+  }
+
+  claim if fails Failure { exit: :impossible, .. } {
+    any job_file.parse(_) returned parsed { plan.is_impossible(parsed) }
+  }
+
   input = read_input(options.job) catch e { fail Failure { exit: :bad_input, message: "{e}" } }
   job = job_file.parse(input) catch bad {
     fail Failure { exit: :bad_input, message: "line {bad.number}: {bad.mistake.message}" }

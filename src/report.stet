@@ -1,7 +1,10 @@
 // The shopping list and the cutting diagrams.
+part proofs/report
+
 import printf
 import unicode
-import ./job { Diameter, Job }
+import ./job { Diameter, Job, Money, Stock }
+import ./lemmas
 import ./plan { Layout, Plan }
 import ./planner { Answer }
 
@@ -9,11 +12,24 @@ import ./planner { Answer }
 const diagram_width = 76
 
 pub fn full(answer: Answer) -> Text {
+  claim result
+    == shopping_list(answer.plan) + "\n" + verdict(answer) + "\n" + cutting_diagrams(answer.plan)
+
   "{shopping_list(answer.plan)}\n{verdict(answer)}\n{cutting_diagrams(answer.plan)}"
 }
 
 fn verdict(answer: Answer) -> Text {
-  steps = answer.steps.with_noun("step", "steps")
+  // Either it says that no plan is cheaper, and none is, or it gives a bound that's true.
+  claim if answer.bound == answer.plan.cost {
+    result.starts_with("This is the cheapest plan,")
+      and plan.none_is_cheaper(answer.plan.job, answer.plan.cost.units)
+  } else {
+    result
+      == "This is the best plan found in {steps_of(answer)}, and a larger --budget may improve it.\n"
+        + "No plan costs less than {answer.bound}, so at most {answer.plan.cost - answer.bound} could be saved.\n"
+  }
+
+  steps = steps_of(answer)
   if answer.is_cheapest() {
     return "This is the cheapest plan, as the search proved in {steps}.\n"
   }
@@ -23,64 +39,156 @@ fn verdict(answer: Answer) -> Text {
     + "No plan costs less than {answer.bound}, so at most {saving} could be saved.\n"
 }
 
-fn shopping_list(plan: Plan) -> Text {
-  var to_buy: List<List<Text>> = [["Bars", "Diameter", "Length", "Price", "Cost"]]
-  var offcuts: List<List<Text>> = [["Bars", "Diameter", "Length"]]
-  for index in stock_in_order(plan.job) {
-    stock = plan.job.stock[index]
-    bars = plan.bars_used[index]
-    if bars == 0 { continue }
-    row: List<Text> = ["{bars}", millimetres(stock.diameter), "{stock.length} mm"]
-    match stock.source {
-      :shop(price) => to_buy.push(row + ["{price}", "{price * bars}"])
-      :offcuts(_) => offcuts.push(row)
-    }
+fn steps_of(answer: Answer) -> Text { answer.steps.with_noun("step", "steps") }
+
+// The stock that the plan cuts, by its index in the job. It's in the order of `place_of`.
+fn stock_used(cut: Plan) -> List<Int> {
+  claim every index in result { 0 <= index < cut.job.stock.size }
+  claim every index in 0..cut.job.stock.size {
+    result.count_of(index) == Int(plan.times_used(cut.layouts, index) > 0)
   }
 
-  var text = "Shopping list\n"
-  if to_buy.size == 1 {
-    text.add("  Nothing to buy.\n")
-  } else {
-    to_buy.push(["", "", "", "Total", "{plan.cost}"])
-    text.add(indented_table(to_buy))
+  // The rows of the list add up to its total.
+  claim result.sum(index => cost_of(cut, index)) == cut.cost.units
+
+  indexes = List.filled_by(cut.job.stock.size, index => index)
+  prove indexes == range_list(0, cut.job.stock.size)
+  proof costs_add_up(cut)
+  proof filter_sum(indexes, index => cut.bars_used[index] > 0, index => cost_of(cut, index))
+  used = indexes.filter(index => cut.bars_used[index] > 0)
+  prove every index in indexes { used.count_of(index) == Int(cut.bars_used[index] > 0) } by {
+    counted_once(cut.bars_used, cut.job.stock.size, index)
   }
 
-  if offcuts.size > 1 { text.add("\nOffcuts to use\n{indented_table(offcuts)}") }
-  text
+  prove every index in indexes { cut.bars_used[index] > 0 or cost_of(cut, index) == 0 } by {
+    prove plan.times_used(cut.layouts, index) >= 0
+  }
+
+  prove used.sum(index => cost_of(cut, index)) == cut.cost.units
+  used.sorted_by(index => place_of(cut.job, index))
 }
 
-fn cutting_diagrams(plan: Plan) -> Text {
-  if plan.layouts.is_empty() { return "Nothing to cut.\n" }
+spec fn price_of(job: Job, stock: Int) -> Int {
+  if job.stock.get(stock)?.source is some(:shop(price)) { price.units } else { 0 }
+}
 
-  job = plan.job
-  var by_stock = List.filled(job.stock.size, List<Layout>()), longest = Map<Diameter, Int>()
-  for layout in plan.layouts {
-    by_stock[layout.stock].push(layout)
+spec fn cost_of(cut: Plan, stock: Int) -> Int {
+  plan.times_used(cut.layouts, stock) * price_of(cut.job, stock)
+}
+
+// By diameter, with new bars before offcuts, and long before short.
+fn place_of(job: Job, index: Int) -> (Diameter, Bool, Int, Int) {
+  stock = job.stock[index]
+  (stock.diameter, stock.source is :offcuts(_), -stock.length, index)
+}
+
+// The rows for the new bars, or else for the offcuts.
+fn rows_for(cut: Plan, is_new: Bool) -> List<List<Text>> {
+  claim result.size == listed(cut.job, stock_used(cut), is_new).size
+  claim every at, index in listed(cut.job, stock_used(cut), is_new) {
+    result[at] == row(cut.job.stock[index], plan.times_used(cut.layouts, index))
+  }
+
+  wanted = stock_used(cut).filter(index => (cut.job.stock[index].source is :shop(_)) == is_new)
+  prove wanted == listed(cut.job, stock_used(cut), is_new)
+  wanted.map(index => row(cut.job.stock[index], cut.bars_used[index]))
+}
+
+spec fn listed(job: Job, indexes: [Int], is_new: Bool) -> [Int] {
+  indexes.filter(index => (job.stock.get(index)?.source is some(:shop(_))) == is_new)
+}
+
+fn row(stock: Stock, bars: Int) -> List<Text> {
+  claim result.size >= 3
+    and result[0] == "{bars}"
+    and result[1] == millimetres(stock.diameter)
+    and result[2] == "{stock.length} mm"
+  claim if stock.source is :shop(price) {
+    result.size == 5 and result[3] == "{price}" and result[4] == "{Money.units(bars * price.units)}"
+  }
+
+  cells: List<Text> = ["{bars}", millimetres(stock.diameter), "{stock.length} mm"]
+  match stock.source {
+    :shop(price) => cells + ["{price}", "{price * bars}"]
+    :offcuts(_) => cells
+  }
+}
+
+fn shopping_list(cut: Plan) -> Text {
+  claim result
+    == "Shopping list\n"
+      + table_to_buy(rows_for(cut, true), cut.cost)
+      + table_of_offcuts(rows_for(cut, false))
+
+  "Shopping list\n{table_to_buy(rows_for(cut, true), cut.cost)}{table_of_offcuts(rows_for(cut, false))}"
+}
+
+const buying_header: List<Text> = ["Bars", "Diameter", "Length", "Price", "Cost"]
+const offcut_header: List<Text> = ["Bars", "Diameter", "Length"]
+
+fn table_to_buy(rows: [List<Text>], total: Money) -> Text {
+  claim rows.is_empty() or result == indented_table(with_total(rows, total))
+
+  if rows.is_empty() { return "  Nothing to buy.\n" }
+  indented_table(with_total(rows, total))
+}
+
+fn with_total(rows: [List<Text>], total: Money) -> List<List<Text>> {
+  claim result.size == rows.size + 2 and result[1..rows.size + 1] == rows
+  claim result[rows.size + 1] == ["", "", "", "Total", "{total}"]
+
+  var lines: List<List<Text>> = [buying_header]
+  lines.extend(rows)
+  lines.push(["", "", "", "Total", "{total}"])
+  lines
+}
+
+fn table_of_offcuts(rows: [List<Text>]) -> Text {
+  if rows.is_empty() { return "" }
+
+  var lines: List<List<Text>> = [offcut_header]
+  lines.extend(rows)
+  "\nOffcuts to use\n{indented_table(lines)}"
+}
+
+fn cutting_diagrams(cut: Plan) -> Text {
+  claim cut.layouts.is_empty()
+    or result
+      == "Cutting diagrams, allowing {cut.job.kerf} mm for each saw cut\n" + diagrams(cut).join("")
+
+  if cut.layouts.is_empty() { return "Nothing to cut.\n" }
+  "Cutting diagrams, allowing {cut.job.kerf} mm for each saw cut\n" + diagrams(cut).join("")
+}
+
+fn layouts_in_order(cut: Plan) -> List<Layout> {
+  claim is_permutation(result, cut.layouts)
+
+  cut.layouts.sorted_by(layout => (place_of(cut.job, layout.stock), -layout.bars))
+}
+
+// Each layout has one diagram, which begins with its heading and ends with its list of cuts.
+fn diagrams(cut: Plan) -> List<Text> {
+  claim result.size == cut.layouts.size
+  claim every at, layout in layouts_in_order(cut) {
+    result[at].starts_with("\n{heading(cut.job, layout)}\n")
+      and result[at].ends_with("\n{cut_list(cut.job, layout)}")
+  }
+
+  job = cut.job
+  var longest = Map<Diameter, Int>()
+  for layout in cut.layouts {
     stock = job.stock[layout.stock]
     edit length = longest.get_or_insert(stock.diameter, 0)
     length = max(length, stock.length)
   }
 
-  var text = "Cutting diagrams, allowing {job.kerf} mm for each saw cut\n"
-  for index in stock_in_order(job) {
-    for layout in by_stock[index].sorted_by(layout => -layout.bars) {
-      scale = longest.get(job.stock[index].diameter) else panic("every layout was measured")
-      text.add("\n{heading(job, layout)}\n  {drawing(job, layout, scale)}\n{cut_list(job, layout)}")
-    }
-  }
-
-  text
+  layouts_in_order(cut).map(layout => {
+    scale = longest.get(job.stock[layout.stock].diameter) else panic("every layout was measured")
+    "\n{heading(job, layout)}\n  {drawing(job, layout, scale)}\n{cut_list(job, layout)}"
+  })
 }
 
 pub fn millimetres(diameter: Diameter) -> Text { "{diameter.text().without_trailing_zeros()} mm" }
-
-// By diameter, with new bars before offcuts, and long before short.
-fn stock_in_order(job: Job) -> List<Int> {
-  List.filled_by(job.stock.size, index => index).sorted_by(index => {
-    stock = job.stock[index]
-    (stock.diameter, stock.source is :offcuts(_), -stock.length)
-  })
-}
 
 fn indented_table(rows: [List<Text>]) -> Text {
   text = unicode.format_table(rows, [unicode.Align.right; 5])
@@ -88,6 +196,17 @@ fn indented_table(rows: [List<Text>]) -> Text {
 }
 
 fn heading(job: Job, layout: Layout) -> Text {
+  claim if job.stock.get(layout.stock) is some(used) {
+    noun = if used.source is :shop(_) { " new bar" } else { " offcut" }
+    result
+      == millimetres(used.diameter)
+        + " steel: "
+        + decimal_with_commas(layout.bars)
+        + noun
+        + (if layout.bars == 1 { "" } else { "s" })
+        + " of {used.length} mm"
+  }
+
   stock = job.stock[layout.stock]
   bars = match stock.source {
     :shop(_) => layout.bars.with_noun("new bar", "new bars")
@@ -104,16 +223,16 @@ fn drawing(job: Job, layout: Layout, longest: Int) -> Text {
   var cells = List.filled(width + 1, u8('.')), reached = 0, start = 0
   for run in layout.runs {
     piece_length = job.pieces[run.piece].length
-    label = "{piece_length}"
+    digits = "{piece_length}"
     for _ in 0..run.count {
       reached = min(reached + piece_length + job.kerf, length)
       end = reached * width / length
       if end == start { continue }  // This piece is too short to show.
       edit inside = cells[start + 1..end]
       inside.fill('=')
-      if label.size <= inside.size {
-        margin = (inside.size - label.size) / 2
-        inside[margin..margin + label.size].copy_from(label.bytes)
+      if digits.size <= inside.size {
+        margin = (inside.size - digits.size) / 2
+        inside[margin..margin + digits.size].copy_from(digits.bytes)
       }
 
       cells[end] = '|'
@@ -127,15 +246,35 @@ fn drawing(job: Job, layout: Layout, longest: Int) -> Text {
 }
 
 fn cut_list(job: Job, layout: Layout) -> Text {
-  var text = "", left = job.stock[layout.stock].length
-  for run in layout.runs {
-    piece = job.pieces[run.piece]
-    name = if piece.name.is_empty() { "" } else { "  {printf.replace_control_chars(piece.name)}" }
-    text.add("  {run.count} x {piece.length} mm{name}\n")
-    left -= run.count * (piece.length + job.kerf)
+  claim result == run_lines(job, layout).join("") + leftover_line(job, layout)
+
+  run_lines(job, layout).join("") + leftover_line(job, layout)
+}
+
+fn run_lines(job: Job, layout: Layout) -> List<Text> {
+  claim result.size == layout.runs.size
+  claim every at, run in layout.runs {
+    run.piece < job.pieces.size
+      and result[at]
+        == "  {run.count} x {job.pieces[run.piece].length} mm{label(job.pieces[run.piece].name)}\n"
   }
 
-  // The last cut may run off the end of the bar.
-  text.add(if left > 0 { "  {left} mm left over\n" } else { "  nothing left over\n" })
-  text
+  layout.runs.map(run => {
+    piece = job.pieces[run.piece]
+    "  {run.count} x {piece.length} mm{label(piece.name)}\n"
+  })
+}
+
+fn label(name: Str) -> Text {
+  // A name can't forge a line of the list.
+  claim not result.has('\n')
+
+  if name.is_empty() { "" } else { "  {printf.replace_control_chars(name)}" }
+}
+
+// The last cut may run off the end of the bar.
+fn leftover_line(job: Job, layout: Layout) -> Text {
+  sawn = layout.runs.sum(run => run.count * (job.pieces[run.piece].length + job.kerf))
+  left = job.stock[layout.stock].length - sawn
+  if left > 0 { "  {left} mm left over\n" } else { "  nothing left over\n" }
 }
