@@ -29,11 +29,17 @@ pub data BadLine { number: Int, mistake: Mistake }
 type Entry = kerf(Kerf) | stock(Stock) | piece(Piece)
 
 pub fn parse(input: [u8]) -> Job {
+  claim if succeeds { is_written_in(result, lines_of(input)) }
+
   var kerf: Kerf? = none, stock = List<Stock>(), pieces = List<Piece>(), piece_count = 0
-  text = input.strip_prefix("\u{feff}") else input
-  for index, line in text.split('\n').list() {
+  lines = lines_of(input)
+  for index, line in lines {
+    invariant are_read(lines[..index], kerf, stock, pieces)
+
     number = index + 1
-    entry = parse_line(line) catch mistake { fail BadLine { number, mistake } }
+    words = words_of(line) else fail BadLine { number, mistake: :not_utf8 }
+    entry = parse_line(words) catch mistake { fail BadLine { number, mistake } }
+    prove lines[..index + 1] == lines[..index] + [line]
     match entry else continue {
       :kerf(width) => {
         if kerf is not none { fail BadLine { number, mistake: :second_kerf } }
@@ -48,16 +54,87 @@ pub fn parse(input: [u8]) -> Job {
     }
   }
 
+  prove lines[..lines.size] == lines
   Job { kerf: kerf else default_kerf, stock, pieces }
 }
 
-// Returns none for a line that's blank or only a comment.
-fn parse_line(line: [u8]) -> Entry? {
-  text = line.utf8() else fail Mistake.not_utf8
-  var words = text.words().list()
+// The job has just what the lines say, in their order, and no line says anything else.
+pub spec fn is_written_in(read_job: Job, lines: [[u8]]) -> Bool {
+  are_read(lines, some(read_job.kerf), read_job.stock, read_job.pieces)
+    or (are_read(lines, none, read_job.stock, read_job.pieces) and read_job.kerf == 3)
+}
+
+spec fn are_read(lines: [[u8]], kerf: Kerf?, stock: [Stock], pieces: [Piece]) -> Bool {
+  line = lines.last() else return kerf is none and stock.is_empty() and pieces.is_empty()
+  words = words_of(line) else return false
+  earlier = lines[..lines.size - 1]
+  (words.is_empty() and are_read(earlier, kerf, stock, pieces))
+    or (kerf is some(width) and says_kerf(words, width) and are_read(earlier, none, stock, pieces))
+    or (stock.last() is some(bars)
+      and says_stock(words, bars)
+      and are_read(earlier, kerf, stock[..stock.size - 1], pieces))
+    or (pieces.last() is some(piece)
+      and says_piece(words, piece)
+      and are_read(earlier, kerf, stock, pieces[..pieces.size - 1]))
+}
+
+spec fn says_kerf(words: [Str], kerf: Int) -> Bool {
+  words is ["kerf", width] and parsed_int(width) == kerf
+}
+
+spec fn says_stock(words: [Str], stock: Stock) -> Bool {
+  is_right_source = match stock.source {
+    :shop(price) => words is ["bar", _, _, word] and Money.read(word) == price
+    :offcuts(count) => (words is ["offcut", _, _] and count == 1)
+      or (words is ["offcut", _, _, word] and parsed_int(word) == count)
+  }
+
+  is_right_source
+    and Millimetres.read(words[1]) == stock.diameter
+    and parsed_int(words[2]) == stock.length
+}
+
+spec fn says_piece(words: [Str], piece: Piece) -> Bool {
+  words is ["piece", diameter, length, count, ..]
+    and Millimetres.read(diameter) == piece.diameter
+    and parsed_int(length) == piece.length
+    and parsed_int(count) == piece.count
+    and piece.name == words[4..].join(" ")
+}
+
+pub fn lines_of(input: [u8]) -> List<[u8]> {
+  claim result == (input.strip_prefix("\u{feff}") else input).parts('\n')
+
+  text = input.strip_prefix("\u{feff}") else input
+  text.split('\n').list()
+}
+
+// Returns the words before any comment, or none if the line isn't UTF-8.
+fn words_of(line: [u8]) -> List<Str>? {
+  claim if result is some(found) {
+    all = line.word_list()
+    found.size == (all.find_where(word => word.starts_with("#")) else all.size)
+      and every at, word in found { word == all[at] }
+  }
+
+  var words = (try line.utf8()).words().list()
 
   // A # inside a word doesn't start a comment, so that a name can be "lintel#2".
   if words.find_where(word => word.starts_with("#")) is some(comment) { words.truncate(comment) }
+  words
+}
+
+// Returns none for a line that's blank or only a comment.
+fn parse_line(words: [Str]) -> Entry? {
+  claim if succeeds {
+    match result {
+      none => words.is_empty()
+      some(:kerf(width)) => says_kerf(words, width)
+      some(:stock(stock)) => says_stock(words, stock)
+      some(:piece(piece)) => says_piece(words, piece)
+    }
+  }
+
   keyword = try words.first()
   fields = words[1..]
   match keyword {

@@ -69,3 +69,27 @@ test "a mistake has its line's number" {
     mistake: :too_many_pieces,
   }
 }
+
+data Written { kerf: Kerf, stock: List<Stock>, pieces: List<(Diameter, Length, u8, Bool)> }
+
+// The claims say what a job that's read has in it. This tests that a good one isn't refused.
+test "any job that's written out reads back the same" (written: Written) {
+  pieces = written.pieces.first_items(1000).map(((diameter, length, count, is_named)) => {
+    Piece { diameter, length, count: Int(count) + 1, name: if is_named { "tie b#2" } else { "" } }
+  })
+
+  var text = ""
+  for piece in pieces {
+    text.add("piece {piece.diameter}\t{piece.length} {piece.count} {piece.name} # piece 8 1 1\n")
+  }
+
+  for stock in written.stock {
+    text.add(match stock.source {
+      :shop(price) => " bar {stock.diameter} {stock.length} {price}\r\n"
+      :offcuts(count) => "offcut {stock.diameter} {stock.length} {count}\n\n"
+    })
+  }
+
+  expect parse("{text}kerf {written.kerf}")
+    == Job { kerf: written.kerf, stock: written.stock, pieces }
+}
