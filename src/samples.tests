@@ -63,3 +63,47 @@ pub fn branchy_job(edit rng: random.Rng) -> Job {
 
   Job { kerf: 1, stock, pieces }
 }
+
+// Each of these makes the knapsack use a different table.
+pub table Scale | step: Int | longest: Int {
+  on_grid       | 25        | 12_000
+  off_grid      | 1         | 6000
+  coarse        | 1         | 900_000
+}
+
+// A job of one diameter with real lengths and a kerf of 3, and up to 40 pieces. Its bars cost
+// nearly the same a metre, and some pieces fill a bar exactly, or miss by less than their kerfs.
+pub fn medium_job(edit rng: random.Rng, scale: Scale) -> Job {
+  var stock = List<Stock>(), pieces = List<Piece>()
+  (step, longest) = (scale.step, scale.longest)
+  for _ in 0..rng.between(3, 12) {
+    length = rng.between(24, 48) * longest / 48
+    price = Money.units(length * 1000 / longest + rng.below(9))
+    stock.push(Stock { diameter: 10, length, source: :shop(price) })
+  }
+
+  for _ in 0..rng.between(0, 2) {
+    length = rng.between(longest / 8, longest / 2)
+    stock.push(Stock { diameter: 10, length, source: :offcuts(rng.between(1, 2)) })
+  }
+
+  lengths = rng.between(4, 7)
+  most = [10, 6, 4, 3][lengths - 4]
+  for _ in 0..lengths {
+    share = rng.between(2, 5)
+    rough = if rng.chance(0.3) {
+      (stock[0].length - rng.below(2) * 3 * (share - 1)) / share
+    } else {
+      rng.between(longest / 10, longest / 2)
+    }
+
+    pieces.push(Piece {
+      diameter: 10,
+      length: rough / step * step,
+      count: rng.between(most / 2, most),
+      name: "",
+    })
+  }
+
+  Job { kerf: 3, stock, pieces }
+}

@@ -1,7 +1,10 @@
 import random
+import ./draft { Draft }
 import ./model
 import ./plain_rounds
-import ./samples { branchy_job, small_job }
+import ./samples { Scale, branchy_job, medium_job, small_job }
+import ./valuation
+import ./verifier
 
 // Steps this short spread even a small job over many rounds and lanes.
 const short_steps = Effort { work_per_step: 400 }
@@ -27,6 +30,53 @@ test "whenever the budget runs out, what it says is true" (seed: u64, budget: u1
     :impossible => expect cheapest is none
     :unknown => {}
   }
+}
+
+// Short rounds and weak bounds bring in more lanes.
+fn medium_effort(edit rng: random.Rng) -> Effort {
+  Effort { work_per_step: 2000, shopping_visits: if rng.chance(0.7) { 0 } else { 5000 } }
+}
+
+test "what it says of dozens of pieces at real lengths is true" (seed: u64, scale: Scale) {
+  set_time_limit(120s)
+  var rng = random.new(seed)
+  job = medium_job(edit rng, scale)
+  (problems, effort) = (problem.split(job), medium_effort(edit rng))
+  cheapest = model.cheapest_by_counts(job) else panic("every piece fits a bar on sale")
+  for budget in [rng.below(300), 100_000_000] {
+    outcome = search(problems, budget, none, effort)
+    :solved(best, bound) = outcome.findings[0] else panic("the greedy plan is always there")
+    expect bound <= cheapest <= best.cost
+    expect budget < 300 or bound == best.cost
+    expect verifier.confirms(problems[0], bound, outcome.notes[0], none)
+    expect not verifier.confirms(problems[0], cheapest + 1, outcome.notes[0], none)
+  }
+}
+
+test "such jobs reach each of the knapsack's tables, and several lanes at once" {
+  scale = each(Scale.all)
+  var with_its_table = 0, with_lanes = 0
+  for seed in 0..20 {
+    var rng = random.new(u64(seed))
+    problems = problem.split(medium_job(edit rng, scale))
+    goods = valuation.assortment_for(problems[0], Draft.new(problems[0]))
+    with_its_table += Int(match scale {
+      :on_grid => goods.grid is not none
+      :off_grid => goods.grid is none and goods.is_exact
+      :coarse => not goods.is_exact
+    })
+
+    var trees: List<Tree> = [Tree.new(problems[0])]
+    effort = medium_effort(edit rng)
+    while not trees[0].is_finished() {
+      if plain_rounds.round(problems, edit trees, 800, effort).0 > 2 * steps_per_round {
+        with_lanes += 1
+        break
+      }
+    }
+  }
+
+  expect with_its_table >= 15 and with_lanes >= 3
 }
 
 fn problems_from(seeds: [u64]) -> List<Problem> {
