@@ -86,6 +86,7 @@ pub fn Course.next_turn(edit self, index: Size) -> Turn {
 pub fn Course.take_back(edit self, take turn: Turn) {
   require @running > 0
   claim @deals == old @deals and @round >= old @round
+  claim @steps == old @steps + old turn.taken
   claim @round > old @round or not @is_finished()
 
   // Until then, the lane waits in its own seat, and the tree knows nothing of it.

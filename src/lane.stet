@@ -86,6 +86,8 @@ pub fn Lane.bound(self) -> Int {
 // Takes up to `steps` steps, and returns how many it took.
 pub fn Lane.run(edit self, problem: Problem, steps: Size, effort: Effort) -> Int {
   claim 0 <= result <= steps
+  claim result == steps or @is_idle()
+  claim if result == 0 { identical(self, old self) }
 
   for taken in 0..steps {
     if @is_idle() { return taken }

@@ -74,7 +74,7 @@ fn run_round(
   effort: Effort,
 ) -> Int uses nothing {
   require turns.size > 0
-  claim 0 <= result <= left
+  claim 0 <= result <= left and result == turns.sum(turn => turn.taken)
 
   // However the turns are grouped for the threads, each ends as it would by itself.
   claim every i, turn in turns {
@@ -105,6 +105,7 @@ fn run_round(
   var taken = 0
   for index, turn in turns {
     invariant 0 <= taken <= allowed[..index].sum()
+    invariant taken == turns[..index].sum(one => one.taken)
 
     taken += turn.taken
   }

@@ -109,6 +109,7 @@ fn Stretch.new(problems: [Problem], edit trees: List<Tree>, rounds: Size) -> Str
 }
 
 fn Stretch.close(take self, edit trees: List<Tree>) -> Int {
+  claim result == (old @courses).sum(course => course.steps)
   claim 0 <= result <= old @rounds * max_lanes * steps_per_round
 
   proof steps_are_limited(@courses, @rounds)
