@@ -61,7 +61,6 @@ pub fn can_hold(
     proof good_is_banned(goods[row..], banned, room, wanted)
   }
 
-  prove are_all_banned(goods[goods.size..], banned, room, wanted)
   false
 }
 
@@ -98,15 +97,6 @@ proof fn count_is_banned(
     wanted - count * goods[0].value,
   )
   claim are_banned_below(goods, banned, room, wanted, count + 1)
-
-  prove every load: Load {
-    if is_enough(load, goods, room, wanted) and load.of(goods[0].item) == count {
-      is_banned(load, goods, banned)
-    }
-  } by {
-    prove is_enough(load, goods[1..], room - count * goods[0].size, wanted - count * goods[0].value)
-    prove is_banned(load, goods[1..], still_banned)
-  }
 }
 
 proof fn good_is_banned(goods: [Good], banned: [[Int]], room: Int, wanted: Int) {
@@ -120,19 +110,5 @@ proof fn good_is_banned(goods: [Good], banned: [[Int]], room: Int, wanted: Int) 
   )
   claim if are_all_banned(goods[1..], banned, room, wanted) {
     are_all_banned(goods, banned, room, wanted)
-  }
-
-  if are_all_banned(goods[1..], banned, room, wanted) {
-    prove every load: Load {
-      if is_enough(load, goods, room, wanted) { is_banned(load, goods, banned) }
-    } by {
-      prove every good in goods[1..] { load.of(good.item) * good.size >= 0 }
-      prove load.size(goods[1..]) >= 0
-      prove load.of(goods[0].item) <= room / goods[0].size
-      if load.of(goods[0].item) == 0 {
-        prove is_enough(load, goods[1..], room, wanted)
-        prove is_banned(load, goods[1..], banned)
-      }
-    }
   }
 }

@@ -56,9 +56,6 @@ pub proof fn sum_by_kinds(bars: [Bar], kinds: Int, f: fn(Int) -> Int) {
   if bars.last() is some(last) {
     rest = bars[..bars.size - 1]
     sum_by_kinds(rest, kinds, f)
-    prove every kind in 0..kinds {
-      used(bars, kind) == used(rest, kind) + Int(kind == last.kind)
-    }
 
     sum_differs_at(
       range_list(0, kinds),

@@ -38,24 +38,15 @@ pub fn FullTable.load(edit self, assortment: Assortment) {
   @cells[end - columns..end].fill(0)
 
   spec goods = assortment.goods
-  proof no_goods_are_worth_nothing(row_of(@cells, columns, goods.size), goods[goods.size..])
   for row, good in reverse assortment.goods {
-    invariant @cells.size >= end and @grain == assortment.grain and @columns == columns
     invariant every done in row..goods.size + 1 {
       is_row_for(row_of(@cells, columns, done), goods[done..])
     }
 
     spec before = @cells
-    prove is_row_for(row_of(before, columns, row + 1), goods[row + 1..])
     proof all_of_a_good_is_in_range(good, assortment.room, assortment.grain)
     (start, below) = (row * columns, (row + 1) * columns)
     fill_row(edit @cells[..below][start..], @cells[below..][..columns], good)
-    prove every done in row + 1..goods.size + 1 {
-      row_of(@cells, columns, done) == row_of(before, columns, done)
-    } by {
-      mul_monotonic(row + 1, done, columns)
-      mul_monotonic(done + 1, goods.size + 1, columns)
-    }
 
     proof one_more_row(row_of(@cells, columns, row), row_of(before, columns, row + 1), goods[row..])
   }
@@ -63,9 +54,7 @@ pub fn FullTable.load(edit self, assortment: Assortment) {
   prove every from in 0..goods.size + 1 {
     every left in 0..assortment.room + 1 { hold_at_most(goods[from..], left, @cell(from, left)) }
   } by {
-    mul_monotonic(from + 1, goods.size + 1, columns)
     row_is_a_ceiling(row_of(@cells, columns, from), goods[from..], assortment.room, @grain, left)
-    prove @cell(from, left) == row_of(@cells, columns, from)[left / @grain]
   }
 }
 
@@ -79,12 +68,9 @@ pub fn first_row(assortment: Assortment) -> List<u32> {
 
   var row = List.filled(assortment.columns, u32(0)), below = copy row
   spec goods = assortment.goods
-  proof no_goods_are_worth_nothing(row, goods[goods.size..])
   for at, good in reverse assortment.goods {
-    invariant row.size == assortment.columns and below.size == row.size
     invariant is_row_for(row, goods[at..])
 
-    proof all_of_a_good_is_in_range(good, assortment.room, assortment.grain)
     spec before = row
     if good.value > 0 {
       swap(edit row, edit below)
@@ -121,22 +107,13 @@ simd fn fill_row(edit row: [u32], below: [u32], good: Good) {
   // If the limit doesn't matter, each cell can build on an earlier one that has the good already.
   if good.is_unlimited and step > 0 {
     for start in step..row.size by step {
-      invariant every at in 0..min(start, row.size) { builds_on(row, below, row, step, gain, at) }
-
       end = min(start + step, row.size)
-      spec before = row[..]
       take_better(
         edit row[start..end],
         below[start..end],
         row[..start][start - step..end - step],
         gain,
       )
-      prove every at in 0..start {
-        builds_on(before, below, before, step, gain, at)
-          and builds_on(row, below, row, step, gain, at)
-      }
-
-      prove every at in start..end { builds_on(row, below, row, step, gain, at) }
     }
 
     proof any_count_is_offered(row, below, good, good.most)
@@ -145,16 +122,13 @@ simd fn fill_row(edit row: [u32], below: [u32], good: Good) {
 
   // Otherwise, offer bundles of 1, 2, 4 and so on, each once, which can make any count.
   take_better(edit row[step..], below[step..], below[..row.size - step], gain)
-  prove every at in 0..row.size { builds_on(row, below, below, step, gain, at) }
-  proof bundle_is_offered(row, below, below, good, 0, 1)
   var left = good.most - 1, bundle = 2
   while left > 0 {
-    invariant 0 <= left < good.most and (left == 0 or bundle == good.most - left + 1)
+    // The bundles so far can make every count up to their total.
     invariant is_capped(row) and offers_up_to(row, below, good, good.most - left)
 
     count = min(bundle, left)
     spec before = row[..]
-    proof mul_monotonic(count, good.most, good.value)
     add_bundle(edit row, count * step, u32(count * good.value))
     proof bundle_is_offered(row, before, below, good, good.most - left, count)
     left -= count
@@ -173,17 +147,8 @@ inline fn add_bundle(edit row: [u32], shift: Int, gain: u32) {
 
   var end = row.size
   while end > shift {
-    invariant 0 <= end <= row.size and every at in 0..end { row[at] == old row[at] }
-    invariant every at in end..row.size { builds_on(row, old row, old row, shift, gain, at) }
-
     start = max(end - shift, shift)
-    spec before = row[..]
     raise(edit row[start..end], row[..start][start - shift..end - shift], gain)
-    prove every at in end..row.size {
-      builds_on(before, old row, old row, shift, gain, at)
-        and builds_on(row, old row, old row, shift, gain, at)
-    }
-
     end = start
   }
 }

@@ -39,7 +39,6 @@ pub fn parse(input: [u8]) -> Job {
     number = index + 1
     words = words_of(line) else fail BadLine { number, mistake: :not_utf8 }
     entry = parse_line(words) catch mistake { fail BadLine { number, mistake } }
-    prove lines[..index + 1] == lines[..index] + [line]
     match entry else continue {
       :kerf(width) => {
         if kerf is not none { fail BadLine { number, mistake: :second_kerf } }
@@ -54,7 +53,6 @@ pub fn parse(input: [u8]) -> Job {
     }
   }
 
-  prove lines[..lines.size] == lines
   Job { kerf: kerf else default_kerf, stock, pieces }
 }
 

@@ -1,5 +1,5 @@
 // Finds the most valuable way to fill a bar, given a value for each piece. This is the search's
-// inner loop, and it's exact, since the lower bounds rest on it.
+// inner loop, and it's exact, or the verifier would refuse the bounds that follow from it.
 //
 // One table answers for every length of bar. A depth-first search, pruned by that table, takes over
 // when the table's own answer is banned, or when the table had to be coarse to fit in memory.

@@ -43,6 +43,7 @@ pub fn find_plan(job: Job, budget: Size, threads: Threads?) -> Answer {
 
   var layouts = List<Layout>(), cents = 0
   for index, one in problems {
+    // Diameters share no steel, so their bounds add up.
     invariant cost_at_least(job, problems[..index], cents)
 
     :solved(solution, bound) = outcome.findings[index] else fail NoPlan.not_found(one.diameter)

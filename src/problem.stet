@@ -103,7 +103,6 @@ fn items_of(job: Job, diameter: Diameter) -> List<Item> {
   }
 
   items = by_size.values()
-  prove are_items_of(items, job, diameter)
   items.sorted_by(item => -item.size)
 }
 
@@ -126,13 +125,10 @@ fn kinds_of(job: Job, diameter: Diameter) -> List<Kind> {
       on_hand: if stock.source is :offcuts(count) { count } else { 0 },
       stock: index,
     })
-
-    prove offered[offered.size - 1].can_replace(job, index)
   }
 
   offered.sort_by(kind => (-kind.room, kind.price))
   var kinds = List<Kind>(), lowest_price = Int.max_value()
-  prove are_kinds_of(offered, job, diameter)
   for at, kind in offered {
     invariant every kept in kinds { kept.on_hand == 0 or kept.price == 0 }
     invariant every kept in kinds {
@@ -153,7 +149,6 @@ fn kinds_of(job: Job, diameter: Diameter) -> List<Kind> {
     kinds.push(kind)
   }
 
-  prove are_kinds_of(kinds, job, diameter)
   kinds.reversed()
 }
 

@@ -54,17 +54,13 @@ fn stock_used(cut: Plan) -> List<Int> {
   indexes = List.filled_by(cut.job.stock.size, index => index)
   prove indexes == range_list(0, cut.job.stock.size)
   proof costs_add_up(cut)
-  proof filter_sum(indexes, index => cut.bars_used[index] > 0, index => cost_of(cut, index))
   used = indexes.filter(index => cut.bars_used[index] > 0)
   prove every index in indexes { used.count_of(index) == Int(cut.bars_used[index] > 0) } by {
     counted_once(cut.bars_used, cut.job.stock.size, index)
   }
 
-  prove every index in indexes { cut.bars_used[index] > 0 or cost_of(cut, index) == 0 } by {
-    prove plan.times_used(cut.layouts, index) >= 0
-  }
+  prove every index in indexes { cut.bars_used[index] > 0 or cost_of(cut, index) == 0 }
 
-  prove used.sum(index => cost_of(cut, index)) == cut.cost.units
   used.sorted_by(index => place_of(cut.job, index))
 }
 
@@ -90,7 +86,6 @@ fn rows_for(cut: Plan, is_new: Bool) -> List<List<Text>> {
   }
 
   wanted = stock_used(cut).filter(index => (cut.job.stock[index].source is :shop(_)) == is_new)
-  prove wanted == listed(cut.job, stock_used(cut), is_new)
   wanted.map(index => row(cut.job.stock[index], cut.bars_used[index]))
 }
 

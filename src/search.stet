@@ -104,7 +104,6 @@ fn run_round(
 
   var taken = 0
   for index, turn in turns {
-    invariant 0 <= taken <= allowed[..index].sum()
     invariant taken == turns[..index].sum(one => one.taken)
 
     taken += turn.taken

@@ -41,22 +41,14 @@ pub fn least_cost(offers: [Offer], wanted: Int, cutoff: Int, max_visits: Int) ->
   claim costs_at_least(offers, wanted, result.cost)
 
   var useful = offers.filter(offer => offer.holds > 0 and offer.limit > 0), price_step = 0
-  spec unsorted = useful
   proof value_is_an_order(useful)
   useful.sort_with(is_better_value)
   for at, offer in useful {
-    invariant price_step >= 0
     invariant every earlier in useful[..at] {
       earlier.price == 0 or (price_step > 0 and earlier.price % price_step == 0)
     }
 
-    spec step = price_step
     price_step = price_step.gcd(offer.price)
-    prove every earlier in useful[..at] {
-      earlier.price == 0 or earlier.price % price_step == 0
-    } by {
-      if earlier.price != 0 { divides_too(price_step, step, earlier.price) }
-    }
   }
 
   prove is_in_order(useful)
@@ -73,7 +65,6 @@ pub fn least_cost(offers: [Offer], wanted: Int, cutoff: Int, max_visits: Int) ->
   proof rough_is_a_bound(useful, hunt.price_step, wanted, cutoff)
   proof rough_is_a_bound(useful, hunt.price_step, wanted, cost)
   prove costs_at_least(useful, wanted, cost)
-  proof useless_offers_change_nothing(offers, useful, wanted, cost)
   Bound { cost, visits: max_visits - hunt.visits_left }
 }
 
@@ -89,7 +80,6 @@ fn Hunt.rough_cost(self, wanted: Int) -> i128 {
 
   var cost: i128 = 0, left = wanted
   for at, offer in @offers {
-    invariant cost >= 0
     invariant every money: Cents {
       if can_afford(@offers, wanted, money.count) {
         can_afford(@offers[at..], left, money.count - cost)
@@ -98,16 +88,7 @@ fn Hunt.rough_cost(self, wanted: Int) -> i128 {
 
     if left <= 0 { break }
     held = min(left, offer.limit * offer.holds)
-    share = divide_up(i128(held) * offer.price, offer.holds)
-    prove every money: Cents {
-      if can_afford(@offers[at..], left, money.count - cost) {
-        can_afford(@offers[at + 1..], left - held, money.count - cost - share)
-      }
-    } by {
-      after_first_offer(@offers[at..], left, money.count - cost, share)
-    }
-
-    cost += share
+    cost += divide_up(i128(held) * offer.price, offer.holds)
     left -= held
   }
 
@@ -127,7 +108,6 @@ inline fn Hunt.is_roughly_under(self, from: Int, wanted: Int, sum: Int) -> Bool 
   proof most_to_spend(@offers[from..], @price_step, wanted, sum, most)
   var left = wanted
   for at, offer in @offers[from..] {
-    invariant to_spend >= 0
     invariant if can_afford(@offers[from..], wanted, most) {
       can_afford(@offers[from + at..], left, to_spend)
     }
@@ -157,7 +137,6 @@ fn Hunt.extend(edit self, from: Int, wanted: Int, spent: Int) -> Bool {
   claim if result { costs_at_least(@offers[from..], wanted, @best_cost - spent) }
 
   if wanted <= 0 {
-    proof nothing_is_cheaper_than_free(@offers[from..], wanted)
     @best_cost = spent
     return true
   }
@@ -166,16 +145,12 @@ fn Hunt.extend(edit self, from: Int, wanted: Int, spent: Int) -> Bool {
   most = min(offer.limit, wanted.ceil_div(offer.holds))
   spec offers = @offers[from..]
   for count in reverse 0..most + 1 {
-    invariant @offers == old @offers
-      and @price_step == old @price_step
-      and @best_cost <= old @best_cost
     invariant are_tried(offers, wanted, @best_cost - spent, most, count)
 
     if @visits_left == 0 { return false }
     @visits_left -= 1
 
     (left, cost) = (wanted - count * offer.holds, spent + count * offer.price)
-    spec before = @best_cost
     if @is_roughly_under(from + 1, left, @best_cost - cost) {
       if not @extend(from + 1, left, cost) { return false }
     } else if left > 0 {
@@ -185,8 +160,6 @@ fn Hunt.extend(edit self, from: Int, wanted: Int, spent: Int) -> Bool {
     } else {
       proof rough_is_a_bound(offers[1..], @price_step, left, @best_cost - cost)
     }
-
-    proof one_more_is_tried(offers, wanted, before - spent, @best_cost - spent, most, count)
   }
 
   true

@@ -56,16 +56,6 @@ pub proof fn lanes_are_as_if_in_step(stretch: Stretch) {
       deal.lanes == even_share(deal, stretch.courses.count(other => other.round > round))
     }
   }
-
-  courses = stretch.courses
-  prove every round in 0..stretch.rounds {
-    courses.count(other => is_surely_in(other, round))
-      == courses.count(other => other.round > round)
-  }
-
-  prove every round in 0..stretch.rounds {
-    courses.count(other => may_be_in(other, round)) == courses.count(other => other.round > round)
-  }
 }
 
 // At most `max_lanes` of the trees may be unfinished. Returns how many steps it took.
@@ -130,7 +120,6 @@ fn Stretch.next_turn(edit self) -> Turn? {
   claim if result is none and every course in @courses { course.running == 0 } { is_over(self) }
 
   for index in 0..@courses.size {
-    invariant @rounds == old @rounds and @courses.size == old @courses.size
     invariant if not any course in @courses { course.has_waiting_lane() } {
       identical(self, old self) and every earlier in 0..index { not is_due(old self, earlier) }
     }
@@ -143,7 +132,6 @@ fn Stretch.next_turn(edit self) -> Turn? {
   })
 
   if not @courses[index].has_waiting_lane() {
-    prove not any course in @courses { course.has_waiting_lane() }
     proof one_is_due(self, @rounds)
     return none
   }
@@ -172,13 +160,10 @@ fn Stretch.begin_round(edit self, index: Size) {
 
   maybe_open = @courses.count(other => other.round > round or not other.is_finished())
   (fewest, most) = (max_lanes / maybe_open, max_lanes / surely_open)
-  prove if is_due(self, index) { surely_open == maybe_open }
   if fewest < min(most, @courses[index].tree.lanes_wanted()) { return }
 
   spec before = @courses
-  prove surely_open == before.count(other => is_surely_in(other, round))
   prove maybe_open == before.count(other => may_be_in(other, round))
-  prove is_fair_deal(before, round, course.deal_for(before[index].tree, fewest))
   @courses[index].begin_round(fewest)
   proof stays_fair(before, @courses, index)
 }

@@ -36,7 +36,6 @@ pub fn confirms(problem: Problem, target: Int, notes: [Note], threads: Threads?)
 
   spec has_plan = start.has_plan(problem, target)
   var goals: List<Goal> = [Goal { address: certificate.root, state: start, bans: [] }]
-  prove if has_plan { goals[0].is_open(problem, target) }
   loop {
     invariant if has_plan {
       any_is_open(goals, problem, target)
@@ -173,8 +172,6 @@ fn by_purchase(
 
   (more, fewer) = at.state.divided(kind, limit)
   proof goal.halves_cover_all(at.state, kind, limit, more, fewer, problem, target)
-  proof stays_live(problem, target, more, at.state, at.bans, known)
-  proof stays_live(problem, target, fewer, at.state, at.bans, known)
 
   var goals = List<Goal>()
   add_goal(edit goals, problem, target, known, Goal {
@@ -208,6 +205,7 @@ fn by_batches(
   spec was_live = is_live(problem, target, at.state, at.bans, known)
   var goals = List<Goal>(), state = at.state
   for place, batch in batches {
+    // A cheaper plan is either in one of the goals so far, or cuts all of the batches so far.
     invariant if was_live {
       any_is_open(goals, problem, target) or is_live(problem, target, state, at.bans, known)
     }
@@ -223,14 +221,9 @@ fn by_batches(
       spec before = state
       address = Address { fork, way: :cut_exactly(u32(place), u32(bars)) }
       goals.push(Goal { address, state, bans: at.bans + [cut] })
-      prove if is_live(problem, target, before, at.bans, known)
-          and not before.can_use(problem, target, cut.bar()) {
-        goals[goals.size - 1].is_open(problem, target)
-      }
 
       state.make(cut)
       proof goal.cut_covers_its_uses(state, before, problem, target, cut.bar())
-      proof stays_live(problem, target, state, before, at.bans, known)
     }
   }
 
@@ -251,18 +244,4 @@ fn add_goal(edit goals: List<Goal>, problem: Problem, target: Int, known: Worth?
   }
 
   if not is_ruled_out(problem, target, new.state, known) { goals.push(new) }
-}
-
-proof fn stays_live(
-  problem: Problem,
-  target: Int,
-  state: State,
-  wider: State,
-  bans: [Frozen<Cut>],
-  known: Worth?,
-) {
-  require state.narrows(wider, problem, target)
-  claim if is_live(problem, target, wider, bans, known) and state.has_plan(problem, target) {
-    is_live(problem, target, state, bans, known)
-  }
 }

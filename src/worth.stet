@@ -98,23 +98,19 @@ pub fn Worth.is_sound(
       is_true_below(self, problem, target, goal.state, kind)
     }
 
+    if quota.cut >= quota.most { continue }
     room = problem.kinds[kind].room
-    if quota.cut >= quota.most {
-      proof none_are_left(self, problem, target, goal.state, kind)
-    } else if ceilings[room / goods.grain] <= @holds[kind] {
-      prove assortment.hold_at_most(goods.goods, room, ceilings[room / goods.grain])
+    if ceilings[room / goods.grain] <= @holds[kind] {
       proof kind_is_true(self, problem, target, goal, goods.goods, goods.room, [], kind)
     } else {
       if not is_loaded { table.load(goods) }
       is_loaded = true
       banned = bans_on(kind, goal.bans)
       if bar_check.can_hold(table, goods.goods, banned, 0, room, @holds[kind] + 1) { return false }
-      prove goods.goods[0..] == goods.goods
       proof kind_is_true(self, problem, target, goal, goods.goods, goods.room, banned, kind)
     }
   }
 
-  proof all_kinds_are_true(self, problem, target, goal.state)
   true
 }
 
@@ -159,7 +155,5 @@ fn Worth.goods_for(self, problem: Problem, state: State) -> Assortment? {
   values = needs.map(need => Int(@values[need.item]))
   goods.set_values((row, top_value) => max(min(values[row], top_value), 0))
   if goods.goods.any(good => good.value != @values[good.item]) { return none }
-  prove every row, good in goods.goods { assortment.is_for(good, needs[row], longest) }
-  prove goods.goods.map(good => good.item) == needs.map(need => Int(need.item))
   goods
 }

@@ -65,12 +65,6 @@ proof fn all_of_a_good_is_in_range(good: Good, room: Int, grain: Int) {
   claim is_in_range(good)
 
   mul_monotonic(good.value * room, good.size * max_value, good.most)
-  prove (good.most * good.value) * room <= max_value * room
-}
-
-proof fn no_goods_are_worth_nothing(row: [u32], goods: [Good]) {
-  require goods.is_empty(), every cell in row { cell == 0 }
-  claim is_row_for(row, goods)
 }
 
 proof fn one_more_row(row: [u32], below: [u32], goods: [Good]) {
@@ -91,13 +85,7 @@ proof fn one_more_row(row: [u32], below: [u32], goods: [Good]) {
     }
   } by {
     count = load.of(good.item)
-    prove load.is_within(goods[1..])
-    prove every other in goods[1..] { load.of(other.item) * other.step >= 0 }
-    prove 0 <= steps_of(load, goods[1..]) <= at - count * good.step <= at
-    prove load.worth(goods) == count * good.value + load.worth(goods[1..])
-    prove min(load.worth(goods[1..]), max_value) <= below[at]
     prove min(load.worth(goods[1..]), max_value) <= below[at - count * good.step]
-    prove (good.value == 0 and row == below) or offers(row, below, good, count, at)
   }
 }
 
@@ -106,17 +94,7 @@ proof fn any_count_is_offered(row: [u32], below: [u32], good: Good, most: Int) {
   require every at in 0..row.size { builds_on(row, below, row, good.step, good.value, at) }
   claim is_capped(row) and offers_up_to(row, below, good, most)
 
-  prove every at, cell in row {
-    builds_on(row, below, row, good.step, good.value, at) and cell <= max_value
-  }
-
-  if most > 0 {
-    any_count_is_offered(row, below, good, most - 1)
-    prove every at in 0..row.size { offers(row, below, good, most, at) } by {
-      prove builds_on(row, below, row, good.step, good.value, at)
-      if at >= good.step { prove offers(row, below, good, most - 1, at - good.step) }
-    }
-  }
+  if most > 0 { any_count_is_offered(row, below, good, most - 1) }
 }
 
 proof fn bundle_is_offered(
@@ -134,23 +112,6 @@ proof fn bundle_is_offered(
   }
 
   claim is_capped(row) and offers_up_to(row, below, good, most + bundle)
-
-  prove every at, cell in row {
-    builds_on(row, before, before, bundle * good.step, bundle * good.value, at)
-      and cell <= max_value
-  }
-
-  prove every at in 0..row.size {
-    every count in 0..most + bundle + 1 { offers(row, below, good, count, at) }
-  } by {
-    prove builds_on(row, before, before, bundle * good.step, bundle * good.value, at)
-    if count <= most {
-      prove offers(before, below, good, count, at)
-    } else if at >= count * good.step {
-      mul_monotonic(bundle, count, good.step)
-      prove offers(before, below, good, count - bundle, at - bundle * good.step)
-    }
-  }
 }
 
 proof fn row_is_a_ceiling(row: [u32], goods: [Good], room: Int, grain: Int, left: Int) {
@@ -163,8 +124,6 @@ proof fn row_is_a_ceiling(row: [u32], goods: [Good], room: Int, grain: Int, left
     if load.is_within(goods) and load.size(goods) <= left { load.worth(goods) <= row[left / grain] }
   } by {
     load_is_in_scale(load, goods, room, grain)
-    prove steps_of(load, goods) <= left / grain
-    prove load.worth(goods) <= max_value
   }
 }
 
@@ -176,10 +135,6 @@ proof fn load_is_in_scale(load: Load, goods: [Good], room: Int, grain: Int) {
   if goods.first() is some(good) {
     load_is_in_scale(load, goods[1..], room, grain)
     count = load.of(good.item)
-    mul_monotonic(good.step * grain, good.size, count)
     mul_monotonic(good.value * room, good.size * max_value, count)
-    prove steps_of(load, goods) == count * good.step + steps_of(load, goods[1..])
-    prove load.worth(goods) == count * good.value + load.worth(goods[1..])
-    prove load.size(goods) == count * good.size + load.size(goods[1..])
   }
 }

@@ -43,24 +43,6 @@ pub proof fn halves_cover_all(
     bars = plan.bars
     sum_same(kinds, k => state.bill(problem, bars, k), k => fewer.bill(problem, bars, k))
     sum_le(kinds, k => state.bill(problem, bars, k), k => more.bill(problem, bars, k))
-    if state.quotas[kind].cut + used(bars, kind) > limit {
-      sum_same(kinds, k => state.bill(problem, bars, k), k => more.bill(problem, bars, k))
-      prove if state.is_finished_by(problem, target, bars) {
-        more.is_finished_by(problem, target, bars)
-      }
-    } else {
-      prove if state.is_finished_by(problem, target, bars) {
-        fewer.is_finished_by(problem, target, bars)
-      }
-    }
-
-    prove if more.is_finished_by(problem, target, bars) {
-      state.is_finished_by(problem, target, bars)
-    }
-
-    prove if fewer.is_finished_by(problem, target, bars) {
-      state.is_finished_by(problem, target, bars)
-    }
   }
 }
 
@@ -78,26 +60,12 @@ proof fn bar_can_go_first(
     == after.is_finished_by(problem, target, bars.without(at))
 
   rest = bars.without(at)
-  prove every item in 0..before.needed.size {
-    made(rest, item) == made(bars, item) - bars[at].of(item)
-  }
-
-  prove every kind in 0..before.quotas.size {
-    used(rest, kind) == used(bars, kind) - Int(kind == bars[at].kind)
-  }
 
   sum_same(
     range_list(0, before.quotas.size),
     k => before.bill(problem, bars, k),
     k => after.bill(problem, rest, k),
   )
-  prove (every bar in bars { bar.fits(problem) }) == (every bar in rest { bar.fits(problem) })
-}
-
-proof fn shows_use(state: State, problem: Problem, target: Int, plan: Cutting, bar: Bar) {
-  require state.is_finished_by(problem, target, plan.bars)
-  claim state.has_plan(problem, target)
-  claim if plan.bars.has(bar) { state.can_use(problem, target, bar) }
 }
 
 pub proof fn cut_covers_its_uses(
@@ -119,9 +87,7 @@ pub proof fn cut_covers_its_uses(
     }
   } by {
     whole = plan.bars + [bar]
-    prove whole.without(plan.bars.size) == plan.bars
     bar_can_go_first(after, before, problem, target, whole, plan.bars.size)
-    shows_use(before, problem, target, Cutting { bars: whole }, other)
   }
 
   prove every plan: Cutting {
@@ -131,7 +97,6 @@ pub proof fn cut_covers_its_uses(
   } by {
     if plan.bars.find(bar) is some(at) {
       bar_can_go_first(after, before, problem, target, plan.bars, at)
-      shows_use(after, problem, target, Cutting { bars: plan.bars.without(at) }, bar)
     }
   }
 }
@@ -155,21 +120,11 @@ pub proof fn whole_can_stand_in(
   } by {
     if plan.bars.find(part) is some(at) {
       bars = plan.bars.with_item_at(at, whole)
-      prove every bar in bars { bar.fits(problem) }
       prove every item, count in state.needed { made(bars, item) >= count } by {
         prove made(bars, item) == made(plan.bars, item) - part.of(item) + whole.of(item)
-        prove every bar in bars { bar.of(item) >= 0 }
-        prove made(bars, item) >= bars[at].of(item)
       }
 
       prove every kind in 0..state.quotas.size { used(bars, kind) == used(plan.bars, kind) }
-      sum_same(
-        range_list(0, state.quotas.size),
-        k => state.bill(problem, bars, k),
-        k => state.bill(problem, plan.bars, k),
-      )
-      prove bars[at] == whole
-      shows_use(state, problem, target, Cutting { bars }, whole)
     }
   }
 }

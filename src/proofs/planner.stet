@@ -89,12 +89,6 @@ proof fn one_item_has_it(job: Job, one: Problem, piece: Int, weight: fn(Int) -> 
   claim range_list(0, one.items.size).sum(item => {
     belongs(job, one, cutting.size_of(one, item), piece) * weight(cutting.size_of(one, item))
   }) == weight(job.pieces[piece].length + job.kerf)
-
-  if one.items.find_where(item => item.size == job.pieces[piece].length + job.kerf) is some(at) {
-    lemmas.sum_picks(one.items.size, at, item => {
-      belongs(job, one, cutting.size_of(one, item), piece) * weight(cutting.size_of(one, item))
-    })
-  }
 }
 
 proof fn sum_over_runs(job: Job, one: Problem, runs: [Run], weight: fn(Int) -> Int) {
@@ -112,11 +106,6 @@ proof fn sum_over_runs(job: Job, one: Problem, runs: [Run], weight: fn(Int) -> I
     rest = runs[..runs.size - 1]
     sum_over_runs(job, one, rest, weight)
     one_item_has_it(job, one, last.piece, weight)
-    prove every item in items {
-      size = cutting.size_of(one, item)
-      count_in(job, one, size, runs)
-        == count_in(job, one, size, rest) + last.count * belongs(job, one, size, last.piece)
-    }
 
     lemmas.sum_of_both(
       items,
@@ -157,8 +146,6 @@ proof fn layout_is_a_bar(job: Job, one: Problem, layout: Layout) {
     run => run.count,
     run => run.count * ((job.pieces.get(run.piece)?.length else 0) + job.kerf),
   )
-  prove bar.size(one)
-    == runs.sum(run => run.count * ((job.pieces.get(run.piece)?.length else 0) + job.kerf))
   prove bar.size(one) <= job.stock[layout.stock].length + job.kerf
 }
 
@@ -179,12 +166,6 @@ proof fn runs_by_piece(job: Job, one: Problem, size: Int, runs: [Run], bars: Int
   if runs.last() is some(last) {
     (rest, pieces) = (runs[..runs.size - 1], range_list(0, job.pieces.size))
     runs_by_piece(job, one, size, rest, bars)
-    prove count_in(job, one, size, runs)
-      == count_in(job, one, size, rest) + last.count * belongs(job, one, size, last.piece)
-    prove every piece in pieces {
-      plan.copies_in(runs, bars, piece)
-        == plan.copies_in(rest, bars, piece) + bars * last.count * Int(piece == last.piece)
-    }
 
     lemmas.sum_picks(
       job.pieces.size,
@@ -216,21 +197,7 @@ proof fn item_is_made(job: Job, one: Problem, layouts: [Layout], item: Int) {
     prove bar_of(job, one, layout).of(item) == count_in(job, one, size, layout.runs)
     if not is_of(job, layout, one.diameter) {
       prove every run in layout.runs { belongs(job, one, size, run.piece) == 0 }
-      prove count_in(job, one, size, layout.runs) == 0
     }
-  }
-
-  prove every piece in pieces {
-    belongs(job, one, size, piece) * plan.times_cut(layouts, piece) == layouts.sum(
-      layout => belongs(job, one, size, piece) * plan.copies_in(layout.runs, layout.bars, piece)
-    )
-  } by {
-    sum_scaled(
-      layouts,
-      belongs(job, one, size, piece),
-      layout => plan.copies_in(layout.runs, layout.bars, piece),
-      layout => belongs(job, one, size, piece) * plan.copies_in(layout.runs, layout.bars, piece),
-    )
   }
 
   sum_by_rows_or_columns(
@@ -258,17 +225,12 @@ proof fn offcuts_are_enough(job: Job, one: Problem, layouts: [Layout], kind: Int
   (bars, stock) = (bars_of(job, one, layouts), one.kinds[kind].stock)
   is_offcut = one.kinds[kind].can_replace(job, stock)
   sum_over_bars(job, one, layouts, bar => Int(bar.kind == kind))
-  prove cutting.used(bars, kind) == bars.sum(bar => Int(bar.kind == kind))
-  prove every layout in layouts {
-    if bar_of(job, one, layout).kind == kind { layout.stock == stock and is_offcut }
-  }
 
   sum_le(
     layouts,
     layout => bars_in(job, one, layout) * Int(bar_of(job, one, layout).kind == kind),
     layout => if is_offcut and layout.stock == stock { layout.bars } else { 0 },
   )
-  prove cutting.used(bars, kind) <= if is_offcut { plan.times_used(layouts, stock) } else { 0 }
 }
 
 proof fn plan_gives_a_solution(job: Job, one: Problem, layouts: [Layout]) {
@@ -296,22 +258,13 @@ proof fn plan_gives_a_solution(job: Job, one: Problem, layouts: [Layout]) {
     item => cutting.made(bars, item),
   )
   lemmas.sum_by_index(one.items, item => item.count, item => cutting.made(bars, item))
-  prove bars.size <= bars.sum(bar => pieces_on(bar))
 
   sum_over_bars(job, one, layouts, bar => cutting.price_of(one, bar.kind))
   prove every layout in layouts {
     if is_of(job, layout, one.diameter) {
       layout.bars * cutting.price_of(one, bar_of(job, one, layout).kind) <= price_of(job, layout)
     }
-  } by {
-    layout_is_a_bar(job, one, layout)
   }
-
-  sum_le(
-    layouts,
-    layout => bars_in(job, one, layout) * cutting.price_of(one, bar_of(job, one, layout).kind),
-    layout => if is_of(job, layout, one.diameter) { price_of(job, layout) } else { 0 },
-  )
 }
 
 proof fn bound_carries_over(job: Job, one: Problem, bound: Int, layouts: [Layout]) {
@@ -320,12 +273,6 @@ proof fn bound_carries_over(job: Job, one: Problem, bound: Int, layouts: [Layout
   claim cutting.solves(one, bars_of(job, one, layouts))
 
   plan_gives_a_solution(job, one, layouts)
-  is_not_under(one, bound, Cutting { bars: bars_of(job, one, layouts) })
-}
-
-proof fn is_not_under(one: Problem, bound: Int, solution: Cutting) {
-  require cutting.none_is_under(one, bound), cutting.solves(one, solution.bars)
-  claim cutting.cost(one, solution.bars) >= bound
 }
 
 proof fn bounds_add_up(job: Job, problems: [Problem], cents: Int, bound: Int) {
@@ -366,13 +313,6 @@ proof fn bounds_add_up(job: Job, problems: [Problem], cents: Int, bound: Int) {
 proof fn other_steel_only_adds(job: Job, problems: [Problem], cents: Int) {
   require cost_at_least(job, problems, cents)
   claim plan.none_is_cheaper(job, cents)
-
-  prove every rival: Rival {
-    spent_among(job, rival.layouts, problems) <= plan.cents_spent(job, rival.layouts)
-  } by {
-    prove every layout in rival.layouts { price_of(job, layout) >= 0 }
-    prove plan.cents_spent(job, rival.layouts) == rival.layouts.sum(layout => price_of(job, layout))
-  }
 }
 
 proof fn nothing_is_over_the_ceiling(job: Job, one: Problem, ceiling: Int) {
@@ -390,9 +330,7 @@ proof fn nothing_is_over_the_ceiling(job: Job, one: Problem, ceiling: Int) {
       (bars, pieces) = (bars_of(job, one, rival.layouts), one.items.sum(item => item.count))
       if bars.size > 0 {
         dearest = (ceiling - 1) / pieces
-        prove every bar in bars { 0 <= cutting.price_of(one, bar.kind) <= dearest }
         sum_bounds(bars, bar => cutting.price_of(one, bar.kind), 0, dearest)
-        mul_monotonic(bars.size, pieces, dearest)
       }
     }
   }
@@ -411,14 +349,6 @@ proof fn piece_needs_stock(job: Job, index: Int) {
       if plan.is_possible(job, layout) { plan.copies_in(layout.runs, layout.bars, index) == 0 }
     } by {
       prove every run in layout.runs { run.count * (job.pieces.get(run.piece)?.length else 0) >= 0 }
-      prove every run in layout.runs {
-        run.count * job.pieces[run.piece].length
-          <= layout.runs.sum(other => other.count * (job.pieces.get(other.piece)?.length else 0))
-      }
-
-      prove every run in layout.runs { run.piece != index }
     }
-
-    prove if plan.is_valid(job, rival.layouts) { plan.times_cut(rival.layouts, index) == 0 }
   }
 }

@@ -24,19 +24,6 @@ proof fn costs_add_up(cut: Plan) {
     )
   }
 
-  prove every index in indexes {
-    cost_of(cut, index) == cut.layouts.sum(
-      layout => price_of(job, index) * if layout.stock == index { layout.bars } else { 0 }
-    )
-  } by {
-    sum_scaled(
-      cut.layouts,
-      price_of(job, index),
-      layout => if layout.stock == index { layout.bars } else { 0 },
-      layout => price_of(job, index) * if layout.stock == index { layout.bars } else { 0 },
-    )
-  }
-
   sum_by_rows_or_columns(
     cut.layouts,
     indexes,

@@ -48,13 +48,6 @@ spec fn are_tried(offers: [Offer], wanted: Int, sum: Int, most: Int, count: Int)
   }
 }
 
-proof fn divides_too(a: Int, b: Int, c: Int) {
-  require a > 0, b > 0, c >= 0, b % a == 0, c % b == 0
-  claim c % a == 0
-
-  division_is_unique(c, a, (c / b) * (b / a), 0)
-}
-
 proof fn value_is_an_order(offers: [Offer]) {
   require every offer in offers { offer.holds > 0 }
   claim is_strict_weak_order(offers, (a, b) => is_better_value(a, b))
@@ -79,23 +72,8 @@ proof fn most_to_spend(offers: [Offer], step: Int, wanted: Int, sum: Int, most: 
       can_afford(offers, wanted, most)
     }
   } by {
-    prove money.count <= most
     more_money_is_enough(offers, wanted, money.count, most)
   }
-}
-
-proof fn after_first_offer(offers: [Offer], wanted: Int, money: Int, share: Int) {
-  require offers.size > 0, offers[0].holds > 0, wanted > 0, can_afford(offers, wanted, money)
-  require (share - 1) * offers[0].holds
-    < min(wanted, offers[0].limit * offers[0].holds) * offers[0].price
-    <= share * offers[0].holds
-  claim can_afford(
-    offers[1..],
-    wanted - min(wanted, offers[0].limit * offers[0].holds),
-    money - share,
-  )
-
-  prove if wanted > offers[0].limit * offers[0].holds { share == offers[0].limit * offers[0].price }
 }
 
 // Nothing can be had at a better rate than the best offer's.
@@ -113,11 +91,6 @@ proof fn no_better_rate(offers: [Offer], wanted: Int, money: Int, price: Int, ho
         price,
         holds,
       )
-      mul_monotonic(price * offer.holds, offer.price * holds, offer.limit)
-    } else {
-      mul_monotonic(price * offer.holds, offer.price * holds, wanted)
-      mul_monotonic(wanted * offer.price, money * offer.holds, holds)
-      prove (wanted * price) * offer.holds <= (money * holds) * offer.holds
     }
   }
 }
@@ -134,7 +107,6 @@ proof fn trade(offers: [Offer], wanted: Int, money: Int, price: Int, holds: Int)
     trade(offers[1..], wanted - held, money - paid, price, holds)
   } else {
     no_better_rate(offers, wanted + holds, money + price, offer.price, offer.holds)
-    prove wanted * offer.price <= money * offer.holds
   }
 }
 
@@ -144,33 +116,8 @@ proof fn trade_bars(offers: [Offer], wanted: Int, money: Int, bars: Int) {
   claim can_afford(offers[1..], wanted, money)
 
   first = offers[0]
-  prove every offer in offers[1..] {
-    (bars * first.price) * offer.holds <= offer.price * (bars * first.holds)
-  } by {
-    mul_monotonic(first.price * offer.holds, offer.price * first.holds, bars)
-  }
 
   trade(offers[1..], wanted, money, bars * first.price, bars * first.holds)
-}
-
-proof fn first_and_rest(offers: [Offer], order: Order) {
-  require offers.size > 0, order.is_on_offer(offers)
-  claim order.is_on_offer(offers[1..])
-    and order.holds(offers[1..]) >= 0
-    and order.cost(offers[1..]) >= 0
-  claim order.holds(offers) == order.of(offers[0].kind) * offers[0].holds + order.holds(offers[1..])
-  claim order.cost(offers) == order.of(offers[0].kind) * offers[0].price + order.cost(offers[1..])
-
-  is_not_negative(offers[1..], order)
-}
-
-proof fn is_not_negative(offers: [Offer], order: Order) {
-  require order.is_on_offer(offers)
-  claim order.holds(offers) >= 0 and order.cost(offers) >= 0
-
-  prove every offer in offers {
-    order.of(offer.kind) * offer.holds >= 0 and order.of(offer.kind) * offer.price >= 0
-  }
 }
 
 // What whole bars can do, so can parts of bars.
@@ -178,15 +125,12 @@ proof fn can_afford_order(offers: [Offer], wanted: Int, order: Order) {
   require is_in_order(offers), order.is_on_offer(offers), order.holds(offers) >= wanted
   claim can_afford(offers, wanted, order.cost(offers))
 
-  is_not_negative(offers, order)
   if wanted > 0 and offers.first() is some(offer) {
-    first_and_rest(offers, order)
     bars = order.of(offer.kind)
     (left, rest) = (wanted - bars * offer.holds, order.cost(offers[1..]))
     can_afford_order(offers[1..], left, order)
     if wanted <= offer.limit * offer.holds {
       no_better_rate(offers[1..], left, rest, offer.price, offer.holds)
-      prove wanted * offer.price <= order.cost(offers) * offer.holds
     } else {
       trade_bars(
         offers,
@@ -198,28 +142,11 @@ proof fn can_afford_order(offers: [Offer], wanted: Int, order: Order) {
   }
 }
 
-proof fn add_multiple(sum: Int, step: Int, price: Int, bars: Int) {
-  require step > 0, sum % step == 0, price % step == 0
-  claim (sum + bars * price) % step == 0
-
-  prove sum + bars * price == (sum / step + bars * (price / step)) * step
-}
-
 proof fn cost_is_in_steps(offers: [Offer], step: Int, order: Order) {
   require is_priced_in_steps(offers, step), order.is_on_offer(offers)
   claim order.cost(offers) % step == 0
 
-  if offers.first() is some(offer) {
-    first_and_rest(offers, order)
-    cost_is_in_steps(offers[1..], step, order)
-    add_multiple(order.cost(offers[1..]), step, offer.price, order.of(offer.kind))
-  }
-}
-
-proof fn is_too_little(offers: [Offer], step: Int, wanted: Int, sum: Int, money: Cents) {
-  require is_out_of_reach(offers, step, wanted, sum), money.count % step == 0
-  require can_afford(offers, wanted, money.count)
-  claim money.count >= sum
+  if offers.first() is some(offer) { cost_is_in_steps(offers[1..], step, order) }
 }
 
 proof fn rough_is_a_bound(offers: [Offer], step: Int, wanted: Int, sum: Int) {
@@ -232,50 +159,7 @@ proof fn rough_is_a_bound(offers: [Offer], step: Int, wanted: Int, sum: Int) {
     } by {
       can_afford_order(offers, wanted, order)
       cost_is_in_steps(offers, step, order)
-      is_too_little(offers, step, wanted, sum, Cents { count: order.cost(offers) })
     }
-  }
-}
-
-proof fn nothing_is_cheaper_than_free(offers: [Offer], wanted: Int) {
-  claim costs_at_least(offers, wanted, 0)
-
-  prove every order: Order {
-    if order.is_on_offer(offers) { order.cost(offers) >= 0 }
-  } by {
-    is_not_negative(offers, order)
-  }
-}
-
-proof fn one_more_is_tried(
-  offers: [Offer],
-  wanted: Int,
-  before: Int,
-  sum: Int,
-  most: Int,
-  count: Int,
-) {
-  require offers.size > 0, sum <= before, 0 <= count <= most
-  require most == offers[0].limit or most * offers[0].holds >= wanted
-  require are_tried(offers, wanted, before, most, count + 1)
-  require costs_at_least(
-    offers[1..],
-    wanted - count * offers[0].holds,
-    sum - count * offers[0].price,
-  )
-  claim are_tried(offers, wanted, sum, most, count)
-
-  first = offers[0]
-  prove every order: Order {
-    if order.is_on_offer(offers)
-        and order.holds(offers) >= wanted
-        and min(order.of(first.kind), most) == count {
-      order.cost(offers) >= sum
-    }
-  } by {
-    first_and_rest(offers, order)
-    prove order.holds(offers[1..]) >= wanted - count * first.holds
-    mul_monotonic(count, order.of(first.kind), first.price)
   }
 }
 
@@ -307,41 +191,10 @@ proof fn fewer_are_no_better(
       order.cost(offers) >= sum
     }
   } by {
-    first_and_rest(offers, order)
     bars = order.of(first.kind)
-    prove bars <= count
     can_afford_order(offers[1..], wanted - bars * first.holds, order)
     money = order.cost(offers) - count * first.price
     trade_bars(offers, left, money, count - bars)
     cost_is_in_steps(offers, step, order)
-    add_multiple(order.cost(offers), step, first.price, -count)
-    is_too_little(offers[1..], step, left, sum - count * first.price, Cents { count: money })
-  }
-}
-
-proof fn useless_offers_change_nothing(offers: [Offer], useful: [Offer], wanted: Int, sum: Int) {
-  require is_permutation(useful, offers.filter(offer => offer.holds > 0 and offer.limit > 0))
-  require costs_at_least(useful, wanted, sum)
-  claim costs_at_least(offers, wanted, sum)
-
-  kept = offers.filter(offer => offer.holds > 0 and offer.limit > 0)
-  prove every order: Order {
-    if order.is_on_offer(offers) and order.holds(offers) >= wanted { order.cost(offers) >= sum }
-  } by {
-    prove order.is_on_offer(useful)
-    permutation_sum(useful, kept, offer => order.of(offer.kind) * offer.holds)
-    permutation_sum(useful, kept, offer => order.of(offer.kind) * offer.price)
-    filter_sum(
-      offers,
-      offer => offer.holds > 0 and offer.limit > 0,
-      offer => order.of(offer.kind) * offer.holds,
-    )
-    filter_sum(
-      offers,
-      offer => offer.holds > 0 and offer.limit > 0,
-      offer => order.of(offer.kind) * offer.price,
-    )
-    prove order.holds(kept) == order.holds(offers)
-    prove order.cost(kept) <= order.cost(offers)
   }
 }

@@ -40,10 +40,7 @@ proof fn one_is_due(stretch: Stretch, round: Int) {
 
   decreases round
 
-  if round > 0 {
-    one_is_due(stretch, round - 1)
-    prove every index, course in stretch.courses { not is_due(stretch, index) }
-  }
+  if round > 0 { one_is_due(stretch, round - 1) }
 }
 
 spec fn lanes_in(course: Course, round: Int) -> Int { course.deals.get(round)?.lanes else 0 }
@@ -89,14 +86,6 @@ proof fn round_is_limited(courses: [Course], round: Int) {
 
   open = courses.count(course => may_be_in(course, round))
   share = max_lanes / max(open, 1)
-  prove every course in courses {
-    lanes_in(course, round) <= share * Int(may_be_in(course, round))
-  } by {
-    if round < course.deals.size {
-      prove may_be_in(course, round)
-      prove is_fair_deal(courses, round, course.deals[round])
-    }
-  }
 
   sum_scaled(
     courses,
@@ -104,6 +93,4 @@ proof fn round_is_limited(courses: [Course], round: Int) {
     course => Int(may_be_in(course, round)),
     course => share * Int(may_be_in(course, round)),
   )
-  prove courses.sum(course => Int(may_be_in(course, round))) == open
-  prove courses.sum(course => lanes_in(course, round)) <= share * open
 }

@@ -1,17 +1,5 @@
 part of worth
 
-proof fn used_bar_fits(problem: Problem, target: Int, state: State, bar: Bar) {
-  require state.can_use(problem, target, bar)
-  claim bar.fits(problem)
-    and state.needed.size == problem.items.size
-    and state.quotas.size == problem.kinds.size
-  claim state.quotas[bar.kind].cut < state.quotas[bar.kind].most
-
-  prove every plan: Cutting {
-    if plan.bars.has(bar) { used(plan.bars, bar.kind) >= 1 }
-  }
-}
-
 proof fn length_is_true(worth: Worth, problem: Problem, target: Int, state: State) {
   require worth.values.size == problem.items.size, worth.holds.size == problem.kinds.size
   require every index, item in problem.items { worth.values[index] == item.size }
@@ -21,7 +9,6 @@ proof fn length_is_true(worth: Worth, problem: Problem, target: Int, state: Stat
   prove every bar: Bar {
     if state.can_use(problem, target, bar) { worth.of_bar(bar) <= worth.of_kind(bar.kind) }
   } by {
-    used_bar_fits(problem, target, state, bar)
     sum_le(
       range_list(0, bar.counts.size),
       item => worth.of_pieces(item, bar.of(item)),
@@ -77,7 +64,6 @@ proof fn item_is_held(worth: Worth, bars: [Bar], item: Int) {
     rest = bars[..bars.size - 1]
     item_is_held(worth, rest, item)
     (limit, before) = (worth.limits.get(item) else 0, made(rest, item))
-    prove made(bars, item) == before + last.of(item)
     mul_monotonic(
       max(min(before + last.of(item), limit), 0),
       max(min(before, limit), 0) + max(min(last.of(item), limit), 0),
@@ -97,14 +83,8 @@ proof fn value_is_held(worth: Worth, problem: Problem, target: Int, state: State
       <= bars.sum(bar => worth.of_pieces(item, bar.of(item)))
   } by {
     item_is_held(worth, bars, item)
-    prove worth.of_pieces(item, state.needed[item]) <= worth.of_pieces(item, made(bars, item))
   }
 
-  sum_le(
-    items,
-    item => worth.of_pieces(item, state.needed.get(item) else 0),
-    item => bars.sum(bar => worth.of_pieces(item, bar.of(item))),
-  )
   sum_by_rows_or_columns(
     bars,
     items,
@@ -142,10 +122,6 @@ proof fn no_plan_can_pay(
         bars: kinds.map(kind => max(used(plan.bars, kind) - in_hand(state, kind), 0)),
       }
 
-      prove every kind in kinds {
-        order.of(kind) == max(used(plan.bars, kind) - in_hand(state, kind), 0)
-      }
-
       prove order.is_on_offer(offers)
 
       value_is_held(worth, problem, target, state, plan)
@@ -154,7 +130,6 @@ proof fn no_plan_can_pay(
         offer => order.of(offer.kind) * offer.holds,
         kind => order.of(kind) * worth.of_kind(kind),
       )
-      prove every kind in kinds { order.of(kind) * worth.of_kind(kind) >= 0 }
       sum_le(
         kinds,
         kind => used(plan.bars, kind) * worth.of_kind(kind),
@@ -173,7 +148,6 @@ proof fn no_plan_can_pay(
         kind => order.of(kind) * price_of(problem, kind)
           + paid_for(state, kind) * price_of(problem, kind),
       )
-      prove order.cost(offers) + spent_on(problem, state, offers.size) < target
     }
   }
 }
@@ -220,31 +194,6 @@ spec fn is_true_below(
   }
 }
 
-proof fn all_kinds_are_true(worth: Worth, problem: Problem, target: Int, state: State) {
-  claim if is_true_below(worth, problem, target, state, state.quotas.size) {
-    worth.is_true(problem, target, state)
-  }
-
-  prove every bar: Bar {
-    if state.can_use(problem, target, bar) { 0 <= bar.kind < state.quotas.size }
-  } by {
-    used_bar_fits(problem, target, state, bar)
-  }
-}
-
-proof fn none_are_left(worth: Worth, problem: Problem, target: Int, state: State, kind: Int) {
-  require 0 <= kind < state.quotas.size, state.quotas[kind].cut >= state.quotas[kind].most
-  claim if is_true_below(worth, problem, target, state, kind) {
-    is_true_below(worth, problem, target, state, kind + 1)
-  }
-
-  prove every bar: Bar {
-    if state.can_use(problem, target, bar) { bar.kind != kind }
-  } by {
-    used_bar_fits(problem, target, state, bar)
-  }
-}
-
 // The bar without its spare pieces.
 spec fn trimmed(bar: Bar, state: State) -> Load {
   Load {
@@ -262,7 +211,6 @@ proof fn sum_over_goods(goods: [Good], state: State, f: fn(Good) -> Int, g: fn(I
   items = range_list(0, state.needed.size)
   prove goods.sum(f) == goods.map(good => good.item).sum(g)
   filter_sum(items, item => (state.needed.get(item) else 0) > 0, g)
-  sum_same(items, item => if (state.needed.get(item) else 0) > 0 { g(item) } else { 0 }, g)
 }
 
 proof fn trimmed_bar_is_a_load(
@@ -340,14 +288,12 @@ proof fn kind_is_true(
       worth.of_bar(bar) <= worth.of_kind(kind)
     }
   } by {
-    used_bar_fits(problem, target, state, bar)
     trimmed_bar_is_a_load(worth, problem, state, goods, room, bar)
     load = trimmed(bar, state)
     prove every ban in at.bans {
       not (ban.kind == kind and bar_check.is_part_of(load, goods, ban.counts))
     } by {
       if ban.kind == kind and bar_check.is_part_of(load, goods, ban.counts) {
-        prove ban.bar().fits(problem)
         prove every item, count in state.needed {
           min(bar.of(item), count) <= ban.bar().of(item)
         } by {
@@ -360,8 +306,5 @@ proof fn kind_is_true(
         goal.whole_can_stand_in(state, problem, target, bar, ban.bar())
       }
     }
-
-    prove not bar_check.is_banned(load, goods, banned)
-    prove not bar_check.is_enough(load, goods, problem.kinds[kind].room, worth.of_kind(kind) + 1)
   }
 }
