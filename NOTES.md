@@ -26,6 +26,8 @@
 - A larger budget never gives a dearer plan.
 - The first greedy plan, and a bound from the total length of steel, take no steps. So a budget of 0
   usually still gives a plan.
+- Checking the plan and its bound takes no steps either, so a budget doesn't limit the time that
+  those take.
 - Among plans of the same cost, none is preferred: not fewer cuts, and not longer leftovers.
 - If any diameter has no plan, nothing is printed for the others.
 - A diameter with over about 10,000 different lengths and offcuts keeps its greedy plan whatever the

@@ -74,32 +74,60 @@ branches are dealt out again (src/search.stet). Threads only decide how many lan
 how far one diameter gets ahead of another (src/stretch.stet). A step is a fixed amount of work, as
 the plain versions in src/plain_*.tests would do it, and takes some 20 to 60 microseconds.
 
+The search leaves a note at each branch that it visits (src/certificate.stet). Before a bound is
+printed, a verifier follows those notes and works the bound out again (src/verifier.stet). It uses
+none of the search's branching code, and of the three tables only the full one.
+
 ## Speed
 
 bench/load.sh plans twenty large houses, two of which use up the budget. On four cores with AVX-512
-it takes 4 to 5 seconds and at most 15 MB, and with only AVX2 about half as long again. Most of that
+it takes 4 to 5 seconds and at most 20 MB, and with only AVX2 about half as long again. Most of that
 time is spent waiting for one diameter, whose first dive can't be shared among threads.
+
+Verifying the bounds is a few percent of that, though it can nearly double the time of an unusual job
+whose proof is long. The notes take up to about 50 MB for each million steps.
 
 ## How sure it is
 
-**Checked on every run, by a check that's proved right** (src/plan.stet). A plan is printed only if:
-- every piece is cut exactly once, from its own diameter
-- the pieces on each bar fit it, with a kerf between each two
-- it uses no more offcuts than you have
+**Checked on every run, by checks that are proved right.** If either fails, the program stops with a
+panic, and prints no plan and no verdict.
+- A plan is printed only if every piece is cut exactly once from its own diameter, the pieces on
+  each bar fit it with a kerf between each two, and it uses no more offcuts than you have
+  (src/plan.stet).
+- A plan is called cheapest only if no plan is cheaper, no plan costs less than a lower bound that's
+  printed, and a job is called impossible only if it has no plan (src/planner.stet). "No plan" means
+  no way at all to cut the job's bars that keeps the rules above. The proof covers splitting the job
+  by diameter, the branching and its bans, the full table and the shopping bound.
 
-**Proved.** The plan's count of each bar, and its total, match its cuts.
+**Proved.**
+- The search takes no more steps than its budget, in rounds that run ahead too.
+- In whatever order the lanes finish, each diameter gets just the lanes in each round that it would
+  if they all kept in step, and the diameters never all wait for each other (src/stretch.stet). In a
+  round that does keep in step, how the lanes are grouped for threads changes none of them.
+- A job that's read has just the kerf, bars, offcuts and pieces that its lines say, and no line but
+  a blank one or a comment is passed over (src/job_file.stet).
+- The plan's count of each bar, and its total, match its cuts. Each line of the job's stock that's
+  cut has one row, with that count, and the rows' costs add up to the total. Each way of cutting a
+  bar has one diagram, with its own heading and list of pieces (src/report.stet).
+- A run that succeeds prints just that report, for the job that it read (src/main.stet).
 
-**Partly proved, and partly checked on every run.** The steps that the search takes never exceed the
-budget. That's proved for rounds that keep in step, as the last ones do when the budget runs out.
-For those that run ahead, it's checked after each stretch of them.
+**Where those proofs stop.** They take std and its threads on trust. `parallel.work_through`, which
+runs the lanes, has no claims. So the proofs are about the state that it passes around, and take it
+to do as its documentation says. Two checks at run time back that up: that it gives back a stretch
+of as many rounds as it was given, and that no more lanes come back than went out. Another checks
+that a diameter which isn't finished has work for a lane.
 
 **Only tested.**
-- That a plan called cheapest is cheapest, that a lower bound is true, and that a job called
-  impossible is. The search establishes these in exact arithmetic, but its code isn't proved. It's
-  compared with a solver that tries everything, on thousands of jobs of up to 11 pieces.
-- That the output is the same at any thread count. Lanes can finish in any order, so that's tested
-  in random orders against plain rounds, and on real threads by test/threads.sh. The compiler does
-  check that the search reads no clock or anything else outside it.
+- That the search finds a cheapest plan, and that its plans and bounds pass the checks. It's
+  compared with two solvers that try everything: one on jobs of up to 11 pieces, and one on up to 40
+  pieces at real lengths, which reach each of the three tables and several lanes at once.
+  test/known_plans.sh compares the bounds of large jobs with the plans that they were made from.
+- The last step to the same output at any thread count: that a round with the same lanes ends the
+  same way, whichever comes back first. That's tested in random orders against plain rounds, down to
+  the note of every branch, and on real threads by test/threads.sh. The compiler does check that the
+  search reads no clock or anything else outside it.
 - That the tuned knapsack, simplex solver and bound give exactly what their plain versions do.
   test/same_plans.sh also compares 96 whole outputs with those from before the tuning.
-- Reading the job, and printing the plan. test/audit.awk checks printed plans against their jobs.
+- That a well-formed job is accepted, and what's said of one that isn't.
+- How diameters and prices are read and written, how the rows are set out as tables, the picture of
+  each bar, and the length that's left over. test/audit.awk checks printed plans against their jobs.
