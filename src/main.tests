@@ -45,6 +45,16 @@ test "bad input is refused" with scenarios {
   })
 }
 
+test "a file whose lines end in CR alone is refused, and isn't read as one line" with scenarios {
+  with_tool(() => {
+    commented = run_command("", input: "# shed\rbar 12 6000 7.40\rpiece 12 2450 4\r")
+    expect commented.exit_code == 2 and commented.stdout == ""
+
+    named = run_command("", input: "{shed}\rpiece 12 900 30 starter\r")
+    expect named.exit_code == 2 and named.stderr.starts_with("barcut: line 2: ")
+  })
+}
+
 test "a piece that no stock of its diameter can hold makes the job impossible" with scenarios {
   with_tool(() => {
     expect run_command("", input: "bar 8 6000 3\nbar 10 9000 5\npiece 8 6001 1") == CommandResult {
