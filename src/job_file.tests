@@ -93,3 +93,37 @@ test "any job that's written out reads back the same" (written: Written) {
   expect parse("{text}kerf {written.kerf}")
     == Job { kerf: written.kerf, stock: written.stock, pieces }
 }
+
+// Whatever an editor may show as the end of a line. These are Unicode's mandatory breaks.
+const line_endings: List<Text> = [
+  "\n",
+  "\r\n",
+  "\r",
+  "\u{b}",
+  "\u{c}",
+  "\u{85}",
+  "\u{2028}",
+  "\u{2029}",
+]
+
+const sample_lines: List<Text> = [
+  "",
+  "# shed",
+  "bar 12 6000 7.40",
+  "offcut 12 2500 # by the gate",
+  "piece 12 900 2",
+  "piece 12 2450 4 footing",
+  "piece 8 500 3 # ties",
+]
+
+test "however its lines end, a job is read whole or refused" (picks: List<(u8, u8)>) {
+  var text = "", plain = ""
+  for (line, ending) in picks.first_items(4) {
+    words = sample_lines[Int(line) % sample_lines.size]
+    text.add(words + line_endings[Int(ending) % line_endings.size])
+    plain.add("{words}\n")
+  }
+
+  found = parse(text) catch _ { return }
+  expect found == parse(plain)
+}
