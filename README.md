@@ -10,6 +10,7 @@ sale and your offcuts, and it prints a shopping list and cutting diagrams.
 ## A job
 
 A job is a text file, or standard input. Lengths are whole millimetres, and `#` starts a comment.
+Lines end with LF or CR LF. A line that has any other kind of line break inside it is refused.
 
 | Line | Meaning |
 |-|-|
@@ -128,6 +129,7 @@ that a diameter which isn't finished has work for a lane.
   search reads no clock or anything else outside it.
 - That the tuned knapsack, simplex solver and bound give exactly what their plain versions do.
   test/same_plans.sh also compares 96 whole outputs with those from before the tuning.
-- That a well-formed job is accepted, and what's said of one that isn't.
+- That a well-formed job is accepted, and what's said of one that isn't. That a job with other line
+  endings is either read whole or refused.
 - How diameters and prices are read and written, how the rows are set out as tables, the picture of
   each bar, and the length that's left over. test/audit.awk checks printed plans against their jobs.

@@ -8,8 +8,12 @@ import ./job { Count, Diameter, Job, Kerf, Length, Millimetres, Money, Piece, Pr
 
 const default_kerf = 3
 
+// Only LF ends a line here, but an editor may begin a new one at any of these too.
+const other_line_breaks: List<Text> = ["\r", "\u{b}", "\u{c}", "\u{85}", "\u{2028}", "\u{2029}"]
+
 pub table Mistake | message: Str {
   not_utf8        | "the line isn't UTF-8 text"
+  odd_line_break  | "a line ends with LF or CR LF, and this one has another kind of line break in it"
   unknown_word    | "a line begins with kerf, bar, offcut or piece"
   kerf_form       | "expected kerf WIDTH"
   bar_form        | "expected bar DIAMETER LENGTH PRICE"
@@ -38,6 +42,7 @@ pub fn parse(input: [u8]) -> Job {
 
     number = index + 1
     words = words_of(line) else fail BadLine { number, mistake: :not_utf8 }
+    if looks_like_several(line) { fail BadLine { number, mistake: :odd_line_break } }
     entry = parse_line(words) catch mistake { fail BadLine { number, mistake } }
     match entry else continue {
       :kerf(width) => {
@@ -105,6 +110,11 @@ pub fn lines_of(input: [u8]) -> List<[u8]> {
 
   text = input.strip_prefix("\u{feff}") else input
   text.split('\n').list()
+}
+
+// A comment or a name would swallow the rest of such a line, and any pieces in it would be lost.
+fn looks_like_several(line: [u8]) -> Bool {
+  other_line_breaks.any(line_break => line.trim().contains(line_break))
 }
 
 // Returns the words before any comment, or none if the line isn't UTF-8.

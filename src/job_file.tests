@@ -59,6 +59,9 @@ test mistake_in {
   "piece 12 2.45 1"           => :bad_length
   "piece 12 900 tie"          => :bad_count
   "piece 12 900 1000000"      => none
+  "# shed\rkerf 1"            => :odd_line_break
+  "\u{c}kerf 1\r\r\n"         => none
+  "piece 12 900 1 Å…"         => none
 }
 
 test "a mistake has its line's number" {
