@@ -89,6 +89,22 @@ test "a plan isn't called cheapest before that's proved, even if it is" with sce
   })
 }
 
+test "a job that's too large to search isn't told to try a larger budget" with scenarios {
+  scraps = "offcut 8 200\n".repeat(10_001)
+  with_tool(() => {
+    output = run_command("", input: "{scraps}bar 8 6000 3\npiece 8 3500 3").stdout
+    expect output.contains(
+      "This is the best plan found in 1 step. The job is too large to search any further.\n"
+        + "No plan costs less than 0.00, so at most 9.00 could be saved.\n"
+    )
+
+    expect run_command("", input: "{scraps}offcut 8 7000\npiece 8 6500 2") == CommandResult {
+      exit_code: 4,
+      stderr: "barcut: no plan was found for the 8 mm pieces, and the job is too large to search any further\n",
+    }
+  })
+}
+
 test "a budget can't be negative, and there's at least one thread" with scenarios {
   option = each("--budget -1", "--budget lots", "--threads 0")
   with_tool(() => {
