@@ -1,5 +1,8 @@
 // These tests run the real main on a simulated machine.
+import random
 import server/scenarios { CommandResult, run_command }
+import ./job { Job, Stock }
+import ./samples
 
 const shed = """
   bar 12 6000 7.40
@@ -111,4 +114,22 @@ test "a budget can't be negative, and there's at least one thread" with scenario
     result = run_command("shed.txt {option}")
     expect result.exit_code == 2 and result.stdout == ""
   })
+}
+
+// The report, or else why there's no plan.
+fn said_of(asked: Job, budget: Size) -> Text {
+  report.full(planner.find_plan(asked, budget, none)) catch reason { explain(reason).message }
+}
+
+test "a larger budget is advised when it may help, and never when it can't run out" (seed: u64) {
+  set_time_limit(120s)
+  var rng = random.new(seed)
+  var asked = samples.small_job(seed)
+  if rng.chance(0.2) {
+    asked.stock.grow_by(10_000, Stock { diameter: 10, length: 1, source: :offcuts(1) })
+  }
+
+  (hurried, unhurried) = (said_of(asked, rng.below(3)), said_of(asked, 100_000_000))
+  expect not unhurried.contains("--budget")
+  expect hurried.contains("--budget") or hurried == unhurried
 }
