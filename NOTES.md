@@ -31,6 +31,7 @@
 - Among plans of the same cost, none is preferred: not fewer cuts, and not longer leftovers.
 - If any diameter has no plan, nothing is printed for the others.
 - A diameter with over about 10,000 different lengths and offcuts keeps its greedy plan whatever the
-  budget, since searching it would take too much memory.
+  budget, since searching it would take too much memory. Once there's nothing else to search, the
+  output says that the job is too large, and doesn't advise a larger budget.
 - At most 16 diameters are searched at a time, thinnest first.
 - A `#` starts a comment only at the start of a word, so a name can be `lintel#2`.

@@ -58,7 +58,7 @@ four cores, and is enough for about 300 different lengths of one diameter, which
 seconds. Many stock lengths at almost the same price a metre are harder.
 
 It exits with 0 for a plan, 1 if there can't be one, 2 for bad input, 3 if the output was lost, and
-4 if the budget ran out before any plan was found.
+4 if no plan was found, because the budget ran out or the job is too large to search.
 
 ## How it works
 
@@ -129,6 +129,7 @@ that a diameter which isn't finished has work for a lane.
   search reads no clock or anything else outside it.
 - That the tuned knapsack, simplex solver and bound give exactly what their plain versions do.
   test/same_plans.sh also compares 96 whole outputs with those from before the tuning.
+- That a larger budget is advised unless it would change nothing.
 - That a well-formed job is accepted, and what's said of one that isn't. That a job with other line
   endings is either read whole or refused.
 - How diameters and prices are read and written, how the rows are set out as tables, the picture of

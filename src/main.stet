@@ -36,7 +36,7 @@ fn read_input(file: cli.File?) -> List<u8> {
 }
 
 fn explain(reason: NoPlan) -> Failure {
-  claim (result.exit == :impossible) == (reason is not :not_found(_))
+  claim (result.exit == :impossible) == (reason is :nothing_fits(_) | :too_few_offcuts(_))
 
   match reason {
     :nothing_fits(piece) => Failure {
@@ -50,6 +50,10 @@ fn explain(reason: NoPlan) -> Failure {
     :not_found(diameter) => Failure {
       exit: :not_found,
       message: "no plan was found for the {report.millimetres(diameter)} pieces, but a larger --budget may find one",
+    }
+    :too_large(diameter) => Failure {
+      exit: :not_found,
+      message: "no plan was found for the {report.millimetres(diameter)} pieces, and the job is too large to search any further",
     }
   }
 }

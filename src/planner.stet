@@ -10,7 +10,12 @@ import ./problem { Problem }
 import ./search { Threads }
 import ./verifier
 
-pub type Answer { pub readonly plan: Plan, pub readonly bound: Money, pub readonly steps: Int }
+pub type Answer {
+  pub readonly plan: Plan,
+  pub readonly bound: Money,
+  pub readonly steps: Int,
+  pub readonly is_final: Bool,  // No larger budget would change it.
+}
   claim plan.none_is_cheaper(@plan.job, @bound.units) and @bound <= @plan.cost
 
 pub fn Answer.is_cheapest(self) -> Bool {
@@ -23,6 +28,7 @@ pub type NoPlan =
   | nothing_fits(Piece)        // No bar or offcut can hold this piece.
   | too_few_offcuts(Diameter)  // It's proved that there's no plan.
   | not_found(Diameter)        // There may be a plan, but the budget ran out first.
+  | too_large(Diameter)        // There may be a plan, but no budget would find it.
 
 pub fn find_plan(job: Job, budget: Size, threads: Threads?) -> Answer {
   // A Plan is valid for its own job, so this makes it valid for the one that was asked for.
@@ -46,7 +52,11 @@ pub fn find_plan(job: Job, budget: Size, threads: Threads?) -> Answer {
     // Diameters share no steel, so their bounds add up.
     invariant cost_at_least(job, problems[..index], cents)
 
-    :solved(solution, bound) = outcome.findings[index] else fail NoPlan.not_found(one.diameter)
+    :solved(solution, bound) = outcome.findings[index] else {
+      if outcome.is_finished[index] { fail NoPlan.too_large(one.diameter) }
+      fail NoPlan.not_found(one.diameter)
+    }
+
     layouts.append(one.layouts(job, solution.batches.list()))
     confirm(one, bound, outcome.notes[index], threads)
     proof bounds_add_up(job, problems[..index + 1], cents, bound)
@@ -57,7 +67,8 @@ pub fn find_plan(job: Job, budget: Size, threads: Threads?) -> Answer {
 
   checked = Plan.checked(job, layouts) else panic("the search made a plan that breaks the rules")
   if cents > checked.cost.units { panic("the search's lower bound is above its own plan") }
-  Answer { plan: checked, bound: Money.units(cents), steps: outcome.steps }
+  is_final = not outcome.is_finished.has(false)
+  Answer { plan: checked, bound: Money.units(cents), steps: outcome.steps, is_final }
 }
 
 fn confirm(one: Problem, bound: Int, notes: [Note], threads: Threads?) {

@@ -18,6 +18,10 @@ pub fn full(answer: Answer) -> Text {
   "{shopping_list(answer.plan)}\n{verdict(answer)}\n{cutting_diagrams(answer.plan)}"
 }
 
+// The two ways to end the sentence about a plan that isn't proved cheapest.
+const try_more = ", and a larger --budget may improve it.\n"
+const no_further = ". The job is too large to search any further.\n"
+
 fn verdict(answer: Answer) -> Text {
   // Either it says that no plan is cheaper, and none is, or it gives a bound that's true.
   claim if answer.bound == answer.plan.cost {
@@ -25,7 +29,8 @@ fn verdict(answer: Answer) -> Text {
       and plan.none_is_cheaper(answer.plan.job, answer.plan.cost.units)
   } else {
     result
-      == "This is the best plan found in {steps_of(answer)}, and a larger --budget may improve it.\n"
+      == "This is the best plan found in {steps_of(answer)}"
+        + (if answer.is_final { no_further } else { try_more })
         + "No plan costs less than {answer.bound}, so at most {answer.plan.cost - answer.bound} could be saved.\n"
   }
 
@@ -35,7 +40,8 @@ fn verdict(answer: Answer) -> Text {
   }
 
   saving = answer.plan.cost - answer.bound
-  "This is the best plan found in {steps}, and a larger --budget may improve it.\n"
+  advice = if answer.is_final { no_further } else { try_more }
+  "This is the best plan found in {steps}{advice}"
     + "No plan costs less than {answer.bound}, so at most {saving} could be saved.\n"
 }
 

@@ -20,8 +20,14 @@ pub const steps_per_round = 50
 
 pub type Threads = Int where it >= 1
 
-// Each problem has a finding, and the notes that back it up.
-pub data Outcome { findings: List<Finding>, notes: List<List<Note>>, steps: Int }
+// Each problem has a finding, and the notes that back it up. One that's finished has no work left
+// for a larger budget. That doesn't make its plan cheapest, since it may have skipped a branch.
+pub data Outcome {
+  findings: List<Finding>,
+  notes: List<List<Note>>,
+  is_finished: List<Bool>,
+  steps: Int,
+}
 
 // A lane's part in one round. `tree` is its problem's index.
 type Turn { tree: Int, lane: Lane, taken: Int = 0 }
@@ -60,9 +66,10 @@ pub fn search(
 
 fn Outcome.of(take trees: List<Tree>, steps: Int) -> Outcome {
   findings = trees.map(tree => tree.finding())
+  is_finished = trees.map(tree => tree.is_finished())
   var notes = List<List<Note>>()
   for tree in take trees { notes.push(tree.into_notes()) }
-  Outcome { findings, notes, steps }
+  Outcome { findings, notes, is_finished, steps }
 }
 
 // Runs each lane for its share of the steps that are left, and returns how many they took in all.
