@@ -169,3 +169,11 @@ test "a grid whose ceilings are too loose gives way to the full table" {
   expect_same_as_plain(edit sack, goods, [300 * 8 + 2], 100)
   expect sack.is_full_loaded
 }
+
+// No bar has this many lengths on it. But it makes the difference a moment against minutes, so the
+// test doesn't depend on the machine's speed.
+test "checking a ban takes time in proportion to the lengths on the bar" {
+  parts = List.filled_by(1_000_000, item => Part { item, count: 1 })
+  expect not is_allowed(parts[1..], [parts[..]])
+  expect is_allowed(parts, [parts[..parts.size - 1]])
+}
