@@ -3,6 +3,7 @@
 //
 // One table answers for every length of bar. A depth-first search, pruned by that table, takes over
 // when the table's own answer is banned, or when the table had to be coarse to fit in memory.
+import cost
 import ./assortment { Assortment, Filling, Good }
 import ./choice_table { ChoiceTable }
 import ./full_table { FullTable }
@@ -104,6 +105,9 @@ pub fn is_allowed(parts: [Part], banned: [[Part]]) -> Bool {
 }
 
 pub fn is_part_of(parts: [Part], whole: [Part]) -> Bool {
+  // A hunt asks this of each ban at each visit, and the budget only pays for the visit.
+  claim cost.steps() <= 2 * (parts.size + whole.size) + 2
+
   parts.all(part => whole.any(other => other.item == part.item and other.count >= part.count))
 }
 
