@@ -104,11 +104,39 @@ pub fn is_allowed(parts: [Part], banned: [[Part]]) -> Bool {
   not parts.is_empty() and not banned.any(ban => is_part_of(parts, ban))
 }
 
+// Both are in the order of their items.
 pub fn is_part_of(parts: [Part], whole: [Part]) -> Bool {
   // A hunt asks this of each ban at each visit, and the budget only pays for the visit.
   claim cost.steps() <= 2 * (parts.size + whole.size) + 2
+  claim if is_in_order(parts) and is_in_order(whole) {
+    result == every part in parts { is_among(part, whole) }
+  }
 
-  parts.all(part => whole.any(other => other.item == part.item and other.count >= part.count))
+  var found = 0
+  for at, other in whole {
+    invariant 0 <= found <= parts.size
+    invariant every part in parts[..found] { is_among(part, whole) }
+    invariant if is_in_order(parts) and found < parts.size {
+      every earlier in whole[..at] { earlier.item < parts[found].item }
+    }
+
+    part = parts.get(found) else break
+    if other.item < part.item { continue }
+    if other.item > part.item or other.count < part.count { return false }
+    found += 1
+  }
+
+  found == parts.size
+}
+
+spec fn is_among(part: Part, whole: [Part]) -> Bool {
+  any other in whole { other.item == part.item and other.count >= part.count }
+}
+
+spec fn is_in_order(parts: [Part]) -> Bool {
+  every j in 0..parts.size {
+    every i in 0..j { parts[i].item < parts[j].item }
+  }
 }
 
 type Hunt { best: Filling? = none, parts: List<Part> = [], visits_left: Int }
