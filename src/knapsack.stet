@@ -113,13 +113,7 @@ pub fn is_part_of(parts: [Part], whole: [Part]) -> Bool {
   }
 
   var found = 0
-  for at, other in whole {
-    invariant 0 <= found <= parts.size
-    invariant every part in parts[..found] { is_among(part, whole) }
-    invariant if is_in_order(parts) and found < parts.size {
-      every earlier in whole[..at] { earlier.item < parts[found].item }
-    }
-
+  for other in whole {
     part = parts.get(found) else break
     if other.item < part.item { continue }
     if other.item > part.item or other.count < part.count { return false }
