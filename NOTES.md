@@ -8,6 +8,12 @@
   free, what's left over is worth nothing, and the shop has any number of each bar on sale.
 - **May a piece be made of two lengths that overlap?** Taken as no. A lap is the engineer's choice,
   so it's entered as two pieces.
+- **Should a plan spare offcuts when that costs nothing?** Taken as no. So a 300 mm piece may be cut
+  from a 5000 mm offcut, though a bar that's bought has room for it.
+- **Should a number that may have a thousands separator be refused?** Taken as no. A price of `1.200`
+  is 1.20. And since a name may be a number, `piece 12 2 450 4` is 450 pieces of 2 mm, named 4.
+- **May a name begin with `#`, as the bar size `#4` does?** Taken as no. That starts a comment, so
+  the pieces are cut but have no name.
 
 ## Rules that must always hold
 1. Every piece that I asked for is cut exactly once, from steel of its own diameter.
@@ -25,7 +31,8 @@
   decimals.
 - A larger budget never gives a dearer plan.
 - The first greedy plan, and a bound from the total length of steel, take no steps. So a budget of 0
-  usually still gives a plan.
+  usually still gives a plan. The greedy plan's time grows with the square of the number of
+  different lengths: about 2 seconds for 50,000, and 45 for 200,000.
 - Checking the plan and its bound takes no steps either, so a budget doesn't limit the time that
   those take.
 - Among plans of the same cost, none is preferred: not fewer cuts, and not longer leftovers.

@@ -51,11 +51,14 @@ Cutting diagrams, allowing 3 mm for each saw cut
   47 mm left over
 ```
 
-The search stops when it has proved a plan cheapest, or after `--budget` steps. Then it prints the
-best plan so far, and the most that any other could save. A large house usually takes under a
-quarter of a second. The default budget of 100,000 steps lasts about 0.6 seconds for such a house on
-four cores, and is enough for about 300 different lengths of one diameter, which take about 6
-seconds. Many stock lengths at almost the same price a metre are harder.
+The search stops when it has proved a plan cheapest, when it has used up `--budget`, or when what's
+left is too large to search. Then it prints the best plan so far, and the most that any other could
+save.
+
+A large house usually takes under a quarter of a second. The default budget of 100,000 steps lasts
+about 0.6 seconds for such a house on four cores, and is enough for about 300 different lengths of
+one diameter, which take about 6 seconds. Many stock lengths at almost the same price a metre are
+harder.
 
 It exits with 0 for a plan, 1 if there can't be one, 2 for bad input, 3 if the output was lost, and
 4 if no plan was found, because the budget ran out or the job is too large to search.
@@ -73,7 +76,8 @@ on.
 Up to 16 lanes each search their own branches for 50 steps. Then they share the best cost, and the
 branches are dealt out again (src/search.stet). Threads only decide how many lanes run at once, and
 how far one diameter gets ahead of another (src/stretch.stet). A step is a fixed amount of work, as
-the plain versions in src/plain_*.tests would do it, and takes some 20 to 60 microseconds.
+the plain versions in src/plain_*.tests would do it, and takes some 20 to 60 microseconds in a
+house. An unusual job can take 150.
 
 The search leaves a note at each branch that it visits (src/certificate.stet). Before a bound is
 printed, a verifier follows those notes and works the bound out again (src/verifier.stet). It uses
@@ -129,8 +133,11 @@ that a diameter which isn't finished has work for a lane.
   search reads no clock or anything else outside it.
 - That the tuned knapsack, simplex solver and bound give exactly what their plain versions do.
   test/same_plans.sh also compares 96 whole outputs with those from before the tuning.
-- That a larger budget is advised unless it would change nothing.
+- That a larger budget never gives a dearer plan, and that one is advised only while the search has
+  work left.
+- Which piece or diameter is blamed when there's no plan.
 - That a well-formed job is accepted, and what's said of one that isn't. That a job with other line
   endings is either read whole or refused.
-- How diameters and prices are read and written, how the rows are set out as tables, the picture of
-  each bar, and the length that's left over. test/audit.awk checks printed plans against their jobs.
+- How diameters and prices are read and written, how names are written, how the rows are set out as
+  tables, the picture of each bar, and the length that's left over. test/audit.awk checks printed
+  plans against their jobs.
