@@ -116,9 +116,11 @@ test "a budget can't be negative, and there's at least one thread" with scenario
   })
 }
 
-// The report, or else why there's no plan.
+// The report, or else why there's no plan. It leaves out the count of steps, since a lane may
+// finish its branch after the plan is proved cheapest.
 fn said_of(asked: Job, budget: Size) -> Text {
-  report.full(planner.find_plan(asked, budget, none)) catch reason { explain(reason).message }
+  answer = planner.find_plan(asked, budget, none) catch reason { return explain(reason).message }
+  report.full(answer).replace(answer.steps.with_noun("step", "steps"), "N steps")
 }
 
 test "a larger budget is advised when it may help, and never when it can't run out" (seed: u64) {
@@ -132,4 +134,9 @@ test "a larger budget is advised when it may help, and never when it can't run o
   (hurried, unhurried) = (said_of(asked, rng.below(3)), said_of(asked, 100_000_000))
   expect not unhurried.contains("--budget")
   expect hurried.contains("--budget") or hurried == unhurried
+}
+
+test "a plan that's proved cheapest partway through a branch is final" {
+  asked = samples.small_job(261993005066)
+  expect said_of(asked, 1).contains("cheapest") and said_of(asked, 1) == said_of(asked, 100)
 }
