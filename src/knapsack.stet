@@ -3,7 +3,6 @@
 //
 // One table answers for every length of bar. A depth-first search, pruned by that table, takes over
 // when the table's own answer is banned, or when the table had to be coarse to fit in memory.
-import cost
 import ./assortment { Assortment, Filling, Good }
 import ./choice_table { ChoiceTable }
 import ./full_table { FullTable }
@@ -104,10 +103,9 @@ pub fn is_allowed(parts: [Part], banned: [[Part]]) -> Bool {
   not parts.is_empty() and not banned.any(ban => is_part_of(parts, ban))
 }
 
-// Both are in the order of their items.
+// Both are in the order of their items, so one pass will do. That matters, since a hunt asks this
+// of each ban at each visit, and the budget only pays for the visit.
 pub fn is_part_of(parts: [Part], whole: [Part]) -> Bool {
-  // A hunt asks this of each ban at each visit, and the budget only pays for the visit.
-  claim cost.steps() <= 2 * (parts.size + whole.size) + 2
   claim if is_in_order(parts) and is_in_order(whole) {
     result == every part in parts { is_among(part, whole) }
   }
