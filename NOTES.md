@@ -1,19 +1,10 @@
 # Notes
 
 ## Open questions about the spec
-- **Does the last piece of a bar need room for a saw cut after it?** Taken as no. There's a whole
-  kerf between each two pieces, and the last cut may run off the end of the bar. Otherwise a 6000 mm
-  piece couldn't come from a 6000 mm bar.
-- **What does "cheap" count?** Taken as the price of the bars that are bought. Offcuts on hand are
-  free, what's left over is worth nothing, and the shop has any number of each bar on sale.
-- **May a piece be made of two lengths that overlap?** Taken as no. A lap is the engineer's choice,
-  so it's entered as two pieces.
 - **Should a plan spare offcuts when that costs nothing?** Taken as no. So a 300 mm piece may be cut
   from a 5000 mm offcut, though a bar that's bought has room for it.
 - **Should a number that may have a thousands separator be refused?** Taken as no. A price of `1.200`
-  is 1.20. And since a name may be a number, `piece 12 2 450 4` is 450 pieces of 2 mm, named 4.
-- **May a name begin with `#`, as the bar size `#4` does?** Taken as no. That starts a comment, so
-  the pieces are cut but have no name.
+  is 1.20.
 
 ## Rules that must always hold
 1. Every piece that I asked for is cut exactly once, from steel of its own diameter.
@@ -26,6 +17,11 @@
 6. The search takes no more steps than its budget.
 
 ## Other rules
+- The last piece of a bar needs no room for a saw cut after it. There's a whole kerf between each
+  two pieces, and the last cut may run off the end of the bar.
+- Cost is the price of the bars that are bought. Offcuts on hand are free, what's left over is worth
+  nothing, and the shop has any number of each bar on sale.
+- A piece is never made of lapped lengths. A lap is entered as two pieces.
 - So that sums can't overflow, a job has at most 1,000,000 pieces, a length is at most 1,000,000 mm,
   a diameter at most 1000 mm, and a price at most 1,000,000,000. Diameters and prices have up to two
   decimals.
@@ -41,4 +37,6 @@
   budget, since searching it would take too much memory. Once there's nothing else to search, the
   output says that the job is too large, and doesn't advise a larger budget.
 - At most 16 diameters are searched at a time, thinnest first.
-- A `#` starts a comment only at the start of a word, so a name can be `lintel#2`.
+- A word that begins with `#` starts a comment, even `#4`. A `#` inside a word doesn't, so a name
+  can be `lintel#2`.
+- A space always ends a number, so `piece 12 2 450 4` is 450 pieces of 2 mm, named 4.

@@ -19,6 +19,12 @@ Lines end with LF or CR LF. A line that has any other kind of line break inside 
 | `offcut DIAMETER LENGTH [COUNT]` | steel that you already have |
 | `kerf WIDTH` | what one saw cut takes, which is 3 unless you say |
 
+Two slips are easy to make, and may not be refused:
+- Numbers take no thousands separators, and a space always ends a number. So `piece 12 2 450 4` is
+  450 pieces of 2 mm, named 4. Write `piece 12 2450 4`.
+- Any word that begins with `#` starts a comment, even a bar size such as `#4`. So
+  `piece 12 900 2 #4 tie` has no name. Write `no.4 tie` or `tie#4`.
+
 ```
 $ tmp/barcut <<END
 bar 12 6000 7.40
