@@ -48,6 +48,21 @@ test "bad input is refused" with scenarios {
   })
 }
 
+test "a third decimal is refused in a price or a diameter, even if it's 0" with scenarios {
+  with_tool(() => {
+    expect run_command("", input: "bar 12 6000 950\nbar 12 12000 2.000\npiece 12 2450 4\n")
+      == CommandResult {
+        exit_code: 2,
+        stderr: "barcut: line 2: a price is from 0 to 1000000000, with at most two decimals, such as 7.40\n",
+      }
+
+    expect run_command("", input: "bar 12 6000 7.40\npiece 12.000 2450 4\n") == CommandResult {
+      exit_code: 2,
+      stderr: "barcut: line 2: a diameter is millimetres, from 0.01 to 1000, such as 12 or 9.5\n",
+    }
+  })
+}
+
 test "a file whose lines end in CR alone is refused, and isn't read as one line" with scenarios {
   with_tool(() => {
     commented = run_command("", input: "# shed\rbar 12 6000 7.40\rpiece 12 2450 4\r")
