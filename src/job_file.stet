@@ -87,22 +87,31 @@ spec fn says_kerf(words: [Str], kerf: Int) -> Bool {
 
 spec fn says_stock(words: [Str], stock: Stock) -> Bool {
   is_right_source = match stock.source {
-    :shop(price) => words is ["bar", _, _, word] and Money.read(word) == price
+    :shop(price) =>
+      words is ["bar", _, _, word] and Money.read(word) == price and not has_third_decimal(word)
     :offcuts(count) => (words is ["offcut", _, _] and count == 1)
       or (words is ["offcut", _, _, word] and parsed_int(word) == count)
   }
 
   is_right_source
     and Millimetres.read(words[1]) == stock.diameter
+    and not has_third_decimal(words[1])
     and parsed_int(words[2]) == stock.length
 }
 
 spec fn says_piece(words: [Str], piece: Piece) -> Bool {
   words is ["piece", diameter, length, count, ..]
     and Millimetres.read(diameter) == piece.diameter
+    and not has_third_decimal(diameter)
     and parsed_int(length) == piece.length
     and parsed_int(count) == piece.count
     and piece.name == words[4..].join(" ")
+}
+
+spec fn has_third_decimal(word: Str) -> Bool {
+  any at in 0..word.size - 3 {
+    word[at] == '.' and every digit in at + 1..at + 4 { '0' <= word[digit] <= '9' }
+  }
 }
 
 pub fn lines_of(input: [u8]) -> List<[u8]> {

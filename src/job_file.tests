@@ -64,6 +64,28 @@ test mistake_in {
   "piece 12 900 1 Å…"         => none
 }
 
+// Zeros are drawn often, since they're the digits that a reader can drop without changing the
+// value.
+test "a number is read as it's written, or refused if it has over two decimals" (
+  whole: u8,
+  picks: List<u8>,
+) {
+  digits = picks.first_items(5).map(pick => max(Int(pick) % 20 - 10, 0))
+  word = "{Int(whole) + 1}." + digits.map(digit => "{digit}").join("")
+  hundredths = 100 * (Int(whole) + 1) + 10 * (digits.get(0) else 0) + (digits.get(1) else 0)
+  if digits.size > 2 {
+    expect mistake_in("bar 12 6000 {word}") == :bad_price
+    for line in ["bar {word} 6000 1", "offcut {word} 900", "piece {word} 900 1"] {
+      expect mistake_in(line) == :bad_diameter
+    }
+  } else {
+    found = parse("bar {word} 6000 {word}\noffcut {word} 900\npiece {word} 900 1")
+    expect found.stock[0].price().units == hundredths
+      and found.pieces[0].diameter.units == hundredths
+    expect found.stock.all(stock => stock.diameter.units == hundredths)
+  }
+}
+
 test "a mistake has its line's number" {
   expect parse("kerf 1\n\nkerf 1") fails BadLine { number: 3, mistake: :second_kerf }
   expect parse([u8('\n'), 0xff]) fails BadLine { number: 2, mistake: :not_utf8 }
