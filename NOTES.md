@@ -3,8 +3,6 @@
 ## Open questions about the spec
 - **Should a plan spare offcuts when that costs nothing?** Taken as no. So a 300 mm piece may be cut
   from a 5000 mm offcut, though a bar that's bought has room for it.
-- **Should a number that may have a thousands separator be refused?** Taken as no. A price of `1.200`
-  is 1.20.
 
 ## Rules that must always hold
 1. Every piece that I asked for is cut exactly once, from steel of its own diameter.
@@ -15,6 +13,7 @@
    bound that's printed, and a job is called impossible only if it is.
 5. The same job and budget give the same output, at any number of threads.
 6. The search takes no more steps than its budget.
+7. A price is read as I wrote it, with at most two decimals, or it's refused.
 
 ## Other rules
 - The last piece of a bar needs no room for a saw cut after it. There's a whole kerf between each
@@ -23,8 +22,9 @@
   nothing, and the shop has any number of each bar on sale.
 - A piece is never made of lapped lengths. A lap is entered as two pieces.
 - So that sums can't overflow, a job has at most 1,000,000 pieces, a length is at most 1,000,000 mm,
-  a diameter at most 1000 mm, and a price at most 1,000,000,000. Diameters and prices have up to two
-  decimals.
+  a diameter at most 1000 mm, and a price at most 1,000,000,000.
+- A diameter or a price may have an exponent. Its decimals are the digits after the point, so
+  `7.4e1` is 74, and `7.400e1` is refused.
 - A larger budget never gives a dearer plan.
 - The first greedy plan, and a bound from the total length of steel, take no steps. So a budget of 0
   usually still gives a plan. The greedy plan's time grows with the square of the number of

@@ -10,7 +10,8 @@ sale and your offcuts, and it prints a shopping list and cutting diagrams.
 ## A job
 
 A job is a text file, or standard input. Lengths are whole millimetres, and `#` starts a comment.
-Lines end with LF or CR LF. A line that has any other kind of line break inside it is refused.
+A price or a diameter has at most two decimals, so `2.000` is refused. Lines end with LF or CR LF.
+A line that has any other kind of line break inside it is refused.
 
 | Line | Meaning |
 |-|-|
@@ -116,7 +117,8 @@ panic, and prints no plan and no verdict.
   if they all kept in step, and the diameters never all wait for each other (src/stretch.stet). In a
   round that does keep in step, how the lanes are grouped for threads changes none of them.
 - A job that's read has just the kerf, bars, offcuts and pieces that its lines say, and no line but
-  a blank one or a comment is passed over (src/job_file.stet).
+  a blank one or a comment is passed over. A price or a diameter with a third decimal is refused
+  (src/job_file.stet).
 - The plan's count of each bar, and its total, match its cuts. Each line of the job's stock that's
   cut has one row, with that count, and the rows' costs add up to the total. Each way of cutting a
   bar has one diagram, with its own heading and list of pieces (src/report.stet).
@@ -144,6 +146,6 @@ that a diameter which isn't finished has work for a lane.
 - Which piece or diameter is blamed when there's no plan.
 - That a well-formed job is accepted, and what's said of one that isn't. That a job with other line
   endings is either read whole or refused.
-- How diameters and prices are read and written, how names are written, how the rows are set out as
-  tables, the picture of each bar, and the length that's left over. test/audit.awk checks printed
-  plans against their jobs.
+- How the digits of a diameter or a price become its value, how those and names are written, how
+  the rows are set out as tables, the picture of each bar, and the length that's left over.
+  test/audit.awk checks printed plans against their jobs.

@@ -198,6 +198,7 @@ fn parse_piece(fields: [Str]) -> Piece {
 }
 
 fn parse_diameter(word: Str) -> Diameter {
+  if decimals_in(word) > 2 { fail Mistake.bad_diameter }
   number = Millimetres.read(word) else fail Mistake.bad_diameter
   Diameter.of(number) else fail Mistake.bad_diameter
 }
@@ -213,6 +214,13 @@ fn parse_count(word: Str) -> Count {
 }
 
 fn parse_price(word: Str) -> Price {
+  if decimals_in(word) > 2 { fail Mistake.bad_price }
   number = Money.read(word) else fail Mistake.bad_price
   Price.of(number) else fail Mistake.bad_price
+}
+
+// Decimal.read drops extra zeros, so it would take 2.000 for two when two thousand may be meant.
+fn decimals_in(word: Str) -> Int {
+  (_, some(fraction)) = word.cut('.') else return 0
+  fraction.bytes.find_where(byte => not byte.is_digit()) else fraction.size
 }

@@ -46,6 +46,8 @@ test mistake_in {
   "bar 12 6000 7 40"          => :bar_form
   "bar 12 6000 7,40"          => :bad_price
   "bar 12 6000 7.405"         => :bad_price
+  "bar 12 6000 7.400e1"       => :bad_price
+  "bar 12 6000 7.4e1"         => none
   "bar 12 6000 -1"            => :bad_price
   "bar 12 6000 1000000000.01" => :bad_price
   "bar 0 6000 5"              => :bad_diameter
