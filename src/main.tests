@@ -155,3 +155,48 @@ test "a plan that's proved cheapest partway through a branch is final" {
   asked = samples.small_job(261993005066)
   expect said_of(asked, 1).contains("cheapest") and said_of(asked, 1) == said_of(asked, 100)
 }
+
+fn expect_plan(options: Str, job: Str, printed: Str) {
+  with_tool(() => {
+    expect run_command(options, input: job) == CommandResult { stdout: printed }
+  })
+}
+
+test "bars that are cut alike share one diagram" with scenarios {
+  job = """
+    bar 12 6000 7.40
+    piece 12 1000 6
+    piece 12 3900 5
+    piece 12 1200 5
+    """
+  printed = """
+    Shopping list
+      Bars  Diameter   Length  Price   Cost
+         6     12 mm  6000 mm   7.40  44.40
+                               Total  44.40
+
+    This is the cheapest plan, as the search proved in 1 step.
+
+    Cutting diagrams, allowing 3 mm for each saw cut
+
+    12 mm steel: 3 new bars of 6000 mm
+      [======================3900======================|=====1200=====|...........]
+      1 x 3900 mm
+      1 x 1200 mm
+      894 mm left over
+
+    12 mm steel: 2 new bars of 6000 mm
+      [======================3900======================|====1000====|===1000====|.]
+      1 x 3900 mm
+      2 x 1000 mm
+      91 mm left over
+
+    12 mm steel: 1 new bar of 6000 mm
+      [=====1200=====|=====1200=====|====1000====|===1000====|....................]
+      2 x 1200 mm
+      2 x 1000 mm
+      1588 mm left over
+
+    """
+  expect_plan("", job, printed)
+}
