@@ -128,6 +128,19 @@ pub spec fn cents_spent(job: Job, layouts: [Layout]) -> Int {
   })
 }
 
+// Each way of cutting a bar is in one layout.
+pub spec fn has_no_repeats(layouts: [Layout]) -> Bool {
+  every j in 0..layouts.size {
+    every i in 0..j { not are_alike(layouts[i], layouts[j]) }
+  }
+}
+
+pub spec fn are_alike(one: Layout, other: Layout) -> Bool {
+  one.stock == other.stock and every piece: Int {
+    copies_in(one.runs, 1, piece) == copies_in(other.runs, 1, piece)
+  }
+}
+
 // Any way at all to cut bars, whether or not the search could have found it.
 pub spec data Rival { layouts: List<Layout> }
 

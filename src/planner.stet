@@ -17,6 +17,7 @@ pub type Answer {
   pub readonly is_final: Bool,  // No larger budget would change it.
 }
   claim plan.none_is_cheaper(@plan.job, @bound.units) and @bound <= @plan.cost
+  claim plan.has_no_repeats(@plan.layouts)
 
 pub fn Answer.is_cheapest(self) -> Bool {
   claim if result { plan.none_is_cheaper(@plan.job, @plan.cost.units) }

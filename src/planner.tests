@@ -1,6 +1,7 @@
+import random
 import ./job { Stock }
 import ./model
-import ./samples { small_job }
+import ./samples { branchy_job, small_job }
 
 // Two small jobs in one, of different diameters.
 fn mixed_job(first: u64, second: u64) -> Job {
@@ -32,4 +33,14 @@ test "with almost no budget, a dearer plan is never called cheapest" (first: u64
 
   expect cheapest is some(cents) and answer.bound.units <= cents
   if answer.is_cheapest() { expect answer.plan.cost.units == cheapest }
+}
+
+test "no two layouts of a plan cut their bars alike" (seed: u64) {
+  var rng = random.new(seed), seen = Set<(Size, List<Int>)>()
+  asked = branchy_job(edit rng)
+  for layout in find_plan(asked, rng.below(20), none).plan.layouts {
+    var counts = List.filled(asked.pieces.size, 0)
+    for run in layout.runs { counts[run.piece] += run.count }
+    expect seen.add((layout.stock, counts))
+  }
 }

@@ -1,7 +1,7 @@
 # awk -f audit.awk JOB OUTPUT
 #
 # Checks a printed plan against its job, as a builder would with a pencil. The job has to give its
-# kerf, and can't have a comment at the end of a line.
+# kerf, and can't have a comment at the end of a line. A bar that's on sale twice costs the less.
 function complain(what) { print "audit: " what; failed = 1 }
 function name_from(first,    i, name) {
   for (i = first; i <= NF; i++) name = name " " $i
@@ -10,9 +10,10 @@ function name_from(first,    i, name) {
 
 NR == FNR {
   if ($1 == "kerf") kerf = $2
-  if ($1 == "bar") price[$2 " " $3] = $4
+  if ($1 == "bar" && (!(($2 " " $3) in price) || $4 < price[$2 " " $3])) price[$2 " " $3] = $4
   if ($1 == "offcut") on_hand[$2 " " $3] += (NF > 3 ? $4 : 1)
   if ($1 == "piece") needed[$2 " " $3 name_from(5)] += $4
+  lines[$1 " " $2 " " $3 ($1 == "piece" ? name_from(5) : "")]++
   next
 }
 
@@ -26,11 +27,21 @@ $3 == "steel:" {
   diameter = $1; bars = $4; bar_length = $(NF - 1); used = -kerf
   if ($5 == "new") bought[diameter " " bar_length] -= bars
   else on_hand[diameter " " bar_length] -= bars
+  diagram = ($5 == "new" ? "bar " : "offcut ") diameter " " bar_length
+  may_repeat = lines[diagram] > 1; previous = bar_length
 }
 $2 == "x" {
   needed[diameter " " $3 name_from(5)] -= bars * $1
   used += $1 * ($3 + kerf)
   if (used > bar_length) complain("too much on one bar, at line " FNR)
+  if ($3 > previous) complain("a longer piece comes later, at line " FNR)
+  previous = $3; diagram = diagram "\n" $0
+  if (lines["piece " diameter " " $3 name_from(5)] > 1) may_repeat = 1
+}
+
+# The end of a diagram. Two may look the same only if they come from lines that the job repeats.
+/^  ([0-9]+ mm|nothing) left over$/ {
+  if (seen[diagram]++ && !may_repeat) complain("a diagram is repeated, at line " FNR)
 }
 
 END {

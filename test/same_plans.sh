@@ -9,7 +9,9 @@ here=$(dirname "$0")
 
 while read -r generator seed budget _; do
   awk -v seed="$seed" -f "$here/../bench/$generator.awk" > job
-  echo "$generator $seed $budget $("$PROGRAM" job --budget "$budget" | cksum)"
+  "$PROGRAM" job --budget "$budget" > out
+  awk -f "$here/audit.awk" job out >&2
+  echo "$generator $seed $budget $(cksum < out)"
 done < "$here/same_plans.txt" > printed
 
 diff "$here/same_plans.txt" printed
