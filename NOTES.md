@@ -32,6 +32,10 @@
 - Checking the plan and its bound takes no steps either, so a budget doesn't limit the time that
   those take.
 - Among plans of the same cost, none is preferred: not fewer cuts, and not longer leftovers.
+- Bars from one stock line that give the same numbers of the same piece lines share one diagram.
+  Lines that the job repeats stay apart.
+- Diagrams are in order of stock, and then have the most bars first. On a bar, the longest pieces
+  come first.
 - If any diameter has no plan, nothing is printed for the others.
 - A diameter with over about 10,000 different lengths and offcuts keeps its greedy plan whatever the
   budget, since searching it would take too much memory. Once there's nothing else to search, the

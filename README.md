@@ -122,6 +122,8 @@ panic, and prints no plan and no verdict.
 - The plan's count of each bar, and its total, match its cuts. Each line of the job's stock that's
   cut has one row, with that count, and the rows' costs add up to the total. Each way of cutting a
   bar has one diagram, with its own heading and list of pieces (src/report.stet).
+- Bars from one stock line that give the same numbers of the same piece lines share one diagram, and
+  that changes no count of bars (src/sharing.stet).
 - A run that succeeds prints just that report, for the job that it read (src/main.stet).
 
 **Where those proofs stop.** They take std and its threads on trust. `parallel.work_through`, which
@@ -140,7 +142,7 @@ that a diameter which isn't finished has work for a lane.
   the note of every branch, and on real threads by test/threads.sh. The compiler does check that the
   search reads no clock or anything else outside it.
 - That the tuned knapsack, simplex solver and bound give exactly what their plain versions do.
-  test/same_plans.sh also compares 96 whole outputs with those from before the tuning.
+  test/same_plans.sh also compares 96 whole outputs with recorded ones.
 - That a larger budget never gives a dearer plan, and that one is advised only while the search has
   work left.
 - Which piece or diameter is blamed when there's no plan.

@@ -1,4 +1,5 @@
 import ./job_file
+import ./samples { layout }
 
 const porch = """
   kerf 4
@@ -8,10 +9,6 @@ const porch = """
   piece 12 2998 2 beam
   piece 12 1000 2 post
   """
-
-fn layout(stock: Size, bars: Count, runs: [(Size, Count)]) -> Layout {
-  Layout { stock, bars, runs: runs.map(((piece, count)) => Run { piece, count }) }
-}
 
 fn passes(text: Str, take layouts: List<Layout>) -> Bool {
   Plan.checked(job_file.parse(text), layouts) is not none

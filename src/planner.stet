@@ -8,6 +8,7 @@ import ./lemmas
 import ./plan { Layout, Plan, Rival, Run }
 import ./problem { Problem }
 import ./search { Threads }
+import ./sharing
 import ./verifier
 
 pub type Answer {
@@ -66,6 +67,7 @@ pub fn find_plan(job: Job, budget: Size, threads: Threads?) -> Answer {
 
   proof other_steel_only_adds(job, problems[..problems.size], cents)
 
+  layouts = sharing.gather_alike(job, layouts)
   checked = Plan.checked(job, layouts) else panic("the search made a plan that breaks the rules")
   if cents > checked.cost.units { panic("the search's lower bound is above its own plan") }
   is_final = not outcome.is_finished.has(false)

@@ -1,11 +1,17 @@
 // Jobs for the tests of every module.
 import random
-import ./job { Job, Money, Piece, Stock }
+import ./job { Count, Job, Money, Piece, Stock }
 import ./job_file
+import ./plan { Layout, Run }
 import ./problem { Problem }
 
 // The problem of a job that has one diameter.
 pub fn problem_of(text: Str) -> Problem { problem.split(job_file.parse(text))[0] }
+
+// Each run is a piece and its count.
+pub fn layout(stock: Size, bars: Count, runs: [(Size, Count)]) -> Layout {
+  Layout { stock, bars, runs: runs.map(((piece, count)) => Run { piece, count }) }
+}
 
 // A job of one diameter that's small enough to solve by trying everything. Its lengths are short,
 // so that ties, exact fits and pieces that only an offcut can hold are all common.

@@ -2,8 +2,8 @@
 # Tests that speed changes nothing that's printed: not the plan, the bound or the count of steps.
 #
 # Each line of same_plans.txt has a generator, its seed, a budget, and the checksum of what the
-# program printed before it was tuned. A change that's meant to alter the search has to record new
-# ones, which a failed run prints.
+# program printed. A change that's meant to alter the search or the report has to record new ones,
+# which a failed run prints.
 set -eu
 here=$(dirname "$0")
 
