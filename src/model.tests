@@ -1,5 +1,6 @@
 // A slow and obvious solver, written from the spec. It calls nothing of the search.
 import ./job { Job }
+import ./plan { Layout }
 import ./samples
 
 // The cost in cents of the cheapest plan, or none if there's no plan. It's for a dozen pieces or
@@ -102,6 +103,43 @@ fn is_within(part: [Int], whole: [Int]) -> Bool {
   }
 
   true
+}
+
+// One bar of a plan, with a count for each of the job's pieces.
+pub data Bar { stock: Int, counts: List<Int> }
+
+pub fn bars_of(job: Job, layouts: [Layout]) -> List<Bar> {
+  var bars = List<Bar>()
+  for layout in layouts {
+    var counts = List.filled(job.pieces.size, 0)
+    for run in layout.runs { counts[run.piece] += run.count }
+    bars.grow_by(layout.bars, Bar { stock: layout.stock, counts })
+  }
+
+  in_order(bars)
+}
+
+fn in_order(bars: [Bar]) -> List<Bar> { bars.sorted_by(bar => (bar.stock, bar.counts)) }
+
+// What the bars could become by sparing one offcut.
+pub fn ways_to_spare(job: Job, bars: [Bar]) -> List<List<Bar>> {
+  var ways = List<List<Bar>>()
+  for from, bar in bars {
+    offcut = job.stock[bar.stock]
+    if offcut.source is :shop(_) { continue }
+    for to, other in bars {
+      if to == from or job.stock[other.stock].diameter != offcut.diameter { continue }
+      leftover = job.stock[other.stock].length - length_of(job, other.counts) - job.kerf
+      if length_of(job, bar.counts) > leftover or leftover >= offcut.length { continue }
+
+      var way = copy bars
+      for piece, count in bar.counts { way[to].counts[piece] += count }
+      _ = way.remove(from)
+      ways.push(in_order(way))
+    }
+  }
+
+  ways
 }
 
 test "the two models agree" (seed: u64) {

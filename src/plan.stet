@@ -128,6 +128,33 @@ pub spec fn cents_spent(job: Job, layouts: [Layout]) -> Int {
   })
 }
 
+// No offcut is cut when a shorter leftover on another bar would hold all of its pieces. That bar
+// may be one of the same layout.
+pub spec fn spares_offcuts(job: Job, layouts: [Layout]) -> Bool {
+  every i, layout in layouts {
+    every j, other in layouts {
+      if i != j or layout.bars > 1 { not is_cut_for_nothing(job, layout, other) }
+    }
+  }
+}
+
+pub spec fn is_cut_for_nothing(job: Job, layout: Layout, other: Layout) -> Bool {
+  offcut = job.stock.get(layout.stock) else return false
+  offcut.source is :offcuts(_)
+    and job.stock.get(other.stock)?.diameter == offcut.diameter
+    and sawn(job, layout.runs) - job.kerf <= left_over(job, other) < offcut.length
+}
+
+// The last cut may run off the end of the bar.
+pub spec fn left_over(job: Job, layout: Layout) -> Int {
+  max((job.stock.get(layout.stock)?.length else 0) - sawn(job, layout.runs), 0)
+}
+
+// The pieces, with a saw cut after each.
+pub spec fn sawn(job: Job, runs: [Run]) -> Int {
+  runs.sum(run => run.count * ((job.pieces.get(run.piece)?.length else 0) + job.kerf))
+}
+
 // Each way of cutting a bar is in one layout.
 pub spec fn has_no_repeats(layouts: [Layout]) -> Bool {
   every j in 0..layouts.size {

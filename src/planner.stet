@@ -19,6 +19,7 @@ pub type Answer {
 }
   claim plan.none_is_cheaper(@plan.job, @bound.units) and @bound <= @plan.cost
   claim plan.has_no_repeats(@plan.layouts)
+  claim plan.spares_offcuts(@plan.job, @plan.layouts)
 
 pub fn Answer.is_cheapest(self) -> Bool {
   claim if result { plan.none_is_cheaper(@plan.job, @plan.cost.units) }

@@ -44,3 +44,12 @@ test "no two layouts of a plan cut their bars alike" (seed: u64) {
     expect seen.add((layout.stock, counts))
   }
 }
+
+test "at any budget, no offcut is cut that a shorter leftover could spare" (
+  first: u64,
+  second: u64,
+) {
+  mixed = mixed_job(first, second)
+  answer = find_plan(mixed, each(0, 1, 100_000), none) catch _ { return }
+  expect model.ways_to_spare(mixed, model.bars_of(mixed, answer.plan.layouts)).is_empty()
+}

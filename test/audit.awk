@@ -42,9 +42,24 @@ $2 == "x" {
 # The end of a diagram. Two may look the same only if they come from lines that the job repeats.
 /^  ([0-9]+ mm|nothing) left over$/ {
   if (seen[diagram]++ && !may_repeat) complain("a diagram is repeated, at line " FNR)
+  left = $1 + 0
+  if (left != (used + kerf < bar_length ? bar_length - used - kerf : 0))
+    complain("wrong leftover, at line " FNR)
+  leftovers[diameter, left] += bars
+  if (diagram ~ /^offcut/) offcuts_cut[diameter, bar_length, used, left] = FNR
+}
+
+# Looks for a leftover, other than the offcut's own, that's shorter than it and holds its pieces.
+function is_cut_for_nothing(key,    offcut, room) {
+  split(key, offcut, SUBSEP)
+  for (room = offcut[3] + 0; room < offcut[2] + 0; room++)
+    if ((offcut[1], room) in leftovers && leftovers[offcut[1], room] > (room == offcut[4])) return 1
+  return 0
 }
 
 END {
+  for (key in offcuts_cut)
+    if (is_cut_for_nothing(key)) complain("an offcut is cut for nothing, at line " offcuts_cut[key])
   for (key in needed) if (needed[key] != 0) complain("wrong number of " key)
   for (key in bought) if (bought[key] != 0) complain("the list and diagrams differ on " key)
   for (key in on_hand) if (on_hand[key] < 0) complain("too many offcuts of " key)
