@@ -1,8 +1,7 @@
 # Notes
 
 ## Open questions about the spec
-- **Should a plan spare offcuts when that costs nothing?** Taken as no. So a 300 mm piece may be cut
-  from a 5000 mm offcut, though a bar that's bought has room for it.
+None.
 
 ## Rules that must always hold
 1. Every piece that I asked for is cut exactly once, from steel of its own diameter.
@@ -14,6 +13,8 @@
 5. The same job and budget give the same output, at any number of threads.
 6. The search takes no more steps than its budget.
 7. A price is read as I wrote it, with at most two decimals, or it's refused.
+8. No offcut is cut when a shorter leftover in the plan would hold all of its pieces.
+9. Sparing offcuts and sharing diagrams never changes what I buy.
 
 ## Other rules
 - The last piece of a bar needs no room for a saw cut after it. There's a whole kerf between each
@@ -31,7 +32,12 @@
   different lengths: about 2 seconds for 50,000, and 45 for 200,000.
 - Checking the plan and its bound takes no steps either, so a budget doesn't limit the time that
   those take.
-- Among plans of the same cost, none is preferred: not fewer cuts, and not longer leftovers.
+- An offcut is spared if all of its pieces fit, with a saw cut between each two, in what's left over
+  on one other bar or offcut of its diameter, and that leftover is shorter than the offcut. This
+  holds at any budget, and takes no steps. The longest offcuts are tried first, each in the shortest
+  leftover that will do. Pieces aren't spread over several leftovers.
+- Apart from that, among plans of the same cost none is preferred: not fewer cuts, and not longer
+  leftovers.
 - Bars from one stock line that give the same numbers of the same piece lines share one diagram.
   Lines that the job repeats stay apart.
 - Diagrams are in order of stock, and then have the most bars first. On a bar, the longest pieces

@@ -58,6 +58,9 @@ Cutting diagrams, allowing 3 mm for each saw cut
   47 mm left over
 ```
 
+An offcut is left whole if all of its pieces fit in what's left over on one other bar or offcut of
+the plan, and that leftover is shorter than the offcut. They're cut from the leftover instead.
+
 The search stops when it has proved a plan cheapest, when it has used up `--budget`, or when what's
 left is too large to search. Then it prints the best plan so far, and the most that any other could
 save.
@@ -90,6 +93,9 @@ The search leaves a note at each branch that it visits (src/certificate.stet). B
 printed, a verifier follows those notes and works the bound out again (src/verifier.stet). It uses
 none of the search's branching code, and of the three tables only the full one.
 
+Last, pieces are moved off the offcuts that can be spared (src/sparing.stet), and the bars that are
+cut alike are gathered into one diagram (src/sharing.stet).
+
 ## Speed
 
 bench/load.sh plans twenty large houses, two of which use up the budget. On four cores with AVX-512
@@ -101,11 +107,13 @@ whose proof is long. The notes take up to about 50 MB for each million steps.
 
 ## How sure it is
 
-**Checked on every run, by checks that are proved right.** If either fails, the program stops with a
+**Checked on every run, by checks that are proved right.** If one fails, the program stops with a
 panic, and prints no plan and no verdict.
 - A plan is printed only if every piece is cut exactly once from its own diameter, the pieces on
   each bar fit it with a kerf between each two, and it uses no more offcuts than you have
   (src/plan.stet).
+- A plan is printed only if it cuts no offcut whose pieces would all fit in a shorter leftover on
+  another of its bars (src/sparing.stet).
 - A plan is called cheapest only if no plan is cheaper, no plan costs less than a lower bound that's
   printed, and a job is called impossible only if it has no plan (src/planner.stet). "No plan" means
   no way at all to cut the job's bars that keeps the rules above. The proof covers splitting the job
@@ -121,16 +129,18 @@ panic, and prints no plan and no verdict.
   (src/job_file.stet).
 - The plan's count of each bar, and its total, match its cuts. Each line of the job's stock that's
   cut has one row, with that count, and the rows' costs add up to the total. Each way of cutting a
-  bar has one diagram, with its own heading and list of pieces (src/report.stet).
-- Bars from one stock line that give the same numbers of the same piece lines share one diagram, and
-  that changes no count of bars (src/sharing.stet).
+  bar has one diagram, with its own heading, list of pieces and length left over (src/report.stet).
+- Bars from one stock line that give the same numbers of the same piece lines share one diagram
+  (src/sharing.stet).
+- Neither sharing diagrams nor sparing offcuts changes how many of any bar you buy.
 - A run that succeeds prints just that report, for the job that it read (src/main.stet).
 
 **Where those proofs stop.** They take std and its threads on trust. `parallel.work_through`, which
 runs the lanes, has no claims. So the proofs are about the state that it passes around, and take it
 to do as its documentation says. Two checks at run time back that up: that it gives back a stretch
 of as many rounds as it was given, and that no more lanes come back than went out. Another checks
-that a diameter which isn't finished has work for a lane.
+that a diameter which isn't finished has work for a lane, and one more that sparing takes pieces
+only from an offcut.
 
 **Only tested.**
 - That the search finds a cheapest plan, and that its plans and bounds pass the checks. It's
@@ -145,9 +155,12 @@ that a diameter which isn't finished has work for a lane.
   test/same_plans.sh also compares 96 whole outputs with recorded ones.
 - That a larger budget never gives a dearer plan, and that one is advised only while the search has
   work left.
+- That sparing goes on until its check passes, and moves pieces only as its rule says. It's compared
+  with a model that tries every move.
+- The order of the diagrams, and of the pieces on a bar.
 - Which piece or diameter is blamed when there's no plan.
 - That a well-formed job is accepted, and what's said of one that isn't. That a job with other line
   endings is either read whole or refused.
 - How the digits of a diameter or a price become its value, how those and names are written, how
-  the rows are set out as tables, the picture of each bar, and the length that's left over.
-  test/audit.awk checks printed plans against their jobs.
+  the rows are set out as tables, and the picture of each bar. test/audit.awk checks printed plans
+  against their jobs.

@@ -9,6 +9,18 @@ pub data Run { piece: Size, count: Count }
 // `bars` bars of the job's stock at index `stock`, which are all cut the same way.
 pub data Layout { stock: Size, bars: Count, runs: List<Run> }
 
+pub fn Layout.length_sawn(self, job: Job) -> Int {
+  claim result == sawn(job, @runs)
+
+  @runs.sum(run => run.count * (job.pieces[run.piece].length + job.kerf))
+}
+
+pub fn Layout.leftover(self, job: Job) -> Int {
+  claim result == left_over(job, self)
+
+  max(job.stock[@stock].length - @length_sawn(job), 0)
+}
+
 pub type Plan {
   pub readonly job: Job,
   pub readonly layouts: List<Layout>,

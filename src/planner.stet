@@ -9,6 +9,7 @@ import ./plan { Layout, Plan, Rival, Run }
 import ./problem { Problem }
 import ./search { Threads }
 import ./sharing
+import ./sparing
 import ./verifier
 
 pub type Answer {
@@ -68,8 +69,9 @@ pub fn find_plan(job: Job, budget: Size, threads: Threads?) -> Answer {
 
   proof other_steel_only_adds(job, problems[..problems.size], cents)
 
-  layouts = sharing.gather_alike(job, layouts)
+  layouts = sharing.gather_alike(job, sparing.spare_offcuts(job, layouts))
   checked = Plan.checked(job, layouts) else panic("the search made a plan that breaks the rules")
+  if not sparing.is_kept_by(checked) { panic("an offcut that could be spared is still cut") }
   if cents > checked.cost.units { panic("the search's lower bound is above its own plan") }
   is_final = not outcome.is_finished.has(false)
   Answer { plan: checked, bound: Money.units(cents), steps: outcome.steps, is_final }

@@ -273,9 +273,14 @@ fn label(name: Str) -> Text {
   if name.is_empty() { "" } else { "  {printf.replace_control_chars(name)}" }
 }
 
-// The last cut may run off the end of the bar.
 fn leftover_line(job: Job, layout: Layout) -> Text {
-  sawn = layout.runs.sum(run => run.count * (job.pieces[run.piece].length + job.kerf))
-  left = job.stock[layout.stock].length - sawn
+  claim result
+    == if plan.left_over(job, layout) > 0 {
+      "  {plan.left_over(job, layout)} mm left over\n"
+    } else {
+      "  nothing left over\n"
+    }
+
+  left = layout.leftover(job)
   if left > 0 { "  {left} mm left over\n" } else { "  nothing left over\n" }
 }
