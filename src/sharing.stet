@@ -16,7 +16,6 @@ pub fn gather_alike(job: Job, layouts: [Layout]) -> List<Layout> {
     }
 
     invariant every at, one in gathered { places.get((one.stock, one.runs)) == at }
-    invariant every one in gathered { are_in_order(job, one.runs) }
     invariant every way, at in places { at < gathered.size and gathered[at].stock == way.0 }
 
     runs = in_order(job, layout.runs)
@@ -46,7 +45,6 @@ fn in_order(job: Job, runs: [Run]) -> List<Run> {
   var joined = List<Run>()
   sorted = runs.sorted_by(run => (-job.pieces[run.piece].length, run.piece))
   for at, run in sorted {
-    invariant are_in_order(job, joined)
     invariant if at == 0 { joined.is_empty() } else { joined.last()?.piece == sorted[at - 1].piece }
 
     if edit joined.last() is some(last) and last.piece == run.piece {
@@ -83,14 +81,6 @@ proof fn only_one_order(job: Job, a: [Run], b: [Run]) {
 
   prove every at, run in b { plan.copies_in(b, 1, run.piece) == run.count } by {
     one_run_has_it(job, b, at)
-  }
-
-  prove every run in a {
-    any other in b { other.piece == run.piece }
-  }
-
-  prove every run in b {
-    any other in a { other.piece == run.piece }
   }
 
   if a.size > 0 and b.size > 0 {

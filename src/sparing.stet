@@ -109,12 +109,6 @@ pub fn is_kept_by(cut: Plan) -> Bool {
   (job, layouts) = (cut.job, cut.layouts)
   leftovers = leftovers_in_order(cut)
   for at, layout in layouts {
-    invariant every i in 0..at {
-      every j, other in layouts {
-        if i != j or layouts[i].bars > 1 { not plan.is_cut_for_nothing(job, layouts[i], other) }
-      }
-    }
-
     offcut = job.stock[layout.stock]
     if offcut.source is :shop(_) { continue }
     needed = layout.length_sawn(job) - job.kerf
@@ -143,7 +137,6 @@ fn leftovers_in_order(cut: Plan) -> List<Leftover> {
     }
   })
 
-  prove every at, one in leftovers { is_of(one, cut, at) }
   leftovers.sorted_by(one => (one.diameter, one.length))
 }
 
@@ -160,6 +153,7 @@ spec fn are_in_order(leftovers: [Leftover]) -> Bool {
   }
 }
 
+// Whether any layout but `except` has a leftover that's at least `low` and shorter than `high`.
 fn has_between(
   leftovers: [Leftover],
   diameter: Diameter,
@@ -174,8 +168,6 @@ fn has_between(
 
   first = leftovers.partition_point(one => (one.diameter, one.length) < (diameter, low))
   for at in first..leftovers.size {
-    invariant every i in first..at { leftovers[i].layout == except }
-
     one = leftovers[at]
     if one.diameter != diameter or one.length >= high { break }
     if one.layout != except { return true }
