@@ -3,26 +3,26 @@ import ./job { Job }
 import ./plan { Layout, Run }
 
 // A layout that stands for several takes the place of the first of them.
-pub fn gather_alike(job: Job, layouts: [Layout]) -> List<Layout> {
+pub fn gather_alike(job: Job, take layouts: List<Layout>) -> List<Layout> {
   claim plan.has_no_repeats(result)
   claim every stock: Int {
-    plan.times_used(result, stock) == plan.times_used(layouts, stock)
+    plan.times_used(result, stock) == plan.times_used(old layouts, stock)
   }
 
   var gathered = List<Layout>(), places = Map<(Size, List<Run>), Size>()
-  for done, layout in layouts {
+  for done, layout in take layouts {
     invariant every stock: Int {
-      plan.times_used(gathered, stock) == plan.times_used(layouts[..done], stock)
+      plan.times_used(gathered, stock) == plan.times_used((old layouts)[..done], stock)
     }
 
     invariant every at, one in gathered { places.get((one.stock, one.runs)) == at }
     invariant every way, at in places { at < gathered.size and gathered[at].stock == way.0 }
 
     runs = in_order(job, layout.runs)
-    if places.get((layout.stock, runs)) is some(at) {
+    at = places.get_or_insert((layout.stock, runs), gathered.size)
+    if at < gathered.size {
       gathered[at].bars += layout.bars
     } else {
-      places[(layout.stock, runs)] = gathered.size
       gathered.push(Layout { stock: layout.stock, bars: layout.bars, runs })
     }
   }
@@ -39,8 +39,10 @@ pub fn gather_alike(job: Job, layouts: [Layout]) -> List<Layout> {
 }
 
 // Gives each piece one run, with the longest first, and those of one length in the job's order.
-fn in_order(job: Job, runs: [Run]) -> List<Run> {
+fn in_order(job: Job, take runs: List<Run>) -> List<Run> {
   claim are_in_order(job, result)
+
+  if runs.size == 1 { return runs }
 
   var joined = List<Run>()
   sorted = runs.sorted_by(run => (-job.pieces[run.piece].length, run.piece))

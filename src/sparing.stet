@@ -14,17 +14,19 @@ data Yard {
 }
 
 // Layouts that aren't touched keep their order. The others come last, with their runs in no order.
-pub fn spare_offcuts(job: Job, layouts: [Layout]) -> List<Layout> {
+pub fn spare_offcuts(job: Job, take layouts: List<Layout>) -> List<Layout> {
   claim every index, stock in job.stock {
     if stock.source is :shop(_) {
-      plan.times_used(result, index) == plan.times_used(layouts, index)
+      plan.times_used(result, index) == plan.times_used(old layouts, index)
     }
   }
 
+  if not cuts_an_offcut(job, layouts) { return layouts }
+
   var yard = Yard { groups: [], leftovers: SortedSet.new(), offcuts_to_try: SortedSet.new() }
-  for done, layout in layouts {
+  for done, layout in take layouts {
     invariant every index: Int {
-      bars_of(yard.groups, index) == plan.times_used(layouts[..done], index)
+      bars_of(yard.groups, index) == plan.times_used((old layouts)[..done], index)
     }
 
     sawn = layout.length_sawn(job)
@@ -36,7 +38,7 @@ pub fn spare_offcuts(job: Job, layouts: [Layout]) -> List<Layout> {
   while yard.offcuts_to_try.last() is some((_, from)) {
     invariant every index, stock in job.stock {
       if stock.source is :shop(_) {
-        bars_of(yard.groups, index) == plan.times_used(layouts, index)
+        bars_of(yard.groups, index) == plan.times_used(old layouts, index)
       }
     }
 
@@ -46,9 +48,23 @@ pub fn spare_offcuts(job: Job, layouts: [Layout]) -> List<Layout> {
     }
   }
 
-  yard.groups.filter(group => group.bars > 0).map(group => {
-    Layout { stock: group.stock, bars: group.bars, runs: group.runs }
-  })
+  var spared = List<Layout>()
+  spec groups = yard.groups
+  for done, group in take yard.groups {
+    invariant every index: Int {
+      plan.times_used(spared, index) == bars_of(groups[..done], index)
+    }
+
+    if group.bars > 0 {
+      spared.push(Layout { stock: group.stock, bars: group.bars, runs: group.runs })
+    }
+  }
+
+  spared
+}
+
+fn cuts_an_offcut(job: Job, layouts: [Layout]) -> Bool {
+  layouts.any(layout => job.stock[layout.stock].source is :offcuts(_))
 }
 
 spec fn bars_of(groups: [Group], stock: Int) -> Int {
@@ -107,6 +123,8 @@ pub fn is_kept_by(cut: Plan) -> Bool {
   claim result == plan.spares_offcuts(cut.job, cut.layouts)
 
   (job, layouts) = (cut.job, cut.layouts)
+  if not cuts_an_offcut(job, layouts) { return true }
+
   leftovers = leftovers_in_order(cut)
   for at, layout in layouts {
     offcut = job.stock[layout.stock]
