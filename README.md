@@ -112,12 +112,12 @@ panic, and prints no plan and no verdict.
 - A plan is printed only if every piece is cut exactly once from its own diameter, the pieces on
   each bar fit it with a kerf between each two, and it uses no more offcuts than you have
   (src/plan.stet).
-- A plan is printed only if it cuts no offcut whose pieces would all fit in a shorter leftover on
-  another of its bars (src/sparing.stet).
 - A plan is called cheapest only if no plan is cheaper, no plan costs less than a lower bound that's
   printed, and a job is called impossible only if it has no plan (src/planner.stet). "No plan" means
   no way at all to cut the job's bars that keeps the rules above. The proof covers splitting the job
   by diameter, the branching and its bans, the full table and the shopping bound.
+- A plan is printed only if it cuts no offcut whose pieces would all fit in a shorter leftover on
+  another of its bars (src/sparing.stet).
 
 **Proved.**
 - The search takes no more steps than its budget, in rounds that run ahead too.
@@ -130,10 +130,10 @@ panic, and prints no plan and no verdict.
 - The plan's count of each bar, and its total, match its cuts. Each line of the job's stock that's
   cut has one row, with that count, and the rows' costs add up to the total. Each way of cutting a
   bar has one diagram, with its own heading, list of pieces and length left over (src/report.stet).
+- A run that succeeds prints just that report, for the job that it read (src/main.stet).
 - Bars from one stock line that give the same numbers of the same piece lines share one diagram
   (src/sharing.stet).
 - Neither sharing diagrams nor sparing offcuts changes how many of any bar you buy.
-- A run that succeeds prints just that report, for the job that it read (src/main.stet).
 
 **Where those proofs stop.** They take std and its threads on trust. `parallel.work_through`, which
 runs the lanes, has no claims. So the proofs are about the state that it passes around, and take it
