@@ -1,7 +1,9 @@
 # Notes
 
 ## Open questions about the spec
-None.
+- Should `--after` hide control characters in names, as a plan does? For now it prints names just as
+  they were read. Otherwise its pieces wouldn't be exactly the job's, and two stages could end up
+  with one name. So on a terminal, it shows someone else's job no more safely than `cat` does.
 
 ## Rules that must always hold
 1. Every piece that I asked for is cut exactly once, from steel of its own diameter.
@@ -15,6 +17,10 @@ None.
 7. A price is read as I wrote it, with at most two decimals, or it's refused.
 8. No offcut is cut when a shorter leftover in the plan would hold all of its pieces.
 9. Sparing offcuts and sharing diagrams never changes what I buy.
+10. No stage cuts steel that I don't have by then.
+11. The stages' shopping lists add up to the whole job's, which stages never change.
+12. `--after` prints a well-formed job with exactly the pieces still to cut and the steel that I
+    then have.
 
 ## Other rules
 - The last piece of a bar needs no room for a saw cut after it. There's a whole kerf between each
@@ -39,9 +45,11 @@ None.
 - Apart from that, among plans of the same cost none is preferred: not fewer cuts, and not longer
   leftovers.
 - Bars from one stock line that give the same numbers of the same piece lines share one diagram.
-  Lines that the job repeats stay apart.
-- Diagrams are in order of stock, and then have the most bars first. On a bar, the longest pieces
-  come first.
+  Lines that the job repeats stay apart. In a stage, only its own pieces count, and kept lengths of
+  one diameter and length are one stock line.
+- Diagrams are in order of stock, and then have the most bars first. Within a diameter, that's new
+  bars, offcuts and then kept lengths, each longest first. They're to the scale of the longest steel
+  of that diameter that the job or the stage cuts. On a bar, the longest pieces come first.
 - If any diameter has no plan, nothing is printed for the others.
 - A diameter with over about 10,000 different lengths and offcuts keeps its greedy plan whatever the
   budget, since searching it would take too much memory. Once there's nothing else to search, the
@@ -50,3 +58,13 @@ None.
 - A word that begins with `#` starts a comment, even `#4`. A `#` inside a word doesn't, so a name
   can be `lintel#2`.
 - A space always ends a number, so `piece 12 2 450 4` is 450 pieces of 2 mm, named 4.
+- A stage's name is read as a piece's is, and two are the same only if their words match exactly.
+- A stage with no name, with an earlier stage's name or with no pieces is refused at its own line.
+  Pieces before the first stage are refused at the first of them.
+- Offcuts are spared by what's left after the last stage.
+- `Lengths to keep` has a row for each diameter, length and stage that next cuts it: thinnest first,
+  then longest, then earliest.
+- `--after` takes a stage's number, from 1 to the last. Anything else, even 0 or a stage's name, is
+  refused before the search begins. If the job has no plan, it fails as it would without `--after`.
+- `--after` lists offcuts thinnest first, then longest. Over 1,000,000 of one diameter and length
+  take several lines, with the full ones first.
