@@ -33,3 +33,9 @@ pub fn Stock.price(self) -> Price {
 
 // The kerf is the width of steel that one saw cut turns to dust.
 pub data Job { kerf: Kerf, stock: List<Stock>, pieces: List<Piece> }
+
+// A stage has the job's pieces from the index `first_piece` up to the next stage's.
+pub data Stage { name: Text, first_piece: Size }
+
+// The stages are kept out of the job, so that they can't change its plan. There may be none.
+pub data House { job: Job, stages: List<Stage> }

@@ -4,7 +4,10 @@
 //     bar DIAMETER LENGTH PRICE
 //     offcut DIAMETER LENGTH [COUNT]
 //     piece DIAMETER LENGTH COUNT [NAME]
-import ./job { Count, Diameter, Job, Kerf, Length, Millimetres, Money, Piece, Price, Stock }
+//     stage NAME
+import ./job {
+  Count, Diameter, House, Job, Kerf, Length, Millimetres, Money, Piece, Price, Stage, Stock,
+}
 
 const default_kerf = 3
 
@@ -14,11 +17,12 @@ const other_line_breaks: List<Text> = ["\r", "\u{b}", "\u{c}", "\u{85}", "\u{202
 pub table Mistake | message: Str {
   not_utf8        | "the line isn't UTF-8 text"
   odd_line_break  | "a line ends with LF or CR LF, and this one has another kind of line break in it"
-  unknown_word    | "a line begins with kerf, bar, offcut or piece"
+  unknown_word    | "a line begins with kerf, bar, offcut, piece or stage"
   kerf_form       | "expected kerf WIDTH"
   bar_form        | "expected bar DIAMETER LENGTH PRICE"
   offcut_form     | "expected offcut DIAMETER LENGTH [COUNT]"
   piece_form      | "expected piece DIAMETER LENGTH COUNT [NAME]"
+  stage_form      | "expected stage NAME"
   second_kerf     | "the kerf is given twice"
   bad_kerf        | "a kerf is whole millimetres, from 0 to 1000000"
   bad_diameter    | "a diameter is millimetres, from 0.01 to 1000, such as 12 or 9.5"
@@ -26,19 +30,23 @@ pub table Mistake | message: Str {
   bad_count       | "a count is a whole number, from 1 to 1000000"
   bad_price       | "a price is from 0 to 1000000000, with at most two decimals, such as 7.40"
   too_many_pieces | "a job can have at most 1000000 pieces"
+  repeated_stage  | "an earlier stage has this name"
+  empty_stage     | "this stage has no pieces"
+  outside_stages  | "this piece comes before the first stage"
 }
 
 pub data BadLine { number: Int, mistake: Mistake }
 
-type Entry = kerf(Kerf) | stock(Stock) | piece(Piece)
+type Entry = kerf(Kerf) | stock(Stock) | piece(Piece) | stage(Text)
 
-pub fn parse(input: [u8]) -> Job {
+pub fn parse(input: [u8]) -> House {
   claim if succeeds { is_written_in(result, lines_of(input)) }
 
   var kerf: Kerf? = none, stock = List<Stock>(), pieces = List<Piece>(), piece_count = 0
+  var stages = List<Stage>(), stage_lines = Map<Text, Int>(), first_piece_line: Int? = none
   lines = lines_of(input)
   for index, line in lines {
-    invariant are_read(lines[..index], kerf, stock, pieces)
+    invariant are_read(lines[..index], kerf, stock, pieces, stages)
 
     number = index + 1
     words = words_of(line) else fail BadLine { number, mistake: :not_utf8 }
@@ -53,32 +61,67 @@ pub fn parse(input: [u8]) -> Job {
       :piece(piece) => {
         piece_count += piece.count
         if piece_count > job.max_pieces { fail BadLine { number, mistake: :too_many_pieces } }
+        first_piece_line = first_piece_line else number
         pieces.push(piece)
+      }
+      :stage(name) => {
+        if stages.is_empty() and first_piece_line is some(earlier) {
+          fail BadLine { number: earlier, mistake: :outside_stages }
+        }
+
+        end_stage(stages, stage_lines, pieces.size)
+        if stage_lines.has(name) { fail BadLine { number, mistake: :repeated_stage } }
+        stage_lines[name] = number
+        stages.push(Stage { name, first_piece: pieces.size })
       }
     }
   }
 
-  Job { kerf: kerf else default_kerf, stock, pieces }
+  end_stage(stages, stage_lines, pieces.size)
+  House { job: Job { kerf: kerf else default_kerf, stock, pieces }, stages }
+}
+
+// Refuses the latest stage if no piece has come after it.
+fn end_stage(stages: [Stage], stage_lines: Map<Text, Int>, pieces: Size) {
+  if stages.last() is some(stage) and stage.first_piece == pieces {
+    number = stage_lines.get(stage.name) else panic("each stage's line is noted")
+    fail BadLine { number, mistake: :empty_stage }
+  }
 }
 
 // The job has just what the lines say, in their order, and no line says anything else.
-pub spec fn is_written_in(read_job: Job, lines: [[u8]]) -> Bool {
-  are_read(lines, some(read_job.kerf), read_job.stock, read_job.pieces)
-    or (are_read(lines, none, read_job.stock, read_job.pieces) and read_job.kerf == 3)
+pub spec fn is_written_in(house: House, lines: [[u8]]) -> Bool {
+  are_read(lines, some(house.job.kerf), house.job.stock, house.job.pieces, house.stages)
+    or (are_read(lines, none, house.job.stock, house.job.pieces, house.stages)
+      and house.job.kerf == 3)
 }
 
-spec fn are_read(lines: [[u8]], kerf: Kerf?, stock: [Stock], pieces: [Piece]) -> Bool {
-  line = lines.last() else return kerf is none and stock.is_empty() and pieces.is_empty()
+spec fn are_read(
+  lines: [[u8]],
+  kerf: Kerf?,
+  stock: [Stock],
+  pieces: [Piece],
+  stages: [Stage],
+) -> Bool {
+  line = lines.last()
+    else return kerf is none and stock.is_empty() and pieces.is_empty() and stages.is_empty()
+
   words = words_of(line) else return false
   earlier = lines[..lines.size - 1]
-  (words.is_empty() and are_read(earlier, kerf, stock, pieces))
-    or (kerf is some(width) and says_kerf(words, width) and are_read(earlier, none, stock, pieces))
+  (words.is_empty() and are_read(earlier, kerf, stock, pieces, stages))
+    or (kerf is some(width)
+      and says_kerf(words, width)
+      and are_read(earlier, none, stock, pieces, stages))
     or (stock.last() is some(bars)
       and says_stock(words, bars)
-      and are_read(earlier, kerf, stock[..stock.size - 1], pieces))
+      and are_read(earlier, kerf, stock[..stock.size - 1], pieces, stages))
     or (pieces.last() is some(piece)
       and says_piece(words, piece)
-      and are_read(earlier, kerf, stock, pieces[..pieces.size - 1]))
+      and are_read(earlier, kerf, stock, pieces[..pieces.size - 1], stages))
+    or (stages.last() is some(stage)
+      and says_stage(words, stage.name)
+      and stage.first_piece == pieces.size
+      and are_read(earlier, kerf, stock, pieces, stages[..stages.size - 1]))
 }
 
 spec fn says_kerf(words: [Str], kerf: Int) -> Bool {
@@ -106,6 +149,10 @@ spec fn says_piece(words: [Str], piece: Piece) -> Bool {
     and parsed_int(length) == piece.length
     and parsed_int(count) == piece.count
     and piece.name == words[4..].join(" ")
+}
+
+spec fn says_stage(words: [Str], name: Str) -> Bool {
+  words is ["stage", _, ..] and name == words[1..].join(" ")
 }
 
 spec fn has_third_decimal(word: Str) -> Bool {
@@ -149,6 +196,7 @@ fn parse_line(words: [Str]) -> Entry? {
       some(:kerf(width)) => says_kerf(words, width)
       some(:stock(stock)) => says_stock(words, stock)
       some(:piece(piece)) => says_piece(words, piece)
+      some(:stage(name)) => says_stage(words, name)
     }
   }
 
@@ -159,6 +207,7 @@ fn parse_line(words: [Str]) -> Entry? {
     "bar" => :stock(parse_bar(fields))
     "offcut" => :stock(parse_offcut(fields))
     "piece" => :piece(parse_piece(fields))
+    "stage" => :stage(parse_stage(fields))
     else => fail Mistake.unknown_word
   }
 }
@@ -195,6 +244,11 @@ fn parse_piece(fields: [Str]) -> Piece {
     count: parse_count(count),
     name: fields[3..].join(" "),
   }
+}
+
+fn parse_stage(fields: [Str]) -> Text {
+  if fields.is_empty() { fail Mistake.stage_form }
+  fields.join(" ")
 }
 
 fn parse_diameter(word: Str) -> Diameter {

@@ -9,7 +9,7 @@ test "it reads every kind of line" {
     piece 12 2450 14 footing   strip#2 # north side
     piece 9.5 800 3
     """
-  expect parse(text) == Job {
+  expect parse(text).job == Job {
     kerf: 2,
     stock: [
       Stock { diameter: 9.5, length: 6000, source: :shop(7.40) },
@@ -24,7 +24,7 @@ test "it reads every kind of line" {
 }
 
 test "the kerf is 3 mm unless it's given" {
-  expect parse("") == Job { kerf: 3, stock: [], pieces: [] }
+  expect parse("") == House { job: Job { kerf: 3, stock: [], pieces: [] }, stages: [] }
 }
 
 test "it reads a file that was saved on Windows" {
@@ -63,6 +63,8 @@ test mistake_in {
   "piece 12 900 1000000"      => none
   "# shed\rkerf 1"            => :odd_line_break
   "\u{c}kerf 1\r\r\n"         => none
+  "stage"                     => :stage_form
+  "stage #1"                  => :stage_form
   "piece 12 900 1 Å…"         => none
 }
 
@@ -81,7 +83,7 @@ test "a number is read as it's written, or refused if it has over two decimals" 
       expect mistake_in(line) == :bad_diameter
     }
   } else {
-    found = parse("bar {word} 6000 {word}\noffcut {word} 900\npiece {word} 900 1")
+    found = parse("bar {word} 6000 {word}\noffcut {word} 900\npiece {word} 900 1").job
     expect found.stock[0].price().units == hundredths
       and found.pieces[0].diameter.units == hundredths
     expect found.stock.all(stock => stock.diameter.units == hundredths)
@@ -94,6 +96,36 @@ test "a mistake has its line's number" {
   expect parse("piece 8 1 1000000\npiece 8 2 1") fails BadLine {
     number: 2,
     mistake: :too_many_pieces,
+  }
+}
+
+test "a stage has the pieces up to the next one, and the other lines may stand anywhere" {
+  text = """
+    bar 12 6000 7.40
+    stage  ground   floor#2 # north side
+    piece 12 900 2
+    kerf 2
+    piece 12 800 1
+    stage Ground floor#2
+    offcut 12 2500
+    piece 12 700 4
+    """
+  house = parse(text)
+  expect house.stages == [
+    Stage { name: "ground floor#2", first_piece: 0 },
+    Stage { name: "Ground floor#2", first_piece: 2 },
+  ]
+  expect house.job == parse(text.replace("stage", "# stage")).job
+}
+
+test "a stage needs pieces and a name of its own, and no piece comes before the first" {
+  tie = "piece 8 500 1\n"
+  expect parse("stage a\nkerf 1\nstage b\n{tie}") fails BadLine { number: 1, mistake: :empty_stage }
+  expect parse("stage a\n{tie}stage b\nkerf 1\n") fails BadLine { number: 3, mistake: :empty_stage }
+  expect parse("\n{tie}{tie}stage a\n{tie}") fails BadLine { number: 2, mistake: :outside_stages }
+  expect parse("stage a b\n{tie}stage c\n{tie}stage a  b # again\n{tie}") fails BadLine {
+    number: 5,
+    mistake: :repeated_stage,
   }
 }
 
@@ -117,7 +149,7 @@ test "any job that's written out reads back the same" (written: Written) {
     })
   }
 
-  expect parse("{text}kerf {written.kerf}")
+  expect parse("{text}kerf {written.kerf}").job
     == Job { kerf: written.kerf, stock: written.stock, pieces }
 }
 

@@ -65,7 +65,7 @@ fn run(options: Options) {
   }
 
   claim before planner.find_plan(asked, budget, _) {
-    budget == options.budget and any job_file.parse(_) returned parsed { asked == parsed }
+    budget == options.budget and any job_file.parse(_) returned parsed { asked == parsed.job }
   }
 
   claim if succeeds {
@@ -73,15 +73,15 @@ fn run(options: Options) {
   }
 
   claim if fails Failure { exit: :impossible, .. } {
-    any job_file.parse(_) returned parsed { plan.is_impossible(parsed) }
+    any job_file.parse(_) returned parsed { plan.is_impossible(parsed.job) }
   }
 
   input = read_input(options.job) catch e { fail Failure { exit: :bad_input, message: "{e}" } }
-  job = job_file.parse(input) catch bad {
+  house = job_file.parse(input) catch bad {
     fail Failure { exit: :bad_input, message: "line {bad.number}: {bad.mistake.message}" }
   }
 
-  answer = planner.find_plan(job, options.budget, options.threads) catch e { fail explain(e) }
+  answer = planner.find_plan(house.job, options.budget, options.threads) catch e { fail explain(e) }
   io.with_stdout(add => add(report.full(answer))) catch e {
     fail Failure { exit: :output_lost, message: "the output is incomplete: {e.text()}" }
   }

@@ -382,3 +382,24 @@ test "an offcut is spared if its piece fits what's left of another" with scenari
     """
   expect_plan("", job, printed)
 }
+
+test "a piece before the first stage, or a stage with no pieces, is refused" with scenarios {
+  early = "{shed}\nstage columns\npiece 12 900 2 starter\n"
+  empty = """
+    bar 12 6000 7.40
+    stage footings
+    piece 12 2450 4 footing
+    stage columns
+    stage beams
+    piece 12 900 2 lintel
+    """
+  with_tool(() => {
+    expect run_command("", input: early) == CommandResult {
+      exit_code: 2,
+      stderr: "barcut: line 2: this piece comes before the first stage\n",
+    }
+
+    expect run_command("", input: empty)
+      == CommandResult { exit_code: 2, stderr: "barcut: line 4: this stage has no pieces\n" }
+  })
+}

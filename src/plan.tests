@@ -11,12 +11,12 @@ const porch = """
   """
 
 fn passes(text: Str, take layouts: List<Layout>) -> Bool {
-  Plan.checked(job_file.parse(text), layouts) is not none
+  Plan.checked(job_file.parse(text).job, layouts) is not none
 }
 
 test "a good plan passes, with its bars counted and priced" {
   layouts: List<Layout> = [layout(0, 2, [(0, 1)]), layout(1, 1, [(1, 2)])]
-  plan = Plan.checked(job_file.parse(porch), layouts) else panic("the plan is good")
+  plan = Plan.checked(job_file.parse(porch).job, layouts) else panic("the plan is good")
   expect plan.bars_used == [2, 1, 0] and plan.cost == 14.80
 }
 

@@ -6,7 +6,7 @@ fn plan_of(text: Str, layouts: [(Size, Int, List<(Size, Int)>)]) -> Plan {
     Layout { stock, bars, runs: runs.map(((piece, count)) => Run { piece, count }) }
   })
 
-  Plan.checked(job_file.parse(text), built) else panic("the test's plan is valid")
+  Plan.checked(job_file.parse(text).job, built) else panic("the test's plan is valid")
 }
 
 fn porch() -> Plan {

@@ -6,7 +6,7 @@ import ./plan { Layout, Run }
 import ./problem { Problem }
 
 // The problem of a job that has one diameter.
-pub fn problem_of(text: Str) -> Problem { problem.split(job_file.parse(text))[0] }
+pub fn problem_of(text: Str) -> Problem { problem.split(job_file.parse(text).job)[0] }
 
 // Each run is a piece and its count.
 pub fn layout(stock: Size, bars: Count, runs: [(Size, Count)]) -> Layout {

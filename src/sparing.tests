@@ -43,7 +43,9 @@ test "pieces move only as the rule says, and until it allows no more" (seed: u64
 }
 
 test "a leftover that's shortened by one offcut's pieces can then spare a shorter offcut" {
-  job = job_file.parse("kerf 0\nbar 8 60 1\noffcut 8 20\noffcut 8 50\npiece 8 30 1\npiece 8 15 2")
+  job = job_file.parse(
+    "kerf 0\nbar 8 60 1\noffcut 8 20\noffcut 8 50\npiece 8 30 1\npiece 8 15 2"
+  ).job
   layouts = [layout(0, 1, [(0, 1)]), layout(1, 1, [(1, 1)]), layout(2, 1, [(1, 1)])]
   expect spare_offcuts(job, layouts) == [layout(0, 1, [(0, 1), (1, 1), (1, 1)])]
 }
@@ -53,7 +55,7 @@ test "a great many offcuts are spared quickly, one after another" {
   job = job_file.parse(
     "kerf 0\nbar 8 1000000 1\npiece 8 {1_000_000 - 2 * many} 1\npiece 8 2 {many}\n"
       + "offcut 8 1000000\n".repeat(many)
-  )
+  ).job
 
   layouts = List.filled_by(many + 1, stock => layout(stock, 1, [(min(stock, 1), 1)]))
   expect spare_offcuts(job, layouts).map(one => one.stock) == [0]
