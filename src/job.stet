@@ -21,7 +21,8 @@ pub data Piece { diameter: Diameter, length: Length, count: Count, name: Text }
 
 pub type Source = shop(Price) | offcuts(Count)
 
-pub data Stock { diameter: Diameter, length: Length, source: Source }
+// In the job of one stage, the lengths that earlier stages kept for it are offcuts with `is_kept`.
+pub data Stock { diameter: Diameter, length: Length, source: Source, is_kept: Bool = false }
 
 // What it costs to use one more of these bars.
 pub fn Stock.price(self) -> Price {
@@ -39,3 +40,21 @@ pub data Stage { name: Text, first_piece: Size }
 
 // The stages are kept out of the job, so that they can't change its plan. There may be none.
 pub data House { job: Job, stages: List<Stage> }
+
+// A job without stage lines counts as one stage.
+pub fn House.stage_count(self) -> Size { max(@stages.size, 1) }
+
+// How many of the job's piece lines are cut before the stage at this index, which may be past the
+// last.
+pub fn House.pieces_before(self, stage: Size) -> Size {
+  if stage == 0 { 0 } else { @stages.get(stage)?.first_piece else @job.pieces.size }
+}
+
+pub fn House.pieces_of(self, stage: Size) -> [Piece] {
+  @job.pieces[@pieces_before(stage)..@pieces_before(stage + 1)]
+}
+
+pub fn House.stage_of(self, piece: Size) -> Size {
+  if @stages.is_empty() { return 0 }
+  @stages.partition_point(stage => stage.first_piece <= piece) - 1
+}

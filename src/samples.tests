@@ -1,6 +1,6 @@
 // Jobs for the tests of every module.
 import random
-import ./job { Count, Job, Money, Piece, Stock }
+import ./job { Count, Diameter, House, Job, Money, Piece, Source, Stage, Stock }
 import ./job_file
 import ./plan { Layout, Run }
 import ./problem { Problem }
@@ -112,4 +112,36 @@ pub fn medium_job(edit rng: random.Rng, scale: Scale) -> Job {
   }
 
   Job { kerf: 3, stock, pieces }
+}
+
+// A job of two diameters in up to eight stages, or sometimes none, that always has a plan. Its
+// lengths are short, so that different bars often leave the same length, or the length of an
+// offcut.
+pub fn staged_house(seed: u64) -> House {
+  var rng = random.new(seed), stages = List<Stage>()
+  var job = Job { kerf: rng.between(0, 2), stock: [], pieces: [] }
+  for _ in 0..rng.between(0, 4) {
+    diameter: Diameter = if rng.chance(0.7) { 10 } else { 9.5 }
+    source: Source = if rng.chance(0.7) {
+      :offcuts(rng.between(1, 3))
+    } else {
+      :shop(Money.units(rng.below(200)))
+    }
+
+    job.stock.push(Stock { diameter, length: rng.between(3, 16), source })
+  }
+
+  job.stock.push(Stock { diameter: 10, length: 20, source: :shop(2) })
+  job.stock.push(Stock { diameter: 9.5, length: 14, source: :shop(1.25) })
+  for at in 0..rng.between(1, 8) {
+    if at == 0 or rng.chance(0.5) { stages.push(Stage { name: "floor {at}", first_piece: at }) }
+    job.pieces.push(Piece {
+      diameter: if rng.chance(0.7) { 10 } else { 9.5 },
+      length: rng.between(1, 12),
+      count: rng.between(1, 4),
+      name: if rng.chance(0.5) { "tie#{at} b" } else { "" },
+    })
+  }
+
+  House { job, stages: if rng.chance(0.1) { [] } else { stages } }
 }

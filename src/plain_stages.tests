@@ -1,0 +1,53 @@
+// A slow and obvious builder, written from the ticket. It takes every bar of a plan through every
+// stage, and calls nothing of staging.stet.
+import ./job { Diameter, House, Stock }
+import ./model
+import ./plan { Layout }
+
+// One bar that a stage cuts. `line` is the job's stock line, or none for a kept length, and
+// `counts` has one for each of the job's pieces. `next` is the index of the next stage to cut it.
+pub data Cut {
+  line: Stock?,
+  diameter: Diameter,
+  length: Int,
+  counts: List<Int>,
+  left: Int,
+  next: Int?,
+}
+
+pub fn stage_with(house: House, piece: Int) -> Int {
+  max(house.stages.count(stage => stage.first_piece <= piece) - 1, 0)
+}
+
+pub fn cuts_in(house: House, layouts: [Layout], stage: Int) -> List<Cut> {
+  var cuts = List<Cut>()
+  for bar in model.bars_of(house.job, layouts) {
+    stock = house.job.stock[bar.stock]
+    var cut = Cut {
+      line: stock,
+      diameter: stock.diameter,
+      length: stock.length,
+      counts: [],
+      left: stock.length,
+      next: none,
+    }
+
+    for piece, count in bar.counts {
+      own = stage_with(house, piece)
+      sawn = count * (house.job.pieces[piece].length + house.job.kerf)
+      cut.counts.push(if own == stage { count } else { 0 })
+      if count == 0 { continue }
+      if own < stage {
+        cut.line = none
+        cut.length -= sawn
+      }
+
+      if own <= stage { cut.left = max(cut.left - sawn, 0) }
+      if own > stage { cut.next = cut.next else own }
+    }
+
+    if cut.counts.sum() > 0 { cuts.push(cut) }
+  }
+
+  cuts
+}

@@ -1,0 +1,102 @@
+// Splits a plan by stage. Each stage gets a small job of its own, with its pieces and just the
+// steel that it cuts, so the work doesn't grow with the number of stages times the size of the job.
+import ./job { Count, Diameter, House, Job, Length, Piece, Stock }
+import ./plan { Layout, Plan, Run }
+import ./sharing
+
+// `bars` lengths to put aside for the stage at index `stage`.
+pub data Kept { diameter: Diameter, length: Length, stage: Size, bars: Count }
+
+pub data StagePlan { plan: Plan, to_keep: List<Kept> }
+
+// `line` is an index in the whole job's stock, or none for a length that an earlier stage kept.
+data Steel { line: Size?, diameter: Diameter, length: Length }
+
+// What one stage cuts from each of `bars` bars. The runs are of the stage's own pieces.
+data Turn { steel: Steel, bars: Count, runs: List<Run> }
+
+data Draft { turns: List<Turn> = [], to_keep: List<Kept> = [] }
+
+pub fn split(house: House, layouts: [Layout]) -> List<StagePlan> {
+  claim result.size == house.stage_count()
+  claim every at, stage in result {
+    stage.plan.job.kerf == house.job.kerf
+      and stage.plan.job.pieces == house.pieces_of(at)
+      and plan.has_no_repeats(stage.plan.layouts)
+  }
+
+  var drafts = List.filled(house.stage_count(), Draft {})
+  for layout in layouts { follow_bars(house, layout, edit drafts) }
+
+  var stages = List<StagePlan>()
+  for at, draft in take drafts {
+    stages.push(StagePlan {
+      plan: plan_of(house.job, house.pieces_of(at), draft.turns),
+      to_keep: gather_kept(draft.to_keep),
+    })
+  }
+
+  stages
+}
+
+// Takes a layout's bars through each stage that has a piece on them.
+fn follow_bars(house: House, layout: Layout, edit drafts: [Draft]) {
+  (job, bars) = (house.job, layout.bars)
+  stock = job.stock[layout.stock]
+  var steel = Steel { line: layout.stock, diameter: stock.diameter, length: stock.length }
+  in_order = layout.runs.sorted_by(run => run.piece)
+  shares = in_order.chunks_by(run => house.stage_of(run.piece))
+  for at, share in shares {
+    stage = house.stage_of(share[0].piece)
+    runs = share.map(run => Run { ..run, piece: run.piece - house.pieces_before(stage) })
+    drafts[stage].turns.push(Turn { steel, bars, runs })
+
+    next = shares.get(at + 1) else break
+    steel.line = none
+    steel.length -= share.sum(run => run.count * (job.pieces[run.piece].length + job.kerf))
+    drafts[stage].to_keep.push(Kept {
+      diameter: steel.diameter,
+      length: steel.length,
+      stage: house.stage_of(next[0].piece),
+      bars,
+    })
+  }
+}
+
+// The stage's stock lines keep the job's order. Kept lengths have one for each diameter and length.
+fn plan_of(whole: Job, pieces: [Piece], take turns: List<Turn>) -> Plan {
+  claim result.job.kerf == whole.kerf and result.job.pieces == pieces
+  claim plan.has_no_repeats(result.layouts)
+
+  var job = Job { kerf: whole.kerf, stock: [], pieces }, layouts = List<Layout>()
+  turns.sort_by(
+    turn => (turn.steel.line else whole.stock.size, turn.steel.diameter, turn.steel.length)
+  )
+  for alike in turns.chunks_by(turn => turn.steel) {
+    for turn in alike {
+      layouts.push(Layout { stock: job.stock.size, bars: turn.bars, runs: turn.runs })
+    }
+
+    Steel { line, diameter, length } = alike[0].steel
+    job.stock.push(match line {
+      some(index) => whole.stock[index]
+      none => Stock {
+        diameter,
+        length,
+        source: :offcuts(alike.sum(turn => turn.bars)),
+        is_kept: true,
+      }
+    })
+  }
+
+  layouts = sharing.gather_alike(job, layouts)
+  Plan.checked(job, layouts) else panic("a stage's plan breaks the rules")
+}
+
+// Thinnest first, then longest, then earliest.
+fn gather_kept(take kept: List<Kept>) -> List<Kept> {
+  kept.sort_by(place_of)
+  kept.chunks_by(place_of).map(alike => Kept { ..alike[0], bars: alike.sum(one => one.bars) })
+}
+
+fn place_of(kept: Kept) -> (Diameter, Int, Size) { (kept.diameter, -kept.length, kept.stage) }
