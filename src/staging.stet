@@ -19,11 +19,7 @@ data Draft { turns: List<Turn> = [], to_keep: List<Kept> = [] }
 
 pub fn split(house: House, layouts: [Layout]) -> List<StagePlan> {
   claim result.size == house.stage_count()
-  claim every at, stage in result {
-    stage.plan.job.kerf == house.job.kerf
-      and stage.plan.job.pieces == house.pieces_of(at)
-      and plan.has_no_repeats(stage.plan.layouts)
-  }
+  claim every at, stage in result { is_for(stage.plan, house, at) }
 
   var drafts = List.filled(house.stage_count(), Draft {})
   for layout in layouts { follow_bars(house, layout, edit drafts) }
@@ -37,6 +33,15 @@ pub fn split(house: House, layouts: [Layout]) -> List<StagePlan> {
   }
 
   stages
+}
+
+// A Plan is valid for its own job, so this one cuts just that stage's pieces, with the job's kerf.
+pub spec fn is_for(cut: Plan, house: House, stage: Size) -> Bool {
+  (first, end) = (house.pieces_before(stage), house.pieces_before(stage + 1))
+  first <= end <= house.job.pieces.size
+    and cut.job.pieces == house.job.pieces[first..end]
+    and cut.job.kerf == house.job.kerf
+    and plan.has_no_repeats(cut.layouts)
 }
 
 // Takes a layout's bars through each stage that has a piece on them.

@@ -1,0 +1,130 @@
+// The plans of a house's stages, and the checks that they have to pass before anyone sees them.
+import ./job { Diameter, House, Job, Stock }
+import ./plan { Layout, Plan }
+import ./staging { StagePlan }
+
+pub fn of(house: House, whole: Plan) -> List<StagePlan> {
+  claim result.size == house.stage_count()
+  claim every at, stage in result { staging.is_for(stage.plan, house, at) }
+  claim cuts_only_what_i_have(house.job, result) and add_up(result, whole)
+
+  stages = staging.split(house, whole.layouts)
+  if steel_after(house.job, stages) is none { panic("a stage cuts steel that isn't there by then") }
+  if not lists_agree(stages, whole) { panic("the stages' lists don't add up to the whole job's") }
+  stages
+}
+
+// How many lengths there are of each diameter and length.
+pub type Rack = Map<(Diameter, Int), Int>
+
+// Returns none if a stage cuts steel that isn't there when it begins.
+pub fn steel_after(job: Job, stages: [StagePlan]) -> Rack? {
+  claim if result is some(rack) {
+    cuts_only_what_i_have(job, stages)
+      and every size: (Diameter, Int) { (rack.get(size) else 0) == on_hand(job, stages, size) }
+  }
+
+  var rack = Rack()
+  for stock in job.stock {
+    if stock.source is :offcuts(count) {
+      rack.get_or_insert((stock.diameter, stock.length), 0) += count
+    }
+  }
+
+  for stage in stages {
+    if not take_steel(edit rack, stage.plan) { return none }
+    put_back_leftovers(edit rack, stage.plan)
+  }
+
+  rack
+}
+
+fn take_steel(edit rack: Rack, cut: Plan) -> Bool {
+  for layout in cut.layouts {
+    stock = cut.job.stock[layout.stock]
+    if stock.source is :shop(_) { continue }
+    edit count = rack.get_or_insert((stock.diameter, stock.length), 0)
+    if count < layout.bars { return false }
+    count -= layout.bars
+  }
+
+  true
+}
+
+fn put_back_leftovers(edit rack: Rack, cut: Plan) {
+  for layout in cut.layouts {
+    left = layout.leftover(cut.job)
+    if left > 0 {
+      rack.get_or_insert((cut.job.stock[layout.stock].diameter, left), 0) += layout.bars
+    }
+  }
+}
+
+fn lists_agree(stages: [StagePlan], whole: Plan) -> Bool {
+  claim if result { add_up(stages, whole) }
+
+  var difference = Map<Stock, Int>()
+  count_rows(edit difference, whole, 1)
+  for stage in stages { count_rows(edit difference, stage.plan, -1) }
+
+  difference.all((stock, bars) => stock.is_kept or bars == 0)
+    and stages.sum(stage => stage.plan.cost.units) == whole.cost.units
+}
+
+fn count_rows(edit counts: Map<Stock, Int>, cut: Plan, sign: Int) {
+  for layout in cut.layouts {
+    counts.get_or_insert(cut.job.stock[layout.stock], 0) += sign * layout.bars
+  }
+}
+
+// The rules of stages, as the ticket words them. They share no code with the checks above.
+pub spec fn cuts_only_what_i_have(job: Job, stages: [StagePlan]) -> Bool {
+  every at, stage in stages {
+    every size: (Diameter, Int) { taken(stage.plan, size) <= on_hand(job, stages[..at], size) }
+  }
+}
+
+// What I have once these stages are cut. New bars are bought by the stage that cuts them.
+pub spec fn on_hand(job: Job, stages: [StagePlan], size: (Diameter, Int)) -> Int {
+  offcuts_in(job.stock, size)
+    + stages.sum(stage => left(stage.plan, size) - taken(stage.plan, size))
+}
+
+pub spec fn offcuts_in(lines: [Stock], size: (Diameter, Int)) -> Int {
+  lines.sum(stock => {
+    if stock.source is :offcuts(count) and stock.diameter == size.0 and stock.length == size.1 {
+      count
+    } else {
+      0
+    }
+  })
+}
+
+// The offcuts and kept lengths that a plan cuts.
+pub spec fn taken(cut: Plan, size: (Diameter, Int)) -> Int {
+  cut.layouts.sum(layout => if takes(cut.job, layout, size) { layout.bars } else { 0 })
+}
+
+pub spec fn takes(job: Job, layout: Layout, size: (Diameter, Int)) -> Bool {
+  stock = job.stock.get(layout.stock) else return false
+  stock.source is :offcuts(_) and stock.diameter == size.0 and stock.length == size.1
+}
+
+pub spec fn left(cut: Plan, size: (Diameter, Int)) -> Int {
+  cut.layouts.sum(layout => if leaves(cut.job, layout, size) { layout.bars } else { 0 })
+}
+
+pub spec fn leaves(job: Job, layout: Layout, size: (Diameter, Int)) -> Bool {
+  job.stock.get(layout.stock)?.diameter == size.0 and 0 < plan.left_over(job, layout) == size.1
+}
+
+// Between them, the stages buy the same bars and begin the same offcuts as the whole job's plan.
+pub spec fn add_up(stages: [StagePlan], whole: Plan) -> Bool {
+  stages.sum(stage => stage.plan.cost.units) == whole.cost.units and every stock: Stock {
+    stock.is_kept or stages.sum(stage => bars_of(stage.plan, stock)) == bars_of(whole, stock)
+  }
+}
+
+pub spec fn bars_of(cut: Plan, stock: Stock) -> Int {
+  cut.layouts.sum(layout => if cut.job.stock.get(layout.stock) == stock { layout.bars } else { 0 })
+}
