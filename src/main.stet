@@ -4,10 +4,12 @@
 import cli
 import io
 import system
+import ./job { House }
 import ./job_file
 import ./plan
-import ./planner { NoPlan }
+import ./planner { Answer, NoPlan }
 import ./report
+import ./schedule
 import ./search { Threads }
 
 // Finds a cheap way to cut reinforcing bars, and prints a shopping list and cutting diagrams.
@@ -58,6 +60,18 @@ fn explain(reason: NoPlan) -> Failure {
   }
 }
 
+fn output_for(house: House, answer: Answer) -> Text {
+  claim result
+    == if house.stages.is_empty() {
+      report.full(answer)
+    } else {
+      report.in_stages(answer, house.stages, schedule.of(house, answer.plan))
+    }
+
+  if house.stages.is_empty() { return report.full(answer) }
+  report.in_stages(answer, house.stages, schedule.of(house, answer.plan))
+}
+
 fn run(options: Options) {
   // What's printed is the report of a checked answer, for the job that was read and its budget.
   claim before job_file.parse(text) {
@@ -69,7 +83,9 @@ fn run(options: Options) {
   }
 
   claim if succeeds {
-    any planner.find_plan(_, _, _) returned found { io.printed() == report.full(found) }
+    any job_file.parse(_) returned parsed {
+      any planner.find_plan(_, _, _) returned found { io.printed() == output_for(parsed, found) }
+    }
   }
 
   claim if fails Failure { exit: :impossible, .. } {
@@ -82,7 +98,8 @@ fn run(options: Options) {
   }
 
   answer = planner.find_plan(house.job, options.budget, options.threads) catch e { fail explain(e) }
-  io.with_stdout(add => add(report.full(answer))) catch e {
+  output = output_for(house, answer)
+  io.with_stdout(add => add(output)) catch e {
     fail Failure { exit: :output_lost, message: "the output is incomplete: {e.text()}" }
   }
 }

@@ -403,3 +403,246 @@ test "a piece before the first stage, or a stage with no pieces, is refused" wit
       == CommandResult { exit_code: 2, stderr: "barcut: line 4: this stage has no pieces\n" }
   })
 }
+
+test "a later stage cuts the lengths that an earlier one keeps" with scenarios {
+  job = """
+    bar 12 6000 7.40
+    stage footings
+    piece 12 2450 4 footing
+    piece 12 5800 1 long wall
+    stage columns
+    piece 12 900 2 starter
+    """
+  printed = """
+    Shopping list
+      Bars  Diameter   Length  Price   Cost
+         3     12 mm  6000 mm   7.40  22.20
+                               Total  22.20
+
+    This is the cheapest plan, as the search proved in 0 steps.
+
+    Stage 1: footings
+
+    Shopping list
+      Bars  Diameter   Length  Price   Cost
+         3     12 mm  6000 mm   7.40  22.20
+                               Total  22.20
+
+    Cutting diagrams, allowing 3 mm for each saw cut
+
+    12 mm steel: 2 new bars of 6000 mm
+      [=============2450=============|=============2450=============|.............]
+      2 x 2450 mm  footing
+      1094 mm left over
+
+    12 mm steel: 1 new bar of 6000 mm
+      [==================================5800==================================|..]
+      1 x 5800 mm  long wall
+      197 mm left over
+
+    Lengths to keep
+      Bars  Diameter   Length  For stage
+         2     12 mm  1094 mm          2
+
+    Stage 2: columns
+
+    Shopping list
+      Nothing to buy.
+
+    Cutting diagrams, allowing 3 mm for each saw cut
+
+    12 mm steel: 2 kept lengths of 1094 mm
+      [=============================900=============================|.............]
+      1 x 900 mm  starter
+      191 mm left over
+
+    """
+  expect_plan("", job, printed)
+}
+
+test "a kept length may be kept again" with scenarios {
+  job = """
+    kerf 5
+    bar 16 6000 11.80
+    stage footings
+    piece 16 3000 1 pad
+    stage ground floor  # columns only
+    piece 16 1000 1 column
+    stage roof
+    piece 16 1990 1 ridge
+    """
+  printed = """
+    Shopping list
+      Bars  Diameter   Length  Price   Cost
+         1     16 mm  6000 mm  11.80  11.80
+                               Total  11.80
+
+    This is the cheapest plan, as the search proved in 0 steps.
+
+    Stage 1: footings
+
+    Shopping list
+      Bars  Diameter   Length  Price   Cost
+         1     16 mm  6000 mm  11.80  11.80
+                               Total  11.80
+
+    Cutting diagrams, allowing 5 mm for each saw cut
+
+    16 mm steel: 1 new bar of 6000 mm
+      [================3000=================|.....................................]
+      1 x 3000 mm  pad
+      2995 mm left over
+
+    Lengths to keep
+      Bars  Diameter   Length  For stage
+         1     16 mm  2995 mm          2
+
+    Stage 2: ground floor
+
+    Shopping list
+      Nothing to buy.
+
+    Cutting diagrams, allowing 5 mm for each saw cut
+
+    16 mm steel: 1 kept length of 2995 mm
+      [==========1000==========|..................................................]
+      1 x 1000 mm  column
+      1990 mm left over
+
+    Lengths to keep
+      Bars  Diameter   Length  For stage
+         1     16 mm  1990 mm          3
+
+    Stage 3: roof
+
+    Shopping list
+      Nothing to buy.
+
+    Cutting diagrams, allowing 5 mm for each saw cut
+
+    16 mm steel: 1 kept length of 1990 mm
+      [===================================1990====================================]
+      1 x 1990 mm  ridge
+      nothing left over
+
+    """
+  expect_plan("", job, printed)
+}
+
+const three_stages = """
+  stage footings
+  piece 12 4000 3 footing
+  piece 9.5 700 2 link
+  stage columns
+  piece 12 1900 2 starter
+  piece 12 2400 1 post
+  stage beams
+  piece 12 1950 1 lintel
+  piece 12 5900 1 ring beam
+  piece 9.5 500 1
+  bar 12 6000 7.4
+  bar 9.5 6000 4.10
+  offcut 12 2500
+  offcut 9.5 2000 2
+  """
+
+test "each stage has its own lists, and draws to its own scale" with scenarios {
+  printed = """
+    Shopping list
+      Bars  Diameter   Length  Price   Cost
+         4     12 mm  6000 mm   7.40  29.60
+                               Total  29.60
+
+    Offcuts to use
+      Bars  Diameter   Length
+         1    9.5 mm  2000 mm
+         1     12 mm  2500 mm
+
+    This is the cheapest plan, as the search proved in 0 steps.
+
+    Stage 1: footings
+
+    Shopping list
+      Bars  Diameter   Length  Price   Cost
+         3     12 mm  6000 mm   7.40  22.20
+                               Total  22.20
+
+    Offcuts to use
+      Bars  Diameter   Length
+         1    9.5 mm  2000 mm
+
+    Cutting diagrams, allowing 3 mm for each saw cut
+
+    9.5 mm steel: 1 offcut of 2000 mm
+      [===========700===========|===========700============|......................]
+      2 x 700 mm  link
+      594 mm left over
+
+    12 mm steel: 3 new bars of 6000 mm
+      [======================4000=======================|.........................]
+      1 x 4000 mm  footing
+      1997 mm left over
+
+    Lengths to keep
+      Bars  Diameter   Length  For stage
+         1    9.5 mm   594 mm          3
+         2     12 mm  1997 mm          2
+         1     12 mm  1997 mm          3
+
+    Stage 2: columns
+
+    Shopping list
+      Nothing to buy.
+
+    Offcuts to use
+      Bars  Diameter   Length
+         1     12 mm  2500 mm
+
+    Cutting diagrams, allowing 3 mm for each saw cut
+
+    12 mm steel: 1 offcut of 2500 mm
+      [==================================2400==================================|..]
+      1 x 2400 mm  post
+      97 mm left over
+
+    12 mm steel: 2 kept lengths of 1997 mm
+      [==========================1900===========================|..]
+      1 x 1900 mm  starter
+      94 mm left over
+
+    Stage 3: beams
+
+    Shopping list
+      Bars  Diameter   Length  Price  Cost
+         1     12 mm  6000 mm   7.40  7.40
+                               Total  7.40
+
+    Cutting diagrams, allowing 3 mm for each saw cut
+
+    9.5 mm steel: 1 kept length of 594 mm
+      [==============================500==============================|...........]
+      1 x 500 mm
+      91 mm left over
+
+    12 mm steel: 1 new bar of 6000 mm
+      [==================================5900===================================|.]
+      1 x 5900 mm  ring beam
+      97 mm left over
+
+    12 mm steel: 1 kept length of 1997 mm
+      [==========1950==========|]
+      1 x 1950 mm  lintel
+      44 mm left over
+
+    """
+  expect_plan("", three_stages, printed)
+}
+
+test "a job with one stage line is printed in stages, and its name is made safe" with scenarios {
+  printed = shed_plan.replace(
+    "Cutting diagrams",
+    "Stage 1: a\u{fffd}[2J\n\n{shed_plan.cut_text("This is").0}Cutting diagrams",
+  )
+
+  expect_plan("", "stage a\u{1b}[2J\n{shed}", printed)
+}

@@ -3,10 +3,11 @@ part proofs/report
 
 import printf
 import unicode
-import ./job { Diameter, Job, Money, Stock }
+import ./job { Diameter, Job, Money, Stage, Stock }
 import ./lemmas
 import ./plan { Layout, Plan }
 import ./planner { Answer }
+import ./staging { Kept, StagePlan }
 
 // The longest bar of each diameter is drawn this many columns wide, and the others to scale.
 const diagram_width = 76
@@ -16,6 +17,35 @@ pub fn full(answer: Answer) -> Text {
     == shopping_list(answer.plan) + "\n" + verdict(answer) + "\n" + cutting_diagrams(answer.plan)
 
   "{shopping_list(answer.plan)}\n{verdict(answer)}\n{cutting_diagrams(answer.plan)}"
+}
+
+// The stages take the place of the whole job's diagrams.
+pub fn in_stages(answer: Answer, stages: [Stage], plans: [StagePlan]) -> Text {
+  claim result
+    == shopping_list(answer.plan) + "\n" + verdict(answer) + sections(stages, plans).join("")
+
+  "{shopping_list(answer.plan)}\n{verdict(answer)}" + sections(stages, plans).join("")
+}
+
+fn sections(stages: [Stage], plans: [StagePlan]) -> List<Text> {
+  claim result.size == plans.size
+  claim every at, stage in plans {
+    at < stages.size and result[at] == section(at + 1, stages[at].name, stage)
+  }
+
+  List.filled_by(plans.size, at => section(at + 1, stages[at].name, plans[at]))
+}
+
+fn section(number: Int, name: Str, stage: StagePlan) -> Text {
+  claim result
+    == "\nStage {number}: {printf.replace_control_chars(name)}\n\n"
+      + shopping_list(stage.plan)
+      + "\n"
+      + cutting_diagrams(stage.plan)
+      + table_to_keep(stage.to_keep)
+
+  "\nStage {number}: {printf.replace_control_chars(name)}\n\n"
+    + "{shopping_list(stage.plan)}\n{cutting_diagrams(stage.plan)}{table_to_keep(stage.to_keep)}"
 }
 
 // The two ways to end the sentence about a plan that isn't proved cheapest.
@@ -78,25 +108,33 @@ spec fn cost_of(cut: Plan, stock: Int) -> Int {
   plan.times_used(cut.layouts, stock) * price_of(cut.job, stock)
 }
 
-// By diameter, with new bars before offcuts, and long before short.
-fn place_of(job: Job, index: Int) -> (Diameter, Bool, Int, Int) {
+// By diameter, with new bars, then offcuts, then kept lengths, and long before short.
+fn place_of(job: Job, index: Int) -> (Diameter, Bool, Bool, Int, Int) {
   stock = job.stock[index]
-  (stock.diameter, stock.source is :offcuts(_), -stock.length, index)
+  (stock.diameter, stock.source is :offcuts(_), stock.is_kept, -stock.length, index)
 }
 
-// The rows for the new bars, or else for the offcuts.
+// The rows for the new bars, or else for the offcuts. Kept lengths are in neither.
 fn rows_for(cut: Plan, is_new: Bool) -> List<List<Text>> {
   claim result.size == listed(cut.job, stock_used(cut), is_new).size
   claim every at, index in listed(cut.job, stock_used(cut), is_new) {
     result[at] == row(cut.job.stock[index], plan.times_used(cut.layouts, index))
   }
 
-  wanted = stock_used(cut).filter(index => (cut.job.stock[index].source is :shop(_)) == is_new)
+  wanted = stock_used(cut).filter(index => {
+    stock = cut.job.stock[index]
+    not stock.is_kept and (stock.source is :shop(_)) == is_new
+  })
+
   wanted.map(index => row(cut.job.stock[index], cut.bars_used[index]))
 }
 
 spec fn listed(job: Job, indexes: [Int], is_new: Bool) -> [Int] {
-  indexes.filter(index => (job.stock.get(index)?.source is some(:shop(_))) == is_new)
+  indexes.filter(index => {
+    job.stock.get(index) is some(stock)
+      and not stock.is_kept
+      and (stock.source is :shop(_)) == is_new
+  })
 }
 
 fn row(stock: Stock, bars: Int) -> List<Text> {
@@ -126,6 +164,7 @@ fn shopping_list(cut: Plan) -> Text {
 
 const buying_header: List<Text> = ["Bars", "Diameter", "Length", "Price", "Cost"]
 const offcut_header: List<Text> = ["Bars", "Diameter", "Length"]
+const keeping_header: List<Text> = ["Bars", "Diameter", "Length", "For stage"]
 
 fn table_to_buy(rows: [List<Text>], total: Money) -> Text {
   claim rows.is_empty() or result == indented_table(with_total(rows, total))
@@ -150,6 +189,17 @@ fn table_of_offcuts(rows: [List<Text>]) -> Text {
   var lines: List<List<Text>> = [offcut_header]
   lines.extend(rows)
   "\nOffcuts to use\n{indented_table(lines)}"
+}
+
+fn table_to_keep(rows: [Kept]) -> Text {
+  if rows.is_empty() { return "" }
+
+  var lines: List<List<Text>> = [keeping_header]
+  for kept in rows {
+    lines.push(["{kept.bars}", millimetres(kept.diameter), "{kept.length} mm", "{kept.stage + 1}"])
+  }
+
+  "\nLengths to keep\n{indented_table(lines)}"
 }
 
 fn cutting_diagrams(cut: Plan) -> Text {
@@ -198,7 +248,14 @@ fn indented_table(rows: [List<Text>]) -> Text {
 
 fn heading(job: Job, layout: Layout) -> Text {
   claim if job.stock.get(layout.stock) is some(used) {
-    noun = if used.source is :shop(_) { " new bar" } else { " offcut" }
+    noun = if used.source is :shop(_) {
+      " new bar"
+    } else if used.is_kept {
+      " kept length"
+    } else {
+      " offcut"
+    }
+
     result
       == millimetres(used.diameter)
         + " steel: "
@@ -211,6 +268,7 @@ fn heading(job: Job, layout: Layout) -> Text {
   stock = job.stock[layout.stock]
   bars = match stock.source {
     :shop(_) => layout.bars.with_noun("new bar", "new bars")
+    :offcuts(_) if stock.is_kept => layout.bars.with_noun("kept length", "kept lengths")
     :offcuts(_) => layout.bars.with_noun("offcut", "offcuts")
   }
 

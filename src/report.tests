@@ -1,5 +1,6 @@
 import ./job_file
 import ./plan { Run }
+import ./samples
 
 fn plan_of(text: Str, layouts: [(Size, Int, List<(Size, Int)>)]) -> Plan {
   built = layouts.map(((stock, bars, runs)) => {
@@ -79,4 +80,19 @@ test "a name can't send commands to the terminal" {
 test "an offcut that's too short to draw to scale still has both ends" {
   text = "bar 8 12000 1\noffcut 8 5\npiece 8 1 3"
   expect cutting_diagrams(plan_of(text, [(0, 1, [(0, 1)]), (1, 1, [(0, 2)])])).contains("\n  []\n")
+}
+
+test "kept lengths are drawn after the offcuts, longest first, and are in neither list" {
+  var job =
+    job_file.parse("offcut 8 500\noffcut 8 900\noffcut 8 300\nbar 8 200 1\npiece 8 100 4").job
+  for edit stock in job.stock[..2] { stock.is_kept = true }
+  cut = Plan.checked(job, List.filled_by(4, at => samples.layout(at, 1, [(0, 1)])))
+    else panic("it's valid")
+  expect cutting_diagrams(cut).lines().filter(line => line.contains("steel:")) == [
+    "8 mm steel: 1 new bar of 200 mm",
+    "8 mm steel: 1 offcut of 300 mm",
+    "8 mm steel: 1 kept length of 900 mm",
+    "8 mm steel: 1 kept length of 500 mm",
+  ]
+  expect (rows_for(cut, true) + rows_for(cut, false)).map(cells => cells[2]) == ["200 mm", "300 mm"]
 }
