@@ -1,4 +1,4 @@
-// Reads a job from its text, which has one of these on each line:
+// Reads and writes the text of a job, which has one of these on each line:
 //
 //     kerf WIDTH
 //     bar DIAMETER LENGTH PRICE
@@ -279,3 +279,34 @@ fn decimals_in(word: Str) -> Int {
   (_, some(fraction)) = word.cut('.') else return 0
   fraction.bytes.find_where(byte => not byte.is_digit()) else fraction.size
 }
+
+// Writes the kerf, the stock and then the stages. Names are written as they were read, since
+// replacing their control characters could give two stages one name.
+pub fn text_of(house: House) -> Text {
+  claim is_written_in(house, lines_of(result))
+
+  var text = "kerf {house.job.kerf}\n"
+  for stock in house.job.stock { text.add(stock_line(stock)) }
+  for at in 0..house.stage_count() {
+    if house.stages.get(at) is some(stage) { text.add("stage {stage.name}\n") }
+    for piece in house.pieces_of(at) { text.add(piece_line(piece)) }
+  }
+
+  read_back = parse(text) catch _ { panic("the job that was written isn't well formed") }
+  if read_back != house { panic("the job that was written reads back as another") }
+  text
+}
+
+fn stock_line(stock: Stock) -> Text {
+  match stock.source {
+    :shop(price) => "bar {word_for(stock.diameter)} {stock.length} {price}\n"
+    :offcuts(count) => "offcut {word_for(stock.diameter)} {stock.length} {count}\n"
+  }
+}
+
+fn piece_line(piece: Piece) -> Text {
+  space = if piece.name.is_empty() { "" } else { " " }
+  "piece {word_for(piece.diameter)} {piece.length} {piece.count}{space}{piece.name}\n"
+}
+
+fn word_for(diameter: Diameter) -> Text { diameter.text().without_trailing_zeros() }

@@ -189,3 +189,46 @@ test "however its lines end, a job is read whole or refused" (picks: List<(u8, u
   found = parse(text) catch _ { return }
   expect found == parse(plain)
 }
+
+test "a job is written with single spaces, two decimals in a price, and no comments" {
+  text =
+    "bar 1e2  6000 1200 # yard\nstage a\tb\npiece 9.50 +900 2\noffcut 10 50\npiece 0.01 1 1 c  d#2"
+  expect text_of(parse(text)) == """
+    kerf 3
+    bar 100 6000 1200.00
+    offcut 10 50 1
+    stage a b
+    piece 9.5 900 2
+    piece 0.01 1 1 c d#2
+
+    """
+}
+
+const name_parts: List<Text> = [
+  "a",
+  "#",
+  " ",
+  "\t",
+  "\r",
+  "\u{c}",
+  "\u{0}",
+  "\u{1b}",
+  "\u{a0}",
+  "\u{feff}",
+  "stage",
+]
+
+test "whatever names and numbers are read, they're written so as to read back the same" (
+  names: List<List<u8>>,
+  diameter: Diameter,
+  price: Price,
+) {
+  var text = "bar {diameter} 1 {price}\n"
+  for picks in names.first_items(2) {
+    name = picks.first_items(4).map(pick => name_parts[Int(pick) % name_parts.size]).join("")
+    text.add("stage {name}\npiece {diameter} 1 1 {name}\n")
+  }
+
+  house = parse(text) catch _ { return }
+  expect parse(text_of(house)) == house
+}
