@@ -1,4 +1,4 @@
-// barcut [JOB] [--budget STEPS] [--threads N]
+// barcut [JOB] [--budget STEPS] [--threads N] [--after N]
 //
 // Finds a cheap way to cut reinforcing bars from stock lengths.
 import cli
@@ -8,6 +8,7 @@ import ./job { House }
 import ./job_file
 import ./plan
 import ./planner { Answer, NoPlan }
+import ./remainder
 import ./report
 import ./schedule
 import ./search { Threads }
@@ -17,10 +18,11 @@ data Options {
   job: cli.File?,          // the job, which is read from standard input if no file is named
   budget: Size = 100_000,  // the most steps that the search may take
   threads: Threads?,       // use at most N threads, and not every core
+  after: Text?,            // print only the job that remains once stages 1 to N are cut
 }
 
 Options is cli.Cli {
-  job as "JOB", budget as "--budget STEPS", threads as "--threads N"
+  job as "JOB", budget as "--budget STEPS", threads as "--threads N", after as "--after N"
 }
 
 table Exit    | code: u8 {
@@ -60,16 +62,32 @@ fn explain(reason: NoPlan) -> Failure {
   }
 }
 
-fn output_for(house: House, answer: Answer) -> Text {
-  claim result
-    == if house.stages.is_empty() {
-      report.full(answer)
-    } else {
-      report.in_stages(answer, house.stages, schedule.of(house, answer.plan))
-    }
+fn stages_done(house: House, word: Str) -> Size {
+  claim if succeeds {
+    parsed_int(word) == result and 1 <= result <= house.stage_count()
+  }
 
-  if house.stages.is_empty() { return report.full(answer) }
-  report.in_stages(answer, house.stages, schedule.of(house, answer.plan))
+  if word.to_int() is some(number) and 1 <= number <= house.stage_count() { return number }
+  fail Failure {
+    exit: :bad_input,
+    message: "there's no such stage: --after takes a number from 1 to {house.stage_count()}",
+  }
+}
+
+fn output_for(house: House, answer: Answer, done: Size?) -> Text {
+  claim result == match done {
+    some(count) =>
+      job_file.text_of(remainder.after(house, schedule.of(house, answer.plan)[..count]))
+    none if house.stages.is_empty() => report.full(answer)
+    none => report.in_stages(answer, house.stages, schedule.of(house, answer.plan))
+  }
+
+  if done is none and house.stages.is_empty() { return report.full(answer) }
+  stages = schedule.of(house, answer.plan)
+  match done {
+    some(count) => job_file.text_of(remainder.after(house, stages[..count]))
+    none => report.in_stages(answer, house.stages, stages)
+  }
 }
 
 fn run(options: Options) {
@@ -82,10 +100,17 @@ fn run(options: Options) {
     budget == options.budget and any job_file.parse(_) returned parsed { asked == parsed.job }
   }
 
+  claim before output_for(house, answer, done) {
+    (any job_file.parse(_) returned parsed { house == parsed })
+      and (any planner.find_plan(_, _, _) returned found { identical(answer, found) })
+      and match options.after {
+        some(word) => done is some(count) and parsed_int(word) == count
+        none => done is none
+      }
+  }
+
   claim if succeeds {
-    any job_file.parse(_) returned parsed {
-      any planner.find_plan(_, _, _) returned found { io.printed() == output_for(parsed, found) }
-    }
+    any output_for(_, _, _) returned output { io.printed() == output }
   }
 
   claim if fails Failure { exit: :impossible, .. } {
@@ -97,8 +122,9 @@ fn run(options: Options) {
     fail Failure { exit: :bad_input, message: "line {bad.number}: {bad.mistake.message}" }
   }
 
+  done: Size? = if options.after is some(word) { stages_done(house, word) } else { none }
   answer = planner.find_plan(house.job, options.budget, options.threads) catch e { fail explain(e) }
-  output = output_for(house, answer)
+  output = output_for(house, answer, done)
   io.with_stdout(add => add(output)) catch e {
     fail Failure { exit: :output_lost, message: "the output is incomplete: {e.text()}" }
   }

@@ -646,3 +646,86 @@ test "a job with one stage line is printed in stages, and its name is made safe"
 
   expect_plan("", "stage a\u{1b}[2J\n{shed}", printed)
 }
+
+test "--after prints the steel on hand and the later stages" with scenarios {
+  printed = """
+    kerf 3
+    bar 12 6000 7.40
+    bar 9.5 6000 4.10
+    offcut 9.5 2000 1
+    offcut 9.5 594 1
+    offcut 12 2500 1
+    offcut 12 1997 3
+    stage columns
+    piece 12 1900 2 starter
+    piece 12 2400 1 post
+    stage beams
+    piece 12 1950 1 lintel
+    piece 12 5900 1 ring beam
+    piece 9.5 500 1
+
+    """
+  expect_plan("--after 1", three_stages, printed)
+}
+
+test "a job without stage lines counts as one stage" with scenarios {
+  job = """
+    bar 12 6000 7.40
+    offcut 12 1094
+    offcut 12 3000
+    piece 12 2450 4 footing
+    piece 12 3000 1 post
+    piece 12 5997 1 long wall
+    """
+  printed = """
+    kerf 3
+    bar 12 6000 7.40
+    offcut 12 1094 3
+
+    """
+  expect_plan("--after 1", job, printed)
+}
+
+test "--after the last stage, or of an empty job, lists only the steel" with scenarios {
+  expect_plan("--after 1", "stage a\n{shed}", "kerf 3\nbar 12 6000 7.40\noffcut 12 1094 2\n")
+  expect_plan("--after 1", "offcut 8 900", "kerf 3\noffcut 8 900 1\n")
+}
+
+test "--after gives a count that's over the limit more lines" with scenarios {
+  full = "offcut 8 5 1000000\n"
+  job = "kerf 0\n{full}{full}offcut 10 5 999999\nbar 10 15 1\npiece 10 10 1"
+  expect_plan("--after 1", job, "kerf 0\nbar 10 15 1.00\n{full}{full}offcut 10 5 1000000\n")
+  expect_plan("--after 1", "offcut 8 5\n{full}", "kerf 3\n{full}offcut 8 5 1\n")
+}
+
+test "--after keeps names just as they were, so that stages stay apart" with scenarios {
+  later = "stage b\u{1}\npiece 8 1 1 c\u{1}\nstage b\u{2}\npiece 8 1 1\n"
+  expect_plan(
+    "--after 1",
+    "offcut 8 20\nstage a\npiece 8 1 1\n{later}",
+    "kerf 3\noffcut 8 16 1\n{later}",
+  )
+}
+
+test "--after needs the number of a stage, even if the job has no plan" with scenarios {
+  job = """
+    bar 12 6000 7.40
+    stage footings
+    piece 12 2450 4 footing
+    piece 12 5800 1 long wall
+    stage columns
+    piece 12 900 2 starter
+    """
+  number = each("3", "0", "-1", "1.5", "footings", "99999999999999999999")
+  refusal = CommandResult {
+    exit_code: 2,
+    stderr: "barcut: there's no such stage: --after takes a number from 1 to 2\n",
+  }
+
+  with_tool(() => {
+    expect run_command("--after {number}", input: job) == refusal
+    expect run_command("--after {number}", input: "{job}\npiece 12 7000 1") == refusal
+    expect run_command("--after 1", input: "{job}\npiece 12 7000 1").exit_code == 1
+    expect run_command("--after 2", input: shed).stderr.contains("no such stage")
+  })
+}

@@ -51,3 +51,26 @@ pub fn cuts_in(house: House, layouts: [Layout], stage: Int) -> List<Cut> {
 
   cuts
 }
+
+// The diameter and length of each bit of steel that I have once `done` stages are cut.
+pub fn steel_after(house: House, layouts: [Layout], done: Int) -> List<(Diameter, Int)> {
+  var steel = List<(Diameter, Int)>()
+  for line, stock in house.job.stock {
+    var uncut = if stock.source is :offcuts(count) { Int(count) } else { 0 }
+    for bar in model.bars_of(house.job, layouts).filter(bar => bar.stock == line) {
+      var sawn = 0
+      for piece, count in bar.counts {
+        if stage_with(house, piece) < done {
+          sawn += count * (house.job.pieces[piece].length + house.job.kerf)
+        }
+      }
+
+      if sawn > 0 { uncut -= 1 }
+      if 0 < sawn < stock.length { steel.push((stock.diameter, stock.length - sawn)) }
+    }
+
+    if stock.source is :offcuts(_) { steel.grow_by(uncut, (stock.diameter, stock.length)) }
+  }
+
+  steel
+}

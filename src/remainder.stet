@@ -1,0 +1,59 @@
+// The job that remains once some of its stages are cut.
+import ./job { Diameter, House, Job, Stage, Stock }
+import ./schedule { Rack }
+import ./staging { StagePlan }
+
+// `cut` has the plans of the first stages.
+pub fn after(house: House, cut: [StagePlan]) -> House {
+  claim is_left_of(result, house, cut)
+
+  rack = schedule.steel_after(house.job, cut) else panic("the schedule was checked")
+  first = house.pieces_before(cut.size)
+  job = Job {
+    kerf: house.job.kerf,
+    stock: house.job.stock.filter(stock => stock.source is :shop(_)) + offcut_lines(rack),
+    pieces: house.job.pieces[first..],
+  }
+
+  later = house.stages.last_items(house.stage_count() - cut.size)
+  House {
+    job,
+    stages: later.map(stage => Stage { ..stage, first_piece: stage.first_piece - first }),
+  }
+}
+
+// Thinnest first, then longest. A count that's over the limit takes several lines.
+fn offcut_lines(rack: Rack) -> List<Stock> {
+  var lines = List<Stock>()
+  for entry in rack.entry_list().sorted_by(entry => (entry.key.0, -entry.key.1)) {
+    (diameter, length) = entry.key
+    var left = entry.value
+    while left > 0 {
+      count = min(left, job.max_pieces)
+      lines.push(Stock { diameter, length, source: :offcuts(count) })
+      left -= count
+    }
+  }
+
+  lines
+}
+
+// It has the same kerf and bars on sale, the steel that I then have, and the later stages' pieces.
+pub spec fn is_left_of(rest: House, house: House, cut: [StagePlan]) -> Bool {
+  first = house.pieces_before(cut.size)
+  rest.job.kerf == house.job.kerf
+    and on_sale(rest.job.stock) == on_sale(house.job.stock)
+    and (every size: (Diameter, Int) {
+      schedule.offcuts_in(rest.job.stock, size) == schedule.on_hand(house.job, cut, size)
+    })
+    and first <= house.job.pieces.size
+    and rest.job.pieces == house.job.pieces[first..]
+    and rest.stages.size == house.stage_count() - cut.size
+    and every at, stage in rest.stages {
+      house.stages.get(cut.size + at) is some(same)
+        and stage.name == same.name
+        and stage.first_piece == same.first_piece - first
+    }
+}
+
+pub spec fn on_sale(lines: [Stock]) -> [Stock] { lines.filter(stock => stock.source is :shop(_)) }
