@@ -24,16 +24,13 @@ pub fn in_stages(answer: Answer, stages: [Stage], plans: [StagePlan]) -> Text {
   claim result
     == shopping_list(answer.plan) + "\n" + verdict(answer) + sections(stages, plans).join("")
 
-  "{shopping_list(answer.plan)}\n{verdict(answer)}" + sections(stages, plans).join("")
+  var text = "{shopping_list(answer.plan)}\n{verdict(answer)}"
+  for at, stage in plans { text.add(section(at + 1, stages[at].name, stage)) }
+  text
 }
 
-fn sections(stages: [Stage], plans: [StagePlan]) -> List<Text> {
-  claim result.size == plans.size
-  claim every at, stage in plans {
-    at < stages.size and result[at] == section(at + 1, stages[at].name, stage)
-  }
-
-  List.filled_by(plans.size, at => section(at + 1, stages[at].name, plans[at]))
+spec fn sections(stages: [Stage], plans: [StagePlan]) -> [Text] {
+  range_list(0, min(stages.size, plans.size)).map(at => section(at + 1, stages[at].name, plans[at]))
 }
 
 fn section(number: Int, name: Str, stage: StagePlan) -> Text {
