@@ -41,12 +41,16 @@ type Entry = kerf(Kerf) | stock(Stock) | piece(Piece) | stage(Text)
 
 pub fn parse(input: [u8]) -> House {
   claim if succeeds { is_written_in(result, lines_of(input)) }
+  claim if succeeds { are_stages_of(result.stages, result.job.pieces.size) }
 
   var kerf: Kerf? = none, stock = List<Stock>(), pieces = List<Piece>(), piece_count = 0
   var stages = List<Stage>(), stage_lines = Map<Text, Int>(), first_piece_line: Int? = none
   lines = lines_of(input)
   for index, line in lines {
     invariant are_read(lines[..index], kerf, stock, pieces, stages)
+    invariant are_stages_of(stages, pieces.size + 1)
+    invariant every stage in stages { stage_lines.has(stage.name) }
+    invariant (first_piece_line is none) == pieces.is_empty()
 
     number = index + 1
     words = words_of(line) else fail BadLine { number, mistake: :not_utf8 }
@@ -94,6 +98,17 @@ pub spec fn is_written_in(house: House, lines: [[u8]]) -> Bool {
   are_read(lines, some(house.job.kerf), house.job.stock, house.job.pieces, house.stages)
     or (are_read(lines, none, house.job.stock, house.job.pieces, house.stages)
       and house.job.kerf == 3)
+}
+
+// No piece comes before the first stage, and each stage has pieces and a name of its own.
+pub spec fn are_stages_of(stages: [Stage], pieces: Int) -> Bool {
+  every j, stage in stages {
+    (j > 0 or stage.first_piece == 0)
+      and stage.first_piece < pieces
+      and every earlier in stages[..j] {
+        earlier.first_piece < stage.first_piece and earlier.name != stage.name
+      }
+  }
 }
 
 spec fn are_read(

@@ -91,18 +91,19 @@ fn output_for(house: House, answer: Answer, done: Size?) -> Text {
 }
 
 fn run(options: Options) {
-  // What's printed is the report of a checked answer, for the job that was read and its budget.
-  claim before job_file.parse(text) {
-    any read_input(_) returned input { text == input }
-  }
-
+  // What's printed comes from a checked answer, for the job that was read and its budget.
   claim before planner.find_plan(asked, budget, _) {
-    budget == options.budget and any job_file.parse(_) returned parsed { asked == parsed.job }
+    budget == options.budget and any read_input(_) returned input {
+      any job_file.parse(text) returned parsed { text == input and asked == parsed.job }
+    }
   }
 
   claim before output_for(house, answer, done) {
-    (any job_file.parse(_) returned parsed { house == parsed })
+    (any read_input(_) returned input {
+      any job_file.parse(text) returned parsed { text == input and house == parsed }
+    })
       and (any planner.find_plan(_, _, _) returned found { identical(answer, found) })
+      and answer.plan.job == house.job
       and match options.after {
         some(word) => done is some(count) and parsed_int(word) == count
         none => done is none
@@ -114,7 +115,9 @@ fn run(options: Options) {
   }
 
   claim if fails Failure { exit: :impossible, .. } {
-    any job_file.parse(_) returned parsed { plan.is_impossible(parsed.job) }
+    any read_input(_) returned input {
+      any job_file.parse(text) returned parsed { text == input and plan.is_impossible(parsed.job) }
+    }
   }
 
   input = read_input(options.job) catch e { fail Failure { exit: :bad_input, message: "{e}" } }

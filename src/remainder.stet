@@ -5,6 +5,7 @@ import ./staging { StagePlan }
 
 // `cut` has the plans of the first stages.
 pub fn after(house: House, cut: [StagePlan]) -> House {
+  require 1 <= cut.size <= house.stage_count()
   claim is_left_of(result, house, cut)
 
   rack = schedule.steel_after(house.job, cut) else panic("the schedule was checked")
@@ -24,11 +25,27 @@ pub fn after(house: House, cut: [StagePlan]) -> House {
 
 // Thinnest first, then longest. A count that's over the limit takes several lines.
 fn offcut_lines(rack: Rack) -> List<Stock> {
+  claim every line in result { line.source is :offcuts(_) }
+  claim every size: (Diameter, Int) {
+    schedule.offcuts_in(result, size) == max(rack.get(size) else 0, 0)
+  }
+
   var lines = List<Stock>()
-  for entry in rack.entry_list().sorted_by(entry => (entry.key.0, -entry.key.1)) {
+  entries = rack.entry_list().sorted_by(entry => (entry.key.0, -entry.key.1))
+  for at, entry in entries {
+    invariant every size: (Diameter, Int) {
+      schedule.offcuts_in(lines, size) == count_in(entries[..at], size)
+    }
+
     (diameter, length) = entry.key
     var left = entry.value
     while left > 0 {
+      invariant min(entry.value, 0) <= left <= entry.value
+      invariant every size: (Diameter, Int) {
+        schedule.offcuts_in(lines, size)
+          == count_in(entries[..at], size) + if size == entry.key { entry.value - left } else { 0 }
+      }
+
       count = min(left, job.max_pieces)
       lines.push(Stock { diameter, length, source: :offcuts(count) })
       left -= count
@@ -36,6 +53,10 @@ fn offcut_lines(rack: Rack) -> List<Stock> {
   }
 
   lines
+}
+
+spec fn count_in(entries: [MapEntry<(Diameter, Int), Int>], size: (Diameter, Int)) -> Int {
+  entries.sum(entry => if entry.key == size { max(entry.value, 0) } else { 0 })
 }
 
 // It has the same kerf and bars on sale, the steel that I then have, and the later stages' pieces.

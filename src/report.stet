@@ -21,16 +21,23 @@ pub fn full(answer: Answer) -> Text {
 
 // The stages take the place of the whole job's diagrams.
 pub fn in_stages(answer: Answer, stages: [Stage], plans: [StagePlan]) -> Text {
-  claim result
-    == shopping_list(answer.plan) + "\n" + verdict(answer) + sections(stages, plans).join("")
+  claim result == shopping_list(answer.plan) + "\n" + verdict(answer) + sections(stages, plans)
 
   var text = "{shopping_list(answer.plan)}\n{verdict(answer)}"
-  for at, stage in plans { text.add(section(at + 1, stages[at].name, stage)) }
+  for at, stage in plans {
+    invariant text
+      == shopping_list(answer.plan) + "\n" + verdict(answer) + sections(stages, plans[..at])
+
+    text.add(section(at + 1, stages[at].name, stage))
+  }
+
   text
 }
 
-spec fn sections(stages: [Stage], plans: [StagePlan]) -> [Text] {
-  range_list(0, min(stages.size, plans.size)).map(at => section(at + 1, stages[at].name, plans[at]))
+spec fn sections(stages: [Stage], plans: [StagePlan]) -> [u8] {
+  last = plans.last() else return []
+  stage = stages.get(plans.size - 1) else return []
+  sections(stages, plans[..plans.size - 1]) + section(plans.size, stage.name, last).bytes
 }
 
 fn section(number: Int, name: Str, stage: StagePlan) -> Text {

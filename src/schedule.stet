@@ -25,13 +25,22 @@ pub fn steel_after(job: Job, stages: [StagePlan]) -> Rack? {
   }
 
   var rack = Rack()
-  for stock in job.stock {
+  for at, stock in job.stock {
+    invariant every size: (Diameter, Int) {
+      (rack.get(size) else 0) == offcuts_in(job.stock[..at], size)
+    }
+
     if stock.source is :offcuts(count) {
       rack.get_or_insert((stock.diameter, stock.length), 0) += count
     }
   }
 
-  for stage in stages {
+  for at, stage in stages {
+    invariant cuts_only_what_i_have(job, stages[..at])
+    invariant every size: (Diameter, Int) {
+      0 <= (rack.get(size) else 0) == on_hand(job, stages[..at], size)
+    }
+
     if not take_steel(edit rack, stage.plan) { return none }
     put_back_leftovers(edit rack, stage.plan)
   }
@@ -40,6 +49,13 @@ pub fn steel_after(job: Job, stages: [StagePlan]) -> Rack? {
 }
 
 fn take_steel(edit rack: Rack, cut: Plan) -> Bool {
+  claim if result {
+    every size: (Diameter, Int) {
+      (rack.get(size) else 0) == ((old rack).get(size) else 0) - taken(cut, size)
+        and (rack.get(size) else 0) >= min((old rack).get(size) else 0, 0)
+    }
+  }
+
   for layout in cut.layouts {
     stock = cut.job.stock[layout.stock]
     if stock.source is :shop(_) { continue }
@@ -52,10 +68,19 @@ fn take_steel(edit rack: Rack, cut: Plan) -> Bool {
 }
 
 fn put_back_leftovers(edit rack: Rack, cut: Plan) {
-  for layout in cut.layouts {
-    left = layout.leftover(cut.job)
-    if left > 0 {
-      rack.get_or_insert((cut.job.stock[layout.stock].diameter, left), 0) += layout.bars
+  claim every size: (Diameter, Int) {
+    (rack.get(size) else 0) == ((old rack).get(size) else 0) + left(cut.job, cut.layouts, size)
+  }
+
+  for at, layout in cut.layouts {
+    invariant every size: (Diameter, Int) {
+      (rack.get(size) else 0)
+        == ((old rack).get(size) else 0) + left(cut.job, cut.layouts[..at], size)
+    }
+
+    length = layout.leftover(cut.job)
+    if length > 0 {
+      rack.get_or_insert((cut.job.stock[layout.stock].diameter, length), 0) += layout.bars
     }
   }
 }
@@ -65,14 +90,30 @@ fn lists_agree(stages: [StagePlan], whole: Plan) -> Bool {
 
   var difference = Map<Stock, Int>()
   count_rows(edit difference, whole, 1)
-  for stage in stages { count_rows(edit difference, stage.plan, -1) }
+  for at, stage in stages {
+    invariant every stock: Stock {
+      (difference.get(stock) else 0)
+        == bars_of(whole, stock) - stages[..at].sum(one => bars_of(one.plan, stock))
+    }
+
+    count_rows(edit difference, stage.plan, -1)
+  }
 
   difference.all((stock, bars) => stock.is_kept or bars == 0)
     and stages.sum(stage => stage.plan.cost.units) == whole.cost.units
 }
 
 fn count_rows(edit counts: Map<Stock, Int>, cut: Plan, sign: Int) {
-  for layout in cut.layouts {
+  claim every stock: Stock {
+    (counts.get(stock) else 0) == ((old counts).get(stock) else 0) + sign * bars_of(cut, stock)
+  }
+
+  for at, layout in cut.layouts {
+    invariant every stock: Stock {
+      (counts.get(stock) else 0)
+        == ((old counts).get(stock) else 0) + sign * bars_in(cut.job, cut.layouts[..at], stock)
+    }
+
     counts.get_or_insert(cut.job.stock[layout.stock], 0) += sign * layout.bars
   }
 }
@@ -87,7 +128,7 @@ pub spec fn cuts_only_what_i_have(job: Job, stages: [StagePlan]) -> Bool {
 // What I have once these stages are cut. New bars are bought by the stage that cuts them.
 pub spec fn on_hand(job: Job, stages: [StagePlan], size: (Diameter, Int)) -> Int {
   offcuts_in(job.stock, size)
-    + stages.sum(stage => left(stage.plan, size) - taken(stage.plan, size))
+    + stages.sum(stage => left(stage.plan.job, stage.plan.layouts, size) - taken(stage.plan, size))
 }
 
 pub spec fn offcuts_in(lines: [Stock], size: (Diameter, Int)) -> Int {
@@ -110,8 +151,8 @@ pub spec fn takes(job: Job, layout: Layout, size: (Diameter, Int)) -> Bool {
   stock.source is :offcuts(_) and stock.diameter == size.0 and stock.length == size.1
 }
 
-pub spec fn left(cut: Plan, size: (Diameter, Int)) -> Int {
-  cut.layouts.sum(layout => if leaves(cut.job, layout, size) { layout.bars } else { 0 })
+pub spec fn left(job: Job, layouts: [Layout], size: (Diameter, Int)) -> Int {
+  layouts.sum(layout => if leaves(job, layout, size) { layout.bars } else { 0 })
 }
 
 pub spec fn leaves(job: Job, layout: Layout, size: (Diameter, Int)) -> Bool {
@@ -125,6 +166,8 @@ pub spec fn add_up(stages: [StagePlan], whole: Plan) -> Bool {
   }
 }
 
-pub spec fn bars_of(cut: Plan, stock: Stock) -> Int {
-  cut.layouts.sum(layout => if cut.job.stock.get(layout.stock) == stock { layout.bars } else { 0 })
+pub spec fn bars_of(cut: Plan, stock: Stock) -> Int { bars_in(cut.job, cut.layouts, stock) }
+
+pub spec fn bars_in(job: Job, layouts: [Layout], stock: Stock) -> Int {
+  layouts.sum(layout => if job.stock.get(layout.stock) == stock { layout.bars } else { 0 })
 }
