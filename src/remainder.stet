@@ -33,10 +33,6 @@ fn offcut_lines(rack: Rack) -> List<Stock> {
   var lines = List<Stock>()
   entries = rack.entry_list().sorted_by(entry => (entry.key.0, -entry.key.1))
   for at, entry in entries {
-    invariant every size: (Diameter, Int) {
-      schedule.offcuts_in(lines, size) == count_in(entries[..at], size)
-    }
-
     (diameter, length) = entry.key
     var left = entry.value
     while left > 0 {

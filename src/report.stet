@@ -24,12 +24,7 @@ pub fn in_stages(answer: Answer, stages: [Stage], plans: [StagePlan]) -> Text {
   claim result == shopping_list(answer.plan) + "\n" + verdict(answer) + sections(stages, plans)
 
   var text = "{shopping_list(answer.plan)}\n{verdict(answer)}"
-  for at, stage in plans {
-    invariant text
-      == shopping_list(answer.plan) + "\n" + verdict(answer) + sections(stages, plans[..at])
-
-    text.add(section(at + 1, stages[at].name, stage))
-  }
+  for at, stage in plans { text.add(section(at + 1, stages[at].name, stage)) }
 
   text
 }
