@@ -19,6 +19,7 @@ A line that has any other kind of line break inside it is refused.
 | `bar DIAMETER LENGTH PRICE` | a bar that you can buy any number of |
 | `offcut DIAMETER LENGTH [COUNT]` | steel that you already have |
 | `kerf WIDTH` | what one saw cut takes, which is 3 unless you say |
+| `stage NAME` | begins a stage, which has the piece lines up to the next one |
 
 Two slips are easy to make, and may not be refused:
 - Numbers take no thousands separators, and a space always ends a number. So `piece 12 2 450 4` is
@@ -73,6 +74,48 @@ harder.
 It exits with 0 for a plan, 1 if there can't be one, 2 for bad input, 3 if the output was lost, and
 4 if no plan was found, because the budget ran out or the job is too large to search.
 
+## Stages
+
+To buy and cut a house in stages, put a `stage` line before each stage's pieces. Stages are numbered
+from 1, and cut in that order. Each needs some pieces and a name of its own, and no piece may come
+before the first. Bars, offcuts and the kerf belong to the whole job, wherever they stand.
+
+```
+$ cat house.txt
+bar 12 6000 7.40
+stage footings
+piece 12 2450 4 footing
+piece 12 5800 1 long wall
+stage columns
+piece 12 900 2 starter
+```
+
+The plan is the one that the job would get without its stage lines. After the whole job's lists and
+verdict, each stage has its own shopping list, offcuts to use and diagrams. A bar is bought in the
+first stage that takes a piece from it. If a later stage needs what's left over, it's listed, and
+that stage's diagrams call it a *kept length*:
+
+```
+Lengths to keep
+  Bars  Diameter   Length  For stage
+     2     12 mm  1094 mm          2
+```
+
+When the drawings change, `--after N` prints only the job that remains once stages 1 to N are cut,
+for you to edit and plan again. Its offcuts are all the steel that you then have, however short.
+Give it the job and the `--budget` that you cut from, or it may follow another plan. A job without
+stage lines counts as one stage, so `--after 1` lists its leftovers.
+
+```
+$ tmp/barcut house.txt --after 1
+kerf 3
+bar 12 6000 7.40
+offcut 12 1094 2
+offcut 12 197 1
+stage columns
+piece 12 900 2 starter
+```
+
 ## How it works
 
 Each diameter starts from a greedy plan, and is searched by branch and bound: first on how many bars
@@ -96,6 +139,9 @@ none of the search's branching code, and of the three tables only the full one.
 Last, pieces are moved off the offcuts that can be spared (src/sparing.stet), and the bars that are
 cut alike are gathered into one diagram (src/sharing.stet).
 
+The search never sees the stages. Its plan is split afterwards, into a small job and plan for each
+stage (src/staging.stet), which are checked (src/schedule.stet) and printed as any other.
+
 ## Speed
 
 bench/load.sh plans twenty large houses, two of which use up the budget. On four cores with AVX-512
@@ -104,6 +150,8 @@ time is spent waiting for one diameter, whose first dive can't be shared among t
 
 Verifying the bounds is a few percent of that, though it can nearly double the time of an unusual job
 whose proof is long. The notes take up to about 50 MB for each million steps.
+
+Stages take time in step with their number. A million of them take about 4 seconds and 900 MB.
 
 ## How sure it is
 
@@ -118,19 +166,30 @@ panic, and prints no plan and no verdict.
   by diameter, the branching and its bans, the full table and the shopping bound.
 - A plan is printed only if it cuts no offcut whose pieces would all fit in a shorter leftover on
   another of its bars (src/sparing.stet).
+- Each stage cuts exactly its own pieces, and they fit. It cuts only bars that it buys, and offcuts
+  and leftovers that you have when it begins. Between them, the stages buy just the whole job's
+  bars, for the same total, and begin just its offcuts (src/schedule.stet).
+- What `--after` prints is a well-formed job. It has the same kerf and bars on sale, exactly the
+  later stages and their pieces, and as offcuts just the steel that the earlier stages leave you
+  (src/remainder.stet, src/job_file.stet).
 
 **Proved.**
 - The search takes no more steps than its budget, in rounds that run ahead too.
 - In whatever order the lanes finish, each diameter gets just the lanes in each round that it would
   if they all kept in step, and the diameters never all wait for each other (src/stretch.stet). In a
   round that does keep in step, how the lanes are grouped for threads changes none of them.
-- A job that's read has just the kerf, bars, offcuts and pieces that its lines say, and no line but
-  a blank one or a comment is passed over. A price or a diameter with a third decimal is refused
-  (src/job_file.stet).
+- A job that's read has just the kerf, bars, offcuts, pieces and stages that its lines say, and no
+  line but a blank one or a comment is passed over. A price or a diameter with a third decimal is
+  refused. So is a stage with no name, an earlier one's name or no pieces, and a piece before the
+  first stage (src/job_file.stet).
+- Stages never change the whole job's plan, since the planner is given the job without them
+  (src/main.stet).
 - The plan's count of each bar, and its total, match its cuts. Each line of the job's stock that's
   cut has one row, with that count, and the rows' costs add up to the total. Each way of cutting a
   bar has one diagram, with its own heading, list of pieces and length left over (src/report.stet).
-- A run that succeeds prints just that report, for the job that it read (src/main.stet).
+  The same goes for each stage, except that kept lengths have no row in its lists.
+- A run that succeeds prints just that report, or with `--after` the job that remains, for the job
+  that it read (src/main.stet).
 - Bars from one stock line that give the same numbers of the same piece lines share one diagram
   (src/sharing.stet).
 - Neither sharing diagrams nor sparing offcuts changes how many of any bar you buy.
@@ -157,7 +216,11 @@ only from an offcut.
   work left.
 - That sparing goes on until its check passes, and moves pieces only as its rule says. It's compared
   with a model that tries every move.
-- The order of the diagrams, and of the pieces on a bar.
+- That the stages pass their checks, and that the same pieces share each bar as in the whole plan.
+  Which stage each piece is given to, the rows of `Lengths to keep`, and that kept lengths of one
+  diameter and length are one stock line. They're compared with a model that takes every bar through
+  every stage, and test/audit_stages.awk follows printed stages as a builder would.
+- The order of the diagrams, of the pieces on a bar, and of the lines that `--after` prints.
 - Which piece or diameter is blamed when there's no plan.
 - That a well-formed job is accepted, and what's said of one that isn't. That a job with other line
   endings is either read whole or refused.
