@@ -1,9 +1,10 @@
 # Notes
 
 ## Open questions about the spec
-- Should `--after` hide control characters in names, as a plan does? For now it prints names just as
-  they were read. Otherwise its pieces wouldn't be exactly the job's, and two stages could end up
-  with one name. So on a terminal, it shows someone else's job no more safely than `cat` does.
+- What should become of a leftover that's shorter than the `scrap` length, when a later stage cuts a
+  piece from it? The ticket calls it scrap. But then that stage would cut steel that I've thrown out
+  (rule 10), or I'd have to buy more (rules 11 and 13). So for now it isn't scrap: it reads
+  `left over`, it's in `Lengths to keep`, and `--after` lists it until it's cut.
 
 ## Rules that must always hold
 1. Every piece that I asked for is cut exactly once, from steel of its own diameter.
@@ -21,6 +22,8 @@
 11. The stages' shopping lists add up to the whole job's, which stages never change.
 12. `--after` prints a well-formed job with exactly the pieces still to cut and the steel that I
     then have.
+13. A plan buys the same bars with a `scrap` line as without it.
+14. `--after` never lists steel that I've thrown out as scrap.
 
 ## Other rules
 - The last piece of a bar needs no room for a saw cut after it. There's a whole kerf between each
@@ -68,3 +71,9 @@
   refused before the search begins. If the job has no plan, it fails as it would without `--after`.
 - `--after` lists offcuts thinnest first, then longest. Over 1,000,000 of one diameter and length
   take several lines, with the full ones first.
+- A leftover that's shorter than the `scrap` length is scrap, unless a later stage cuts it. That goes
+  for the end of an offcut or of a kept length too, but not for an offcut that I haven't cut.
+- Bars that are cut alike still share a diagram when only some of their ends are scrap. It then
+  counts both, as in `197 mm left over on 1 bar, scrap on 2`.
+- A `scrap` line changes nothing else in a plan. So an offcut is still spared by a leftover that
+  would have been scrap.
