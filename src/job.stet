@@ -38,8 +38,9 @@ pub data Job { kerf: Kerf, stock: List<Stock>, pieces: List<Piece> }
 // A stage has the job's pieces from the index `first_piece` up to the next stage's.
 pub data Stage { name: Text, first_piece: Size }
 
-// The stages are kept out of the job, so that they can't change its plan. There may be none.
-pub data House { job: Job, stages: List<Stage> }
+// The stages and the scrap length are kept out of the job, so that they can't change its plan.
+// There may be neither.
+pub data House { job: Job, stages: List<Stage>, scrap: Length? }
 
 // A job without stage lines counts as one stage.
 pub fn House.stage_count(self) -> Size { max(@stages.size, 1) }

@@ -1,6 +1,7 @@
 // Reads and writes the text of a job, which has one of these on each line:
 //
 //     kerf WIDTH
+//     scrap LENGTH
 //     bar DIAMETER LENGTH PRICE
 //     offcut DIAMETER LENGTH [COUNT]
 //     piece DIAMETER LENGTH COUNT [NAME]
@@ -17,13 +18,15 @@ const other_line_breaks: List<Text> = ["\r", "\u{b}", "\u{c}", "\u{85}", "\u{202
 pub table Mistake | message: Str {
   not_utf8        | "the line isn't UTF-8 text"
   odd_line_break  | "a line ends with LF or CR LF, and this one has another kind of line break in it"
-  unknown_word    | "a line begins with kerf, bar, offcut, piece or stage"
+  unknown_word    | "a line begins with kerf, scrap, bar, offcut, piece or stage"
   kerf_form       | "expected kerf WIDTH"
+  scrap_form      | "expected scrap LENGTH"
   bar_form        | "expected bar DIAMETER LENGTH PRICE"
   offcut_form     | "expected offcut DIAMETER LENGTH [COUNT]"
   piece_form      | "expected piece DIAMETER LENGTH COUNT [NAME]"
   stage_form      | "expected stage NAME"
   second_kerf     | "the kerf is given twice"
+  second_scrap    | "the scrap length is given twice"
   bad_kerf        | "a kerf is whole millimetres, from 0 to 1000000"
   bad_diameter    | "a diameter is millimetres, from 0.01 to 1000, such as 12 or 9.5"
   bad_length      | "a length is whole millimetres, from 1 to 1000000"
@@ -37,17 +40,18 @@ pub table Mistake | message: Str {
 
 pub data BadLine { number: Int, mistake: Mistake }
 
-type Entry = kerf(Kerf) | stock(Stock) | piece(Piece) | stage(Text)
+type Entry = kerf(Kerf) | scrap(Length) | stock(Stock) | piece(Piece) | stage(Text)
 
 pub fn parse(input: [u8]) -> House {
   claim if succeeds { is_written_in(result, lines_of(input)) }
   claim if succeeds { are_stages_of(result.stages, result.job.pieces.size) }
 
-  var kerf: Kerf? = none, stock = List<Stock>(), pieces = List<Piece>(), piece_count = 0
+  var kerf: Kerf? = none, scrap: Length? = none
+  var stock = List<Stock>(), pieces = List<Piece>(), piece_count = 0
   var stages = List<Stage>(), stage_lines = Map<Text, Int>(), first_piece_line: Int? = none
   lines = lines_of(input)
   for index, line in lines {
-    invariant are_read(lines[..index], kerf, stock, pieces, stages)
+    invariant are_read(lines[..index], kerf, scrap, stock, pieces, stages)
     invariant are_stages_of(stages, pieces.size + 1)
     invariant every stage in stages { stage_lines.has(stage.name) }
     invariant (first_piece_line is none) == pieces.is_empty()
@@ -60,6 +64,10 @@ pub fn parse(input: [u8]) -> House {
       :kerf(width) => {
         if kerf is not none { fail BadLine { number, mistake: :second_kerf } }
         kerf = width
+      }
+      :scrap(length) => {
+        if scrap is not none { fail BadLine { number, mistake: :second_scrap } }
+        scrap = length
       }
       :stock(bars) => stock.push(bars)
       :piece(piece) => {
@@ -82,7 +90,7 @@ pub fn parse(input: [u8]) -> House {
   }
 
   end_stage(stages, stage_lines, pieces.size)
-  House { job: Job { kerf: kerf else default_kerf, stock, pieces }, stages }
+  House { job: Job { kerf: kerf else default_kerf, stock, pieces }, stages, scrap }
 }
 
 // Refuses the latest stage if no piece has come after it.
@@ -95,9 +103,9 @@ fn end_stage(stages: [Stage], stage_lines: Map<Text, Int>, pieces: Size) {
 
 // The job has just what the lines say, in their order, and no line says anything else.
 pub spec fn is_written_in(house: House, lines: [[u8]]) -> Bool {
-  are_read(lines, some(house.job.kerf), house.job.stock, house.job.pieces, house.stages)
-    or (are_read(lines, none, house.job.stock, house.job.pieces, house.stages)
-      and house.job.kerf == 3)
+  job = house.job
+  are_read(lines, some(job.kerf), house.scrap, job.stock, job.pieces, house.stages)
+    or (are_read(lines, none, house.scrap, job.stock, job.pieces, house.stages) and job.kerf == 3)
 }
 
 // No piece comes before the first stage, and each stage has pieces and a name of its own.
@@ -114,33 +122,45 @@ pub spec fn are_stages_of(stages: [Stage], pieces: Int) -> Bool {
 spec fn are_read(
   lines: [[u8]],
   kerf: Kerf?,
+  scrap: Length?,
   stock: [Stock],
   pieces: [Piece],
   stages: [Stage],
 ) -> Bool {
   line = lines.last()
-    else return kerf is none and stock.is_empty() and pieces.is_empty() and stages.is_empty()
+    else return kerf is none
+      and scrap is none
+      and stock.is_empty()
+      and pieces.is_empty()
+      and stages.is_empty()
 
   words = words_of(line) else return false
   earlier = lines[..lines.size - 1]
-  (words.is_empty() and are_read(earlier, kerf, stock, pieces, stages))
+  (words.is_empty() and are_read(earlier, kerf, scrap, stock, pieces, stages))
     or (kerf is some(width)
       and says_kerf(words, width)
-      and are_read(earlier, none, stock, pieces, stages))
+      and are_read(earlier, none, scrap, stock, pieces, stages))
+    or (scrap is some(length)
+      and says_scrap(words, length)
+      and are_read(earlier, kerf, none, stock, pieces, stages))
     or (stock.last() is some(bars)
       and says_stock(words, bars)
-      and are_read(earlier, kerf, stock[..stock.size - 1], pieces, stages))
+      and are_read(earlier, kerf, scrap, stock[..stock.size - 1], pieces, stages))
     or (pieces.last() is some(piece)
       and says_piece(words, piece)
-      and are_read(earlier, kerf, stock, pieces[..pieces.size - 1], stages))
+      and are_read(earlier, kerf, scrap, stock, pieces[..pieces.size - 1], stages))
     or (stages.last() is some(stage)
       and says_stage(words, stage.name)
       and stage.first_piece == pieces.size
-      and are_read(earlier, kerf, stock, pieces, stages[..stages.size - 1]))
+      and are_read(earlier, kerf, scrap, stock, pieces, stages[..stages.size - 1]))
 }
 
 spec fn says_kerf(words: [Str], kerf: Int) -> Bool {
   words is ["kerf", width] and parsed_int(width) == kerf
+}
+
+spec fn says_scrap(words: [Str], scrap: Int) -> Bool {
+  words is ["scrap", length] and parsed_int(length) == scrap
 }
 
 spec fn says_stock(words: [Str], stock: Stock) -> Bool {
@@ -210,6 +230,7 @@ fn parse_line(words: [Str]) -> Entry? {
     match result {
       none => words.is_empty()
       some(:kerf(width)) => says_kerf(words, width)
+      some(:scrap(length)) => says_scrap(words, length)
       some(:stock(stock)) => says_stock(words, stock)
       some(:piece(piece)) => says_piece(words, piece)
       some(:stage(name)) => says_stage(words, name)
@@ -220,6 +241,7 @@ fn parse_line(words: [Str]) -> Entry? {
   fields = words[1..]
   match keyword {
     "kerf" => :kerf(parse_kerf(fields))
+    "scrap" => :scrap(parse_scrap(fields))
     "bar" => :stock(parse_bar(fields))
     "offcut" => :stock(parse_offcut(fields))
     "piece" => :piece(parse_piece(fields))
@@ -232,6 +254,11 @@ fn parse_kerf(fields: [Str]) -> Kerf {
   [width] = fields else fail Mistake.kerf_form
   number = width.to_int() else fail Mistake.bad_kerf
   Kerf.of(number) else fail Mistake.bad_kerf
+}
+
+fn parse_scrap(fields: [Str]) -> Length {
+  [length] = fields else fail Mistake.scrap_form
+  parse_length(length)
 }
 
 fn parse_bar(fields: [Str]) -> Stock {
@@ -295,12 +322,13 @@ fn decimals_in(word: Str) -> Int {
   fraction.bytes.find_where(byte => not byte.is_digit()) else fraction.size
 }
 
-// Writes the kerf, the stock and then the stages. Names are written as they were read, since
-// replacing their control characters could give two stages one name.
+// Writes the kerf, the scrap length, the stock and then the stages. Names are written as they were
+// read, since replacing their control characters could give two stages one name.
 pub fn text_of(house: House) -> Text {
   claim is_written_in(house, lines_of(result))
 
   var text = "kerf {house.job.kerf}\n"
+  if house.scrap is some(length) { text.add("scrap {length}\n") }
   for stock in house.job.stock { text.add(stock_line(stock)) }
   for at in 0..house.stage_count() {
     if house.stages.get(at) is some(stage) { text.add("stage {stage.name}\n") }

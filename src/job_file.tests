@@ -24,7 +24,7 @@ test "it reads every kind of line" {
 }
 
 test "the kerf is 3 mm unless it's given" {
-  expect parse("") == House { job: Job { kerf: 3, stock: [], pieces: [] }, stages: [] }
+  expect parse("") == House { job: Job { kerf: 3, stock: [], pieces: [] }, stages: [], scrap: none }
 }
 
 test "it reads a file that was saved on Windows" {
@@ -42,6 +42,14 @@ test mistake_in {
   "kerf -1"                   => :bad_kerf
   "kerf 2.5"                  => :bad_kerf
   "kerf 0"                    => none
+  "scrap"                     => :scrap_form
+  "scrap 12 300"              => :scrap_form
+  "scrap 0"                   => :bad_length
+  "scrap -1"                  => :bad_length
+  "scrap 2.5"                 => :bad_length
+  "scrap 1000001"             => :bad_length
+  "scrap 1"                   => none
+  "scrap 1000000"             => none
   "bar 12 6000"               => :bar_form
   "bar 12 6000 7 40"          => :bar_form
   "bar 12 6000 7,40"          => :bad_price
@@ -116,6 +124,13 @@ test "a stage has the pieces up to the next one, and the other lines may stand a
     Stage { name: "Ground floor#2", first_piece: 2 },
   ]
   expect house.job == parse(text.replace("stage", "# stage")).job
+}
+
+test "the scrap length may stand anywhere, and changes nothing else" {
+  var lines: List<Text> = ["kerf 2", "stage a", "piece 8 500 1", "stage b", "piece 12 900 2"]
+  without = parse(lines.join("\n"))
+  lines.insert(each(0..6), "scrap 300  # no use")
+  expect parse(lines.join("\n")) == House { ..without, scrap: 300 }
 }
 
 test "a stage needs pieces and a name of its own, and no piece comes before the first" {
@@ -202,6 +217,10 @@ test "a job is written with single spaces, two decimals in a price, and no comme
     piece 0.01 1 1 c d#2
 
     """
+}
+
+test "the scrap length is written just after the kerf" {
+  expect text_of(parse("offcut 8 50\nscrap 300\nkerf 2")) == "kerf 2\nscrap 300\noffcut 8 50 1\n"
 }
 
 const name_parts: List<Text> = [

@@ -729,3 +729,23 @@ test "--after needs the number of a stage, even if the job has no plan" with sce
     expect run_command("--after 2", input: shed).stderr.contains("no such stage")
   })
 }
+
+test "a wrong or second scrap line is refused, and an unknown line is told of scrap"
+    with scenarios {
+  (job, message) = each(
+    (
+      "scrap 300\nbar 12 6000 7.40\nscrap 300\npiece 12 900 2\n",
+      "line 3: the scrap length is given twice",
+    ),
+    (
+      "bar 12 6000 7.40\nscrap 0\npiece 12 900 2\n",
+      "line 2: a length is whole millimetres, from 1 to 1000000",
+    ),
+    ("scraps 300\n", "line 1: a line begins with kerf, scrap, bar, offcut, piece or stage"),
+  )
+
+  with_tool(() => {
+    expect run_command("", input: job)
+      == CommandResult { exit_code: 2, stderr: "barcut: {message}\n" }
+  })
+}

@@ -20,6 +20,7 @@ pub fn after(house: House, cut: [StagePlan]) -> House {
   House {
     job,
     stages: later.map(stage => Stage { ..stage, first_piece: stage.first_piece - first }),
+    scrap: house.scrap,
   }
 }
 
@@ -55,10 +56,12 @@ spec fn count_in(entries: [MapEntry<(Diameter, Int), Int>], size: (Diameter, Int
   entries.sum(entry => if entry.key == size { max(entry.value, 0) } else { 0 })
 }
 
-// It has the same kerf and bars on sale, the steel that I then have, and the later stages' pieces.
+// It has the same kerf, scrap length and bars on sale, the steel that I then have, and the later
+// stages' pieces.
 pub spec fn is_left_of(rest: House, house: House, cut: [StagePlan]) -> Bool {
   first = house.pieces_before(cut.size)
   rest.job.kerf == house.job.kerf
+    and rest.scrap == house.scrap
     and on_sale(rest.job.stock) == on_sale(house.job.stock)
     and (every size: (Diameter, Int) {
       schedule.offcuts_in(rest.job.stock, size) == schedule.on_hand(house.job, cut, size)

@@ -9,6 +9,7 @@ test "what remains is the later pieces, and the steel that a builder would have"
   stages = schedule.of(house, whole)
   for done in 1..=stages.size {
     var wanted = "kerf {house.job.kerf}\n"
+    if house.scrap is some(length) { wanted.add("scrap {length}\n") }
     for stock in house.job.stock {
       if stock.source is :shop(price) {
         wanted.add("bar {stock.diameter} {stock.length} {price}\n")

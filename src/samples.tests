@@ -143,5 +143,9 @@ pub fn staged_house(seed: u64) -> House {
     })
   }
 
-  House { job, stages: if rng.chance(0.1) { [] } else { stages } }
+  House {
+    job,
+    stages: if rng.chance(0.1) { [] } else { stages },
+    scrap: if rng.chance(0.3) { none } else { rng.between(1, 16) },
+  }
 }
