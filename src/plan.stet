@@ -6,8 +6,9 @@ import ./job { Count, Job, Money, Stock }
 // `count` pieces in a row, of the job's piece at index `piece`.
 pub data Run { piece: Size, count: Count }
 
-// `bars` bars of the job's stock at index `stock`, which are all cut the same way.
-pub data Layout { stock: Size, bars: Count, runs: List<Run> }
+// `bars` bars of the job's stock at index `stock`, which are all cut the same way. In the plan of
+// one stage, `kept` of them have a leftover that a later stage cuts.
+pub data Layout { stock: Size, bars: Count, runs: List<Run>, kept: Size = 0 } where kept <= bars
 
 pub fn Layout.length_sawn(self, job: Job) -> Int {
   claim result == sawn(job, @runs)

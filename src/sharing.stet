@@ -22,8 +22,9 @@ pub fn gather_alike(job: Job, take layouts: List<Layout>) -> List<Layout> {
     at = places.get_or_insert((layout.stock, runs), gathered.size)
     if at < gathered.size {
       gathered[at].bars += layout.bars
+      gathered[at].kept += layout.kept
     } else {
-      gathered.push(Layout { stock: layout.stock, bars: layout.bars, runs })
+      gathered.push(Layout { stock: layout.stock, bars: layout.bars, runs, kept: layout.kept })
     }
   }
 

@@ -13,7 +13,7 @@ pub data StagePlan { plan: Plan, to_keep: List<Kept> }
 data Steel { line: Size?, diameter: Diameter, length: Length }
 
 // What one stage cuts from each of `bars` bars. The runs are of the stage's own pieces.
-data Turn { steel: Steel, bars: Count, runs: List<Run> }
+data Turn { steel: Steel, bars: Count, runs: List<Run>, is_last: Bool }
 
 data Draft { turns: List<Turn> = [], to_keep: List<Kept> = [] }
 
@@ -54,7 +54,7 @@ fn follow_bars(house: House, layout: Layout, edit drafts: [Draft]) {
   for at, share in shares {
     stage = house.stage_of(share[0].piece)
     runs = share.map(run => Run { ..run, piece: run.piece - house.pieces_before(stage) })
-    drafts[stage].turns.push(Turn { steel, bars, runs })
+    drafts[stage].turns.push(Turn { steel, bars, runs, is_last: at == shares.size - 1 })
 
     next = shares.get(at + 1) else break
     steel.line = none
@@ -79,7 +79,8 @@ fn plan_of(whole: Job, pieces: [Piece], take turns: List<Turn>) -> Plan {
   )
   for alike in turns.chunks_by(turn => turn.steel) {
     for turn in alike {
-      layouts.push(Layout { stock: job.stock.size, bars: turn.bars, runs: turn.runs })
+      kept = if turn.is_last { 0 } else { turn.bars }
+      layouts.push(Layout { stock: job.stock.size, bars: turn.bars, runs: turn.runs, kept })
     }
 
     Steel { line, diameter, length } = alike[0].steel
