@@ -74,6 +74,6 @@
 - A leftover that's shorter than the `scrap` length is scrap, unless a later stage cuts it. That goes
   for the end of an offcut or of a kept length too, but not for an offcut that I haven't cut.
 - Bars that are cut alike still share a diagram when only some of their ends are scrap. It then
-  counts both, as in `197 mm left over on 1 bar, scrap on 2`.
+  counts both, as in `197 mm left over: keep 1, scrap 2`.
 - A `scrap` line changes nothing else in a plan. So an offcut is still spared by a leftover that
   would have been scrap.

@@ -78,15 +78,15 @@ fn output_for(house: House, answer: Answer, done: Size?) -> Text {
   claim result == match done {
     some(count) =>
       job_file.text_of(remainder.after(house, schedule.of(house, answer.plan)[..count]))
-    none if house.stages.is_empty() => report.full(answer)
-    none => report.in_stages(answer, house.stages, schedule.of(house, answer.plan))
+    none if house.stages.is_empty() => report.full(answer, house.scrap)
+    none => report.in_stages(answer, house.stages, schedule.of(house, answer.plan), house.scrap)
   }
 
-  if done is none and house.stages.is_empty() { return report.full(answer) }
+  if done is none and house.stages.is_empty() { return report.full(answer, house.scrap) }
   stages = schedule.of(house, answer.plan)
   match done {
     some(count) => job_file.text_of(remainder.after(house, stages[..count]))
-    none => report.in_stages(answer, house.stages, stages)
+    none => report.in_stages(answer, house.stages, stages, house.scrap)
   }
 }
 

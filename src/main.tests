@@ -135,7 +135,7 @@ test "a budget can't be negative, and there's at least one thread" with scenario
 // finish its branch after the plan is proved cheapest.
 fn said_of(asked: Job, budget: Size) -> Text {
   answer = planner.find_plan(asked, budget, none) catch reason { return explain(reason).message }
-  report.full(answer).replace(answer.steps.with_noun("step", "steps"), "N steps")
+  report.full(answer, none).replace(answer.steps.with_noun("step", "steps"), "N steps")
 }
 
 test "a larger budget is advised when it may help, and never when it can't run out" (seed: u64) {
@@ -747,5 +747,134 @@ test "a wrong or second scrap line is refused, and an unknown line is told of sc
   with_tool(() => {
     expect run_command("", input: job)
       == CommandResult { exit_code: 2, stderr: "barcut: {message}\n" }
+  })
+}
+
+const four_ends = """
+  scrap 191
+  bar 8 6000 2.95
+  bar 10 6000 4.80
+  bar 12 6000 7.40
+  bar 16 6000 11.80
+  piece 8 5807 2 tie
+  piece 10 5997 1 strap
+  piece 12 5806 1 long wall
+  piece 16 2000 2 lintel
+  """
+
+test "a leftover is scrap only if it's shorter than the scrap length" with scenarios {
+  printed = """
+    Shopping list
+      Bars  Diameter   Length  Price   Cost
+         2      8 mm  6000 mm   2.95   5.90
+         1     10 mm  6000 mm   4.80   4.80
+         1     12 mm  6000 mm   7.40   7.40
+         1     16 mm  6000 mm  11.80  11.80
+                               Total  29.90
+
+    This is the cheapest plan, as the search proved in 0 steps.
+
+    Cutting diagrams, allowing 3 mm for each saw cut
+
+    8 mm steel: 2 new bars of 6000 mm
+      [==================================5807==================================|..]
+      1 x 5807 mm  tie
+      190 mm scrap
+
+    10 mm steel: 1 new bar of 6000 mm
+      [===================================5997====================================]
+      1 x 5997 mm  strap
+      nothing left over
+
+    12 mm steel: 1 new bar of 6000 mm
+      [==================================5806==================================|..]
+      1 x 5806 mm  long wall
+      191 mm left over
+
+    16 mm steel: 1 new bar of 6000 mm
+      [==========2000==========|==========2000==========|.........................]
+      2 x 2000 mm  lintel
+      1994 mm left over
+
+    """
+  expect_plan("", four_ends, printed)
+}
+
+const scrap_in_stages = """
+  bar 12 6000 7.40
+  stage footings
+  piece 12 2450 4 footing
+  piece 12 5800 1 long wall
+  scrap 500
+  stage columns
+  piece 12 900 2 starter
+  """
+
+test "each stage marks its own scrap, which may be the end of a kept length" with scenarios {
+  printed = """
+    Shopping list
+      Bars  Diameter   Length  Price   Cost
+         3     12 mm  6000 mm   7.40  22.20
+                               Total  22.20
+
+    This is the cheapest plan, as the search proved in 0 steps.
+
+    Stage 1: footings
+
+    Shopping list
+      Bars  Diameter   Length  Price   Cost
+         3     12 mm  6000 mm   7.40  22.20
+                               Total  22.20
+
+    Cutting diagrams, allowing 3 mm for each saw cut
+
+    12 mm steel: 2 new bars of 6000 mm
+      [=============2450=============|=============2450=============|.............]
+      2 x 2450 mm  footing
+      1094 mm left over
+
+    12 mm steel: 1 new bar of 6000 mm
+      [==================================5800==================================|..]
+      1 x 5800 mm  long wall
+      197 mm scrap
+
+    Lengths to keep
+      Bars  Diameter   Length  For stage
+         2     12 mm  1094 mm          2
+
+    Stage 2: columns
+
+    Shopping list
+      Nothing to buy.
+
+    Cutting diagrams, allowing 3 mm for each saw cut
+
+    12 mm steel: 2 kept lengths of 1094 mm
+      [=============================900=============================|.............]
+      1 x 900 mm  starter
+      191 mm scrap
+
+    """
+  expect_plan("", scrap_in_stages, printed)
+}
+
+// Each long wall leaves 197 mm, and the pins are cut from as many of those ends as they need.
+fn walls_and_pins(pins: Int) -> Text {
+  "scrap 300\nbar 12 6000 7.40\nstage walls\npiece 12 5800 3\nstage roof\npiece 12 150 {pins}\n"
+}
+
+test "a short end that a later stage cuts isn't scrap, though others like it are" with scenarios {
+  (pins, ends) = each(
+    (1, "197 mm left over: keep 1, scrap 2"),
+    (2, "197 mm left over: keep 2, scrap 1"),
+    (3, "197 mm left over"),
+  )
+
+  with_tool(() => {
+    job = walls_and_pins(pins)
+    without = run_command("", input: job.replace("scrap 300", "")).stdout
+    expect without.contains("\n     {pins}     12 mm  197 mm          2\n")
+    expect run_command("", input: job).stdout
+      == without.replace("197 mm left over", ends).replace("44 mm left over", "44 mm scrap")
   })
 }

@@ -1,7 +1,7 @@
 // A cutting plan, and the check that it has to pass before anyone sees it.
 //
 // The search is free to be clever, because only `Plan.checked` can make a Plan.
-import ./job { Count, Job, Money, Stock }
+import ./job { Count, Job, Length, Money, Stock }
 
 // `count` pieces in a row, of the job's piece at index `piece`.
 pub data Run { piece: Size, count: Count }
@@ -20,6 +20,13 @@ pub fn Layout.leftover(self, job: Job) -> Int {
   claim result == left_over(job, self)
 
   max(job.stock[@stock].length - @length_sawn(job), 0)
+}
+
+// How many of the bars' ends are thrown out. An end that a later stage cuts is kept, however short.
+pub fn Layout.scrap_ends(self, job: Job, scrap: Length?) -> Int {
+  claim result == thrown_out(job, self, scrap)
+
+  if scrap is some(limit) and 0 < @leftover(job) < limit { @bars - @kept } else { 0 }
 }
 
 pub type Plan {
@@ -161,6 +168,14 @@ pub spec fn is_cut_for_nothing(job: Job, layout: Layout, other: Layout) -> Bool 
 // The last cut may run off the end of the bar.
 pub spec fn left_over(job: Job, layout: Layout) -> Int {
   max((job.stock.get(layout.stock)?.length else 0) - sawn(job, layout.runs), 0)
+}
+
+pub spec fn thrown_out(job: Job, layout: Layout, scrap: Length?) -> Int {
+  if is_too_short(left_over(job, layout), scrap) { layout.bars - layout.kept } else { 0 }
+}
+
+pub spec fn is_too_short(length: Int, scrap: Length?) -> Bool {
+  scrap is some(limit) and 1 <= length <= limit - 1
 }
 
 // The pieces, with a saw cut after each.

@@ -3,7 +3,7 @@ part proofs/report
 
 import printf
 import unicode
-import ./job { Diameter, Job, Money, Stage, Stock }
+import ./job { Diameter, Job, Length, Money, Stage, Stock }
 import ./lemmas
 import ./plan { Layout, Plan }
 import ./planner { Answer }
@@ -12,39 +12,46 @@ import ./staging { Kept, StagePlan }
 // The longest bar of each diameter is drawn this many columns wide, and the others to scale.
 const diagram_width = 76
 
-pub fn full(answer: Answer) -> Text {
+pub fn full(answer: Answer, scrap: Length?) -> Text {
   claim result
-    == shopping_list(answer.plan) + "\n" + verdict(answer) + "\n" + cutting_diagrams(answer.plan)
+    == shopping_list(answer.plan)
+      + "\n"
+      + verdict(answer)
+      + "\n"
+      + cutting_diagrams(answer.plan, scrap)
 
-  "{shopping_list(answer.plan)}\n{verdict(answer)}\n{cutting_diagrams(answer.plan)}"
+  "{shopping_list(answer.plan)}\n{verdict(answer)}\n{cutting_diagrams(answer.plan, scrap)}"
 }
 
 // The stages take the place of the whole job's diagrams.
-pub fn in_stages(answer: Answer, stages: [Stage], plans: [StagePlan]) -> Text {
-  claim result == shopping_list(answer.plan) + "\n" + verdict(answer) + sections(stages, plans)
+pub fn in_stages(answer: Answer, stages: [Stage], plans: [StagePlan], scrap: Length?) -> Text {
+  claim result
+    == shopping_list(answer.plan) + "\n" + verdict(answer) + sections(stages, plans, scrap)
 
   var text = "{shopping_list(answer.plan)}\n{verdict(answer)}"
-  for at, stage in plans { text.add(section(at + 1, stages[at].name, stage)) }
+  for at, stage in plans { text.add(section(at + 1, stages[at].name, stage, scrap)) }
 
   text
 }
 
-spec fn sections(stages: [Stage], plans: [StagePlan]) -> [u8] {
+spec fn sections(stages: [Stage], plans: [StagePlan], scrap: Length?) -> [u8] {
   last = plans.last() else return []
   stage = stages.get(plans.size - 1) else return []
-  sections(stages, plans[..plans.size - 1]) + section(plans.size, stage.name, last).bytes
+  sections(stages, plans[..plans.size - 1], scrap)
+    + section(plans.size, stage.name, last, scrap).bytes
 }
 
-fn section(number: Int, name: Str, stage: StagePlan) -> Text {
+fn section(number: Int, name: Str, stage: StagePlan, scrap: Length?) -> Text {
   claim result
     == "\nStage {number}: {printf.replace_control_chars(name)}\n\n"
       + shopping_list(stage.plan)
       + "\n"
-      + cutting_diagrams(stage.plan)
+      + cutting_diagrams(stage.plan, scrap)
       + table_to_keep(stage.to_keep)
 
   "\nStage {number}: {printf.replace_control_chars(name)}\n\n"
-    + "{shopping_list(stage.plan)}\n{cutting_diagrams(stage.plan)}{table_to_keep(stage.to_keep)}"
+    + "{shopping_list(stage.plan)}\n{cutting_diagrams(stage.plan, scrap)}"
+    + table_to_keep(stage.to_keep)
 }
 
 // The two ways to end the sentence about a plan that isn't proved cheapest.
@@ -201,13 +208,14 @@ fn table_to_keep(rows: [Kept]) -> Text {
   "\nLengths to keep\n{indented_table(lines)}"
 }
 
-fn cutting_diagrams(cut: Plan) -> Text {
+fn cutting_diagrams(cut: Plan, scrap: Length?) -> Text {
   claim cut.layouts.is_empty()
     or result
-      == "Cutting diagrams, allowing {cut.job.kerf} mm for each saw cut\n" + diagrams(cut).join("")
+      == "Cutting diagrams, allowing {cut.job.kerf} mm for each saw cut\n"
+        + diagrams(cut, scrap).join("")
 
   if cut.layouts.is_empty() { return "Nothing to cut.\n" }
-  "Cutting diagrams, allowing {cut.job.kerf} mm for each saw cut\n" + diagrams(cut).join("")
+  "Cutting diagrams, allowing {cut.job.kerf} mm for each saw cut\n" + diagrams(cut, scrap).join("")
 }
 
 fn layouts_in_order(cut: Plan) -> List<Layout> {
@@ -217,11 +225,11 @@ fn layouts_in_order(cut: Plan) -> List<Layout> {
 }
 
 // Each layout has one diagram, which begins with its heading and ends with its list of cuts.
-fn diagrams(cut: Plan) -> List<Text> {
+fn diagrams(cut: Plan, scrap: Length?) -> List<Text> {
   claim result.size == cut.layouts.size
   claim every at, layout in layouts_in_order(cut) {
     result[at].starts_with("\n{heading(cut.job, layout)}\n")
-      and result[at].ends_with("\n{cut_list(cut.job, layout)}")
+      and result[at].ends_with("\n{cut_list(cut.job, layout, scrap)}")
   }
 
   job = cut.job
@@ -234,7 +242,7 @@ fn diagrams(cut: Plan) -> List<Text> {
 
   layouts_in_order(cut).map(layout => {
     scale = longest.get(job.stock[layout.stock].diameter) else panic("every layout was measured")
-    "\n{heading(job, layout)}\n  {drawing(job, layout, scale)}\n{cut_list(job, layout)}"
+    "\n{heading(job, layout)}\n  {drawing(job, layout, scale)}\n{cut_list(job, layout, scrap)}"
   })
 }
 
@@ -303,10 +311,10 @@ fn drawing(job: Job, layout: Layout, longest: Int) -> Text {
   cells.utf8_lossy()
 }
 
-fn cut_list(job: Job, layout: Layout) -> Text {
-  claim result == run_lines(job, layout).join("") + leftover_line(job, layout)
+fn cut_list(job: Job, layout: Layout, scrap: Length?) -> Text {
+  claim result == run_lines(job, layout).join("") + leftover_line(job, layout, scrap)
 
-  run_lines(job, layout).join("") + leftover_line(job, layout)
+  run_lines(job, layout).join("") + leftover_line(job, layout, scrap)
 }
 
 fn run_lines(job: Job, layout: Layout) -> List<Text> {
@@ -330,14 +338,22 @@ fn label(name: Str) -> Text {
   if name.is_empty() { "" } else { "  {printf.replace_control_chars(name)}" }
 }
 
-fn leftover_line(job: Job, layout: Layout) -> Text {
+fn leftover_line(job: Job, layout: Layout, scrap: Length?) -> Text {
+  spec length = plan.left_over(job, layout)
   claim result
-    == if plan.left_over(job, layout) > 0 {
-      "  {plan.left_over(job, layout)} mm left over\n"
-    } else {
+    == if length == 0 {
       "  nothing left over\n"
+    } else if not plan.is_too_short(length, scrap) or layout.kept == layout.bars {
+      "  {length} mm left over\n"
+    } else if layout.kept == 0 {
+      "  {length} mm scrap\n"
+    } else {
+      "  {length} mm left over: keep {layout.kept}, scrap {layout.bars - layout.kept}\n"
     }
 
-  left = layout.leftover(job)
-  if left > 0 { "  {left} mm left over\n" } else { "  nothing left over\n" }
+  (left, ends) = (layout.leftover(job), layout.scrap_ends(job, scrap))
+  if left == 0 { return "  nothing left over\n" }
+  if ends == 0 { return "  {left} mm left over\n" }
+  if ends == layout.bars { return "  {left} mm scrap\n" }
+  "  {left} mm left over: keep {layout.kept}, scrap {ends}\n"
 }

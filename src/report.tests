@@ -40,7 +40,7 @@ test "the shopping list has what's bought, its total, and the offcuts that are u
 }
 
 test "each layout is drawn to scale, with its list of cuts" {
-  expect cutting_diagrams(porch()) == """
+  expect cutting_diagrams(porch(), none) == """
     Cutting diagrams, allowing 3 mm for each saw cut
 
     9.5 mm steel: 1 new bar of 6000 mm
@@ -69,17 +69,18 @@ test "each layout is drawn to scale, with its list of cuts" {
 
 test "an empty job has nothing to buy or cut" {
   expect shopping_list(plan_of("", [])) == "Shopping list\n  Nothing to buy.\n"
-  expect cutting_diagrams(plan_of("", [])) == "Nothing to cut.\n"
+  expect cutting_diagrams(plan_of("", []), none) == "Nothing to cut.\n"
 }
 
 test "a name can't send commands to the terminal" {
   plan = plan_of("bar 8 10 1\npiece 8 1 1 \u{1b}[2J", [(0, 1, [(0, 1)])])
-  expect not cutting_diagrams(plan).contains("\u{1b}")
+  expect not cutting_diagrams(plan, none).contains("\u{1b}")
 }
 
 test "an offcut that's too short to draw to scale still has both ends" {
   text = "bar 8 12000 1\noffcut 8 5\npiece 8 1 3"
-  expect cutting_diagrams(plan_of(text, [(0, 1, [(0, 1)]), (1, 1, [(0, 2)])])).contains("\n  []\n")
+  expect cutting_diagrams(plan_of(text, [(0, 1, [(0, 1)]), (1, 1, [(0, 2)])]), none)
+    .contains("\n  []\n")
 }
 
 test "kept lengths are drawn after the offcuts, longest first, and are in neither list" {
@@ -88,11 +89,19 @@ test "kept lengths are drawn after the offcuts, longest first, and are in neithe
   for edit stock in job.stock[..2] { stock.is_kept = true }
   cut = Plan.checked(job, List.filled_by(4, at => samples.layout(at, 1, [(0, 1)])))
     else panic("it's valid")
-  expect cutting_diagrams(cut).lines().filter(line => line.contains("steel:")) == [
+  expect cutting_diagrams(cut, none).lines().filter(line => line.contains("steel:")) == [
     "8 mm steel: 1 new bar of 200 mm",
     "8 mm steel: 1 offcut of 300 mm",
     "8 mm steel: 1 kept length of 900 mm",
     "8 mm steel: 1 kept length of 500 mm",
   ]
   expect (rows_for(cut, true) + rows_for(cut, false)).map(cells => cells[2]) == ["200 mm", "300 mm"]
+}
+
+test "a scrap length changes only the last line of a diagram" {
+  expect cutting_diagrams(porch(), 191)
+    == cutting_diagrams(porch(), none).replace("144 mm left over", "144 mm scrap")
+  expect cutting_diagrams(porch(), 1) == cutting_diagrams(porch(), none)
+  expect cutting_diagrams(porch(), 1_000_000)
+    == cutting_diagrams(porch(), none).replace("mm left over", "mm scrap")
 }
