@@ -878,3 +878,62 @@ test "a short end that a later stage cuts isn't scrap, though others like it are
       == without.replace("197 mm left over", ends).replace("44 mm left over", "44 mm scrap")
   })
 }
+
+test "--after leaves out scrap, but not a leftover of just the scrap length" with scenarios {
+  printed = """
+    kerf 3
+    scrap 191
+    bar 8 6000 2.95
+    bar 10 6000 4.80
+    bar 12 6000 7.40
+    bar 16 6000 11.80
+    offcut 12 191 1
+    offcut 16 1994 1
+
+    """
+  expect_plan("--after 1", four_ends, printed)
+}
+
+test "--after lists the short offcuts that I haven't cut, and no scrap of their length"
+    with scenarios {
+  job = """
+    bar 12 6000 7.40
+    offcut 12 2600
+    offcut 12 197
+    offcut 12 80 2
+    piece 12 5800 3 long wall
+    piece 12 2450 1 footing
+    piece 12 5000 1 gable
+    scrap 300   # anything shorter is no use
+    kerf 3
+    """
+  printed = """
+    kerf 3
+    scrap 300
+    bar 12 6000 7.40
+    offcut 12 997 1
+    offcut 12 197 1
+    offcut 12 80 2
+
+    """
+  expect_plan("--after 1", job, printed)
+}
+
+test "--after leaves out the scrap of each stage that's cut" with scenarios {
+  start = "kerf 3\nscrap 500\nbar 12 6000 7.40\n"
+  expect_plan(
+    "--after 1",
+    scrap_in_stages,
+    "{start}offcut 12 1094 2\nstage columns\npiece 12 900 2 starter\n",
+  )
+  expect_plan("--after 2", scrap_in_stages, start)
+}
+
+test "--after lists a short end only until the stage that needs it is cut" with scenarios {
+  pins = each(1..4)
+  start = "kerf 3\nscrap 300\nbar 12 6000 7.40\n"
+  rest = "{start}offcut 12 197 {pins}\nstage roof\npiece 12 150 {pins}\n"
+  expect_plan("--after 1", walls_and_pins(pins), rest)
+  expect_plan("--after 2", walls_and_pins(pins), start)
+  expect_plan("--after 1", rest, start)
+}

@@ -58,14 +58,20 @@ pub fn steel_after(house: House, layouts: [Layout], done: Int) -> List<(Diameter
   for line, stock in house.job.stock {
     var uncut = if stock.source is :offcuts(count) { Int(count) } else { 0 }
     for bar in model.bars_of(house.job, layouts).filter(bar => bar.stock == line) {
-      var sawn = 0
+      var sawn = 0, is_cut_later = false
       for piece, count in bar.counts {
         if stage_with(house, piece) < done {
           sawn += count * (house.job.pieces[piece].length + house.job.kerf)
+        } else if count > 0 {
+          is_cut_later = true
         }
       }
 
       if sawn > 0 { uncut -= 1 }
+      if house.scrap is some(limit) and stock.length - sawn < limit and not is_cut_later {
+        continue
+      }
+
       if 0 < sawn < stock.length { steel.push((stock.diameter, stock.length - sawn)) }
     }
 

@@ -8,7 +8,7 @@ pub fn after(house: House, cut: [StagePlan]) -> House {
   require 1 <= cut.size <= house.stage_count()
   claim is_left_of(result, house, cut)
 
-  rack = schedule.steel_after(house.job, cut) else panic("the schedule was checked")
+  rack = schedule.steel_after(house, cut) else panic("the schedule was checked")
   first = house.pieces_before(cut.size)
   job = Job {
     kerf: house.job.kerf,
@@ -64,7 +64,7 @@ pub spec fn is_left_of(rest: House, house: House, cut: [StagePlan]) -> Bool {
     and rest.scrap == house.scrap
     and on_sale(rest.job.stock) == on_sale(house.job.stock)
     and (every size: (Diameter, Int) {
-      schedule.offcuts_in(rest.job.stock, size) == schedule.on_hand(house.job, cut, size)
+      schedule.offcuts_in(rest.job.stock, size) == schedule.on_hand(house, cut, size)
     })
     and first <= house.job.pieces.size
     and rest.job.pieces == house.job.pieces[first..]

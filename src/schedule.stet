@@ -1,15 +1,15 @@
 // The plans of a house's stages, and the checks that they have to pass before anyone sees them.
-import ./job { Diameter, House, Job, Stock }
+import ./job { Diameter, House, Job, Length, Stock }
 import ./plan { Layout, Plan }
 import ./staging { StagePlan }
 
 pub fn of(house: House, whole: Plan) -> List<StagePlan> {
   claim result.size == house.stage_count()
   claim every at, stage in result { staging.is_for(stage.plan, house, at) }
-  claim cuts_only_what_i_have(house.job, result) and add_up(result, whole)
+  claim cuts_only_what_i_have(house, result) and add_up(result, whole)
 
   stages = staging.split(house, whole.layouts)
-  if steel_after(house.job, stages) is none { panic("a stage cuts steel that isn't there by then") }
+  if steel_after(house, stages) is none { panic("a stage cuts steel that isn't there by then") }
   if not lists_agree(stages, whole) { panic("the stages' lists don't add up to the whole job's") }
   stages
 }
@@ -18,16 +18,16 @@ pub fn of(house: House, whole: Plan) -> List<StagePlan> {
 pub type Rack = Map<(Diameter, Int), Int>
 
 // Returns none if a stage cuts steel that isn't there when it begins.
-pub fn steel_after(job: Job, stages: [StagePlan]) -> Rack? {
+pub fn steel_after(house: House, stages: [StagePlan]) -> Rack? {
   claim if result is some(rack) {
-    cuts_only_what_i_have(job, stages)
-      and every size: (Diameter, Int) { (rack.get(size) else 0) == on_hand(job, stages, size) }
+    cuts_only_what_i_have(house, stages)
+      and every size: (Diameter, Int) { (rack.get(size) else 0) == on_hand(house, stages, size) }
   }
 
   var rack = Rack()
-  for at, stock in job.stock {
+  for at, stock in house.job.stock {
     invariant every size: (Diameter, Int) {
-      (rack.get(size) else 0) == offcuts_in(job.stock[..at], size)
+      (rack.get(size) else 0) == offcuts_in(house.job.stock[..at], size)
     }
 
     if stock.source is :offcuts(count) {
@@ -36,13 +36,13 @@ pub fn steel_after(job: Job, stages: [StagePlan]) -> Rack? {
   }
 
   for at, stage in stages {
-    invariant cuts_only_what_i_have(job, stages[..at])
+    invariant cuts_only_what_i_have(house, stages[..at])
     invariant every size: (Diameter, Int) {
-      0 <= (rack.get(size) else 0) == on_hand(job, stages[..at], size)
+      0 <= (rack.get(size) else 0) == on_hand(house, stages[..at], size)
     }
 
     if not take_steel(edit rack, stage.plan) { return none }
-    put_back_leftovers(edit rack, stage.plan)
+    put_back_leftovers(edit rack, stage.plan, house.scrap)
   }
 
   rack
@@ -67,20 +67,22 @@ fn take_steel(edit rack: Rack, cut: Plan) -> Bool {
   true
 }
 
-fn put_back_leftovers(edit rack: Rack, cut: Plan) {
+fn put_back_leftovers(edit rack: Rack, cut: Plan, scrap: Length?) {
   claim every size: (Diameter, Int) {
-    (rack.get(size) else 0) == ((old rack).get(size) else 0) + left(cut.job, cut.layouts, size)
+    (rack.get(size) else 0)
+      == ((old rack).get(size) else 0) + left(cut.job, cut.layouts, scrap, size)
   }
 
   for at, layout in cut.layouts {
     invariant every size: (Diameter, Int) {
       (rack.get(size) else 0)
-        == ((old rack).get(size) else 0) + left(cut.job, cut.layouts[..at], size)
+        == ((old rack).get(size) else 0) + left(cut.job, cut.layouts[..at], scrap, size)
     }
 
     length = layout.leftover(cut.job)
+    ends = layout.bars - layout.scrap_ends(cut.job, scrap)
     if length > 0 {
-      rack.get_or_insert((cut.job.stock[layout.stock].diameter, length), 0) += layout.bars
+      rack.get_or_insert((cut.job.stock[layout.stock].diameter, length), 0) += ends
     }
   }
 }
@@ -119,16 +121,19 @@ fn count_rows(edit counts: Map<Stock, Int>, cut: Plan, sign: Int) {
 }
 
 // The rules of stages, as the ticket words them. They share no code with the checks above.
-pub spec fn cuts_only_what_i_have(job: Job, stages: [StagePlan]) -> Bool {
+pub spec fn cuts_only_what_i_have(house: House, stages: [StagePlan]) -> Bool {
   every at, stage in stages {
-    every size: (Diameter, Int) { taken(stage.plan, size) <= on_hand(job, stages[..at], size) }
+    every size: (Diameter, Int) {
+      taken(stage.plan, size) <= on_hand(house, stages[..at], size)
+    }
   }
 }
 
 // What I have once these stages are cut. New bars are bought by the stage that cuts them.
-pub spec fn on_hand(job: Job, stages: [StagePlan], size: (Diameter, Int)) -> Int {
-  offcuts_in(job.stock, size)
-    + stages.sum(stage => left(stage.plan.job, stage.plan.layouts, size) - taken(stage.plan, size))
+pub spec fn on_hand(house: House, stages: [StagePlan], size: (Diameter, Int)) -> Int {
+  offcuts_in(house.job.stock, size) + stages.sum(
+    stage => left(stage.plan.job, stage.plan.layouts, house.scrap, size) - taken(stage.plan, size)
+  )
 }
 
 pub spec fn offcuts_in(lines: [Stock], size: (Diameter, Int)) -> Int {
@@ -151,8 +156,11 @@ pub spec fn takes(job: Job, layout: Layout, size: (Diameter, Int)) -> Bool {
   stock.source is :offcuts(_) and stock.diameter == size.0 and stock.length == size.1
 }
 
-pub spec fn left(job: Job, layouts: [Layout], size: (Diameter, Int)) -> Int {
-  layouts.sum(layout => if leaves(job, layout, size) { layout.bars } else { 0 })
+// The leftovers that aren't thrown out.
+pub spec fn left(job: Job, layouts: [Layout], scrap: Length?, size: (Diameter, Int)) -> Int {
+  layouts.sum(layout => {
+    if leaves(job, layout, size) { layout.bars - plan.thrown_out(job, layout, scrap) } else { 0 }
+  })
 }
 
 pub spec fn leaves(job: Job, layout: Layout, size: (Diameter, Int)) -> Bool {
