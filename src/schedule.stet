@@ -7,10 +7,12 @@ pub fn of(house: House, whole: Plan) -> List<StagePlan> {
   claim result.size == house.stage_count()
   claim every at, stage in result { staging.is_for(stage.plan, house, at) }
   claim cuts_only_what_i_have(house, result) and add_up(result, whole)
+  claim holds_no_scrap(house, result)
 
   stages = staging.split(house, whole.layouts)
   if steel_after(house, stages) is none { panic("a stage cuts steel that isn't there by then") }
   if not lists_agree(stages, whole) { panic("the stages' lists don't add up to the whole job's") }
+  if not are_short_ends_cut(stages, house.scrap) { panic("a short end is kept, but never cut") }
   stages
 }
 
@@ -87,6 +89,42 @@ fn put_back_leftovers(edit rack: Rack, cut: Plan, scrap: Length?) {
   }
 }
 
+// Whether the stages cut just as many short kept lengths as they keep short ends.
+fn are_short_ends_cut(stages: [StagePlan], scrap: Length?) -> Bool {
+  claim if result {
+    every size: (Diameter, Int) {
+      if plan.is_too_short(size.1, scrap) {
+        stages.sum(
+          stage => left(stage.plan.job, stage.plan.layouts, scrap, size)
+            - cut_again(stage.plan, size)
+        ) == 0
+      }
+    }
+  }
+
+  limit = scrap else return true
+  var ends = Rack()
+  for stage in stages {
+    put_back_leftovers(edit ends, stage.plan, scrap)
+    take_kept_lengths(edit ends, stage.plan)
+  }
+
+  ends.all((size, count) => size.1 >= limit or count == 0)
+}
+
+fn take_kept_lengths(edit rack: Rack, cut: Plan) {
+  claim every size: (Diameter, Int) {
+    (rack.get(size) else 0) == ((old rack).get(size) else 0) - cut_again(cut, size)
+  }
+
+  for layout in cut.layouts {
+    stock = cut.job.stock[layout.stock]
+    if stock.is_kept and stock.source is :offcuts(_) {
+      rack.get_or_insert((stock.diameter, stock.length), 0) -= layout.bars
+    }
+  }
+}
+
 fn lists_agree(stages: [StagePlan], whole: Plan) -> Bool {
   claim if result { add_up(stages, whole) }
 
@@ -136,6 +174,25 @@ pub spec fn on_hand(house: House, stages: [StagePlan], size: (Diameter, Int)) ->
   )
 }
 
+// After any stage, I have no more short lengths than the offcuts that I listed and haven't cut, and
+// the kept lengths that later stages cut.
+pub spec fn holds_no_scrap(house: House, stages: [StagePlan]) -> Bool {
+  every done in 0..=stages.size {
+    every size: (Diameter, Int) {
+      if plan.is_too_short(size.1, house.scrap) {
+        on_hand(house, stages[..done], size)
+          <= uncut(house.job, stages[..done], size)
+            + stages[done..].sum(stage => cut_again(stage.plan, size))
+      }
+    }
+  }
+}
+
+pub spec fn uncut(job: Job, stages: [StagePlan], size: (Diameter, Int)) -> Int {
+  offcuts_in(job.stock, size)
+    - stages.sum(stage => taken(stage.plan, size) - cut_again(stage.plan, size))
+}
+
 pub spec fn offcuts_in(lines: [Stock], size: (Diameter, Int)) -> Int {
   lines.sum(stock => {
     if stock.source is :offcuts(count) and stock.diameter == size.0 and stock.length == size.1 {
@@ -149,6 +206,17 @@ pub spec fn offcuts_in(lines: [Stock], size: (Diameter, Int)) -> Int {
 // The offcuts and kept lengths that a plan cuts.
 pub spec fn taken(cut: Plan, size: (Diameter, Int)) -> Int {
   cut.layouts.sum(layout => if takes(cut.job, layout, size) { layout.bars } else { 0 })
+}
+
+// Just the kept lengths.
+pub spec fn cut_again(cut: Plan, size: (Diameter, Int)) -> Int {
+  cut.layouts.sum(layout => {
+    if takes(cut.job, layout, size) and cut.job.stock.get(layout.stock)?.is_kept == true {
+      layout.bars
+    } else {
+      0
+    }
+  })
 }
 
 pub spec fn takes(job: Job, layout: Layout, size: (Diameter, Int)) -> Bool {

@@ -30,6 +30,14 @@ test "a stage can't cut what an earlier one threw out" {
   expect steel_after(job_file.parse("scrap 198"), stages) is none
 }
 
+test "a short end may be kept only if a stage cuts it" {
+  house = job_file.parse("bar 8 600 1\nstage a\npiece 8 400 2\nstage b\npiece 8 100 1")
+  stages = of(house, planner.find_plan(house.job, 0, none).plan)
+  expect are_short_ends_cut(stages, 198)
+  expect not are_short_ends_cut(stages[..1], 198)
+  expect are_short_ends_cut(stages[..1], 197)
+}
+
 test "the lists don't agree if a bar is bought twice, left out, or swapped for one of its price" {
   one = "bar 8 600 1\npiece 8 400 1"
   whole = plan_of("bar 8 600 1\npiece 8 400 2")
