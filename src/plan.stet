@@ -174,6 +174,11 @@ pub spec fn thrown_out(job: Job, layout: Layout, scrap: Length?) -> Int {
   if is_too_short(left_over(job, layout), scrap) { layout.bars - layout.kept } else { 0 }
 }
 
+// Only a stage keeps ends, so in the whole job's diagrams every short one is scrap.
+pub spec fn keeps_no_ends(layouts: [Layout]) -> Bool {
+  every layout in layouts { layout.kept == 0 }
+}
+
 pub spec fn is_too_short(length: Int, scrap: Length?) -> Bool {
   scrap is some(limit) and 1 <= length <= limit - 1
 }

@@ -21,6 +21,7 @@ pub type Answer {
   claim plan.none_is_cheaper(@plan.job, @bound.units) and @bound <= @plan.cost
   claim plan.has_no_repeats(@plan.layouts)
   claim plan.spares_offcuts(@plan.job, @plan.layouts)
+  claim plan.keeps_no_ends(@plan.layouts)
 
 pub fn Answer.is_cheapest(self) -> Bool {
   claim if result { plan.none_is_cheaper(@plan.job, @plan.cost.units) }
@@ -55,6 +56,7 @@ pub fn find_plan(job: Job, budget: Size, threads: Threads?) -> Answer {
   for index, one in problems {
     // Diameters share no steel, so their bounds add up.
     invariant cost_at_least(job, problems[..index], cents)
+    invariant plan.keeps_no_ends(layouts)
 
     :solved(solution, bound) = outcome.findings[index] else {
       if outcome.is_finished[index] { fail NoPlan.too_large(one.diameter) }

@@ -13,6 +13,18 @@ pub fn of(house: House, whole: Plan) -> List<StagePlan> {
   if steel_after(house, stages) is none { panic("a stage cuts steel that isn't there by then") }
   if not lists_agree(stages, whole) { panic("the stages' lists don't add up to the whole job's") }
   if not are_short_ends_cut(stages, house.scrap) { panic("a short end is kept, but never cut") }
+  prove every done in 0..=stages.size {
+    every size: (Diameter, Int) {
+      if plan.is_too_short(size.1, house.scrap) {
+        on_hand(house, stages[..done], size)
+          <= uncut(house.job, stages[..done], size)
+            + stages[done..].sum(stage => cut_again(stage.plan, size))
+      }
+    }
+  } by {
+    if plan.is_too_short(size.1, house.scrap) { later_stages_cut_them(house, stages, done, size) }
+  }
+
   stages
 }
 
@@ -93,23 +105,53 @@ fn put_back_leftovers(edit rack: Rack, cut: Plan, scrap: Length?) {
 fn are_short_ends_cut(stages: [StagePlan], scrap: Length?) -> Bool {
   claim if result {
     every size: (Diameter, Int) {
-      if plan.is_too_short(size.1, scrap) {
-        stages.sum(
-          stage => left(stage.plan.job, stage.plan.layouts, scrap, size)
-            - cut_again(stage.plan, size)
-        ) == 0
-      }
+      if plan.is_too_short(size.1, scrap) { ends_waiting(stages, scrap, size) == 0 }
     }
   }
 
   limit = scrap else return true
   var ends = Rack()
-  for stage in stages {
+  for at, stage in stages {
+    invariant every size: (Diameter, Int) {
+      (ends.get(size) else 0) == ends_waiting(stages[..at], scrap, size)
+    }
+
     put_back_leftovers(edit ends, stage.plan, scrap)
     take_kept_lengths(edit ends, stage.plan)
   }
 
   ends.all((size, count) => size.1 >= limit or count == 0)
+}
+
+// The leftovers that these stages keep, less those that they cut again.
+spec fn ends_waiting(stages: [StagePlan], scrap: Length?, size: (Diameter, Int)) -> Int {
+  stages.sum(
+    stage => left(stage.plan.job, stage.plan.layouts, scrap, size) - cut_again(stage.plan, size)
+  )
+}
+
+// Each short end that's on hand is waiting for a later stage, since none is waiting after the last.
+proof fn later_stages_cut_them(
+  house: House,
+  stages: [StagePlan],
+  done: Int,
+  size: (Diameter, Int),
+) {
+  require 0 <= done <= stages.size, ends_waiting(stages, house.scrap, size) == 0
+  claim on_hand(house, stages[..done], size)
+    <= uncut(house.job, stages[..done], size)
+      + stages[done..].sum(stage => cut_again(stage.plan, size))
+
+  (earlier, later) = (stages[..done], stages[done..])
+  prove on_hand(house, earlier, size)
+    == uncut(house.job, earlier, size) + ends_waiting(earlier, house.scrap, size)
+  prove ends_waiting(earlier, house.scrap, size) + ends_waiting(later, house.scrap, size) == 0
+  prove every stage in later {
+    left(stage.plan.job, stage.plan.layouts, house.scrap, size) >= 0
+  }
+
+  prove ends_waiting(later, house.scrap, size) + later.sum(stage => cut_again(stage.plan, size))
+    >= 0
 }
 
 fn take_kept_lengths(edit rack: Rack, cut: Plan) {

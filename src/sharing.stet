@@ -5,6 +5,7 @@ import ./plan { Layout, Run }
 // A layout that stands for several takes the place of the first of them.
 pub fn gather_alike(job: Job, take layouts: List<Layout>) -> List<Layout> {
   claim plan.has_no_repeats(result)
+  claim if plan.keeps_no_ends(old layouts) { plan.keeps_no_ends(result) }
   claim every stock: Int {
     plan.times_used(result, stock) == plan.times_used(old layouts, stock)
   }
