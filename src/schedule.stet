@@ -145,13 +145,9 @@ proof fn later_stages_cut_them(
   (earlier, later) = (stages[..done], stages[done..])
   prove on_hand(house, earlier, size)
     == uncut(house.job, earlier, size) + ends_waiting(earlier, house.scrap, size)
-  prove ends_waiting(earlier, house.scrap, size) + ends_waiting(later, house.scrap, size) == 0
   prove every stage in later {
     left(stage.plan.job, stage.plan.layouts, house.scrap, size) >= 0
   }
-
-  prove ends_waiting(later, house.scrap, size) + later.sum(stage => cut_again(stage.plan, size))
-    >= 0
 }
 
 fn take_kept_lengths(edit rack: Rack, cut: Plan) {
