@@ -71,8 +71,8 @@
   refused before the search begins. If the job has no plan, it fails as it would without `--after`.
 - `--after` lists offcuts thinnest first, then longest. Over 1,000,000 of one diameter and length
   take several lines, with the full ones first.
-- A leftover that's shorter than the `scrap` length is scrap, unless a later stage cuts it. That goes
-  for the end of an offcut or of a kept length too, but not for an offcut that I haven't cut.
+- A leftover that's shorter than the `scrap` length is scrap, unless a later stage cuts it. That
+  goes for the end of an offcut or of a kept length too, but not for an offcut that I haven't cut.
 - Bars that are cut alike still share a diagram when only some of their ends are scrap. It then
   counts both, as in `197 mm left over: keep 1, scrap 2`.
 - A `scrap` line changes nothing else in a plan. So an offcut is still spared by a leftover that

@@ -19,6 +19,7 @@ A line that has any other kind of line break inside it is refused.
 | `bar DIAMETER LENGTH PRICE` | a bar that you can buy any number of |
 | `offcut DIAMETER LENGTH [COUNT]` | steel that you already have |
 | `kerf WIDTH` | what one saw cut takes, which is 3 unless you say |
+| `scrap LENGTH` | a leftover shorter than this is scrap, which you throw out |
 | `stage NAME` | begins a stage, which has the piece lines up to the next one |
 
 Two slips are easy to make, and may not be refused:
@@ -78,7 +79,8 @@ It exits with 0 for a plan, 1 if there can't be one, 2 for bad input, 3 if the o
 
 To buy and cut a house in stages, put a `stage` line before each stage's pieces. Stages are numbered
 from 1, and cut in that order. Each needs some pieces and a name of its own, and no piece may come
-before the first. Bars, offcuts and the kerf belong to the whole job, wherever they stand.
+before the first. Bars, offcuts, the kerf and the scrap length belong to the whole job, wherever
+they stand.
 
 ```
 $ cat house.txt
@@ -102,7 +104,7 @@ Lengths to keep
 ```
 
 When the drawings change, `--after N` prints only the job that remains once stages 1 to N are cut,
-for you to edit and plan again. Its offcuts are all the steel that you then have, however short.
+for you to edit and plan again. Its offcuts are all the steel that you then have, but no scrap.
 Give it the job and the `--budget` that you cut from, or it may follow another plan. A job without
 stage lines counts as one stage, so `--after 1` lists its leftovers.
 
@@ -115,6 +117,22 @@ offcut 12 197 1
 stage columns
 piece 12 900 2 starter
 ```
+
+Since it prints a job, `--after` gives names just as they were read, with any control characters
+that a plan would hide.
+
+## Scrap
+
+With a line such as `scrap 300`, a leftover of any diameter that's shorter than 300 mm is scrap,
+which you throw out when its stage is cut. Its diagram reads `197 mm scrap`, and `--after` leaves it
+out, and repeats the `scrap` line after the kerf. The length is from 1 to 1,000,000, and may be
+given once. The plan is the one that the job would get without it.
+
+Two kinds of short steel aren't scrap:
+- An offcut that you listed and haven't cut.
+- A leftover that a later stage cuts, since the plan buys nothing else for that piece. It still
+  reads `left over`, and is in `Lengths to keep`. If only some of a diagram's ends are needed, it
+  reads `197 mm left over: keep 1, scrap 2`.
 
 ## How it works
 
@@ -139,8 +157,9 @@ none of the search's branching code, and of the three tables only the full one.
 Last, pieces are moved off the offcuts that can be spared (src/sparing.stet), and the bars that are
 cut alike are gathered into one diagram (src/sharing.stet).
 
-The search never sees the stages. Its plan is split afterwards, into a small job and plan for each
-stage (src/staging.stet), which are checked (src/schedule.stet) and printed as any other.
+The search never sees the stages or the scrap length. Its plan is split afterwards, into a small job
+and plan for each stage (src/staging.stet), which are checked (src/schedule.stet) and printed as any
+other.
 
 ## Speed
 
@@ -167,27 +186,31 @@ panic, and prints no plan and no verdict.
 - A plan is printed only if it cuts no offcut whose pieces would all fit in a shorter leftover on
   another of its bars (src/sparing.stet).
 - Each stage cuts exactly its own pieces, and they fit. It cuts only bars that it buys, and offcuts
-  and leftovers that you have when it begins. Between them, the stages buy just the whole job's
-  bars, for the same total, and begin just its offcuts (src/schedule.stet).
-- What `--after` prints is a well-formed job. It has the same kerf and bars on sale, exactly the
-  later stages and their pieces, and as offcuts just the steel that the earlier stages leave you
-  (src/remainder.stet, src/job_file.stet).
+  and leftovers that you have when it begins, so never scrap. Between them, the stages buy just the
+  whole job's bars, for the same total, and begin just its offcuts (src/schedule.stet).
+- What `--after` prints is a well-formed job. It has the same kerf, scrap length and bars on sale,
+  exactly the later stages and their pieces, and as offcuts just the steel that the earlier stages
+  leave you, less their scrap (src/remainder.stet, src/job_file.stet).
+- Of any length that's under the scrap length, `--after` lists no more than the offcuts that you
+  haven't cut and the kept lengths that later stages cut (src/schedule.stet).
 
 **Proved.**
 - The search takes no more steps than its budget, in rounds that run ahead too.
 - In whatever order the lanes finish, each diameter gets just the lanes in each round that it would
   if they all kept in step, and the diameters never all wait for each other (src/stretch.stet). In a
   round that does keep in step, how the lanes are grouped for threads changes none of them.
-- A job that's read has just the kerf, bars, offcuts, pieces and stages that its lines say, and no
-  line but a blank one or a comment is passed over. A price or a diameter with a third decimal is
-  refused. So is a stage with no name, an earlier one's name or no pieces, and a piece before the
-  first stage (src/job_file.stet).
-- Stages never change the whole job's plan, since the planner is given the job without them
-  (src/main.stet).
+- A job that's read has just the kerf, scrap length, bars, offcuts, pieces and stages that its lines
+  say, and no line but a blank one or a comment is passed over. A price or a diameter with a third
+  decimal is refused. So is a second `scrap` line, a stage with no name, an earlier one's name or no
+  pieces, and a piece before the first stage (src/job_file.stet).
+- Neither stages nor a `scrap` line can change the whole job's plan or what you buy, since the
+  planner is given the job without them (src/main.stet).
 - The plan's count of each bar, and its total, match its cuts. Each line of the job's stock that's
   cut has one row, with that count, and the rows' costs add up to the total. Each way of cutting a
   bar has one diagram, with its own heading, list of pieces and length left over (src/report.stet).
   The same goes for each stage, except that kept lengths have no row in its lists.
+- A diagram calls an end scrap just if it's shorter than the scrap length and its stage doesn't keep
+  it. Without stages, none is kept (src/report.stet, src/planner.stet).
 - A run that succeeds prints just that report, or with `--after` the job that remains, for the job
   that it read (src/main.stet).
 - Bars from one stock line that give the same numbers of the same piece lines share one diagram
@@ -220,6 +243,9 @@ only from an offcut.
   Which stage each piece is given to, the rows of `Lengths to keep`, and that kept lengths of one
   diameter and length are one stock line. They're compared with a model that takes every bar through
   every stage, and test/audit_stages.awk follows printed stages as a builder would.
+- Which diagram's short ends a stage keeps, when several leave the same length. And that `--after 1`
+  of a job without stages leaves out the very ends that its diagrams call scrap.
+  test/audit_scrap.awk throws out what the diagrams say, and compares the rest with `--after`.
 - The order of the diagrams, of the pieces on a bar, and of the lines that `--after` prints.
 - Which piece or diameter is blamed when there's no plan.
 - That a well-formed job is accepted, and what's said of one that isn't. That a job with other line
