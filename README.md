@@ -176,80 +176,76 @@ Stages take time in step with their number. A million of them take about 4 secon
 
 **Checked on every run, by checks that are proved right.** If one fails, the program stops with a
 panic, and prints no plan and no verdict.
-- A plan is printed only if every piece is cut exactly once from its own diameter, the pieces on
-  each bar fit it with a kerf between each two, and it uses no more offcuts than you have
-  (src/plan.stet).
-- A plan is called cheapest only if no plan is cheaper, no plan costs less than a lower bound that's
-  printed, and a job is called impossible only if it has no plan (src/planner.stet). "No plan" means
-  no way at all to cut the job's bars that keeps the rules above. The proof covers splitting the job
-  by diameter, the branching and its bans, the full table and the shopping bound.
-- A plan is printed only if it cuts no offcut whose pieces would all fit in a shorter leftover on
-  another of its bars (src/sparing.stet).
-- Each stage cuts exactly its own pieces, and they fit. It cuts only bars that it buys, and offcuts
-  and leftovers that you have when it begins, so never scrap. Between them, the stages buy just the
-  whole job's bars, for the same total, and begin just its offcuts (src/schedule.stet).
-- What `--after` prints is a well-formed job. It has the same kerf, scrap length and bars on sale,
-  exactly the later stages and their pieces, and as offcuts just the steel that the earlier stages
-  leave you, less their scrap (src/remainder.stet, src/job_file.stet).
-- Of any length that's under the scrap length, `--after` lists no more than the offcuts that you
-  haven't cut and the kept lengths that later stages cut (src/schedule.stet).
+- Every piece is cut exactly once, from its own diameter. The pieces on each bar fit it, with a kerf
+  between each two. The plan uses no more offcuts than you have (src/plan.stet).
+- A plan is called cheapest only if no plan is cheaper. No plan costs less than a lower bound that's
+  printed, and a job is called impossible only if it has no plan. That covers every way to cut the
+  bars that keeps the rules above, and not just those that the search tried (src/planner.stet).
+- No offcut is cut if all of its pieces would fit in a shorter leftover on another bar. With stages,
+  that means what's left after the last one (src/sparing.stet).
+- Each stage cuts exactly its own pieces, and they fit. It cuts only bars that it buys and steel
+  that you have when it begins, so never scrap. Between them, the stages use just the whole job's
+  bars and offcuts, for the same total (src/schedule.stet).
+- `--after` prints a well-formed job, with the same kerf, scrap length and bars on sale, and exactly
+  the later stages and their pieces. Its offcuts are the steel that the earlier stages leave you,
+  less their scrap (src/remainder.stet, src/job_file.stet).
+- `--after` lists nothing shorter than the scrap length, except offcuts that you haven't cut and
+  ends that a later stage cuts (src/schedule.stet).
 
 **Proved.**
-- The search takes no more steps than its budget, in rounds that run ahead too.
-- In whatever order the lanes finish, each diameter gets just the lanes in each round that it would
-  if they all kept in step, and the diameters never all wait for each other (src/stretch.stet). In a
-  round that does keep in step, how the lanes are grouped for threads changes none of them.
-- A job that's read has just the kerf, scrap length, bars, offcuts, pieces and stages that its lines
-  say, and no line but a blank one or a comment is passed over. A price or a diameter with a third
-  decimal is refused. So is a second `scrap` line, a stage with no name, an earlier one's name or no
-  pieces, and a piece before the first stage (src/job_file.stet).
-- Neither stages nor a `scrap` line can change the whole job's plan or what you buy, since the
-  planner is given the job without them (src/main.stet).
-- The plan's count of each bar, and its total, match its cuts. Each line of the job's stock that's
-  cut has one row, with that count, and the rows' costs add up to the total. Each way of cutting a
-  bar has one diagram, with its own heading, list of pieces and length left over (src/report.stet).
-  The same goes for each stage, except that kept lengths have no row in its lists.
-- A diagram calls an end scrap just if it's shorter than the scrap length and its stage doesn't keep
-  it. Without stages, none is kept (src/report.stet, src/planner.stet).
-- A run that succeeds prints just that report, or with `--after` the job that remains, for the job
-  that it read (src/main.stet).
-- Bars from one stock line that give the same numbers of the same piece lines share one diagram
-  (src/sharing.stet).
+- If a job is accepted, it's read just as its lines say, and only blank lines and comments are
+  passed over (src/job_file.stet).
+- These are refused: a price or a diameter with a third decimal, a second `scrap` line, a piece
+  before the first stage, and a stage with no name, an earlier one's name or no pieces.
+- The search is given the same job with or without your `stage` and `scrap` lines, so it can't take
+  them into account in what you buy (src/main.stet).
+- The search takes no more steps than its budget. How long a step takes isn't proved, and the first
+  greedy plan and the checks take no steps. So a budget isn't a limit on time or memory.
+- The search's work is shared among diameters in the same way, whichever thread finishes first, and
+  the diameters never all wait for each other (src/stretch.stet).
+- Each `bar` or `offcut` line that the plan uses has one row, with the right count, and the rows'
+  costs add up to the total. That goes for each stage's lists too (src/report.stet).
+- Bars from one stock line that give the same numbers of the same piece lines share one diagram. Its
+  heading, list of pieces and length left over match the plan (src/sharing.stet, src/report.stet).
+- A diagram calls an end scrap if it's shorter than the scrap length and its stage doesn't keep it,
+  and never otherwise. Without stages, no end is kept (src/report.stet, src/planner.stet).
 - Neither sharing diagrams nor sparing offcuts changes how many of any bar you buy.
+- A run that succeeds prints only the report on the job that it read, or with `--after`, the job
+  that remains (src/main.stet).
 
-**Where those proofs stop.** They take std and its threads on trust. `parallel.work_through`, which
-runs the lanes, has no claims. So the proofs are about the state that it passes around, and take it
-to do as its documentation says. Two checks at run time back that up: that it gives back a stretch
-of as many rounds as it was given, and that no more lanes come back than went out. Another checks
-that a diameter which isn't finished has work for a lane, and one more that sparing takes pieces
-only from an offcut.
+**Where those proofs stop.**
+- Each is about a single run. The same job and budget should give the same plan on every run, at any
+  number of threads, but only part of that is proved, and the rest is tested (below). You rely on it
+  when you add a `stage` or `scrap` line and expect to buy the same bars, and when you expect
+  `--after` to follow the plan that you cut from.
+- They trust Stet's standard library and its threads, including `parallel.work_through`, which runs
+  the search and has no proofs of its own. A few checks at run time back them up.
 
 **Only tested.**
 - That the search finds a cheapest plan, and that its plans and bounds pass the checks. It's
   compared with two solvers that try everything: one on jobs of up to 11 pieces, and one on up to 40
-  pieces at real lengths, which reach each of the three tables and several lanes at once.
-  test/known_plans.sh compares the bounds of large jobs with the plans that they were made from.
-- The last step to the same output at any thread count: that a round with the same lanes ends the
-  same way, whichever comes back first. That's tested in random orders against plain rounds, down to
-  the note of every branch, and on real threads by test/threads.sh. The compiler does check that the
-  search reads no clock or anything else outside it.
+  pieces at real lengths. test/known_plans.sh compares the bounds of large jobs with the plans that
+  they were made from.
+- That a round of the search ends the same way whichever thread finishes first. That's tested in
+  random orders, and on real threads by test/threads.sh. The compiler does check that the search
+  reads no clock or anything else outside it.
 - That the tuned knapsack, simplex solver and bound give exactly what their plain versions do.
   test/same_plans.sh also compares 96 whole outputs with recorded ones.
 - That a larger budget never gives a dearer plan, and that one is advised only while the search has
   work left.
-- That sparing goes on until its check passes, and moves pieces only as its rule says. It's compared
-  with a model that tries every move.
+- That sparing offcuts goes on until its check passes, and moves pieces only as its rule says. It's
+  compared with a model that tries every move.
 - That the stages pass their checks, and that the same pieces share each bar as in the whole plan.
-  Which stage each piece is given to, the rows of `Lengths to keep`, and that kept lengths of one
-  diameter and length are one stock line. They're compared with a model that takes every bar through
-  every stage, and test/audit_stages.awk follows printed stages as a builder would.
-- Which diagram's short ends a stage keeps, when several leave the same length. And that `--after 1`
-  of a job without stages leaves out the very ends that its diagrams call scrap.
-  test/audit_scrap.awk throws out what the diagrams say, and compares the rest with `--after`.
+  Also the rows of `Lengths to keep`, and that kept lengths of one diameter and length are one stock
+  line. These are compared with a model that takes every bar through every stage, and
+  test/audit_stages.awk follows printed stages as a builder would.
+- Which diagram's short ends a stage keeps, when several leave the same length.
+- That `--after 1` of a job without stages agrees with its diagrams, on both leftovers and scrap.
+  test/audit_scrap.awk compares the two.
 - The order of the diagrams, of the pieces on a bar, and of the lines that `--after` prints.
 - Which piece or diameter is blamed when there's no plan.
 - That a well-formed job is accepted, and what's said of one that isn't. That a job with other line
   endings is either read whole or refused.
-- How the digits of a diameter or a price become its value, how those and names are written, how
-  the rows are set out as tables, and the picture of each bar. test/audit.awk checks printed plans
-  against their jobs.
+- How the digits of a diameter or a price become its value, and how those and names are written.
+- That the rows all appear in the printed tables, and the picture of each bar. test/audit.awk checks
+  printed plans against their jobs.
