@@ -1,10 +1,7 @@
 # Notes
 
 ## Open questions about the spec
-- What should become of a leftover that's shorter than the `scrap` length, when a later stage cuts a
-  piece from it? The ticket calls it scrap. But then that stage would cut steel that I've thrown out
-  (rule 10), or I'd have to buy more (rules 11 and 13). So for now it isn't scrap: it reads
-  `left over`, it's in `Lengths to keep`, and `--after` lists it until it's cut.
+None.
 
 ## Rules that must always hold
 1. Every piece that I asked for is cut exactly once, from steel of its own diameter.
