@@ -48,6 +48,32 @@ test "bad input is refused" with scenarios {
   })
 }
 
+test "an empty job is refused, with or without --after" with scenarios {
+  options = each("", "--after 1", "--after 2")
+  job = each("", "\u{feff}\r\n", "# My house\n\n   \n  # piece 12 900 2\n")
+  with_tool(() => {
+    expect run_command(options, input: job)
+      == CommandResult { exit_code: 2, stderr: "barcut: the job is empty\n" }
+  })
+}
+
+test "a job with no pieces isn't empty, since --after prints those" with scenarios {
+  printed = """
+    Shopping list
+      Nothing to buy.
+
+    This is the cheapest plan, as the search proved in 0 steps.
+
+    Nothing to cut.
+
+    """
+  with_tool(() => {
+    rest = run_command("--after 1", input: "offcut 12 1000\npiece 12 1000 1\n")
+    expect rest == CommandResult { stdout: "kerf 3\n" }
+    expect run_command("", input: rest.stdout) == CommandResult { stdout: printed }
+  })
+}
+
 test "a third decimal is refused in a price or a diameter, even if it's 0" with scenarios {
   with_tool(() => {
     expect run_command("", input: "bar 12 6000 950\nbar 12 12000 2.000\npiece 12 2450 4\n")
@@ -686,7 +712,7 @@ test "a job without stage lines counts as one stage" with scenarios {
   expect_plan("--after 1", job, printed)
 }
 
-test "--after the last stage, or of an empty job, lists only the steel" with scenarios {
+test "--after the last stage, or with no pieces, lists only the steel" with scenarios {
   expect_plan("--after 1", "stage a\n{shed}", "kerf 3\nbar 12 6000 7.40\noffcut 12 1094 2\n")
   expect_plan("--after 1", "offcut 8 900", "kerf 3\noffcut 8 900 1\n")
 }
