@@ -108,6 +108,11 @@ pub spec fn is_written_in(house: House, lines: [[u8]]) -> Bool {
     or (are_read(lines, none, house.scrap, job.stock, job.pieces, house.stages) and job.kerf == 3)
 }
 
+// There's nothing but blank lines and comments.
+pub spec fn says_nothing(lines: [[u8]]) -> Bool {
+  every line in lines { words_of(line) is some(words) and words.is_empty() }
+}
+
 // No piece comes before the first stage, and each stage has pieces and a name of its own.
 pub spec fn are_stages_of(stages: [Stage], pieces: Int) -> Bool {
   every j, stage in stages {

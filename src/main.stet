@@ -114,6 +114,11 @@ fn run(options: Options) {
     any output_for(_, _, _) returned output { io.printed() == output }
   }
 
+  // An empty job is bad input, whatever the options are, and nothing is printed.
+  claim if any read_input(_) returned input { job_file.says_nothing(job_file.lines_of(input)) } {
+    (fails Failure { exit: :bad_input, .. }) and io.printed() == ""
+  }
+
   claim if fails Failure { exit: :impossible, .. } {
     any read_input(_) returned input {
       any job_file.parse(text) returned parsed { text == input and plan.is_impossible(parsed.job) }
