@@ -21,6 +21,7 @@ None.
     then have.
 13. A plan buys the same bars with a `scrap` line as without it.
 14. `--after` never lists steel that I've thrown out as scrap.
+15. An empty job, with nothing but blank lines and comments, never gets a plan.
 
 ## Other rules
 - The last piece of a bar needs no room for a saw cut after it. There's a whole kerf between each

@@ -11,7 +11,8 @@ sale and your offcuts, and it prints a shopping list and cutting diagrams.
 
 A job is a text file, or standard input. Lengths are whole millimetres, and `#` starts a comment.
 A price or a diameter has at most two decimals, so `2.000` is refused. Lines end with LF or CR LF.
-A line that has any other kind of line break inside it is refused.
+A line that has any other kind of line break inside it is refused. So is an empty job, with nothing
+but blank lines and comments. A job that has other lines needs no pieces.
 
 | Line | Meaning |
 |-|-|
@@ -195,8 +196,8 @@ panic, and prints no plan and no verdict.
 **Proved.**
 - If a job is accepted, it's read just as its lines say, and only blank lines and comments are
   passed over (src/job_file.stet).
-- These are refused: a price or a diameter with a third decimal, a second `scrap` line, a piece
-  before the first stage, and a stage with no name, an earlier one's name or no pieces.
+- These are refused: an empty job, a price or a diameter with a third decimal, a second `scrap` line,
+  a piece before the first stage, and a stage with no name, an earlier one's name or no pieces.
 - The search is given the same job with or without your `stage` and `scrap` lines, so it can't take
   them into account in what you buy (src/main.stet).
 - The search takes no more steps than its budget. How long a step takes isn't proved, and the first

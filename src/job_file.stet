@@ -39,12 +39,15 @@ pub table Mistake | message: Str {
 }
 
 pub data BadLine { number: Int, mistake: Mistake }
+pub data EmptyJob {}
 
 type Entry = kerf(Kerf) | scrap(Length) | stock(Stock) | piece(Piece) | stage(Text)
 
 pub fn parse(input: [u8]) -> House {
   claim if succeeds { is_written_in(result, lines_of(input)) }
   claim if succeeds { are_stages_of(result.stages, result.job.pieces.size) }
+  claim if succeeds { not says_nothing(lines_of(input)) }
+  claim if fails EmptyJob {} { says_nothing(lines_of(input)) }
 
   var kerf: Kerf? = none, scrap: Length? = none
   var stock = List<Stock>(), pieces = List<Piece>(), piece_count = 0
@@ -90,6 +93,7 @@ pub fn parse(input: [u8]) -> House {
   }
 
   end_stage(stages, stage_lines, pieces.size)
+  if lines.all(line => words_of(line) is some([])) { fail EmptyJob {} }
   House { job: Job { kerf: kerf else default_kerf, stock, pieces }, stages, scrap }
 }
 

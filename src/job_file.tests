@@ -24,7 +24,16 @@ test "it reads every kind of line" {
 }
 
 test "the kerf is 3 mm unless it's given" {
-  expect parse("") == House { job: Job { kerf: 3, stock: [], pieces: [] }, stages: [], scrap: none }
+  expect parse("scrap 9")
+    == House { job: Job { kerf: 3, stock: [], pieces: [] }, stages: [], scrap: 9 }
+}
+
+test "a job is empty unless it has a line of some kind" {
+  padding = "\n \t\r\n# kerf 1\n"
+  expect parse(padding) fails EmptyJob {}
+
+  line = each("kerf 3", "scrap 9", "bar 8 600 1", "offcut 8 600", "piece 8 500 1")
+  expect parse("{padding}{line}{padding}") == parse(line)
 }
 
 test "it reads a file that was saved on Windows" {
@@ -32,7 +41,7 @@ test "it reads a file that was saved on Windows" {
 }
 
 fn mistake_in(line: Str) -> Mistake? {
-  _ = parse(line) catch bad { return bad.mistake }
+  _ = parse(line) catch BadLine(bad) { return bad.mistake }
   none
 }
 

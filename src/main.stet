@@ -126,8 +126,13 @@ fn run(options: Options) {
   }
 
   input = read_input(options.job) catch e { fail Failure { exit: :bad_input, message: "{e}" } }
-  house = job_file.parse(input) catch bad {
-    fail Failure { exit: :bad_input, message: "line {bad.number}: {bad.mistake.message}" }
+  house = job_file.parse(input) catch e {
+    message: Text = match e {
+      job_file.BadLine(bad) => "line {bad.number}: {bad.mistake.message}"
+      job_file.EmptyJob(_) => "the job is empty"
+    }
+
+    fail Failure { exit: :bad_input, message }
   }
 
   done: Size? = if options.after is some(word) { stages_done(house, word) } else { none }

@@ -67,9 +67,9 @@ test "each layout is drawn to scale, with its list of cuts" {
     """
 }
 
-test "an empty job has nothing to buy or cut" {
-  expect shopping_list(plan_of("", [])) == "Shopping list\n  Nothing to buy.\n"
-  expect cutting_diagrams(plan_of("", []), none) == "Nothing to cut.\n"
+test "a job with no pieces has nothing to buy or cut" {
+  expect shopping_list(plan_of("kerf 3", [])) == "Shopping list\n  Nothing to buy.\n"
+  expect cutting_diagrams(plan_of("kerf 3", []), none) == "Nothing to cut.\n"
 }
 
 test "a name can't send commands to the terminal" {
