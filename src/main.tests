@@ -188,6 +188,46 @@ fn expect_plan(options: Str, job: Str, printed: Str) {
   })
 }
 
+// The rows of the shopping list and its total, with single spaces.
+fn bought(options: Str, job: Str) -> List<Text> {
+  lines = run_command(options, input: job).stdout.lines().map(line => line.words().list().join(" "))
+  copy lines[2..(lines.find("") else panic("a blank line ends the list"))]
+}
+
+test "two pieces aren't cut from a 14000 mm bar, when a cheaper one holds them" with scenarios {
+  job = """
+    bar 12 14000 14.81
+    bar 12 12000 14.31
+    bar 12 6000 6.79
+    piece 12 6450 1
+    piece 12 8850 2
+    piece 12 3060 26
+    piece 12 2400 5
+    piece 12 6280 1
+    piece 12 8560 2
+    """
+  with_tool(() => {
+    result = run_command("--budget {each(0, 5)}", input: job)
+    expect result.exit_code == 0
+    expect not result.stdout.contains("1 x 8560 mm\n  1 x 3060 mm\n  2374 mm left over")
+  })
+}
+
+test "a cheaper bar has to hold every stage's pieces, and the cuts between them" with scenarios {
+  shop = "bar 12 6000 7.40\nbar 12 9000 10.10\n"
+  staged = "{shop}stage footings\npiece 12 5000 1\nstage columns\npiece 12 3997 1"
+  with_tool(() => {
+    expect bought("--budget 0", "{shop}piece 12 2999 1\npiece 12 2998 1")
+      == ["1 12 mm 6000 mm 7.40 7.40", "Total 7.40"]
+    expect bought("--budget 0", "{shop}bar 16 6000 11.80\nbar 16 9000 17.40\npiece 16 2999 2")
+      == ["1 16 mm 9000 mm 17.40 17.40", "Total 17.40"]
+    expect bought("--budget 0", "bar 12 6000 7.40\nbar 12 9000 7.39\npiece 12 5000 1")
+      == ["1 12 mm 9000 mm 7.39 7.39", "Total 7.39"]
+    expect run_command("--after 1 --budget 0", input: staged).stdout
+      == "kerf 3\n{shop}offcut 12 3997 1\nstage columns\npiece 12 3997 1\n"
+  })
+}
+
 test "bars that are cut alike share one diagram" with scenarios {
   job = """
     bar 12 6000 7.40
