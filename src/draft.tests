@@ -1,3 +1,5 @@
+import random
+import ./model
 import ./plan { Plan }
 import ./samples { problem_of, small_job }
 
@@ -28,4 +30,25 @@ test "a greedy solution is a valid plan, at the cost that it states" (seed: u64)
   solution = Draft.new(whole).finish_greedily(whole) else return
   plan = Plan.checked(job, whole.layouts(job, solution.batches.list()))
   expect plan?.cost.units == solution.cost
+}
+
+// Every plan that the search finds is a draft that was finished this way.
+test "whatever a draft has bought or cut, its solution has no needlessly dear bar" (seed: u64) {
+  job = small_job(seed)
+  whole = problem.split(job)[0]
+  var rng = random.new(seed), draft = Draft.new(whole)
+  for _ in 0..rng.below(4) {
+    (kind, item) = (rng.below(whole.kinds.size), rng.below(whole.items.size))
+    pattern = Pattern { kind, parts: [Part { item, count: 1 }] }
+    if rng.chance(0.5) and whole.size_of(pattern) <= whole.kinds[kind].room {
+      draft.cut(whole, pattern, min(draft.most_bars(pattern), 2))
+    } else {
+      draft.buy(whole, kind, min(draft.supplies[kind].to_buy, 2))
+    }
+  }
+
+  solution = draft.finish_greedily(whole) else return
+  found =
+    Plan.checked(job, whole.layouts(job, solution.batches.list())) else panic("it isn't valid")
+  expect found.cost.units == solution.cost and not model.saves_by_a_swap(found)
 }

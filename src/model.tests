@@ -1,6 +1,6 @@
 // A slow and obvious solver, written from the spec. It calls nothing of the search.
 import ./job { Job }
-import ./plan { Layout }
+import ./plan { Layout, Plan }
 import ./samples
 
 // The cost in cents of the cheapest plan, or none if there's no plan. It's for a dozen pieces or
@@ -140,6 +140,20 @@ pub fn ways_to_spare(job: Job, bars: [Bar]) -> List<List<Bar>> {
   }
 
   ways
+}
+
+// Whether cutting some layout from another bar on sale would still be a plan, and a cheaper one.
+pub fn saves_by_a_swap(found: Plan) -> Bool {
+  for at in 0..found.layouts.size {
+    for index, stock in found.job.stock {
+      if stock.source is :offcuts(_) { continue }
+      var swapped = copy found.layouts
+      swapped[at].stock = index
+      if Plan.checked(found.job, swapped) is some(other) and other.cost < found.cost { return true }
+    }
+  }
+
+  false
 }
 
 test "the two models agree" (seed: u64) {

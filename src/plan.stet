@@ -148,6 +148,22 @@ pub spec fn cents_spent(job: Job, layouts: [Layout]) -> Int {
   })
 }
 
+// No bar is bought if all of its pieces could be cut from a cheaper one that's on sale.
+pub spec fn never_overpays(job: Job, layouts: [Layout]) -> Bool {
+  every layout in layouts {
+    every other in job.stock { not is_better_buy(job, layout, other) }
+  }
+}
+
+pub spec fn is_better_buy(job: Job, layout: Layout, other: Stock) -> Bool {
+  bought = job.stock.get(layout.stock) else return false
+  bought.source is :shop(paid)
+    and other.source is :shop(price)
+    and price < paid
+    and other.diameter == bought.diameter
+    and sawn(job, layout.runs) - job.kerf <= other.length
+}
+
 // No offcut is cut when a shorter leftover on another bar would hold all of its pieces. That bar
 // may be one of the same layout.
 pub spec fn spares_offcuts(job: Job, layouts: [Layout]) -> Bool {

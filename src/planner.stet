@@ -20,6 +20,7 @@ pub type Answer {
 }
   claim plan.none_is_cheaper(@plan.job, @bound.units) and @bound <= @plan.cost
   claim plan.has_no_repeats(@plan.layouts)
+  claim plan.never_overpays(@plan.job, @plan.layouts)
   claim plan.spares_offcuts(@plan.job, @plan.layouts)
   claim plan.keeps_no_ends(@plan.layouts)
 

@@ -11,6 +11,7 @@ function name_from(first,    i, name) {
 NR == FNR {
   if ($1 == "kerf") kerf = $2
   if ($1 == "bar" && (!(($2 " " $3) in price) || $4 < price[$2 " " $3])) price[$2 " " $3] = $4
+  if ($1 == "bar") on_sale[$2] = on_sale[$2] " " $3
   if ($1 == "offcut") on_hand[$2 " " $3] += (NF > 3 ? $4 : 1)
   if ($1 == "piece") needed[$2 " " $3 name_from(5)] += $4
   lines[$1 " " $2 " " $3 ($1 == "piece" ? name_from(5) : "")]++
@@ -47,6 +48,13 @@ $2 == "x" {
     complain("wrong leftover, at line " FNR)
   leftovers[diameter, left] += bars
   if (diagram ~ /^offcut/) offcuts_cut[diameter, bar_length, used, left] = FNR
+  else if (fits_a_cheaper_bar()) complain("a cheaper bar would do, at line " FNR)
+}
+
+function fits_a_cheaper_bar(    sizes, i) {
+  for (i = split(on_sale[diameter], sizes); i > 0; i--)
+    if (sizes[i] >= used && price[diameter " " sizes[i]] < price[diameter " " bar_length]) return 1
+  return 0
 }
 
 # Looks for a leftover, other than the offcut's own, that's shorter than it and holds its pieces.
