@@ -22,6 +22,8 @@ None.
 13. A plan buys the same bars with a `scrap` line as without it.
 14. `--after` never lists steel that I've thrown out as scrap.
 15. An empty job, with nothing but blank lines and comments, never gets a plan.
+16. No plan buys a bar if all of its pieces, from every stage, would fit on one cheaper bar on sale.
+17. A larger budget never gives a dearer plan.
 
 ## Other rules
 - The last piece of a bar needs no room for a saw cut after it. There's a whole kerf between each
@@ -33,7 +35,6 @@ None.
   a diameter at most 1000 mm, and a price at most 1,000,000,000.
 - A diameter or a price may have an exponent. Its decimals are the digits after the point, so
   `7.4e1` is 74, and `7.400e1` is refused.
-- A larger budget never gives a dearer plan.
 - The first greedy plan, and a bound from the total length of steel, take no steps. So a budget of 0
   usually still gives a plan. The greedy plan's time grows with the square of the number of
   different lengths: about 2 seconds for 50,000, and 45 for 200,000.

@@ -61,6 +61,8 @@ Cutting diagrams, allowing 3 mm for each saw cut
   47 mm left over
 ```
 
+At any budget, each bar that you're told to buy is the cheapest on sale that holds its pieces.
+
 An offcut is left whole if all of its pieces fit in what's left over on one other bar or offcut of
 the plan, and that leftover is shorter than the offcut. They're cut from the leftover instead.
 
@@ -182,6 +184,8 @@ panic, and prints no plan and no verdict.
 - A plan is called cheapest only if no plan is cheaper. No plan costs less than a lower bound that's
   printed, and a job is called impossible only if it has no plan. That covers every way to cut the
   bars that keeps the rules above, and not just those that the search tried (src/planner.stet).
+- No bar is bought if all of its pieces, from every stage, would fit on one cheaper bar on sale
+  (src/price_check.stet).
 - No offcut is cut if all of its pieces would fit in a shorter leftover on another bar. With stages,
   that means what's left after the last one (src/sparing.stet).
 - Each stage cuts exactly its own pieces, and they fit. It cuts only bars that it buys and steel

@@ -6,7 +6,7 @@ import ./problem { Part, Pattern, Problem }
 pub data Supply { in_hand: Int, to_buy: Int }
 
 // `needed` has a count for each item, and `supplies` an entry for each kind. `cut_cost` can be less
-// than was spent, since a bar that's paid for may not have been cut.
+// than was spent, since a bar that's paid for may be left uncut, or swapped for a cheaper one.
 pub data Draft {
   needed: List<Int>,
   supplies: List<Supply>,
@@ -65,7 +65,7 @@ pub fn Draft.buy(edit self, problem: Problem, kind: Int, bars: Int) {
   @spent += bars * problem.kinds[kind].price
 }
 
-// Cuts bars that are in hand, and buys the rest.
+// Cuts bars that are in hand, and buys the rest. The plan gets a cheaper bar if that would do.
 pub fn Draft.cut(edit self, problem: Problem, pattern: Pattern, bars: Int) {
   require 0 <= bars <= @most_bars(pattern)
 
@@ -73,8 +73,12 @@ pub fn Draft.cut(edit self, problem: Problem, pattern: Pattern, bars: Int) {
   @buy(problem, pattern.kind, max(bars - @supplies[pattern.kind].in_hand, 0))
   @supplies[pattern.kind].in_hand -= bars
   for part in pattern.parts { @needed[part.item] -= bars * part.count }
-  @cut_cost += bars * problem.kinds[pattern.kind].price
-  @batches.push(pattern, bars)
+
+  // The swap is made here, and not after the search, so that plans are compared by their real cost.
+  // Otherwise a larger budget could end with a dearer one.
+  kind = problem.cheapest_kind(pattern)
+  @cut_cost += bars * problem.kinds[kind].price
+  @batches.push(Pattern { ..pattern, kind }, bars)
 }
 
 // Adds to the pattern whatever needed pieces still fit, longest first.

@@ -6,6 +6,7 @@ import ./cutting { Bar, Cutting }
 import ./job { Diameter, Job, Money, Piece }
 import ./lemmas
 import ./plan { Layout, Plan, Rival, Run }
+import ./price_check
 import ./problem { Problem }
 import ./search { Threads }
 import ./sharing
@@ -74,6 +75,7 @@ pub fn find_plan(job: Job, budget: Size, threads: Threads?) -> Answer {
 
   layouts = sharing.gather_alike(job, sparing.spare_offcuts(job, layouts))
   checked = Plan.checked(job, layouts) else panic("the search made a plan that breaks the rules")
+  if price_check.overpays(checked) { panic("a bar is bought where a cheaper one would do") }
   if not sparing.is_kept_by(checked) { panic("an offcut that could be spared is still cut") }
   if cents > checked.cost.units { panic("the search's lower bound is above its own plan") }
   is_final = not outcome.is_finished.has(false)

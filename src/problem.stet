@@ -172,6 +172,16 @@ pub fn Problem.size_of(self, pattern: Pattern) -> Int {
   pattern.parts.sum(part => part.count * @items[part.item].size)
 }
 
+// The cheapest bar on sale that holds the pattern's pieces, or its own kind if that's an offcut.
+pub fn Problem.cheapest_kind(self, pattern: Pattern) -> Int {
+  if not @kinds[pattern.kind].is_on_sale() { return pattern.kind }
+
+  // Of the kinds on sale, a shorter one is always cheaper.
+  size = @size_of(pattern)
+  @kinds.find_where(kind => kind.is_on_sale() and kind.room >= size)
+    else panic("a pattern fits its own kind")
+}
+
 // Turns batches back into the job's terms. Pieces of one length may have different names, so a
 // batch becomes several layouts where one name runs out and the next begins.
 pub fn Problem.layouts(self, job: Job, batches: [Batch]) -> List<Layout> {

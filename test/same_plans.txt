@@ -6,7 +6,7 @@ house 9 100000 3452818445 94906
 house 13 100000 4190710803 96475
 odd 1 37 2303797732 4191
 odd 2 74 3100043834 54413
-odd 3 20000 2684083168 39684
+odd 3 20000 1292323531 39684
 odd 4 148 4080675547 5913
 odd 5 185 2713992670 13393
 odd 6 20000 304109999 12964
@@ -19,7 +19,7 @@ odd 12 20000 3256687254 1106
 odd 13 481 3931700696 59127
 odd 14 518 1142327344 48027
 odd 15 20000 1025262040 15472
-odd 16 592 2725977939 21263
+odd 16 592 4104562425 21231
 odd 17 629 2603849480 10980
 odd 18 20000 463932133 3486
 odd 19 703 760310805 3360
@@ -61,7 +61,7 @@ odd 54 20000 525984190 2970
 odd 55 2035 3472885872 2755
 odd 56 2072 22208424 6087
 odd 57 20000 2470964270 67872
-odd 58 2146 3756144584 27964
+odd 58 2146 1264466942 27965
 odd 59 2183 2591736941 17353
 odd 60 20000 3990269839 19804
 odd 61 2257 1974675073 2870
@@ -71,7 +71,7 @@ odd 64 2368 624201096 5009
 odd 65 2405 2608016864 1199
 odd 66 20000 2853093998 10558
 odd 67 2479 855954944 668
-odd 68 2516 304010463 71220
+odd 68 2516 1449826519 71325
 odd 69 20000 196221243 57840
 odd 70 2590 1337436640 13407
 odd 71 2627 1148320135 12673
