@@ -228,6 +228,31 @@ test "a cheaper bar has to hold every stage's pieces, and the cuts between them"
   })
 }
 
+const lintels = """
+  bar 12 14000 16.45
+  bar 12 3000 3.17
+  piece 12 934 4
+  piece 12 1165 5
+  piece 12 1406 35
+  piece 12 1442 21
+  piece 12 1080 28
+  """
+
+test "a bar that's marked as sold out by its price doesn't spoil the plan" with scenarios {
+  with_tool(() => {
+    output =
+      run_command(each("--budget 100", ""), input: "{lintels}\nbar 12 15000 1000000000").stdout
+    expect output.contains("Total  137.51\n\nThis is the cheapest plan")
+  })
+}
+
+test "a very dear bar is still bought where nothing else will do" with scenarios {
+  with_tool(() => {
+    expect bought("", "bar 12 6000 7.40\nbar 12 12000 1000000000\npiece 12 12000 1")
+      == ["1 12 mm 12000 mm 1000000000.00 1000000000.00", "Total 1000000000.00"]
+  })
+}
+
 test "bars that are cut alike share one diagram" with scenarios {
   job = """
     bar 12 6000 7.40
