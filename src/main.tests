@@ -253,6 +253,16 @@ test "a very dear bar is still bought where nothing else will do" with scenarios
   })
 }
 
+test "a bar that's only just dearer than the rest doesn't hinder the proof" with scenarios {
+  job = "kerf 1\nbar 10 95 9.53\nbar 10 107 10.76\nbar 10 71 7.18\nbar 10 87 8.73\noffcut 10 50 2\n"
+    + "piece 10 39 5\npiece 10 53 4\npiece 10 55 2\npiece 10 58 5\npiece 10 37 2\npiece 10 11 2\n"
+    + "piece 10 38 5\npiece 10 41 5\nbar 10 144 131.19\npiece 10 130 2\n"
+  with_tool(() => {
+    output = run_command("--budget 100", input: job).stdout
+    expect output.contains("Total  390.82") and output.contains("This is the cheapest plan")
+  })
+}
+
 test "bars that are cut alike share one diagram" with scenarios {
   job = """
     bar 12 6000 7.40

@@ -1,5 +1,5 @@
 import random
-import ./job { Stock }
+import ./job { Price, Stock }
 import ./job_file
 import ./model
 import ./samples { branchy_job, small_job }
@@ -78,4 +78,65 @@ test "a larger budget never gives a dearer plan, and none buys a needlessly dear
   plans = [9, 7, 5, 4, 3, 0].map(budget => find_plan(asked, budget, none).plan)
   expect plans.is_sorted_by(found => found.cost)
   expect not plans.any(found => model.saves_by_a_swap(found))
+}
+
+fn with_stock(job: Job, stock: Stock) -> Job { Job { ..job, stock: job.stock + [stock] } }
+
+// It's more than the job's greedy plan costs, by anything from a cent to nearly the highest price.
+fn dear_price_for(job: Job, edit rng: random.Rng) -> Price {
+  Money.units(find_plan(job, 0, none).plan.cost.units + (1 << rng.below(37)))
+}
+
+test "a bar that costs more than the greedy plan changes nothing, at any budget" (seed: u64) {
+  var rng = random.new(seed)
+  plain = branchy_job(edit rng)
+  var offered = copy plain
+  for _ in 0..rng.between(1, 3) {
+    (length, price) = (rng.between(100, 1000), dear_price_for(plain, edit rng))
+    offered.stock.push(Stock { diameter: 10, length, source: :shop(price) })
+  }
+
+  // A bar that's long enough can be cheap by the metre, so the greedy plan may start from it.
+  if find_plan(offered, 0, none).plan.bars_used[plain.stock.size..].sum() > 0 {
+    expect find_plan(offered, 100_000, none).plan.cost == find_plan(plain, 100_000, none).plan.cost
+    return
+  }
+
+  budget = rng.below(1 << rng.below(8))
+  (found, wanted) = (find_plan(offered, budget, none), find_plan(plain, budget, none))
+  expect found.plan.layouts == wanted.plan.layouts
+  expect (found.bound, found.steps) == (wanted.bound, wanted.steps)
+}
+
+test "dear bars that have to be bought are planned as well as if they were on hand" (seed: u64) {
+  var rng = random.new(seed)
+  var asked = branchy_job(edit rng)
+  (price, count, length) =
+    (dear_price_for(asked, edit rng), rng.between(1, 3), rng.between(130, 200))
+  asked.pieces.push(Piece { diameter: 10, length: 130, count, name: "" })
+
+  found =
+    find_plan(with_stock(asked, Stock { diameter: 10, length, source: :shop(price) }), 3000, none)
+  on_hand =
+    find_plan(with_stock(asked, Stock { diameter: 10, length, source: :offcuts(count) }), 100, none)
+  if on_hand.is_cheapest() {
+    expect found.is_cheapest()
+    expect found.plan.cost.units == on_hand.plan.cost.units + count * price.units
+  }
+}
+
+test "whatever its bars cost, a job gets the model's cheapest plan" (seed: u64) {
+  var rng = random.new(seed), asked = small_job(seed, most_pieces: 9)
+  for edit stock in asked.stock {
+    if stock.source is :shop(_) {
+      stock.source = :shop(Money.units(rng.below(1 << rng.below(37))))
+    }
+  }
+
+  answer = find_plan(asked, 100_000, none) catch reason {
+    expect reason is not :not_found(_) and model.cheapest(asked) is none
+    return
+  }
+
+  expect answer.is_cheapest() and answer.plan.cost.units == model.cheapest(asked)
 }
