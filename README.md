@@ -63,6 +63,9 @@ Cutting diagrams, allowing 3 mm for each saw cut
 
 At any budget, each bar that you're told to buy is the cheapest on sale that holds its pieces.
 
+To mark a bar as sold out, you can give it a huge price. It's then bought only where the search
+finds nothing else that will do, and doesn't spoil the rest of the plan.
+
 An offcut is left whole if all of its pieces fit in what's left over on one other bar or offcut of
 the plan, and that leftover is shorter than the offcut. They're cut from the leftover instead.
 
@@ -146,6 +149,10 @@ values for the pieces (src/relaxation.stet, src/simplex.stet), and a vectorized 
 can't make a bound wrong. The knapsack has three tables, which give the same answers: a small one
 for lengths in coarse steps such as 25 mm, a single row for any others, and a full one to fall back
 on.
+
+A dear bar would make all the other prices look alike to the linear program. So the search first
+rules out those that no better plan could afford (src/lane.stet), and settles how many of the rest
+to buy. Then it weighs the other bars without them.
 
 Up to 16 lanes each search their own branches for 50 steps. Then they share the best cost, and the
 branches are dealt out again (src/search.stet). Threads only decide how many lanes run at once, and

@@ -4,14 +4,11 @@
 // on how many bars are cut to some patterns. The relaxation only chooses the kind or the patterns.
 // Whichever it chooses, a cheapest plan is always in one of the branches.
 import ./batches { Batches }
-import ./certificate { Address, Evidence, ForkId, Question, Split, Way }
+import ./certificate { Address, Evidence, ForkId, Note, Question, Split, Way }
 import ./draft { Draft, Shelved, Solution }
 import ./problem { Batch, Pattern, Problem }
-import ./relaxation { Relaxation, Share }
+import ./relaxation { Relaxation, Share, tolerance }
 import ./valuation { Effort, Valuation }
-
-// A share that's this close to a whole number of bars is taken as one.
-const tolerance = 1e-6
 
 // All the ways to finish a draft without a banned pattern, or any part of one.
 pub data Scope { draft: Draft, bans: List<Frozen<Pattern>> = [] }
@@ -102,6 +99,17 @@ pub fn Branch.scope(self, problem: Problem) -> Scope {
   scope
 }
 
+// Divides the branch on whether any more bars of the kind are bought, and becomes the child that
+// buys none. The other child is dropped, so one more bar has to be enough to reach the cutoff.
+pub fn Branch.buy_no_more(edit self, id: ForkId, edit scope: Scope, kind: Int) -> Note {
+  split = Split { fork: id, question: :purchase(u32(kind), 0), evidence: none }
+  note = Note { address: @address(), evidence: none, split }
+  @fork = fork_at(id, scope, @fork.hints, Batches.new())
+  @way = :buy_at_most(u32(kind), 0)
+  scope.draft.supplies[kind].to_buy = 0
+  note
+}
+
 // Divides a branch by its solved relaxation, with the likelier child first. Returns none if no
 // allowed pattern is known, which takes a knapsack search that ran out of visits.
 pub fn Branch.divide(
@@ -118,7 +126,7 @@ pub fn Branch.divide(
   for share in shares { hints.push(share.pattern, 0) }
 
   scope = Scope { draft: solved.draft, bans: solved.bans }
-  division = if fractional_purchase(problem, scope.draft, shares) is some((kind, bars)) {
+  division = if next_purchase(problem, scope.draft, shares, cutoff) is some((kind, bars)) {
     Division.purchase(kind, bars)
   } else {
     Division.batches(try next_batches(problem, solved, shares))
@@ -198,14 +206,20 @@ fn Branch.children(
   })
 }
 
-// The longest kind of which a fraction of a bar is bought, with the whole bars bought of it.
-fn fractional_purchase(problem: Problem, draft: Draft, shares: [Share]) -> (Int, Int)? {
+// The longest kind that's dear or bought in a fraction, with the number of bars to divide at.
+fn next_purchase(problem: Problem, draft: Draft, shares: [Share], cutoff: Int) -> (Int, Int)? {
+  dear_price = problem.dear_price(cutoff)
   var cut = List.filled(problem.kinds.size, 0.0)
   for share in shares { cut[share.pattern.kind] += share.bars }
   for kind, supply in reverse draft.supplies {
     bought = cut[kind] - F64(supply.in_hand)
     whole = whole_bars(bought, supply.to_buy)
     if whole < supply.to_buy and bought > F64(whole) + tolerance { return (kind, whole) }
+
+    // The relaxation can only weigh the other bars once the dear ones are paid for or ruled out.
+    if supply.to_buy > 0 and problem.kinds[kind].price >= dear_price {
+      return (kind, max(whole - 1, 0))
+    }
   }
 
   none

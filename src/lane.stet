@@ -119,14 +119,27 @@ fn Lane.begin(edit self, problem: Problem, take branch: Branch) {
     return
   }
 
-  Scope { draft, bans } = branch.scope(problem)
-  if draft.is_complete() {
-    @offer(draft.finish_greedily(problem))
-  } else if relaxation.fits_in_memory(draft) {
-    relaxed = Relaxation.new(problem, draft, bans, branch.hints(), edit @debt)
+  var scope = branch.scope(problem)
+  if scope.draft.is_complete() {
+    @offer(scope.draft.finish_greedily(problem))
+  } else if relaxation.fits_in_memory(scope.draft) {
+    @rule_out_dear_bars(problem, edit branch, edit scope)
+    Scope { draft, bans } = take scope
+    relaxed = Relaxation.new(problem, draft, bans, branch.hints(), @cutoff, edit @debt)
     @visit = Visit { branch, relaxation: relaxed }
   } else {
     @skipped_bound = min(@skipped_bound, branch.bound)
+  }
+}
+
+// Stops buying each dear bar that no better plan could afford. It isn't charged to the budget, so
+// the search goes on just as if those bars weren't on sale.
+fn Lane.rule_out_dear_bars(edit self, problem: Problem, edit branch: Branch, edit scope: Scope) {
+  too_dear = max(problem.dear_price(@cutoff), @cutoff - scope.draft.spent)
+  for index, kind in problem.kinds {
+    if kind.price < too_dear or scope.draft.supplies[index].to_buy == 0 { continue }
+    @notes.push(branch.buy_no_more(@next_fork, edit scope, index))
+    @next_fork.number += 1
   }
 }
 

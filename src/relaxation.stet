@@ -12,10 +12,16 @@ import ./draft { Draft }
 import ./knapsack { Knapsack }
 import ./problem { Part, Pattern, Problem }
 import ./simplex { Simplex }
-import ./valuation { Effort, Valuation }
+import ./valuation { Appraisal, Effort, Valuation }
 
-// Costs are relative to the dearest bar. Leaving a piece uncut is the solution to start from.
+// Costs are in units of a bar's price. Leaving a piece uncut is the solution to start from.
 const uncut_cost = 1000.0
+
+// No bar costs more than 1, so a piece is only priced this high if there are too few bars for it.
+const shortage_price = 2.0
+
+// An amount that's this close to a whole number is taken as one.
+pub const tolerance = 1e-6
 
 // Even a bar that's in hand has a tiny cost, so that solutions keep as much spare steel as they
 // can.
@@ -32,6 +38,22 @@ const work_per_pattern = 600
 
 // `bars` bars are cut to the pattern, where that may be a fraction.
 pub data Share { pattern: Pattern, bars: F64 }
+
+// The price and the room that the program counts as 1.
+data Units { price: Int = 1, room: Int = 1 }
+
+// They're the largest of any kind, except for dear bars that can't be bought. Beside one of those,
+// the others' prices would all look alike.
+fn Units.of(problem: Problem, draft: Draft, cutoff: Int) -> Units {
+  dear_price = problem.dear_price(cutoff)
+  var units = Units {}
+  for index, kind in problem.kinds {
+    if kind.price >= dear_price and draft.supplies[index].to_buy == 0 { continue }
+    units = Units { price: max(units.price, kind.price), room: max(units.room, kind.room) }
+  }
+
+  units
+}
 
 // The program has a row for each item that's needed. Each kind that's available has one row that
 // balances the bars cut against those in hand and bought, and if it's on sale, one that limits
@@ -50,6 +72,7 @@ pub type Relaxation {
   program: Simplex,
   item_rows: List<Int?>,
   kind_rows: List<Int?>,
+  units: Units,
   first_pattern: Int,         // The program's columns from here on are patterns.
   entries: List<Entry> = [],  // scratch space
   pivots_left: Int,
@@ -67,6 +90,7 @@ pub fn Relaxation.new(
   take draft: Draft,
   take bans: List<Frozen<Pattern>>,
   hints: Batches,
+  cutoff: Int,
   edit work: Int,
 ) -> Relaxation {
   var targets = List<F64>(), slack_costs = List<F64>()
@@ -82,7 +106,7 @@ pub fn Relaxation.new(
 
   items = targets.size  // Cutting spare pieces is free.
 
-  dearest = max(problem.kinds.map(kind => kind.price).max() else 0, 1)
+  units = Units.of(problem, draft, cutoff)
   for kind, supply in draft.supplies {
     row = targets.size
     kind_rows.push(if supply.total() > 0 { row } else { none })
@@ -90,7 +114,7 @@ pub fn Relaxation.new(
     targets.push(F64(supply.in_hand))
     if supply.to_buy == 0 { continue }
     targets.push(F64(supply.to_buy))
-    price = F64(problem.kinds[kind].price) / F64(dearest)
+    price = F64(problem.kinds[kind].price) / F64(units.price)
     columns.push((price, [Entry { row, amount: -1.0 }, Entry { row: row + 1, amount: 1.0 }]))
   }
 
@@ -108,6 +132,7 @@ pub fn Relaxation.new(
     program,
     item_rows,
     kind_rows,
+    units,
     first_pattern,
     pivots_left,
   }
@@ -134,23 +159,53 @@ pub fn Relaxation.advance(
     return
   }
 
-  if not @has_new_prices {
-    @is_solved = true
+  if @has_new_prices {
+    @has_new_prices = false
+    prices = @program.prices[..@goods.goods.size]
+    appraisal = valuation.appraise(problem, @draft, @bans, prices, effort, edit @goods, edit sack)
+    @raise_bound(problem, appraisal, cutoff, effort, edit work)
+    @valuation = appraisal.valuation
+    @is_solved = @bound >= cutoff
+    for pattern in appraisal.best { @consider(problem, pattern, edit work) }
     return
   }
 
-  @has_new_prices = false
-  prices = @program.prices[..@goods.goods.size]
-  appraisal = valuation.appraise(problem, @draft, @bans, prices, effort, edit @goods, edit sack)
+  @is_solved = true
+  if @leaves_pieces_uncut() {
+    // Valuing only the pieces that lack bars shows that no number of other bars would do.
+    prices = @program.prices[..@goods.goods.size].map(price => if price < shortage_price {
+      0.0
+    } else {
+      price
+    })
+
+    appraisal = valuation.appraise(problem, @draft, @bans, prices, effort, edit @goods, edit sack)
+    @raise_bound(problem, appraisal, cutoff, effort, edit work)
+  }
+}
+
+fn Relaxation.raise_bound(
+  edit self,
+  problem: Problem,
+  appraisal: Appraisal,
+  cutoff: Int,
+  effort: Effort,
+  edit work: Int,
+) {
   work += appraisal.work
   bound = appraisal.valuation.bound(problem, @draft, cutoff, effort, edit work)
   if bound > @bound {
     (@bound, @evidence) = (bound, Evidence.of(appraisal.valuation, bound))
   }
+}
 
-  @valuation = appraisal.valuation
-  @is_solved = @bound >= cutoff
-  for pattern in appraisal.best { @consider(problem, pattern, edit work) }
+// The program's first columns are for the goods that aren't cut.
+fn Relaxation.leaves_pieces_uncut(self) -> Bool {
+  for row, column in @program.basis {
+    if column < @goods.goods.size and @program.amounts[row] > tolerance { return true }
+  }
+
+  false
 }
 
 // The patterns of the solution. Some may have a share of 0.
@@ -185,7 +240,7 @@ fn Relaxation.add_hints(edit self, problem: Problem, hints: Batches) {
 
     if @allows(trimmed) {
       @set_entries(trimmed)
-      @program.add_column(cost_of(problem, trimmed), @entries)
+      @program.add_column(@cost_of(problem, trimmed), @entries)
     }
   })
 }
@@ -202,16 +257,15 @@ fn Relaxation.allows(self, pattern: Pattern) -> Bool {
 // on.
 fn Relaxation.consider(edit self, problem: Problem, pattern: Pattern, edit work: Int) {
   work += work_per_pattern
-  cost = cost_of(problem, pattern)
+  cost = @cost_of(problem, pattern)
   @set_entries(pattern)
   if @program.saving(cost, @entries) > simplex.least_saving or not @has_patterns() {
     @program.add_column(cost, @entries)
   }
 }
 
-fn cost_of(problem: Problem, pattern: Pattern) -> F64 {
-  steel_cost * F64(problem.kinds[pattern.kind].room)
-    / F64(problem.kinds[problem.kinds.size - 1].room)
+fn Relaxation.cost_of(self, problem: Problem, pattern: Pattern) -> F64 {
+  steel_cost * F64(problem.kinds[pattern.kind].room) / F64(@units.room)
 }
 
 // Puts the pattern's column in `entries`.

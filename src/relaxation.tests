@@ -7,7 +7,7 @@ fn solved(problem: Problem, bans: [Frozen<Pattern>], hints: [Pattern]) -> Relaxa
   var sack = Knapsack.new(), work = 0
   var packed = Batches.new()
   for hint in hints { packed.push(hint, 0) }
-  var relaxation = Relaxation.new(problem, Draft.new(problem), bans, packed, edit work)
+  var relaxation = Relaxation.new(problem, Draft.new(problem), bans, packed, no_cutoff, edit work)
   while not relaxation.is_solved {
     relaxation.advance(problem, no_cutoff, Effort {}, edit sack, edit work)
   }
@@ -27,7 +27,8 @@ test "it finds the known bound of a textbook problem" {
 }
 
 test "too few offcuts raise the bound to the cutoff" {
-  short = problem_of("kerf 0\nbar 8 50 1\noffcut 8 100 2\npiece 8 60 3")
+  others = each("", "piece 8 50 100000")
+  short = problem_of("kerf 0\nbar 8 50 1\noffcut 8 100 2\npiece 8 60 3\n{others}")
   expect solved(short, [], []).bound == no_cutoff
 }
 

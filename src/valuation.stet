@@ -117,6 +117,7 @@ pub fn Valuation.bound(
   }
 
   to_spend = shopping.least_cost(offers, wanted, cutoff - draft.spent, effort.shopping_visits)
-  work += (to_spend.visits + offers.size) * work_per_shopping_visit
+  affordable = offers.count(offer => offer.price < cutoff)
+  work += (to_spend.visits + affordable) * work_per_shopping_visit
   draft.spent + to_spend.cost
 }

@@ -27,7 +27,7 @@ odd 20 740 2484016278 3964
 odd 21 20000 4194647915 516
 odd 22 814 3635400719 1349
 odd 23 851 3100210563 1119
-odd 24 20000 3673194410 44090
+odd 24 20000 2863342130 44190
 odd 25 925 2440484514 57626
 odd 26 962 407888600 17751
 odd 27 20000 501184159 7647
@@ -74,12 +74,12 @@ odd 67 2479 855954944 668
 odd 68 2516 1449826519 71325
 odd 69 20000 196221243 57840
 odd 70 2590 1337436640 13407
-odd 71 2627 1148320135 12673
+odd 71 2627 121592171 12834
 odd 72 20000 341870803 11239
 odd 73 2701 3979306542 19789
 odd 74 2738 2362165878 3028
 odd 75 20000 1452892703 5031
-odd 76 2812 2276875259 1981
+odd 76 2812 249037006 1981
 odd 77 2849 1128674144 653
 odd 78 20000 483115361 1909
 odd 79 2923 124956339 42399
