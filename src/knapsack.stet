@@ -10,8 +10,8 @@ import ./grid_table { GridTable }
 import ./problem { Part }
 
 // No allowed filling is worth more than `ceiling`. That's the best one's value, unless the search
-// ran out of visits.
-pub data Outcome { best: Filling?, ceiling: Int, visits: Int }
+// ran out of visits. `checks` counts the fillings that the search compared with the bans.
+pub data Outcome { best: Filling?, ceiling: Int, visits: Int, checks: Int = 0 }
 
 // The full table is only filled if a smaller one can't answer.
 pub type Knapsack {
@@ -104,7 +104,7 @@ pub fn is_allowed(parts: [Part], banned: [[Part]]) -> Bool {
 }
 
 // Both are in the order of their items, so one pass will do. That matters, since a hunt asks this
-// of each ban at each visit, and the budget only pays for the visit.
+// of each ban at many visits, and the budget pays the same however many parts they have.
 pub fn is_part_of(parts: [Part], whole: [Part]) -> Bool {
   claim if is_in_order(parts) and is_in_order(whole) {
     result == every part in parts { is_among(part, whole) }
@@ -131,14 +131,14 @@ spec fn is_in_order(parts: [Part]) -> Bool {
   }
 }
 
-type Hunt { best: Filling? = none, parts: List<Part> = [], visits_left: Int }
+type Hunt { best: Filling? = none, parts: List<Part> = [], visits_left: Int, checks: Int = 0 }
 
 // What a filling has to be worth to beat the best so far.
 fn Hunt.wanted(self) -> Int { (@best?.value else -1) + 1 }
 
 fn Hunt.outcome(take self, is_finished: Bool, table_ceiling: Int, max_visits: Int) -> Outcome {
   ceiling = if is_finished { @best?.value else 0 } else { table_ceiling }
-  Outcome { visits: max_visits - @visits_left, best: take @best, ceiling }
+  Outcome { visits: max_visits - @visits_left, checks: @checks, best: take @best, ceiling }
 }
 
 // Tries each way to add goods[from..] to the parts. Returns false if it ran out of visits.
@@ -152,7 +152,10 @@ fn Hunt.extend<E>(
   value: Int,
   may_add: fn(Int, Int, Int) -> Bool fails E,
 ) -> Bool fails E {
-  if value >= @wanted() and is_allowed(@parts, banned) { @best = Filling { parts: @parts, value } }
+  if value >= @wanted() and not @parts.is_empty() {
+    @checks += 1
+    if is_allowed(@parts, banned) { @best = Filling { parts: @parts, value } }
+  }
 
   for row in from..goods.size {
     good = goods[row]

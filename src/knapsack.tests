@@ -142,6 +142,7 @@ fn expect_same_as_plain(edit sack: Knapsack, goods: [plain.Good], rooms: [Int], 
       banned = bans.map(parts => parts[..])
       (found, expected) = (sack.best(loaded, bar, banned, visits), model.best(room, banned, visits))
       expect (found.ceiling, found.visits) == (expected.ceiling, expected.visits)
+      expect found.checks == expected.checks
       expect found.best?.value == expected.best?.value and found.best?.parts == expected.best?.parts
       bans.push((found.best else break).parts)
     }

@@ -1,5 +1,5 @@
 // The knapsack as it was before it was tuned, with one table of every good and every length. The
-// tuned one has to give the same fillings, and count the same cells and visits.
+// tuned one has to give the same fillings, and count the same cells, visits and checks.
 import ./problem { Part }
 
 // Values are scaled so that no bar can hold more than this, which lets a cell be 32 bits.
@@ -15,7 +15,7 @@ pub data Filling { parts: List<Part>, value: Int }
 
 // No allowed filling is worth more than `ceiling`. That's the best one's value, unless the search
 // ran out of visits.
-pub data Outcome { best: Filling?, ceiling: Int, visits: Int }
+pub data Outcome { best: Filling?, ceiling: Int, visits: Int, checks: Int }
 
 // The cell at row r and column c is the most that goods[r..] can be worth in c grains of room.
 // Sizes are rounded down to whole grains, so a cell may be too high but is never too low.
@@ -178,10 +178,10 @@ pub fn Knapsack.best(self, room: Int, banned: [[Part]], max_visits: Int) -> Outc
 
   is_finished = hunt.extend(self, banned, 0, room, 0)
   ceiling = if is_finished { hunt.best?.value else 0 } else { @ceiling(0, room) }
-  Outcome { best: hunt.best, ceiling, visits: max_visits - hunt.visits_left }
+  Outcome { best: hunt.best, ceiling, visits: max_visits - hunt.visits_left, checks: hunt.checks }
 }
 
-type Hunt { best: Filling? = none, parts: List<Part> = [], visits_left: Int }
+type Hunt { best: Filling? = none, parts: List<Part> = [], visits_left: Int, checks: Int = 0 }
 
 fn Hunt.is_beaten_by(self, value: Int) -> Bool { value > (@best?.value else -1) }
 
@@ -194,6 +194,7 @@ fn Hunt.extend(
   room: Int,
   value: Int,
 ) -> Bool {
+  @checks += Int(@is_beaten_by(value) and not @parts.is_empty())
   if @is_beaten_by(value) and is_allowed(@parts, banned) {
     @best = Filling { parts: @parts, value }
   }

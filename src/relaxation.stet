@@ -140,6 +140,7 @@ pub fn Relaxation.new(
   relaxation.add_hints(problem, hints)
 
   work += relaxation.program.size() + (hints.count + items + columns.size) * work_per_pattern
+  work += hints.count * valuation.work_for_bans(relaxation.bans.size)
   relaxation
 }
 

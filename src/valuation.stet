@@ -10,6 +10,13 @@ import ./shopping { Offer }
 // ends, so changing one changes the plans.
 const work_per_filling_visit = 100
 const work_per_shopping_visit = 200
+const work_per_ban = 20
+
+// The other counts allow for this many bans, which is more than a house's branches have.
+const usual_bans = 16
+
+// The work of going through so many bans once. A long search can pile up thousands on one branch.
+pub fn work_for_bans(bans: Size) -> Int { max(bans - usual_bans, 0) * work_per_ban }
 
 // How much work makes a step, and how far the searches for a bound may go before they settle for a
 // weaker one. Only tests change these.
@@ -72,10 +79,12 @@ pub fn appraise(
   var holds = List.filled(problem.kinds.size, 0), best = List<Pattern>(), bar = 0
   for kind, supply in draft.supplies {
     if supply.total() == 0 { continue }
-    outcome = sack.best(goods, bar, banned_on(kind, bans), effort.filling_visits)
+    banned = banned_on(kind, bans)
+    outcome = sack.best(goods, bar, banned, effort.filling_visits)
     bar += 1
     holds[kind] = outcome.ceiling
     work += (outcome.visits + 10) * work_per_filling_visit
+    work += work_for_bans(bans.size) + outcome.checks * work_for_bans(banned.size)
     if take outcome.best is some(filling) { best.push(Pattern { kind, parts: take filling.parts }) }
   }
 
