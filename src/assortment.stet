@@ -7,7 +7,7 @@ import ./problem { Part }
 pub const max_value = 1 << 30
 
 // Beyond these, a table's columns are made coarser than the sizes.
-const max_columns = 1 << 15
+pub const max_columns = 1 << 15
 const max_cells = 1 << 23
 
 // Up to `limit` pieces of an item may go on a bar.
@@ -81,7 +81,12 @@ pub spec fn hold_at_most(goods: [Good], room: Int, most: Int) -> Bool {
 }
 
 // The needs go from longest to shortest.
-pub fn Assortment.new(needs: [Need], take rooms: List<Int>, room: Int) -> Assortment {
+pub fn Assortment.new(
+  needs: [Need],
+  take rooms: List<Int>,
+  room: Int,
+  wanted_columns: Int = max_columns,
+) -> Assortment {
   require needs.is_sorted_by(need => -need.size), rooms.all(one => one <= room), room > 0
   claim result.room == room and result.goods.size == needs.size
   claim every row, good in result.goods { is_for(good, needs[row], room) }
@@ -92,7 +97,7 @@ pub fn Assortment.new(needs: [Need], take rooms: List<Int>, room: Int) -> Assort
   }
 
   exact_grain = max(exact_grain, 1)
-  most_columns = min(max_columns, max_cells.ceil_div(needs.size + 1))
+  most_columns = min(wanted_columns, max_cells.ceil_div(needs.size + 1))
   grain = exact_grain * (room / exact_grain + 1).ceil_div(most_columns)
   goods = needs.map(need => good_for(need, room, grain))
   is_exact = grain == exact_grain

@@ -23,7 +23,8 @@ pub spec fn is_part_of(load: Load, goods: [Good], ban: [Int]) -> Bool {
 }
 
 // Looks for a way to fill the room from goods[from..] that's worth `wanted`, and isn't part of a
-// banned filling. A ban has a count for each item.
+// banned filling. A ban has a count for each item. If it runs out of visits, it says that there may
+// be one.
 pub fn can_hold(
   table: FullTable,
   goods: [Good],
@@ -31,6 +32,7 @@ pub fn can_hold(
   from: Size,
   room: Size,
   wanted: Int,
+  edit visits_left: Int,
 ) -> Bool {
   proved require from <= goods.size and table.is_for(goods, room)
   proved require every good in goods { good.size > 0 }
@@ -48,10 +50,16 @@ pub fn can_hold(
     for count in 1..min(good.most, room / good.size) + 1 {
       invariant are_banned_below(goods[row..], banned, room, wanted, count)
 
+      if visits_left == 0 { return true }
+      visits_left -= 1
+
       (left, more) = (room - count * good.size, wanted - count * good.value)
       if table.ceiling(row + 1, left) >= more {
         still_banned = banned.filter(ban => ban[good.item] >= count)
-        if can_hold(table, goods, still_banned, row + 1, left, more) { return true }
+        if can_hold(table, goods, still_banned, row + 1, left, more, edit visits_left) {
+          return true
+        }
+
         proof count_is_banned(goods[row..], banned, still_banned, room, wanted, count)
       } else {
         proof count_is_banned(goods[row..], banned, [], room, wanted, count)

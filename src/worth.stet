@@ -11,6 +11,13 @@ import ./problem { Problem }
 import ./shopping { Offer, Order }
 import ./valuation { Effort }
 
+// How many columns a table may have, and how far to search where the table leaves a doubt.
+data Check { columns: Int, visits: Int }
+
+// A coarse table and a short search usually settle it, in far less time than an exact table takes.
+const rough_columns = 256
+const rough_visits_per_item = 200
+
 // Counting at most limits[i] pieces of item i, no bar of kind k is worth more than holds[k].
 pub data Worth { limits: List<Int>, values: List<Size>, holds: List<Size> }
 
@@ -89,9 +96,26 @@ pub fn Worth.is_sound(
 ) -> Bool {
   claim if result and goal.is_open(problem, target) { @is_true(problem, target, goal.state) }
 
-  goods = @goods_for(problem, goal.state) else return false
+  rough = Check { columns: rough_columns, visits: rough_visits_per_item * problem.items.size }
+  exact = Check { columns: assortment.max_columns, visits: Int.max_value() }
+  @passes(rough, problem, target, goal, edit table)
+    or @passes(exact, problem, target, goal, edit table)
+}
+
+// A valuation that passes any check is true. A true one can only fail for lack of visits.
+fn Worth.passes(
+  self,
+  check: Check,
+  problem: Problem,
+  target: Int,
+  goal: Goal,
+  edit table: FullTable,
+) -> Bool {
+  claim if result and goal.is_open(problem, target) { @is_true(problem, target, goal.state) }
+
+  goods = @goods_for(problem, goal.state, check.columns) else return false
   ceilings = full_table.first_row(goods)
-  var is_loaded = false
+  var is_loaded = false, visits_left = check.visits
   for kind, quota in goal.state.quotas {
     invariant if is_loaded { table.is_for(goods.goods, goods.room) }
     invariant if goal.is_open(problem, target) {
@@ -106,7 +130,18 @@ pub fn Worth.is_sound(
       if not is_loaded { table.load(goods) }
       is_loaded = true
       banned = bans_on(kind, goal.bans)
-      if bar_check.can_hold(table, goods.goods, banned, 0, room, @holds[kind] + 1) { return false }
+      if bar_check.can_hold(
+        table,
+        goods.goods,
+        banned,
+        0,
+        room,
+        @holds[kind] + 1,
+        edit visits_left,
+      ) {
+        return false
+      }
+
       proof kind_is_true(self, problem, target, goal, goods.goods, goods.room, banned, kind)
     }
   }
@@ -123,7 +158,7 @@ fn bans_on(kind: Size, bans: [Frozen<Cut>]) -> List<[Int]> {
 }
 
 // The pieces that are needed, at these values. Returns none if they're too high for a table.
-fn Worth.goods_for(self, problem: Problem, state: State) -> Assortment? {
+fn Worth.goods_for(self, problem: Problem, state: State, columns: Int) -> Assortment? {
   claim if result is some(goods) {
     are_goods_for(goods.goods, goods.room, self, problem, state)
       and covers_kinds(goods.room, problem, state, state.quotas.size)
@@ -151,7 +186,7 @@ fn Worth.goods_for(self, problem: Problem, state: State) -> Assortment? {
     }
   }
 
-  var goods = Assortment.new(needs, [], longest)
+  var goods = Assortment.new(needs, [], longest, columns)
   values = needs.map(need => Int(@values[need.item]))
   goods.set_values((row, top_value) => max(min(values[row], top_value), 0))
   if goods.goods.any(good => good.value != @values[good.item]) { return none }
