@@ -11,15 +11,9 @@ import ./problem { Batch, Problem }
 import ./search { Threads }
 import ./worth { Worth }
 
-// A valuation that's been relied on for a goal, and has yet to be checked.
-data Promise { goal: Goal, worth: Worth, is_kept: Bool = false }
-
-spec fn Promise.is_broken(self, problem: Problem, target: Int) -> Bool {
-  @goal.is_open(problem, target) and not @worth.is_true(problem, target, @goal.state)
-}
-
-// Checking the promises is most of the work, so they're saved up and shared among threads.
-const promises_at_once = 256
+// The goals are kept in piles, which threads work on. They're shared out again after so many from
+// each, since a few goals have most of the proof below them.
+const goals_per_round = 32
 
 // Returns true if the notes show that no plan costs less than `target`.
 pub fn confirms(problem: Problem, target: Int, notes: [Note], threads: Threads?) -> Bool
@@ -31,73 +25,120 @@ pub fn confirms(problem: Problem, target: Int, notes: [Note], threads: Threads?)
   proof goal.start_covers_all(start, problem, target)
   if worth.is_too_long(problem, target, start) { return true }
 
-  var by_address = Map<Address, Int>(), promises = List<Promise>()
+  var by_address = Map<Address, Int>()
+  by_address.reserve(notes.size)
   for index, note in notes { by_address[note.address] = index }
 
+  book = Notebook { notes, by_address }
   spec has_plan = start.has_plan(problem, target)
-  var goals: List<Goal> = [Goal { address: certificate.root, state: start, bans: [] }]
+  var piles = List.filled(search.max_lanes, Pile {})
+  piles[0].goals.push(Goal { address: certificate.root, state: start, bans: [] })
   loop {
-    invariant if has_plan {
-      any_is_open(goals, problem, target)
-        or any promise in promises { promise.is_broken(problem, target) }
-    }
+    invariant if has_plan { any_is_doomed(piles, problem, target) }
 
-    next = goals.pop() else break
-    note = by_address.get(next.address).map(index => notes[index])
-    suggested = suggested_worth(next, target, note)
-    goals.append(follow(problem, target, next, suggested, note) else return false)
-    if suggested is some(worth) { promises.push(Promise { goal: next, worth }) }
-
-    if promises.size >= promises_at_once {
-      if not are_kept(problem, target, replace(edit promises, []), threads) { return false }
-    }
+    if piles.any(pile => pile.has_failed) { return false }
+    if piles.all(pile => pile.goals.is_empty()) { return true }
+    share_out(problem, target, edit piles)
+    run_round(problem, target, book, edit piles, threads)
   }
-
-  are_kept(problem, target, promises, threads)
 }
+
+data Notebook { notes: [Note], by_address: Map<Address, Int> }
+
+fn Notebook.note_at(self, address: Address) -> read Note? { @notes[try @by_address.get(address)] }
 
 spec fn any_is_open(goals: [Goal], problem: Problem, target: Int) -> Bool {
   any one in goals { one.is_open(problem, target) }
 }
 
-fn are_kept(
+data Pile { goals: List<Goal> = [], has_failed: Bool = false }
+
+// It has failed, or it has a goal that no notes can close.
+spec fn Pile.is_doomed(self, problem: Problem, target: Int) -> Bool {
+  @has_failed or any_is_open(@goals, problem, target)
+}
+
+spec fn any_is_doomed(piles: [Pile], problem: Problem, target: Int) -> Bool {
+  any pile in piles { pile.is_doomed(problem, target) }
+}
+
+// Gives each empty pile half of the tallest.
+fn share_out(problem: Problem, target: Int, edit piles: [Pile]) {
+  claim if any_is_doomed(old piles, problem, target) { any_is_doomed(piles, problem, target) }
+
+  for index in 0..piles.size {
+    invariant if any_is_doomed(old piles, problem, target) { any_is_doomed(piles, problem, target) }
+
+    if not piles[index].goals.is_empty() { continue }
+    tallest = piles.find_max_by(pile => pile.goals.size) else index
+    half = piles[tallest].goals.split_off(piles[tallest].goals.size.ceil_div(2))
+    piles[index].goals.append(half)
+  }
+}
+
+fn run_round(problem: Problem, target: Int, book: Notebook, edit piles: [Pile], threads: Threads?) {
+  claim if any_is_doomed(old piles, problem, target) { any_is_doomed(piles, problem, target) }
+
+  spec before = piles[..]
+  piles.parallel_chunks(
+    search.max_lanes.ceil_div(threads else search.max_lanes),
+    (start, edit group) => {
+      invariant every i, pile in piles {
+        if i < start {
+          pile.is_doomed(problem, target) or not before[i].is_doomed(problem, target)
+        } else {
+          identical(pile, before[i])
+        }
+      }
+
+      var table = FullTable.new()
+      for index, edit pile in group {
+        invariant every i in 0..index {
+          group[i].is_doomed(problem, target) or not before[start + i].is_doomed(problem, target)
+        }
+
+        pile.pursue(problem, target, book, edit table)
+      }
+    },
+  )
+}
+
+fn Pile.pursue(edit self, problem: Problem, target: Int, book: Notebook, edit table: FullTable) {
+  claim if (old self).is_doomed(problem, target) { @is_doomed(problem, target) }
+
+  for _ in 0..goals_per_round {
+    invariant if (old self).is_doomed(problem, target) { @is_doomed(problem, target) }
+
+    next = @goals.pop() else break
+    match narrow(problem, target, next, book.note_at(next.address), edit table) {
+      some(narrower) => @goals.append(narrower)
+      none => @has_failed = true
+    }
+  }
+}
+
+// Returns the goals that can take this one's place, or none if the note is wrong or doesn't help.
+fn narrow(
   problem: Problem,
   target: Int,
-  take promises: List<Promise>,
-  threads: Threads?,
-) -> Bool {
-  claim if result {
-    every promise in old promises { not promise.is_broken(problem, target) }
+  at: Goal,
+  note: read Note?,
+  edit table: FullTable,
+) -> List<Goal>? {
+  claim if result is some(goals) and at.is_open(problem, target) {
+    any_is_open(goals, problem, target)
   }
 
-  if promises.is_empty() { return true }
+  suggested = suggested_worth(at, target, note)
+  if suggested is some(worth) and not worth.is_sound(problem, target, at, edit table) {
+    return none
+  }
 
-  spec made = promises
-  group_size = promises.size.ceil_div(threads else search.max_lanes)
-  promises.parallel_chunks(group_size, (start, edit group) => {
-    invariant every i, promise in promises {
-      if i < start {
-        not promise.is_kept or not made[i].is_broken(problem, target)
-      } else {
-        identical(promise, made[i])
-      }
-    }
-
-    var table = FullTable.new()
-    for index, edit promise in group {
-      invariant every i in 0..index {
-        not group[i].is_kept or not made[start + i].is_broken(problem, target)
-      }
-
-      promise.is_kept = promise.worth.is_sound(problem, target, promise.goal, edit table)
-    }
-  })
-
-  promises.all(promise => promise.is_kept)
+  follow(problem, target, at, suggested, note)
 }
 
 // The note's valuation, if the search got as far as the target with it.
-fn suggested_worth(at: Goal, target: Int, note: Note?) -> Worth? {
+fn suggested_worth(at: Goal, target: Int, note: read Note?) -> Worth? {
   known = try note
   evidence = if known.evidence is some(own) and own.bound >= target {
     own
@@ -126,8 +167,8 @@ spec fn is_live(
     and if known is some(worth) { worth.is_true(problem, target, state) }
 }
 
-// Returns the goals that can take this one's place, or none if the note doesn't help.
-fn follow(problem: Problem, target: Int, at: Goal, known: Worth?, note: Note?) -> List<Goal>? {
+// Closes or divides the goal, given that the valuation is true. Returns none if it can do neither.
+fn follow(problem: Problem, target: Int, at: Goal, known: Worth?, note: read Note?) -> List<Goal>? {
   claim if result is some(goals) and is_live(problem, target, at.state, at.bans, known) {
     any_is_open(goals, problem, target)
   }
