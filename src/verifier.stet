@@ -67,8 +67,6 @@ fn share_out(problem: Problem, target: Int, edit piles: [Pile]) {
   claim if any_is_doomed(old piles, problem, target) { any_is_doomed(piles, problem, target) }
 
   for index in 0..piles.size {
-    invariant if any_is_doomed(old piles, problem, target) { any_is_doomed(piles, problem, target) }
-
     if not piles[index].goals.is_empty() { continue }
     tallest = piles.find_max_by(pile => pile.goals.size) else index
     half = piles[tallest].goals.split_off(piles[tallest].goals.size.ceil_div(2))
@@ -92,13 +90,7 @@ fn run_round(problem: Problem, target: Int, book: Notebook, edit piles: [Pile], 
       }
 
       var table = FullTable.new()
-      for index, edit pile in group {
-        invariant every i in 0..index {
-          group[i].is_doomed(problem, target) or not before[start + i].is_doomed(problem, target)
-        }
-
-        pile.pursue(problem, target, book, edit table)
-      }
+      for edit pile in group { pile.pursue(problem, target, book, edit table) }
     },
   )
 }
@@ -107,8 +99,6 @@ fn Pile.pursue(edit self, problem: Problem, target: Int, book: Notebook, edit ta
   claim if (old self).is_doomed(problem, target) { @is_doomed(problem, target) }
 
   for _ in 0..goals_per_round {
-    invariant if (old self).is_doomed(problem, target) { @is_doomed(problem, target) }
-
     next = @goals.pop() else break
     match narrow(problem, target, next, book.note_at(next.address), edit table) {
       some(narrower) => @goals.append(narrower)
