@@ -40,6 +40,8 @@ None.
   different lengths: about 2 seconds for 50,000, and 45 for 200,000.
 - Checking the plan and its bound takes no steps either, so a budget doesn't limit the time that
   those take.
+- A bar is swapped for a cheaper one at any budget, and that takes no steps. Its pieces aren't spread
+  over several cheaper bars, unless the search finds that.
 - An offcut is spared if all of its pieces fit, with a saw cut between each two, in what's left over
   on one other bar or offcut of its diameter, and that leftover is shorter than the offcut. This
   holds at any budget, and takes no steps. The longest offcuts are tried first, each in the shortest

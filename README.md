@@ -158,11 +158,13 @@ Up to 16 lanes each search their own branches for 50 steps. Then they share the 
 branches are dealt out again (src/search.stet). Threads only decide how many lanes run at once, and
 how far one diameter gets ahead of another (src/stretch.stet). A step is a fixed amount of work, as
 the plain versions in src/plain_*.tests would do it, and takes some 20 to 60 microseconds in a
-house. An unusual job can take 150.
+house. An unusual job can take 150. That work includes going through the patterns that a branch has
+banned, which pile up in a long search, so time grows in step with the budget.
 
 The search leaves a note at each branch that it visits (src/certificate.stet). Before a bound is
 printed, a verifier follows those notes and works the bound out again (src/verifier.stet). It uses
-none of the search's branching code, and of the three tables only the full one.
+none of the search's branching code, and of the three tables only the full one. It tries a coarse
+table first, and fills an exact one only if that leaves a doubt (src/worth.stet).
 
 Last, pieces are moved off the offcuts that can be spared (src/sparing.stet), and the bars that are
 cut alike are gathered into one diagram (src/sharing.stet).
@@ -177,8 +179,9 @@ bench/load.sh plans twenty large houses, two of which use up the budget. On four
 it takes 4 to 5 seconds and at most 20 MB, and with only AVX2 about half as long again. Most of that
 time is spent waiting for one diameter, whose first dive can't be shared among threads.
 
-Verifying the bounds is a few percent of that, though it can nearly double the time of an unusual job
-whose proof is long. The notes take up to about 50 MB for each million steps.
+Verifying the bounds is a few percent of that. An unusual job whose proof is long may take half as
+long again, and the worst that's been measured took nearly double. The notes take up to about 50 MB
+for each million steps.
 
 Stages take time in step with their number. A million of them take about 4 seconds and 900 MB.
 
@@ -207,8 +210,10 @@ panic, and prints no plan and no verdict.
 **Proved.**
 - If a job is accepted, it's read just as its lines say, and only blank lines and comments are
   passed over (src/job_file.stet).
-- These are refused: an empty job, a price or a diameter with a third decimal, a second `scrap` line,
-  a piece before the first stage, and a stage with no name, an earlier one's name or no pieces.
+- An empty job is bad input, with or without `--after`, and no plan or job is printed for it. No
+  other job is refused as empty (src/main.stet, src/job_file.stet).
+- These are refused: a price or a diameter with a third decimal, a second `scrap` line, a piece
+  before the first stage, and a stage with no name, an earlier one's name or no pieces.
 - The search is given the same job with or without your `stage` and `scrap` lines, so it can't take
   them into account in what you buy (src/main.stet).
 - The search takes no more steps than its budget. How long a step takes isn't proved, and the first
@@ -245,6 +250,12 @@ panic, and prints no plan and no verdict.
   test/same_plans.sh also compares 96 whole outputs with recorded ones.
 - That a larger budget never gives a dearer plan, and that one is advised only while the search has
   work left.
+- That the search never picks a needlessly dear bar, so that its plans pass that check.
+- That a bar which costs more than the whole greedy plan changes neither the plan nor the steps, and
+  that dear bars which a piece needs leave a small job as well planned as if they were offcuts.
+- That steps don't get slower as a search goes on, and that verifying doesn't double a run's time.
+  test/steady_steps.sh and test/long_proofs.sh compare processor times. The scripts in slow/ do that
+  at a budget of a million, and are run by hand.
 - That sparing offcuts goes on until its check passes, and moves pieces only as its rule says. It's
   compared with a model that tries every move.
 - That the stages pass their checks, and that the same pieces share each bar as in the whole plan.
