@@ -1,101 +1,14 @@
 // These tests run the real main on a simulated machine.
 import random
 import server/scenarios { CommandResult, run_command }
+import ./end_to_end/helpers { expect_plan, footings, shed, shed_plan, with_tool }
 import ./job { Job, Stock }
 import ./samples
-
-const shed = """
-  bar 12 6000 7.40
-  piece 12 2450 4 footing
-  """
-
-const shed_plan = """
-  Shopping list
-    Bars  Diameter   Length  Price   Cost
-       2     12 mm  6000 mm   7.40  14.80
-                             Total  14.80
-
-  This is the cheapest plan, as the search proved in 0 steps.
-
-  Cutting diagrams, allowing 3 mm for each saw cut
-
-  12 mm steel: 2 new bars of 6000 mm
-    [=============2450=============|=============2450=============|.............]
-    2 x 2450 mm  footing
-    1094 mm left over
-
-  """
-
-fn with_tool(scene: fn()) {
-  scenarios.run(main, autostart: false, files: [("shed.txt", shed)], scene)
-}
 
 test "the job comes from a file or from standard input" with scenarios {
   with_tool(() => {
     expect run_command("shed.txt") == CommandResult { stdout: shed_plan }
     expect run_command("", input: shed) == run_command("shed.txt")
-  })
-}
-
-test "bad input is refused" with scenarios {
-  with_tool(() => {
-    expect run_command("x")
-      == CommandResult { exit_code: 2, stderr: "barcut: \"x\": no such file or folder\n" }
-    expect run_command("", input: "\nbar 12 6000") == CommandResult {
-      exit_code: 2,
-      stderr: "barcut: line 2: expected bar DIAMETER LENGTH PRICE\n",
-    }
-  })
-}
-
-test "an empty job is refused, with or without --after" with scenarios {
-  options = each("", "--after 1", "--after 2")
-  job = each("", "\u{feff}\r\n", "# My house\n\n   \n  # piece 12 900 2\n")
-  with_tool(() => {
-    expect run_command(options, input: job)
-      == CommandResult { exit_code: 2, stderr: "barcut: the job is empty\n" }
-  })
-}
-
-test "a job with no pieces isn't empty, since --after prints those" with scenarios {
-  printed = """
-    Shopping list
-      Nothing to buy.
-
-    This is the cheapest plan, as the search proved in 0 steps.
-
-    Nothing to cut.
-
-    """
-  with_tool(() => {
-    rest = run_command("--after 1", input: "offcut 12 1000\npiece 12 1000 1\n")
-    expect rest == CommandResult { stdout: "kerf 3\n" }
-    expect run_command("", input: rest.stdout) == CommandResult { stdout: printed }
-  })
-}
-
-test "a third decimal is refused in a price or a diameter, even if it's 0" with scenarios {
-  with_tool(() => {
-    expect run_command("", input: "bar 12 6000 950\nbar 12 12000 2.000\npiece 12 2450 4\n")
-      == CommandResult {
-        exit_code: 2,
-        stderr: "barcut: line 2: a price is from 0 to 1000000000, with at most two decimals, such as 7.40\n",
-      }
-
-    expect run_command("", input: "bar 12 6000 7.40\npiece 12.000 2450 4\n") == CommandResult {
-      exit_code: 2,
-      stderr: "barcut: line 2: a diameter is millimetres, from 0.01 to 1000, such as 12 or 9.5\n",
-    }
-  })
-}
-
-test "a file whose lines end in CR alone is refused, and isn't read as one line" with scenarios {
-  with_tool(() => {
-    commented = run_command("", input: "# shed\rbar 12 6000 7.40\rpiece 12 2450 4\r")
-    expect commented.exit_code == 2 and commented.stdout == ""
-
-    named = run_command("", input: "{shed}\rpiece 12 900 30 starter\r")
-    expect named.exit_code == 2 and named.stderr.starts_with("barcut: line 2: ")
   })
 }
 
@@ -149,14 +62,6 @@ test "a job that's too large to search isn't told to try a larger budget" with s
   })
 }
 
-test "a budget can't be negative, and there's at least one thread" with scenarios {
-  option = each("--budget -1", "--budget lots", "--threads 0")
-  with_tool(() => {
-    result = run_command("shed.txt {option}")
-    expect result.exit_code == 2 and result.stdout == ""
-  })
-}
-
 // The report, or else why there's no plan. It leaves out the count of steps, since a lane may
 // finish its branch after the plan is proved cheapest.
 fn said_of(asked: Job, budget: Size) -> Text {
@@ -180,12 +85,6 @@ test "a larger budget is advised when it may help, and never when it can't run o
 test "a plan that's proved cheapest partway through a branch is final" {
   asked = samples.small_job(261993005066)
   expect said_of(asked, 1).contains("cheapest") and said_of(asked, 1) == said_of(asked, 100)
-}
-
-fn expect_plan(options: Str, job: Str, printed: Str) {
-  with_tool(() => {
-    expect run_command(options, input: job) == CommandResult { stdout: printed }
-  })
 }
 
 // The rows of the shopping list and its total, with single spaces.
@@ -484,36 +383,7 @@ test "an offcut is spared if its piece fits what's left of another" with scenari
   expect_plan("", job, printed)
 }
 
-test "a piece before the first stage, or a stage with no pieces, is refused" with scenarios {
-  early = "{shed}\nstage columns\npiece 12 900 2 starter\n"
-  empty = """
-    bar 12 6000 7.40
-    stage footings
-    piece 12 2450 4 footing
-    stage columns
-    stage beams
-    piece 12 900 2 lintel
-    """
-  with_tool(() => {
-    expect run_command("", input: early) == CommandResult {
-      exit_code: 2,
-      stderr: "barcut: line 2: this piece comes before the first stage\n",
-    }
-
-    expect run_command("", input: empty)
-      == CommandResult { exit_code: 2, stderr: "barcut: line 4: this stage has no pieces\n" }
-  })
-}
-
 test "a later stage cuts the lengths that an earlier one keeps" with scenarios {
-  job = """
-    bar 12 6000 7.40
-    stage footings
-    piece 12 2450 4 footing
-    piece 12 5800 1 long wall
-    stage columns
-    piece 12 900 2 starter
-    """
   printed = """
     Shopping list
       Bars  Diameter   Length  Price   Cost
@@ -558,7 +428,7 @@ test "a later stage cuts the lengths that an earlier one keeps" with scenarios {
       191 mm left over
 
     """
-  expect_plan("", job, printed)
+  expect_plan("", footings, printed)
 }
 
 test "a kept length may be kept again" with scenarios {
@@ -808,49 +678,6 @@ test "--after keeps names just as they were, so that stages stay apart" with sce
   )
 }
 
-test "--after needs the number of a stage, even if the job has no plan" with scenarios {
-  job = """
-    bar 12 6000 7.40
-    stage footings
-    piece 12 2450 4 footing
-    piece 12 5800 1 long wall
-    stage columns
-    piece 12 900 2 starter
-    """
-  number = each("3", "0", "-1", "1.5", "footings", "99999999999999999999")
-  refusal = CommandResult {
-    exit_code: 2,
-    stderr: "barcut: there's no such stage: --after takes a number from 1 to 2\n",
-  }
-
-  with_tool(() => {
-    expect run_command("--after {number}", input: job) == refusal
-    expect run_command("--after {number}", input: "{job}\npiece 12 7000 1") == refusal
-    expect run_command("--after 1", input: "{job}\npiece 12 7000 1").exit_code == 1
-    expect run_command("--after 2", input: shed).stderr.contains("no such stage")
-  })
-}
-
-test "a wrong or second scrap line is refused, and an unknown line is told of scrap"
-    with scenarios {
-  (job, message) = each(
-    (
-      "scrap 300\nbar 12 6000 7.40\nscrap 300\npiece 12 900 2\n",
-      "line 3: the scrap length is given twice",
-    ),
-    (
-      "bar 12 6000 7.40\nscrap 0\npiece 12 900 2\n",
-      "line 2: a length is whole millimetres, from 1 to 1000000",
-    ),
-    ("scraps 300\n", "line 1: a line begins with kerf, scrap, bar, offcut, piece or stage"),
-  )
-
-  with_tool(() => {
-    expect run_command("", input: job)
-      == CommandResult { exit_code: 2, stderr: "barcut: {message}\n" }
-  })
-}
-
 const four_ends = """
   scrap 191
   bar 8 6000 2.95
@@ -901,15 +728,7 @@ test "a leftover is scrap only if it's shorter than the scrap length" with scena
   expect_plan("", four_ends, printed)
 }
 
-const scrap_in_stages = """
-  bar 12 6000 7.40
-  stage footings
-  piece 12 2450 4 footing
-  piece 12 5800 1 long wall
-  scrap 500
-  stage columns
-  piece 12 900 2 starter
-  """
+const scrap_in_stages = footings.replace("stage columns", "scrap 500\nstage columns")
 
 test "each stage marks its own scrap, which may be the end of a kept length" with scenarios {
   printed = """
