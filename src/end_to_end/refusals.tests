@@ -85,6 +85,20 @@ test "a piece before the first stage, or a stage with no pieces, is refused" wit
   })
 }
 
+test "a stage can't have an earlier one's name, however it's spaced" with scenarios {
+  job = """
+    bar 12 6000 7.40
+    stage ground floor
+    piece 12 900 2
+    stage ground  floor # again
+    piece 12 800 1
+    """
+  with_tool(() => {
+    expect run_command("", input: job)
+      == CommandResult { exit_code: 2, stderr: "barcut: line 4: an earlier stage has this name\n" }
+  })
+}
+
 test "a wrong or second scrap line is refused, and an unknown line is told of scrap"
     with scenarios {
   (job, message) = each(

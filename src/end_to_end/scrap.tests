@@ -104,7 +104,51 @@ test "each stage marks its own scrap, which may be the end of a kept length" wit
 
 // Each long wall leaves 197 mm, and the pins are cut from as many of those ends as they need.
 fn walls_and_pins(pins: Int) -> Text {
-  "scrap 300\nbar 12 6000 7.40\nstage walls\npiece 12 5800 3\nstage roof\npiece 12 150 {pins}\n"
+  "scrap 300\nbar 12 6000 7.40\nstage walls\npiece 12 5800 3 wall\n"
+    + "stage roof\npiece 12 150 {pins} pin\n"
+}
+
+test "of three short ends, the one that a later stage cuts is kept" with scenarios {
+  printed = """
+    Shopping list
+      Bars  Diameter   Length  Price   Cost
+         3     12 mm  6000 mm   7.40  22.20
+                               Total  22.20
+
+    This is the cheapest plan, as the search proved in 0 steps.
+
+    Stage 1: walls
+
+    Shopping list
+      Bars  Diameter   Length  Price   Cost
+         3     12 mm  6000 mm   7.40  22.20
+                               Total  22.20
+
+    Cutting diagrams, allowing 3 mm for each saw cut
+
+    12 mm steel: 3 new bars of 6000 mm
+      [==================================5800==================================|..]
+      1 x 5800 mm  wall
+      197 mm left over: keep 1, scrap 2
+
+    Lengths to keep
+      Bars  Diameter  Length  For stage
+         1     12 mm  197 mm          2
+
+    Stage 2: roof
+
+    Shopping list
+      Nothing to buy.
+
+    Cutting diagrams, allowing 3 mm for each saw cut
+
+    12 mm steel: 1 kept length of 197 mm
+      [===========================150============================|................]
+      1 x 150 mm  pin
+      44 mm scrap
+
+    """
+  expect_plan("", walls_and_pins(1), printed)
 }
 
 test "a short end that a later stage cuts isn't scrap, though others like it are" with scenarios {
@@ -176,7 +220,7 @@ test "--after leaves out the scrap of each stage that's cut" with scenarios {
 test "--after lists a short end only until the stage that needs it is cut" with scenarios {
   pins = each(1..4)
   start = "kerf 3\nscrap 300\nbar 12 6000 7.40\n"
-  rest = "{start}offcut 12 197 {pins}\nstage roof\npiece 12 150 {pins}\n"
+  rest = "{start}offcut 12 197 {pins}\nstage roof\npiece 12 150 {pins} pin\n"
   expect_plan("--after 1", walls_and_pins(pins), rest)
   expect_plan("--after 2", walls_and_pins(pins), start)
   expect_plan("--after 1", rest, start)

@@ -27,11 +27,26 @@ test "too few offcuts make the job impossible, but only once that's proved" with
 }
 
 test "a plan isn't called cheapest before that's proved, even if it is" with scenarios {
+  job = "bar 12 6000 7.40\npiece 12 3500 3"
+  printed = """
+    Shopping list
+      Bars  Diameter   Length  Price   Cost
+         3     12 mm  6000 mm   7.40  22.20
+                               Total  22.20
+
+    This is the best plan found in 0 steps, and a larger --budget may improve it.
+    No plan costs less than 14.80, so at most 7.40 could be saved.
+
+    Cutting diagrams, allowing 3 mm for each saw cut
+
+    12 mm steel: 3 new bars of 6000 mm
+      [===================3500====================|...............................]
+      1 x 3500 mm
+      2497 mm left over
+
+    """
   with_tool(() => {
-    job = "bar 12 6000 7.40\npiece 12 3500 3"
-    output = run_command("--budget 0", input: job).stdout
-    expect output.contains("Total  22.20") and not output.contains("cheapest")
-    expect output.contains("No plan costs less than 14.80, so at most 7.40 could be saved.")
+    expect run_command("--budget 0", input: job) == CommandResult { stdout: printed }
     expect run_command("", input: job).stdout.contains("This is the cheapest plan")
   })
 }
