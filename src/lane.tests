@@ -1,6 +1,6 @@
 import ./model
 import ./plan { Plan }
-import ./samples { problem_of, small_job }
+import ./samples { awkward_problem, problem_of, small_job }
 
 fn lane_for(problem: Problem) -> Lane {
   var lane = Lane.new(0, problem.cost_ceiling())
@@ -42,10 +42,8 @@ test "it beats the greedy plan, which takes a third bar" {
   expect lane.found?.cost == 200
 }
 
-// The pieces add up to less than three bars, and three are enough if bars can be cut in fractions.
 test "it proves a plan cheapest where no bound at the root can" {
-  pieces = [4, 6, 6, 9, 16, 29, 32, 37, 40, 62].map(length => "piece 8 {length} 1\n").join("")
-  awkward = problem_of("kerf 0\nbar 8 81 1\n{pieces}")
+  awkward = awkward_problem()
   var lane = lane_for(awkward)
   while lane.found is none { lane.advance(awkward, Effort {}) }
   expect lane.bound() == 300

@@ -14,14 +14,18 @@ fn mixed_job(first: u64, second: u64) -> Job {
   }
 }
 
-test "a job of two diameters gets the model's cheapest plan" (first: u64, second: u64) {
-  mixed = mixed_job(first, second)
-  answer = find_plan(mixed, 100_000, none) catch reason {
-    expect reason is not :not_found(_) and model.cheapest(mixed) is none
+// The job gets a plan that's proved cheapest, or else has none, just as the model says.
+fn expect_cheapest(asked: Job) {
+  answer = find_plan(asked, 100_000, none) catch reason {
+    expect reason is not :not_found(_) and model.cheapest(asked) is none
     return
   }
 
-  expect answer.is_cheapest() and answer.plan.cost.units == model.cheapest(mixed)
+  expect answer.is_cheapest() and answer.plan.cost.units == model.cheapest(asked)
+}
+
+test "a job of two diameters gets the model's cheapest plan" (first: u64, second: u64) {
+  expect_cheapest(mixed_job(first, second))
 }
 
 test "with almost no budget, a dearer plan is never called cheapest" (first: u64, second: u64) {
@@ -133,10 +137,5 @@ test "whatever its bars cost, a job gets the model's cheapest plan" (seed: u64) 
     }
   }
 
-  answer = find_plan(asked, 100_000, none) catch reason {
-    expect reason is not :not_found(_) and model.cheapest(asked) is none
-    return
-  }
-
-  expect answer.is_cheapest() and answer.plan.cost.units == model.cheapest(asked)
+  expect_cheapest(asked)
 }

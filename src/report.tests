@@ -1,13 +1,8 @@
 import ./job_file
-import ./plan { Run }
-import ./samples
+import ./samples { layout }
 
-fn plan_of(text: Str, layouts: [(Size, Int, List<(Size, Int)>)]) -> Plan {
-  built = layouts.map(((stock, bars, runs)) => {
-    Layout { stock, bars, runs: runs.map(((piece, count)) => Run { piece, count }) }
-  })
-
-  Plan.checked(job_file.parse(text).job, built) else panic("the test's plan is valid")
+fn plan_of(text: Str, take layouts: List<Layout>) -> Plan {
+  Plan.checked(job_file.parse(text).job, layouts) else panic("the test's plan is valid")
 }
 
 fn porch() -> Plan {
@@ -21,7 +16,12 @@ fn porch() -> Plan {
     piece 12 3000 1 lintel
     piece 9.5 180 33 pin
     """
-  plan_of(text, [(0, 1, [(2, 1)]), (1, 2, [(0, 2), (1, 1)]), (3, 1, [(3, 32)]), (3, 1, [(3, 1)])])
+  plan_of(text, [
+    layout(0, 1, [(2, 1)]),
+    layout(1, 2, [(0, 2), (1, 1)]),
+    layout(3, 1, [(3, 32)]),
+    layout(3, 1, [(3, 1)]),
+  ])
 }
 
 test "the shopping list has what's bought, its total, and the offcuts that are used" {
@@ -73,13 +73,13 @@ test "a job with no pieces has nothing to buy or cut" {
 }
 
 test "a name can't send commands to the terminal" {
-  plan = plan_of("bar 8 10 1\npiece 8 1 1 \u{1b}[2J", [(0, 1, [(0, 1)])])
+  plan = plan_of("bar 8 10 1\npiece 8 1 1 \u{1b}[2J", [layout(0, 1, [(0, 1)])])
   expect not cutting_diagrams(plan, none).contains("\u{1b}")
 }
 
 test "an offcut that's too short to draw to scale still has both ends" {
   text = "bar 8 12000 1\noffcut 8 5\npiece 8 1 3"
-  expect cutting_diagrams(plan_of(text, [(0, 1, [(0, 1)]), (1, 1, [(0, 2)])]), none)
+  expect cutting_diagrams(plan_of(text, [layout(0, 1, [(0, 1)]), layout(1, 1, [(0, 2)])]), none)
     .contains("\n  []\n")
 }
 
@@ -87,8 +87,7 @@ test "kept lengths are drawn after the offcuts, longest first, and are in neithe
   var job =
     job_file.parse("offcut 8 500\noffcut 8 900\noffcut 8 300\nbar 8 200 1\npiece 8 100 4").job
   for edit stock in job.stock[..2] { stock.is_kept = true }
-  cut = Plan.checked(job, List.filled_by(4, at => samples.layout(at, 1, [(0, 1)])))
-    else panic("it's valid")
+  cut = Plan.checked(job, List.filled_by(4, at => layout(at, 1, [(0, 1)]))) else panic("it's valid")
   expect cutting_diagrams(cut, none).lines().filter(line => line.contains("steel:")) == [
     "8 mm steel: 1 new bar of 200 mm",
     "8 mm steel: 1 offcut of 300 mm",

@@ -8,6 +8,13 @@ import ./problem { Problem }
 // The problem of a job that has one diameter.
 pub fn problem_of(text: Str) -> Problem { problem.split(job_file.parse(text).job)[0] }
 
+// It takes four bars at 1.00 each. But its pieces add up to less than three, and three would be
+// enough if bars could be cut in fractions, so a proof has to divide.
+pub fn awkward_problem() -> Problem {
+  pieces = [4, 6, 6, 9, 16, 29, 32, 37, 40, 62].map(length => "piece 8 {length} 1\n").join("")
+  problem_of("kerf 0\nbar 8 81 1\n{pieces}")
+}
+
 // Each run is a piece and its count.
 pub fn layout(stock: Size, bars: Count, runs: [(Size, Count)]) -> Layout {
   Layout { stock, bars, runs: runs.map(((piece, count)) => Run { piece, count }) }

@@ -1,7 +1,7 @@
 import random
 import ./certificate { Evidence, Split }
 import ./model
-import ./samples { branchy_job, problem_of, small_job }
+import ./samples { awkward_problem, branchy_job, problem_of, small_job }
 import ./search { Outcome }
 import ./valuation { Effort }
 
@@ -54,10 +54,8 @@ test "no notes can make it confirm a bound that's a cent too high" (seed: u64) {
   }
 }
 
-// Three bars would be enough if they could be cut in fractions, so the proof has to divide.
 test "a proof that leaves out a branch is refused" {
-  pieces = [4, 6, 6, 9, 16, 29, 32, 37, 40, 62].map(length => "piece 8 {length} 1\n").join("")
-  awkward = problem_of("kerf 0\nbar 8 81 1\n{pieces}")
+  awkward = awkward_problem()
   notes = search.search([awkward], 1000, none).notes[0]
   expect confirms(awkward, 400, notes, none)
   expect confirms(awkward, 300, [], none) and not confirms(awkward, 400, [], none)
