@@ -1,15 +1,10 @@
-# awk -v seed=N -v sort=offcuts|bulk -f hard.awk
+# awk -v seed=N -v sort=offcuts|bulk -f random.awk -f hard.awk
 #
 # Draws a job of a sort that can take a long search. One sort has far more offcuts than its short
 # pieces need, so that many patterns tie. The other has thousands of pieces of a few lengths.
-function between(low, high) {
-  state = state * 16807 % 2147483647
-  return low + state % (high - low + 1)
-}
 
 BEGIN {
-  state = seed * 7919 + 1
-  for (i = 0; i < 5; i++) between(0, 1)
+  start_from(seed, 5)
   print "kerf", between(2, 4)
   for (size = 6000; size <= 12000; size += 3000)
     printf "bar 12 %d %.2f\n", size, size * between(1090, 1150) / 1000000

@@ -1,11 +1,7 @@
-# awk -v seed=N -f house.awk
+# awk -v seed=N -f random.awk -f house.awk
 #
 # Draws the bar schedule of a large house: five diameters with 60 to 150 piece lines each, and 6,000
 # to 16,000 pieces in all.
-function between(low, high) {
-  state = state * 16807 % 2147483647
-  return low + state % (high - low + 1)
-}
 
 function draw_diameter(diameter, has_links,    taken, left, size, cents, count, mark) {
   for (left = between(1, 6); left > 0; left--) {
@@ -36,8 +32,7 @@ function draw_diameter(diameter, has_links,    taken, left, size, cents, count, 
 }
 
 BEGIN {
-  state = seed * 7919 + 1
-  for (i = 0; i < 5; i++) between(0, 1)
+  start_from(seed, 5)
   split("8 10 12 16 20", diameters)
   do {
     job = "kerf 3\n"

@@ -11,6 +11,6 @@ jobs=$here/../tmp/houses
 
 mkdir -p "$jobs"
 for seed in $(seq 1 20); do
-  [ -s "$jobs/$seed" ] || awk -v seed="$seed" -f "$here/house.awk" > "$jobs/$seed"
+  [ -s "$jobs/$seed" ] || awk -v seed="$seed" -f "$here/random.awk" -f "$here/house.awk" > "$jobs/$seed"
   "$PROGRAM" "$jobs/$seed" | cksum
 done

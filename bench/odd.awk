@@ -1,17 +1,12 @@
-# awk -v seed=N -f odd.awk
+# awk -v seed=N -f random.awk -f odd.awk
 #
 # Draws a job that's unlike a house, in its scale, its kerf, the spacing of its lengths, or how many
 # diameters and kinds of bar it has.
-function between(low, high) {
-  state = state * 16807 % 2147483647
-  return low + state % (high - low + 1)
-}
 
 function one_of(choices,    list) { return list[between(1, split(choices, list))] }
 
 BEGIN {
-  state = seed * 7919 + 1
-  for (i = 0; i < 5; i++) between(0, 1)
+  start_from(seed, 5)
   print "kerf", one_of("0 1 3 3 4 10")
   for (diameter = one_of("1 1 2 3 6 20"); diameter > 0; diameter--) {
     longest = one_of("100 1000 6000 12000 12000 40000 900000")

@@ -1,7 +1,7 @@
 #!/bin/sh
 # Runs the example house, and jobs at the limits, and audits what's printed for each.
 set -eu
-here=$(dirname "$0")
+. "$(dirname "$0")/helpers.sh"
 
 # Plans the file named job, and checks the plan and its verdict.
 expect_plan() {

@@ -1,7 +1,7 @@
 #!/bin/sh
 # Tests that verifying a long proof doesn't double the time of a run that stops just short of it.
 set -eu
-here=$(dirname "$0")
+. "$(dirname "$0")/helpers.sh"
 . "$here/timing.sh"
 
 # Most seeds give a short proof. These take about 85,000 steps, and until the last few their bounds
@@ -9,7 +9,7 @@ here=$(dirname "$0")
 proved=0
 unproved=0
 for seed in 387 842; do
-  awk -v seed=$seed -v sort=bulk -f "$here/../bench/hard.awk" > job
+  draw hard $seed -v sort=bulk > job
   taken=$(milliseconds --threads 1)
   proved=$((proved + taken))
   awk -f "$here/audit.awk" job out

@@ -5,10 +5,10 @@
 # program printed. A change that's meant to alter the search or the report has to record new ones,
 # which a failed run prints.
 set -eu
-here=$(dirname "$0")
+. "$(dirname "$0")/helpers.sh"
 
 while read -r generator seed budget _; do
-  awk -v seed="$seed" -f "$here/../bench/$generator.awk" > job
+  draw "$generator" "$seed" > job
   "$PROGRAM" job --budget "$budget" > out
   awk -f "$here/audit.awk" job out >&2
   echo "$generator $seed $budget $(cksum < out)"

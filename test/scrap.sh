@@ -1,7 +1,7 @@
 #!/bin/sh
 # Plans jobs with a scrap line, and audits the diagrams and what --after prints against each other.
 set -eu
-here=$(dirname "$0")
+. "$(dirname "$0")/helpers.sh"
 
 # Plans the file named job with a scrap length of $1, which may change only how the ends are worded.
 # Then audits what remains after stage $2.
@@ -18,13 +18,10 @@ expect_scrap() {
 cp "$here/../examples/house.txt" job
 expect_scrap 300 1
 
-# Deals a generator's piece lines out to six stages. Some of the short ends are cut again.
+# Drawn jobs, in six stages. Some of the short ends are cut again.
 for generator in house odd; do
   for seed in 1 2 3 4 5; do
-    awk -v seed=$seed -f "$here/../bench/$generator.awk" | awk '
-      $1 == "piece" { stage = pieces++ % 6; lines[stage] = lines[stage] "\n" $0; next }
-      { print }
-      END { for (stage = 0; stage in lines; stage++) print "stage floor " stage lines[stage] }' > job
+    draw $generator $seed | in_six_stages > job
     expect_scrap $((seed * 500)) $((seed % 2 + 1))
   done
 done

@@ -1,7 +1,7 @@
 #!/bin/sh
 # Plans houses in stages, and jobs with very many stages, and audits what's printed for each.
 set -eu
-here=$(dirname "$0")
+. "$(dirname "$0")/helpers.sh"
 
 # Plans the file named job, which has to get the lists and verdict that it would without stages.
 # Then plans what remains after stage $1. A run would time out if its work were quadratic.
@@ -19,13 +19,10 @@ expect_stages() {
   awk -f "$here/audit_stages.awk" rest out
 }
 
-# Deals a generator's piece lines out to six stages.
+# Drawn jobs, in six stages.
 for generator in house odd; do
   for seed in 1 2 3 4 5 6; do
-    awk -v seed=$seed -f "$here/../bench/$generator.awk" | awk '
-      $1 == "piece" { stage = pieces++ % 6; lines[stage] = lines[stage] "\n" $0; next }
-      { print }
-      END { for (stage = 0; stage in lines; stage++) print "stage floor " stage lines[stage] }' > job
+    draw $generator $seed | in_six_stages > job
     expect_stages 1
   done
 done

@@ -2,12 +2,12 @@
 # Tests that a step of a hard job takes about as long as an early step of another, by the same
 # program on the same machine. Any work that the budget doesn't pay for would show here.
 set -eu
-here=$(dirname "$0")
+. "$(dirname "$0")/helpers.sh"
 . "$here/timing.sh"
 
 # Takes a seed and a budget. Most seeds give a job that's soon solved, but not those below.
 time_of() {
-  awk -v seed="$1" -v sort=offcuts -f "$here/../bench/hard.awk" > job
+  draw hard "$1" -v sort=offcuts > job
   milliseconds --budget "$2" --threads 1 && awk -f "$here/audit.awk" job out >&2 &&
     grep -q '^This is the best plan' out
 }
