@@ -270,5 +270,5 @@ panic, and prints no plan and no verdict.
 - That a well-formed job is accepted, and what's said of one that isn't. That a job with other line
   endings is either read whole or refused.
 - How the digits of a diameter or a price become its value, and how those and names are written.
-- That the rows all appear in the printed tables, and the picture of each bar. test/audit.awk checks
+- That the rows all appear in the printed tables, and the picture of each bar. test/audit_plan.awk checks
   printed plans against their jobs.

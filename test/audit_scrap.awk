@@ -1,11 +1,7 @@
-# awk -v done=N -f audit_scrap.awk JOB OUTPUT REST
+# audit scrap -v done=N JOB OUTPUT REST
 #
 # Follows a printed plan as a builder would who throws out just what it calls scrap. REST is what
 # `--after N` printed, and has to list just the steel that the builder has after that stage.
-function complain(what) { print "audit: " what; failed = 1 }
-
-# Adds to a count that has to come to 0 in the end.
-function owe(what, count) { if ((owed[what] += count) == 0) delete owed[what] }
 
 FILENAME == ARGV[1] && $1 == "scrap" { scrap = $2 }
 FILENAME != ARGV[2] {
@@ -32,7 +28,4 @@ $3 == "steel:" {
   if (stage <= done) owe("offcuts " diameter " " $1, kept)
 }
 
-END {
-  for (what in owed) complain("wrong number of " what)
-  exit failed
-}
+END { finish() }

@@ -1,15 +1,7 @@
-# awk -f audit_stages.awk JOB OUTPUT
+# audit stages JOB OUTPUT
 #
 # Follows a plan that's printed in stages, as a builder would who keeps only the lengths that it says
 # to keep. The job has to give its kerf, and can't have a comment at the end of a line.
-function complain(what) { print "audit: " what; failed = 1 }
-function name_from(first,    i, name) {
-  for (i = first; i <= NF; i++) name = name " " $i
-  return name
-}
-
-# Adds to a count that has to come to 0 in the end.
-function owe(what, count) { if ((owed[what] += count) == 0) delete owed[what] }
 
 NR == FNR {
   if ($1 == "kerf") kerf = $2
@@ -56,7 +48,4 @@ $2 == "x" {
   leftovers[diameter, left] += bars
 }
 
-END {
-  for (what in owed) complain("wrong number of " what)
-  exit failed
-}
+END { finish() }

@@ -16,3 +16,10 @@ in_six_stages() {
     { print }
     END { for (stage = 0; stage in lines; stage++) print "stage floor " stage lines[stage] }'
 }
+
+# Runs audit_$1.awk, where $1 is plan, stages or scrap. Each of those says what else it takes.
+audit() (
+  subject=$1
+  shift
+  awk -f "$here/audit_common.awk" -f "$here/audit_$subject.awk" "$@"
+)

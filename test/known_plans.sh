@@ -10,7 +10,7 @@ for seed in 1 2 3 4; do
     draw sawn $seed -v step="$1" -v longest="$2" > job
     for budget in 0 300 5000; do
       "$PROGRAM" job --budget $budget > out
-      awk -f "$here/audit.awk" job out
+      audit plan job out
       awk -v known="$(cat known)" -v what="$seed $scale $budget" '
         $1 == "Total" { total = $2 }
         /^This is the cheapest/ { bound = total }

@@ -8,7 +8,7 @@ expect_plan() {
   verdict=$1
   shift
   "$PROGRAM" job "$@" > out
-  awk -f "$here/audit.awk" job out
+  audit plan job out
   grep -q "^This is the $verdict" out || { grep '^This is' out; exit 1; }
 }
 

@@ -12,7 +12,7 @@ for seed in 387 842; do
   draw hard $seed -v sort=bulk > job
   taken=$(milliseconds --threads 1)
   proved=$((proved + taken))
-  awk -f "$here/audit.awk" job out
+  audit plan job out
   steps=$(grep '^This is the cheapest' out | tr -cd 0-9)
 
   taken=$(milliseconds --budget $((steps - 1000)) --threads 1)

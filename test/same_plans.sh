@@ -10,7 +10,7 @@ set -eu
 while read -r generator seed budget _; do
   draw "$generator" "$seed" > job
   "$PROGRAM" job --budget "$budget" > out
-  awk -f "$here/audit.awk" job out >&2
+  audit plan job out >&2
   echo "$generator $seed $budget $(cksum < out)"
 done < "$here/same_plans.txt" > printed
 

@@ -12,7 +12,7 @@ expect_scrap() {
   sed -e 's/ mm scrap$/ mm left over/' -e 's/ mm left over: .*/ mm left over/' out | cmp - expected
 
   timeout 60 "$PROGRAM" with_scrap --budget 500 --after "$2" > rest
-  awk -v done="$2" -f "$here/audit_scrap.awk" with_scrap out rest
+  audit scrap -v done="$2" with_scrap out rest
 }
 
 cp "$here/../examples/house.txt" job

@@ -7,7 +7,7 @@ set -eu
 # Then plans what remains after stage $1. A run would time out if its work were quadratic.
 expect_stages() {
   timeout 60 "$PROGRAM" job --budget 500 > out
-  awk -f "$here/audit_stages.awk" job out
+  audit stages job out
   grep -v '^stage' job | "$PROGRAM" --budget 500 > whole
   sed '/^Cutting diagrams/,$d' whole > expected
   sed '/^Stage 1:/,$d' out | cmp - expected
@@ -16,7 +16,7 @@ expect_stages() {
   awk -v done="$1" '$1 == "stage" { stage++ } stage > done && /^(stage|piece)/' job > expected
   grep -E '^(stage|piece)' rest | cmp - expected
   "$PROGRAM" rest --budget 0 > out
-  awk -f "$here/audit_stages.awk" rest out
+  audit stages rest out
 }
 
 # Drawn jobs, in six stages.

@@ -8,7 +8,7 @@ set -eu
 # Takes a seed and a budget. Most seeds give a job that's soon solved, but not those below.
 time_of() {
   draw hard "$1" -v sort=offcuts > job
-  milliseconds --budget "$2" --threads 1 && awk -f "$here/audit.awk" job out >&2 &&
+  milliseconds --budget "$2" --threads 1 && audit plan job out >&2 &&
     grep -q '^This is the best plan' out
 }
 

@@ -6,7 +6,7 @@ set -eu
 # Takes the verdict that's expected, and the budget.
 expect_same_output() {
   "$PROGRAM" job --budget "$2" --threads 1 > expected
-  awk -f "$here/audit.awk" job expected
+  audit plan job expected
   grep -q "^This is the $1" expected || { grep '^This is' expected; exit 1; }
   for threads in 2 3 64; do
     "$PROGRAM" job --budget "$2" --threads $threads > out

@@ -1,12 +1,7 @@
-# awk -f audit.awk JOB OUTPUT
+# audit plan JOB OUTPUT
 #
 # Checks a printed plan against its job, as a builder would with a pencil. The job has to give its
 # kerf, and can't have a comment at the end of a line. A bar that's on sale twice costs the less.
-function complain(what) { print "audit: " what; failed = 1 }
-function name_from(first,    i, name) {
-  for (i = first; i <= NF; i++) name = name " " $i
-  return name
-}
 
 NR == FNR {
   if ($1 == "kerf") kerf = $2
@@ -72,5 +67,5 @@ END {
   for (key in bought) if (bought[key] != 0) complain("the list and diagrams differ on " key)
   for (key in on_hand) if (on_hand[key] < 0) complain("too many offcuts of " key)
   if (sprintf("%.2f", cost) != sprintf("%.2f", total)) complain("wrong total")
-  exit failed
+  finish()
 }
