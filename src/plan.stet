@@ -22,6 +22,13 @@ pub fn Layout.leftover(self, job: Job) -> Int {
   max(job.stock[@stock].length - @length_sawn(job), 0)
 }
 
+// How many of the bars leave an end that's shorter than the scrap length, which is all or none.
+pub fn Layout.short_ends(self, job: Job, scrap: Length?) -> Int {
+  claim result == if is_too_short(left_over(job, self), scrap) { @bars } else { 0 }
+
+  if scrap is some(limit) and 0 < @leftover(job) < limit { @bars } else { 0 }
+}
+
 // How many of the bars' ends are thrown out. An end that a later stage cuts is kept, however short.
 pub fn Layout.scrap_ends(self, job: Job, scrap: Length?) -> Int {
   claim result == thrown_out(job, self, scrap)

@@ -7,6 +7,7 @@ import ./job { Diameter, Job, Length, Money, Stage, Stock }
 import ./lemmas
 import ./plan { Layout, Plan }
 import ./planner { Answer }
+import ./sheet { Origin, Sheet }
 import ./staging { Kept, StagePlan }
 
 // The longest bar of each diameter is drawn this many columns wide, and the others to scale.
@@ -14,21 +15,25 @@ const diagram_width = 76
 
 pub fn full(answer: Answer, scrap: Length?) -> Text {
   claim result
-    == shopping_list(answer.plan)
+    == shopping_list(Sheet.of(answer.plan, scrap))
       + "\n"
       + verdict(answer)
       + "\n"
-      + cutting_diagrams(answer.plan, scrap)
+      + cutting_diagrams(Sheet.of(answer.plan, scrap))
 
-  "{shopping_list(answer.plan)}\n{verdict(answer)}\n{cutting_diagrams(answer.plan, scrap)}"
+  whole = Sheet.of(answer.plan, scrap)
+  "{shopping_list(whole)}\n{verdict(answer)}\n{cutting_diagrams(whole)}"
 }
 
 // The stages take the place of the whole job's diagrams.
 pub fn in_stages(answer: Answer, stages: [Stage], plans: [StagePlan], scrap: Length?) -> Text {
   claim result
-    == shopping_list(answer.plan) + "\n" + verdict(answer) + sections(stages, plans, scrap)
+    == shopping_list(Sheet.of(answer.plan, scrap))
+      + "\n"
+      + verdict(answer)
+      + sections(stages, plans, scrap)
 
-  var text = "{shopping_list(answer.plan)}\n{verdict(answer)}"
+  var text = "{shopping_list(Sheet.of(answer.plan, scrap))}\n{verdict(answer)}"
   for at, stage in plans { text.add(section(at + 1, stages[at].name, stage, scrap)) }
 
   text
@@ -44,13 +49,14 @@ spec fn sections(stages: [Stage], plans: [StagePlan], scrap: Length?) -> [u8] {
 fn section(number: Int, name: Str, stage: StagePlan, scrap: Length?) -> Text {
   claim result
     == "\nStage {number}: {printf.replace_control_chars(name)}\n\n"
-      + shopping_list(stage.plan)
+      + shopping_list(stage.sheet(scrap))
       + "\n"
-      + cutting_diagrams(stage.plan, scrap)
+      + cutting_diagrams(stage.sheet(scrap))
       + table_to_keep(stage.to_keep)
 
+  sheet = stage.sheet(scrap)
   "\nStage {number}: {printf.replace_control_chars(name)}\n\n"
-    + "{shopping_list(stage.plan)}\n{cutting_diagrams(stage.plan, scrap)}"
+    + "{shopping_list(sheet)}\n{cutting_diagrams(sheet)}"
     + table_to_keep(stage.to_keep)
 }
 
@@ -84,15 +90,16 @@ fn verdict(answer: Answer) -> Text {
 fn steps_of(answer: Answer) -> Text { answer.steps.with_noun("step", "steps") }
 
 // The stock that the plan cuts, by its index in the job. It's in the order of `place_of`.
-fn stock_used(cut: Plan) -> List<Int> {
-  claim every index in result { 0 <= index < cut.job.stock.size }
-  claim every index in 0..cut.job.stock.size {
-    result.count_of(index) == Int(plan.times_used(cut.layouts, index) > 0)
+fn stock_used(sheet: Sheet) -> List<Int> {
+  claim every index in result { 0 <= index < sheet.plan.job.stock.size }
+  claim every index in 0..sheet.plan.job.stock.size {
+    result.count_of(index) == Int(plan.times_used(sheet.plan.layouts, index) > 0)
   }
 
   // The rows of the list add up to its total.
-  claim result.sum(index => cost_of(cut, index)) == cut.cost.units
+  claim result.sum(index => cost_of(sheet.plan, index)) == sheet.plan.cost.units
 
+  cut = sheet.plan
   indexes = List.filled_by(cut.job.stock.size, index => index)
   prove indexes == range_list(0, cut.job.stock.size)
   proof costs_add_up(cut)
@@ -103,7 +110,7 @@ fn stock_used(cut: Plan) -> List<Int> {
 
   prove every index in indexes { cut.bars_used[index] > 0 or cost_of(cut, index) == 0 }
 
-  used.sorted_by(index => place_of(cut.job, index))
+  used.sorted_by(index => place_of(sheet, index))
 }
 
 spec fn price_of(job: Job, stock: Int) -> Int {
@@ -114,33 +121,24 @@ spec fn cost_of(cut: Plan, stock: Int) -> Int {
   plan.times_used(cut.layouts, stock) * price_of(cut.job, stock)
 }
 
-// By diameter, with new bars, then offcuts, then kept lengths, and long before short.
-fn place_of(job: Job, index: Int) -> (Diameter, Bool, Bool, Int, Int) {
-  stock = job.stock[index]
-  (stock.diameter, stock.source is :offcuts(_), stock.is_kept, -stock.length, index)
+// By diameter, then by origin, and long before short.
+fn place_of(sheet: Sheet, index: Int) -> (Diameter, Int, Int, Int) {
+  stock = sheet.plan.job.stock[index]
+  (stock.diameter, Int(sheet.origins[index]), -stock.length, index)
 }
 
-// The rows for the new bars, or else for the offcuts. Kept lengths are in neither.
-fn rows_for(cut: Plan, is_new: Bool) -> List<List<Text>> {
-  claim result.size == listed(cut.job, stock_used(cut), is_new).size
-  claim every at, index in listed(cut.job, stock_used(cut), is_new) {
-    result[at] == row(cut.job.stock[index], plan.times_used(cut.layouts, index))
+fn rows_for(sheet: Sheet, origin: Origin) -> List<List<Text>> {
+  claim result.size == listed(sheet, stock_used(sheet), origin).size
+  claim every at, index in listed(sheet, stock_used(sheet), origin) {
+    result[at] == row(sheet.plan.job.stock[index], plan.times_used(sheet.plan.layouts, index))
   }
 
-  wanted = stock_used(cut).filter(index => {
-    stock = cut.job.stock[index]
-    not stock.is_kept and (stock.source is :shop(_)) == is_new
-  })
-
-  wanted.map(index => row(cut.job.stock[index], cut.bars_used[index]))
+  wanted = stock_used(sheet).filter(index => sheet.origins[index] == origin)
+  wanted.map(index => row(sheet.plan.job.stock[index], sheet.plan.bars_used[index]))
 }
 
-spec fn listed(job: Job, indexes: [Int], is_new: Bool) -> [Int] {
-  indexes.filter(index => {
-    job.stock.get(index) is some(stock)
-      and not stock.is_kept
-      and (stock.source is :shop(_)) == is_new
-  })
+spec fn listed(sheet: Sheet, indexes: [Int], origin: Origin) -> [Int] {
+  indexes.filter(index => sheet.origins.get(index) == origin)
 }
 
 fn row(stock: Stock, bars: Int) -> List<Text> {
@@ -159,13 +157,14 @@ fn row(stock: Stock, bars: Int) -> List<Text> {
   }
 }
 
-fn shopping_list(cut: Plan) -> Text {
+fn shopping_list(sheet: Sheet) -> Text {
   claim result
     == "Shopping list\n"
-      + table_to_buy(rows_for(cut, true), cut.cost)
-      + table_of_offcuts(rows_for(cut, false))
+      + table_to_buy(rows_for(sheet, :new_bar), sheet.plan.cost)
+      + table_of_offcuts(rows_for(sheet, :offcut))
 
-  "Shopping list\n{table_to_buy(rows_for(cut, true), cut.cost)}{table_of_offcuts(rows_for(cut, false))}"
+  to_buy = table_to_buy(rows_for(sheet, :new_bar), sheet.plan.cost)
+  "Shopping list\n{to_buy}{table_of_offcuts(rows_for(sheet, :offcut))}"
 }
 
 const buying_header: List<Text> = ["Bars", "Diameter", "Length", "Price", "Cost"]
@@ -208,41 +207,50 @@ fn table_to_keep(rows: [Kept]) -> Text {
   "\nLengths to keep\n{indented_table(lines)}"
 }
 
-fn cutting_diagrams(cut: Plan, scrap: Length?) -> Text {
-  claim cut.layouts.is_empty()
+fn cutting_diagrams(sheet: Sheet) -> Text {
+  claim sheet.plan.layouts.is_empty()
     or result
-      == "Cutting diagrams, allowing {cut.job.kerf} mm for each saw cut\n"
-        + diagrams(cut, scrap).join("")
+      == "Cutting diagrams, allowing {sheet.plan.job.kerf} mm for each saw cut\n"
+        + diagrams(sheet).join("")
 
-  if cut.layouts.is_empty() { return "Nothing to cut.\n" }
-  "Cutting diagrams, allowing {cut.job.kerf} mm for each saw cut\n" + diagrams(cut, scrap).join("")
+  if sheet.plan.layouts.is_empty() { return "Nothing to cut.\n" }
+  "Cutting diagrams, allowing {sheet.plan.job.kerf} mm for each saw cut\n"
+    + diagrams(sheet).join("")
 }
 
-fn layouts_in_order(cut: Plan) -> List<Layout> {
-  claim is_permutation(result, cut.layouts)
+// The layouts' indexes, in the order of their stock, and then with the most bars first.
+fn diagram_order(sheet: Sheet) -> List<Int> {
+  claim is_permutation(result, range_list(0, sheet.plan.layouts.size))
 
-  cut.layouts.sorted_by(layout => (place_of(cut.job, layout.stock), -layout.bars))
+  layouts = sheet.plan.layouts
+  var order = List.filled_by(layouts.size, index => index)
+  order.sort_by(index => (place_of(sheet, layouts[index].stock), -layouts[index].bars))
+  order
 }
 
 // Each layout has one diagram, which begins with its heading and ends with its list of cuts.
-fn diagrams(cut: Plan, scrap: Length?) -> List<Text> {
-  claim result.size == cut.layouts.size
-  claim every at, layout in layouts_in_order(cut) {
-    result[at].starts_with("\n{heading(cut.job, layout)}\n")
-      and result[at].ends_with("\n{cut_list(cut.job, layout, scrap)}")
+fn diagrams(sheet: Sheet) -> List<Text> {
+  claim result.size == sheet.plan.layouts.size
+  claim every at, index in diagram_order(sheet) {
+    (job, layout) = (sheet.plan.job, sheet.plan.layouts[index])
+    result[at].starts_with("\n{heading(job, layout, sheet.origins[layout.stock])}\n")
+      and result[at].ends_with("\n{cut_list(job, layout, sheet.scrap_ends[index])}")
   }
 
-  job = cut.job
+  (job, layouts) = (sheet.plan.job, sheet.plan.layouts)
   var longest = Map<Diameter, Int>()
-  for layout in cut.layouts {
+  for layout in layouts {
     stock = job.stock[layout.stock]
     edit length = longest.get_or_insert(stock.diameter, 0)
     length = max(length, stock.length)
   }
 
-  layouts_in_order(cut).map(layout => {
+  diagram_order(sheet).map(index => {
+    layout = layouts[index]
     scale = longest.get(job.stock[layout.stock].diameter) else panic("every layout was measured")
-    "\n{heading(job, layout)}\n  {drawing(job, layout, scale)}\n{cut_list(job, layout, scrap)}"
+    title = heading(job, layout, sheet.origins[layout.stock])
+    cuts = cut_list(job, layout, sheet.scrap_ends[index])
+    "\n{title}\n  {drawing(job, layout, scale)}\n{cuts}"
   })
 }
 
@@ -253,14 +261,12 @@ fn indented_table(rows: [List<Text>]) -> Text {
   text.lines().map(line => "  {line}\n").join("")
 }
 
-fn heading(job: Job, layout: Layout) -> Text {
+fn heading(job: Job, layout: Layout, origin: Origin) -> Text {
   claim if job.stock.get(layout.stock) is some(used) {
-    noun = if used.source is :shop(_) {
-      " new bar"
-    } else if used.is_kept {
-      " kept length"
-    } else {
-      " offcut"
+    noun = match origin {
+      :new_bar => " new bar"
+      :offcut => " offcut"
+      :kept_length => " kept length"
     }
 
     result
@@ -273,12 +279,7 @@ fn heading(job: Job, layout: Layout) -> Text {
   }
 
   stock = job.stock[layout.stock]
-  bars = match stock.source {
-    :shop(_) => layout.bars.with_noun("new bar", "new bars")
-    :offcuts(_) if stock.is_kept => layout.bars.with_noun("kept length", "kept lengths")
-    :offcuts(_) => layout.bars.with_noun("offcut", "offcuts")
-  }
-
+  bars = layout.bars.with_noun(origin.singular, origin.plural)
   "{millimetres(stock.diameter)} steel: {bars} of {stock.length} mm"
 }
 
@@ -311,10 +312,10 @@ fn drawing(job: Job, layout: Layout, longest: Int) -> Text {
   cells.utf8_lossy()
 }
 
-fn cut_list(job: Job, layout: Layout, scrap: Length?) -> Text {
-  claim result == run_lines(job, layout).join("") + leftover_line(job, layout, scrap)
+fn cut_list(job: Job, layout: Layout, scrap_ends: Int) -> Text {
+  claim result == run_lines(job, layout).join("") + leftover_line(job, layout, scrap_ends)
 
-  run_lines(job, layout).join("") + leftover_line(job, layout, scrap)
+  run_lines(job, layout).join("") + leftover_line(job, layout, scrap_ends)
 }
 
 fn run_lines(job: Job, layout: Layout) -> List<Text> {
@@ -338,22 +339,22 @@ fn label(name: Str) -> Text {
   if name.is_empty() { "" } else { "  {printf.replace_control_chars(name)}" }
 }
 
-fn leftover_line(job: Job, layout: Layout, scrap: Length?) -> Text {
+fn leftover_line(job: Job, layout: Layout, scrap_ends: Int) -> Text {
   spec length = plan.left_over(job, layout)
   claim result
     == if length == 0 {
       "  nothing left over\n"
-    } else if not plan.is_too_short(length, scrap) or layout.kept == layout.bars {
+    } else if scrap_ends == 0 {
       "  {length} mm left over\n"
-    } else if layout.kept == 0 {
+    } else if scrap_ends == layout.bars {
       "  {length} mm scrap\n"
     } else {
-      "  {length} mm left over: keep {layout.kept}, scrap {layout.bars - layout.kept}\n"
+      "  {length} mm left over: keep {layout.bars - scrap_ends}, scrap {scrap_ends}\n"
     }
 
-  (left, ends) = (layout.leftover(job), layout.scrap_ends(job, scrap))
+  left = layout.leftover(job)
   if left == 0 { return "  nothing left over\n" }
-  if ends == 0 { return "  {left} mm left over\n" }
-  if ends == layout.bars { return "  {left} mm scrap\n" }
-  "  {left} mm left over: keep {layout.kept}, scrap {ends}\n"
+  if scrap_ends == 0 { return "  {left} mm left over\n" }
+  if scrap_ends == layout.bars { return "  {left} mm scrap\n" }
+  "  {left} mm left over: keep {layout.bars - scrap_ends}, scrap {scrap_ends}\n"
 }

@@ -5,6 +5,10 @@ fn plan_of(text: Str, take layouts: List<Layout>) -> Plan {
   Plan.checked(job_file.parse(text).job, layouts) else panic("the test's plan is valid")
 }
 
+fn list_of(whole: Plan) -> Text { shopping_list(Sheet.of(whole, none)) }
+
+fn diagrams_of(whole: Plan, scrap: Length?) -> Text { cutting_diagrams(Sheet.of(whole, scrap)) }
+
 fn porch() -> Plan {
   text = """
     offcut 12 3000 2
@@ -25,7 +29,7 @@ fn porch() -> Plan {
 }
 
 test "the shopping list has what's bought, its total, and the offcuts that are used" {
-  expect shopping_list(porch()) == """
+  expect list_of(porch()) == """
     Shopping list
       Bars  Diameter   Length  Price   Cost
          2    9.5 mm  6000 mm   3.10   6.20
@@ -40,7 +44,7 @@ test "the shopping list has what's bought, its total, and the offcuts that are u
 }
 
 test "each layout is drawn to scale, with its list of cuts" {
-  expect cutting_diagrams(porch(), none) == """
+  expect diagrams_of(porch(), none) == """
     Cutting diagrams, allowing 3 mm for each saw cut
 
     9.5 mm steel: 1 new bar of 6000 mm
@@ -68,39 +72,42 @@ test "each layout is drawn to scale, with its list of cuts" {
 }
 
 test "a job with no pieces has nothing to buy or cut" {
-  expect shopping_list(plan_of("kerf 3", [])) == "Shopping list\n  Nothing to buy.\n"
-  expect cutting_diagrams(plan_of("kerf 3", []), none) == "Nothing to cut.\n"
+  expect list_of(plan_of("kerf 3", [])) == "Shopping list\n  Nothing to buy.\n"
+  expect diagrams_of(plan_of("kerf 3", []), none) == "Nothing to cut.\n"
 }
 
 test "a name can't send commands to the terminal" {
   plan = plan_of("bar 8 10 1\npiece 8 1 1 \u{1b}[2J", [layout(0, 1, [(0, 1)])])
-  expect not cutting_diagrams(plan, none).contains("\u{1b}")
+  expect not diagrams_of(plan, none).contains("\u{1b}")
 }
 
 test "an offcut that's too short to draw to scale still has both ends" {
   text = "bar 8 12000 1\noffcut 8 5\npiece 8 1 3"
-  expect cutting_diagrams(plan_of(text, [layout(0, 1, [(0, 1)]), layout(1, 1, [(0, 2)])]), none)
+  expect diagrams_of(plan_of(text, [layout(0, 1, [(0, 1)]), layout(1, 1, [(0, 2)])]), none)
     .contains("\n  []\n")
 }
 
 test "kept lengths are drawn after the offcuts, longest first, and are in neither list" {
-  var job =
-    job_file.parse("offcut 8 500\noffcut 8 900\noffcut 8 300\nbar 8 200 1\npiece 8 100 4").job
-  for edit stock in job.stock[..2] { stock.is_kept = true }
-  cut = Plan.checked(job, List.filled_by(4, at => layout(at, 1, [(0, 1)]))) else panic("it's valid")
-  expect cutting_diagrams(cut, none).lines().filter(line => line.contains("steel:")) == [
+  cut = plan_of(
+    "offcut 8 500\noffcut 8 900\noffcut 8 300\nbar 8 200 1\npiece 8 100 4",
+    List.filled_by(4, at => layout(at, 1, [(0, 1)])),
+  )
+
+  sheet = Sheet { ..Sheet.of(cut, none), origins: [:kept_length, :kept_length, :offcut, :new_bar] }
+  expect cutting_diagrams(sheet).lines().filter(line => line.contains("steel:")) == [
     "8 mm steel: 1 new bar of 200 mm",
     "8 mm steel: 1 offcut of 300 mm",
     "8 mm steel: 1 kept length of 900 mm",
     "8 mm steel: 1 kept length of 500 mm",
   ]
-  expect (rows_for(cut, true) + rows_for(cut, false)).map(cells => cells[2]) == ["200 mm", "300 mm"]
+  expect (rows_for(sheet, :new_bar) + rows_for(sheet, :offcut)).map(cells => cells[2])
+    == ["200 mm", "300 mm"]
 }
 
 test "a scrap length changes only the last line of a diagram" {
-  expect cutting_diagrams(porch(), 191)
-    == cutting_diagrams(porch(), none).replace("144 mm left over", "144 mm scrap")
-  expect cutting_diagrams(porch(), 1) == cutting_diagrams(porch(), none)
-  expect cutting_diagrams(porch(), 1_000_000)
-    == cutting_diagrams(porch(), none).replace("mm left over", "mm scrap")
+  expect diagrams_of(porch(), 191)
+    == diagrams_of(porch(), none).replace("144 mm left over", "144 mm scrap")
+  expect diagrams_of(porch(), 1) == diagrams_of(porch(), none)
+  expect diagrams_of(porch(), 1_000_000)
+    == diagrams_of(porch(), none).replace("mm left over", "mm scrap")
 }

@@ -3,11 +3,37 @@
 import ./job { Count, Diameter, House, Job, Length, Piece, Stock }
 import ./plan { Layout, Plan, Run }
 import ./sharing
+import ./sheet { Origin, Sheet }
 
 // `bars` lengths to put aside for the stage at index `stage`.
 pub data Kept { diameter: Diameter, length: Length, stage: Size, bars: Count }
 
 pub data StagePlan { plan: Plan, to_keep: List<Kept> }
+
+pub fn StagePlan.sheet(self, scrap: Length?) -> Sheet {
+  claim identical(result.plan, @plan)
+  claim every index, stock in @plan.job.stock {
+    result.origins[index]
+      == if stock.is_kept {
+        :kept_length
+      } else if stock.source is :shop(_) {
+        :new_bar
+      } else {
+        :offcut
+      }
+  }
+
+  claim every at, layout in @plan.layouts {
+    result.scrap_ends[at] == plan.thrown_out(@plan.job, layout, scrap)
+  }
+
+  job = @plan.job
+  Sheet {
+    plan: @plan,
+    origins: job.stock.map(stock => if stock.is_kept { :kept_length } else { Origin.of(stock) }),
+    scrap_ends: @plan.layouts.map(layout => layout.scrap_ends(job, scrap)),
+  }
+}
 
 // `line` is an index in the whole job's stock, or none for a length that an earlier stage kept.
 data Steel { line: Size?, diameter: Diameter, length: Length }
