@@ -6,9 +6,8 @@ import ./job { Count, Job, Length, Money, Stock }
 // `count` pieces in a row, of the job's piece at index `piece`.
 pub data Run { piece: Size, count: Count }
 
-// `bars` bars of the job's stock at index `stock`, which are all cut the same way. In the plan of
-// one stage, `kept` of them have a leftover that a later stage cuts.
-pub data Layout { stock: Size, bars: Count, runs: List<Run>, kept: Size = 0 } where kept <= bars
+// `bars` bars of the job's stock at index `stock`, which are all cut the same way.
+pub data Layout { stock: Size, bars: Count, runs: List<Run> }
 
 pub fn Layout.length_sawn(self, job: Job) -> Int {
   claim result == sawn(job, @runs)
@@ -27,13 +26,6 @@ pub fn Layout.short_ends(self, job: Job, scrap: Length?) -> Int {
   claim result == if is_too_short(left_over(job, self), scrap) { @bars } else { 0 }
 
   if scrap is some(limit) and 0 < @leftover(job) < limit { @bars } else { 0 }
-}
-
-// How many of the bars' ends are thrown out. An end that a later stage cuts is kept, however short.
-pub fn Layout.scrap_ends(self, job: Job, scrap: Length?) -> Int {
-  claim result == thrown_out(job, self, scrap)
-
-  if scrap is some(limit) and 0 < @leftover(job) < limit { @bars - @kept } else { 0 }
 }
 
 pub type Plan {
@@ -191,15 +183,6 @@ pub spec fn is_cut_for_nothing(job: Job, layout: Layout, other: Layout) -> Bool 
 // The last cut may run off the end of the bar.
 pub spec fn left_over(job: Job, layout: Layout) -> Int {
   max((job.stock.get(layout.stock)?.length else 0) - sawn(job, layout.runs), 0)
-}
-
-pub spec fn thrown_out(job: Job, layout: Layout, scrap: Length?) -> Int {
-  if is_too_short(left_over(job, layout), scrap) { layout.bars - layout.kept } else { 0 }
-}
-
-// Only a stage keeps ends, so in the whole job's diagrams every short one is scrap.
-pub spec fn keeps_no_ends(layouts: [Layout]) -> Bool {
-  every layout in layouts { layout.kept == 0 }
 }
 
 pub spec fn is_too_short(length: Int, scrap: Length?) -> Bool {

@@ -23,7 +23,6 @@ pub type Answer {
   claim plan.has_no_repeats(@plan.layouts)
   claim plan.never_overpays(@plan.job, @plan.layouts)
   claim plan.spares_offcuts(@plan.job, @plan.layouts)
-  claim plan.keeps_no_ends(@plan.layouts)
 
 pub fn Answer.is_cheapest(self) -> Bool {
   claim if result { plan.none_is_cheaper(@plan.job, @plan.cost.units) }
@@ -58,7 +57,6 @@ pub fn find_plan(job: Job, budget: Size, threads: Threads?) -> Answer {
   for index, one in problems {
     // Diameters share no steel, so their bounds add up.
     invariant cost_at_least(job, problems[..index], cents)
-    invariant plan.keeps_no_ends(layouts)
 
     :solved(solution, bound) = outcome.findings[index] else {
       if outcome.is_finished[index] { fail NoPlan.too_large(one.diameter) }
@@ -73,7 +71,7 @@ pub fn find_plan(job: Job, budget: Size, threads: Threads?) -> Answer {
 
   proof other_steel_only_adds(job, problems[..problems.size], cents)
 
-  layouts = sharing.gather_alike(job, sparing.spare_offcuts(job, layouts))
+  layouts = sharing.gather_alike(job, sparing.spare_offcuts(job, layouts)).layouts
   checked = Plan.checked(job, layouts) else panic("the search made a plan that breaks the rules")
   if price_check.overpays(checked) { panic("a bar is bought where a cheaper one would do") }
   if not sparing.is_kept_by(checked) { panic("an offcut that could be spared is still cut") }

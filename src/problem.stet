@@ -199,8 +199,6 @@ pub fn Problem.cheapest_kind(self, pattern: Pattern) -> Int {
 // Turns batches back into the job's terms. Pieces of one length may have different names, so a
 // batch becomes several layouts where one name runs out and the next begins.
 pub fn Problem.layouts(self, job: Job, batches: [Batch]) -> List<Layout> {
-  claim plan.keeps_no_ends(result)
-
   var uncut = @items.map(item => {
     item.pieces.reversed().map(piece => Uncut { piece, count: job.pieces[piece].count })
   })

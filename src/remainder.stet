@@ -1,7 +1,7 @@
 // The job that remains once some of its stages are cut.
 import ./job { Diameter, House, Job, Stage, Stock }
 import ./schedule { Rack }
-import ./staging { StagePlan }
+import ./stage_plan { StagePlan }
 
 // `cut` has the plans of the first stages.
 pub fn after(house: House, cut: [StagePlan]) -> House {

@@ -1,7 +1,8 @@
 // The plans of a house's stages, and the checks that they have to pass before anyone sees them.
 import ./job { Diameter, House, Job, Length, Stock }
 import ./plan { Layout, Plan }
-import ./staging { StagePlan }
+import ./stage_plan { StagePlan }
+import ./staging
 
 pub fn of(house: House, whole: Plan) -> List<StagePlan> {
   claim result.size == house.stage_count()
@@ -56,7 +57,7 @@ pub fn steel_after(house: House, stages: [StagePlan]) -> Rack? {
     }
 
     if not take_steel(edit rack, stage.plan) { return none }
-    put_back_leftovers(edit rack, stage.plan, house.scrap)
+    put_back_leftovers(edit rack, stage, house.scrap)
   }
 
   rack
@@ -81,22 +82,22 @@ fn take_steel(edit rack: Rack, cut: Plan) -> Bool {
   true
 }
 
-fn put_back_leftovers(edit rack: Rack, cut: Plan, scrap: Length?) {
+fn put_back_leftovers(edit rack: Rack, stage: StagePlan, scrap: Length?) {
   claim every size: (Diameter, Int) {
-    (rack.get(size) else 0)
-      == ((old rack).get(size) else 0) + left(cut.job, cut.layouts, scrap, size)
+    (rack.get(size) else 0) == ((old rack).get(size) else 0) + left(stage, scrap, size)
   }
 
-  for at, layout in cut.layouts {
+  job = stage.plan.job
+  for at, layout in stage.plan.layouts {
     invariant every size: (Diameter, Int) {
       (rack.get(size) else 0)
-        == ((old rack).get(size) else 0) + left(cut.job, cut.layouts[..at], scrap, size)
+        == ((old rack).get(size) else 0) + left_by_first(stage, at, scrap, size)
     }
 
-    length = layout.leftover(cut.job)
-    ends = layout.bars - layout.scrap_ends(cut.job, scrap)
+    length = layout.leftover(job)
+    ends = layout.bars - stage.scrap_ends(at, scrap)
     if length > 0 {
-      rack.get_or_insert((cut.job.stock[layout.stock].diameter, length), 0) += ends
+      rack.get_or_insert((job.stock[layout.stock].diameter, length), 0) += ends
     }
   }
 }
@@ -116,7 +117,7 @@ fn are_short_ends_cut(stages: [StagePlan], scrap: Length?) -> Bool {
       (ends.get(size) else 0) == ends_waiting(stages[..at], scrap, size)
     }
 
-    put_back_leftovers(edit ends, stage.plan, scrap)
+    put_back_leftovers(edit ends, stage, scrap)
     take_kept_lengths(edit ends, stage.plan)
   }
 
@@ -125,9 +126,7 @@ fn are_short_ends_cut(stages: [StagePlan], scrap: Length?) -> Bool {
 
 // The leftovers that these stages keep, less those that they cut again.
 spec fn ends_waiting(stages: [StagePlan], scrap: Length?, size: (Diameter, Int)) -> Int {
-  stages.sum(
-    stage => left(stage.plan.job, stage.plan.layouts, scrap, size) - cut_again(stage.plan, size)
-  )
+  stages.sum(stage => left(stage, scrap, size) - cut_again(stage.plan, size))
 }
 
 // Each short end that's on hand is waiting for a later stage, since none is waiting after the last.
@@ -145,9 +144,7 @@ proof fn later_stages_cut_them(
   (earlier, later) = (stages[..done], stages[done..])
   prove on_hand(house, earlier, size)
     == uncut(house.job, earlier, size) + ends_waiting(earlier, house.scrap, size)
-  prove every stage in later {
-    left(stage.plan.job, stage.plan.layouts, house.scrap, size) >= 0
-  }
+  prove every stage in later { left(stage, house.scrap, size) >= 0 }
 }
 
 fn take_kept_lengths(edit rack: Rack, cut: Plan) {
@@ -207,9 +204,8 @@ pub spec fn cuts_only_what_i_have(house: House, stages: [StagePlan]) -> Bool {
 
 // What I have once these stages are cut. New bars are bought by the stage that cuts them.
 pub spec fn on_hand(house: House, stages: [StagePlan], size: (Diameter, Int)) -> Int {
-  offcuts_in(house.job.stock, size) + stages.sum(
-    stage => left(stage.plan.job, stage.plan.layouts, house.scrap, size) - taken(stage.plan, size)
-  )
+  offcuts_in(house.job.stock, size)
+    + stages.sum(stage => left(stage, house.scrap, size) - taken(stage.plan, size))
 }
 
 // After any stage, I have no more short lengths than the offcuts that I listed and haven't cut, and
@@ -263,9 +259,23 @@ pub spec fn takes(job: Job, layout: Layout, size: (Diameter, Int)) -> Bool {
 }
 
 // The leftovers that aren't thrown out.
-pub spec fn left(job: Job, layouts: [Layout], scrap: Length?, size: (Diameter, Int)) -> Int {
-  layouts.sum(layout => {
-    if leaves(job, layout, size) { layout.bars - plan.thrown_out(job, layout, scrap) } else { 0 }
+pub spec fn left(stage: StagePlan, scrap: Length?, size: (Diameter, Int)) -> Int {
+  left_by_first(stage, stage.plan.layouts.size, scrap, size)
+}
+
+// The same, for just so many of the stage's layouts.
+pub spec fn left_by_first(
+  stage: StagePlan,
+  layouts: Int,
+  scrap: Length?,
+  size: (Diameter, Int),
+) -> Int {
+  range_list(0, layouts).sum(at => {
+    if stage.plan.layouts.get(at) is some(layout) and leaves(stage.plan.job, layout, size) {
+      layout.bars - stage_plan.thrown_out(stage, at, scrap)
+    } else {
+      0
+    }
   })
 }
 

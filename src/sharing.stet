@@ -2,30 +2,33 @@
 import ./job { Job }
 import ./plan { Layout, Run }
 
+// For each layout that was given, `places` has the index of the one that now stands for it.
+pub data Gathered { layouts: List<Layout>, places: List<Size> }
+
 // A layout that stands for several takes the place of the first of them.
-pub fn gather_alike(job: Job, take layouts: List<Layout>) -> List<Layout> {
-  claim plan.has_no_repeats(result)
-  claim if plan.keeps_no_ends(old layouts) { plan.keeps_no_ends(result) }
+pub fn gather_alike(job: Job, take layouts: List<Layout>) -> Gathered {
+  claim plan.has_no_repeats(result.layouts)
   claim every stock: Int {
-    plan.times_used(result, stock) == plan.times_used(old layouts, stock)
+    plan.times_used(result.layouts, stock) == plan.times_used(old layouts, stock)
   }
 
-  var gathered = List<Layout>(), places = Map<(Size, List<Run>), Size>()
+  var gathered = List<Layout>(), ways = Map<(Size, List<Run>), Size>()
+  var places = List<Size>.filled(layouts.size, 0)
   for done, layout in take layouts {
     invariant every stock: Int {
       plan.times_used(gathered, stock) == plan.times_used((old layouts)[..done], stock)
     }
 
-    invariant every at, one in gathered { places.get((one.stock, one.runs)) == at }
-    invariant every way, at in places { at < gathered.size and gathered[at].stock == way.0 }
+    invariant every at, one in gathered { ways.get((one.stock, one.runs)) == at }
+    invariant every way, at in ways { at < gathered.size and gathered[at].stock == way.0 }
 
     runs = in_order(job, layout.runs)
-    at = places.get_or_insert((layout.stock, runs), gathered.size)
+    at = ways.get_or_insert((layout.stock, runs), gathered.size)
+    places[done] = at
     if at < gathered.size {
       gathered[at].bars += layout.bars
-      gathered[at].kept += layout.kept
     } else {
-      gathered.push(Layout { stock: layout.stock, bars: layout.bars, runs, kept: layout.kept })
+      gathered.push(Layout { stock: layout.stock, bars: layout.bars, runs })
     }
   }
 
@@ -37,7 +40,7 @@ pub fn gather_alike(job: Job, take layouts: List<Layout>) -> List<Layout> {
     }
   }
 
-  gathered
+  Gathered { layouts: gathered, places }
 }
 
 // Gives each piece one run, with the longest first, and those of one length in the job's order.

@@ -15,7 +15,6 @@ data Yard {
 
 // Layouts that aren't touched keep their order. The others come last, with their runs in no order.
 pub fn spare_offcuts(job: Job, take layouts: List<Layout>) -> List<Layout> {
-  claim if plan.keeps_no_ends(old layouts) { plan.keeps_no_ends(result) }
   claim every index, stock in job.stock {
     if stock.source is :shop(_) {
       plan.times_used(result, index) == plan.times_used(old layouts, index)

@@ -3,37 +3,7 @@
 import ./job { Count, Diameter, House, Job, Length, Piece, Stock }
 import ./plan { Layout, Plan, Run }
 import ./sharing
-import ./sheet { Origin, Sheet }
-
-// `bars` lengths to put aside for the stage at index `stage`.
-pub data Kept { diameter: Diameter, length: Length, stage: Size, bars: Count }
-
-pub data StagePlan { plan: Plan, to_keep: List<Kept> }
-
-pub fn StagePlan.sheet(self, scrap: Length?) -> Sheet {
-  claim identical(result.plan, @plan)
-  claim every index, stock in @plan.job.stock {
-    result.origins[index]
-      == if stock.is_kept {
-        :kept_length
-      } else if stock.source is :shop(_) {
-        :new_bar
-      } else {
-        :offcut
-      }
-  }
-
-  claim every at, layout in @plan.layouts {
-    result.scrap_ends[at] == plan.thrown_out(@plan.job, layout, scrap)
-  }
-
-  job = @plan.job
-  Sheet {
-    plan: @plan,
-    origins: job.stock.map(stock => if stock.is_kept { :kept_length } else { Origin.of(stock) }),
-    scrap_ends: @plan.layouts.map(layout => layout.scrap_ends(job, scrap)),
-  }
-}
+import ./stage_plan { Kept, StagePlan }
 
 // `line` is an index in the whole job's stock, or none for a length that an earlier stage kept.
 data Steel { line: Size?, diameter: Diameter, length: Length }
@@ -51,12 +21,7 @@ pub fn split(house: House, layouts: [Layout]) -> List<StagePlan> {
   for layout in layouts { follow_bars(house, layout, edit drafts) }
 
   var stages = List<StagePlan>()
-  for at, draft in take drafts {
-    stages.push(StagePlan {
-      plan: plan_of(house.job, house.pieces_of(at), draft.turns),
-      to_keep: gather_kept(draft.to_keep),
-    })
-  }
+  for at, draft in take drafts { stages.push(plan_of(house.job, house.pieces_of(at), draft)) }
 
   stages
 }
@@ -95,18 +60,18 @@ fn follow_bars(house: House, layout: Layout, edit drafts: [Draft]) {
 }
 
 // The stage's stock lines keep the job's order. Kept lengths have one for each diameter and length.
-fn plan_of(whole: Job, pieces: [Piece], take turns: List<Turn>) -> Plan {
-  claim result.job.kerf == whole.kerf and result.job.pieces == pieces
-  claim plan.has_no_repeats(result.layouts)
+fn plan_of(whole: Job, pieces: [Piece], take draft: Draft) -> StagePlan {
+  claim result.plan.job.kerf == whole.kerf and result.plan.job.pieces == pieces
+  claim plan.has_no_repeats(result.plan.layouts)
 
+  var turns = take draft.turns
   var job = Job { kerf: whole.kerf, stock: [], pieces }, layouts = List<Layout>()
   turns.sort_by(
     turn => (turn.steel.line else whole.stock.size, turn.steel.diameter, turn.steel.length)
   )
   for alike in turns.chunks_by(turn => turn.steel) {
     for turn in alike {
-      kept = if turn.is_last { 0 } else { turn.bars }
-      layouts.push(Layout { stock: job.stock.size, bars: turn.bars, runs: turn.runs, kept })
+      layouts.push(Layout { stock: job.stock.size, bars: turn.bars, runs: turn.runs })
     }
 
     Steel { line, diameter, length } = alike[0].steel
@@ -121,8 +86,17 @@ fn plan_of(whole: Job, pieces: [Piece], take turns: List<Turn>) -> Plan {
     })
   }
 
-  layouts = sharing.gather_alike(job, layouts)
-  Plan.checked(job, layouts) else panic("a stage's plan breaks the rules")
+  gathered = sharing.gather_alike(job, layouts)
+  var kept_ends = List<Size>.filled(gathered.layouts.size, 0)
+  for at, turn in turns {
+    if not turn.is_last { kept_ends[gathered.places[at]] += turn.bars }
+  }
+
+  StagePlan {
+    plan: Plan.checked(job, gathered.layouts) else panic("a stage's plan breaks the rules"),
+    kept_ends,
+    to_keep: gather_kept(draft.to_keep),
+  }
 }
 
 // Thinnest first, then longest, then earliest.

@@ -42,9 +42,9 @@ test "a stage knows which of its bars a later stage cuts again" (seed: u64) {
   layouts = planner.find_plan(house.job, 0, none).plan.layouts
   for at, stage in split(house, layouts) {
     var kept = List<(Int, List<Int>)>()
-    for one in stage.plan.layouts {
+    for place, one in stage.plan.layouts {
       bar = model.bars_of(stage.plan.job, [one])[0]
-      kept.grow_by(one.kept, (stage.plan.job.stock[bar.stock].length, bar.counts))
+      kept.grow_by(stage.kept_ends[place], (stage.plan.job.stock[bar.stock].length, bar.counts))
     }
 
     own = house.pieces_before(at)
@@ -75,6 +75,6 @@ test "kept lengths are alike whatever they came from, but stay apart from an off
 test "bars are alike in a stage, whatever becomes of them later" {
   house = job_file.parse("bar 8 600 1\nstage a\npiece 8 400 2\nstage b\npiece 8 100 1")
   stages = split(house, [layout(0, 1, [(0, 1), (1, 1)]), layout(0, 1, [(0, 1)])])
-  expect stages[0].plan.layouts == [Layout { ..layout(0, 2, [(0, 1)]), kept: 1 }]
+  expect stages[0].plan.layouts == [layout(0, 2, [(0, 1)])] and stages[0].kept_ends == [1]
   expect stages[0].to_keep == [Kept { diameter: 8, length: 197, stage: 1, bars: 1 }]
 }
