@@ -21,8 +21,7 @@ pub data Piece { diameter: Diameter, length: Length, count: Count, name: Text }
 
 pub type Source = shop(Price) | offcuts(Count)
 
-// In the job of one stage, the lengths that earlier stages kept for it are offcuts with `is_kept`.
-pub data Stock { diameter: Diameter, length: Length, source: Source, is_kept: Bool = false }
+pub data Stock { diameter: Diameter, length: Length, source: Source }
 
 // What it costs to use one more of these bars.
 pub fn Stock.price(self) -> Price {

@@ -181,7 +181,6 @@ spec fn says_stock(words: [Str], stock: Stock) -> Bool {
   }
 
   is_right_source
-    and not stock.is_kept
     and Millimetres.read(words[1]) == stock.diameter
     and not has_third_decimal(words[1])
     and parsed_int(words[2]) == stock.length

@@ -161,15 +161,12 @@ test "any job that's written out reads back the same" (written: Written) {
     Piece { diameter, length, count: Int(count) + 1, name: if is_named { "tie b#2" } else { "" } }
   })
 
-  // A job's text has no way to say that a length is kept.
-  stock_lines = written.stock.map(stock => Stock { ..stock, is_kept: false })
-
   var text = ""
   for piece in pieces {
     text.add("piece {piece.diameter}\t{piece.length} {piece.count} {piece.name} # piece 8 1 1\n")
   }
 
-  for stock in stock_lines {
+  for stock in written.stock {
     text.add(match stock.source {
       :shop(price) => " bar {stock.diameter} {stock.length} {price}\r\n"
       :offcuts(count) => "offcut {stock.diameter} {stock.length} {count}\n\n"
@@ -177,7 +174,7 @@ test "any job that's written out reads back the same" (written: Written) {
   }
 
   expect parse("{text}kerf {written.kerf}").job
-    == Job { kerf: written.kerf, stock: stock_lines, pieces }
+    == Job { kerf: written.kerf, stock: written.stock, pieces }
 }
 
 // Whatever an editor may show as the end of a line. These are Unicode's mandatory breaks.

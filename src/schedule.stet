@@ -19,7 +19,7 @@ pub fn of(house: House, whole: Plan) -> List<StagePlan> {
       if plan.is_too_short(size.1, house.scrap) {
         on_hand(house, stages[..done], size)
           <= uncut(house.job, stages[..done], size)
-            + stages[done..].sum(stage => cut_again(stage.plan, size))
+            + stages[done..].sum(stage => cut_again(stage, size))
       }
     }
   } by {
@@ -118,7 +118,7 @@ fn are_short_ends_cut(stages: [StagePlan], scrap: Length?) -> Bool {
     }
 
     put_back_leftovers(edit ends, stage, scrap)
-    take_kept_lengths(edit ends, stage.plan)
+    take_kept_lengths(edit ends, stage)
   }
 
   ends.all((size, count) => size.1 >= limit or count == 0)
@@ -126,7 +126,7 @@ fn are_short_ends_cut(stages: [StagePlan], scrap: Length?) -> Bool {
 
 // The leftovers that these stages keep, less those that they cut again.
 spec fn ends_waiting(stages: [StagePlan], scrap: Length?, size: (Diameter, Int)) -> Int {
-  stages.sum(stage => left(stage, scrap, size) - cut_again(stage.plan, size))
+  stages.sum(stage => left(stage, scrap, size) - cut_again(stage, size))
 }
 
 // Each short end that's on hand is waiting for a later stage, since none is waiting after the last.
@@ -138,8 +138,7 @@ proof fn later_stages_cut_them(
 ) {
   require 0 <= done <= stages.size, ends_waiting(stages, house.scrap, size) == 0
   claim on_hand(house, stages[..done], size)
-    <= uncut(house.job, stages[..done], size)
-      + stages[done..].sum(stage => cut_again(stage.plan, size))
+    <= uncut(house.job, stages[..done], size) + stages[done..].sum(stage => cut_again(stage, size))
 
   (earlier, later) = (stages[..done], stages[done..])
   prove on_hand(house, earlier, size)
@@ -147,14 +146,19 @@ proof fn later_stages_cut_them(
   prove every stage in later { left(stage, house.scrap, size) >= 0 }
 }
 
-fn take_kept_lengths(edit rack: Rack, cut: Plan) {
+fn take_kept_lengths(edit rack: Rack, stage: StagePlan) {
   claim every size: (Diameter, Int) {
-    (rack.get(size) else 0) == ((old rack).get(size) else 0) - cut_again(cut, size)
+    (rack.get(size) else 0) == ((old rack).get(size) else 0) - cut_again(stage, size)
   }
 
-  for layout in cut.layouts {
-    stock = cut.job.stock[layout.stock]
-    if stock.is_kept and stock.source is :offcuts(_) {
+  for at, layout in stage.plan.layouts {
+    invariant every size: (Diameter, Int) {
+      (rack.get(size) else 0)
+        == ((old rack).get(size) else 0) - cut_again_by(stage, stage.plan.layouts[..at], size)
+    }
+
+    stock = stage.plan.job.stock[layout.stock]
+    if layout.stock >= stage.listed_lines {
       rack.get_or_insert((stock.diameter, stock.length), 0) -= layout.bars
     }
   }
@@ -164,32 +168,35 @@ fn lists_agree(stages: [StagePlan], whole: Plan) -> Bool {
   claim if result { add_up(stages, whole) }
 
   var difference = Map<Stock, Int>()
-  count_rows(edit difference, whole, 1)
+  count_rows(edit difference, whole.job.stock, whole.layouts, 1)
   for at, stage in stages {
     invariant every stock: Stock {
       (difference.get(stock) else 0)
-        == bars_of(whole, stock) - stages[..at].sum(one => bars_of(one.plan, stock))
+        == bars_of(whole.job.stock, whole.layouts, stock) - bars_listed(stages[..at], stock)
     }
 
-    count_rows(edit difference, stage.plan, -1)
+    count_rows(edit difference, stage.listed_stock(), stage.plan.layouts, -1)
   }
 
-  difference.all((stock, bars) => stock.is_kept or bars == 0)
+  difference.all((_, bars) => bars == 0)
     and stages.sum(stage => stage.plan.cost.units) == whole.cost.units
 }
 
-fn count_rows(edit counts: Map<Stock, Int>, cut: Plan, sign: Int) {
+// Counts just the bars that come from these lines.
+fn count_rows(edit counts: Map<Stock, Int>, lines: [Stock], layouts: [Layout], sign: Int) {
   claim every stock: Stock {
-    (counts.get(stock) else 0) == ((old counts).get(stock) else 0) + sign * bars_of(cut, stock)
+    (counts.get(stock) else 0)
+      == ((old counts).get(stock) else 0) + sign * bars_of(lines, layouts, stock)
   }
 
-  for at, layout in cut.layouts {
+  for at, layout in layouts {
     invariant every stock: Stock {
       (counts.get(stock) else 0)
-        == ((old counts).get(stock) else 0) + sign * bars_in(cut.job, cut.layouts[..at], stock)
+        == ((old counts).get(stock) else 0) + sign * bars_of(lines, layouts[..at], stock)
     }
 
-    counts.get_or_insert(cut.job.stock[layout.stock], 0) += sign * layout.bars
+    line = lines.get(layout.stock) else continue
+    counts.get_or_insert(line, 0) += sign * layout.bars
   }
 }
 
@@ -216,7 +223,7 @@ pub spec fn holds_no_scrap(house: House, stages: [StagePlan]) -> Bool {
       if plan.is_too_short(size.1, house.scrap) {
         on_hand(house, stages[..done], size)
           <= uncut(house.job, stages[..done], size)
-            + stages[done..].sum(stage => cut_again(stage.plan, size))
+            + stages[done..].sum(stage => cut_again(stage, size))
       }
     }
   }
@@ -224,7 +231,7 @@ pub spec fn holds_no_scrap(house: House, stages: [StagePlan]) -> Bool {
 
 pub spec fn uncut(job: Job, stages: [StagePlan], size: (Diameter, Int)) -> Int {
   offcuts_in(job.stock, size)
-    - stages.sum(stage => taken(stage.plan, size) - cut_again(stage.plan, size))
+    - stages.sum(stage => taken(stage.plan, size) - cut_again(stage, size))
 }
 
 pub spec fn offcuts_in(lines: [Stock], size: (Diameter, Int)) -> Int {
@@ -243,13 +250,14 @@ pub spec fn taken(cut: Plan, size: (Diameter, Int)) -> Int {
 }
 
 // Just the kept lengths.
-pub spec fn cut_again(cut: Plan, size: (Diameter, Int)) -> Int {
-  cut.layouts.sum(layout => {
-    if takes(cut.job, layout, size) and cut.job.stock.get(layout.stock)?.is_kept == true {
-      layout.bars
-    } else {
-      0
-    }
+pub spec fn cut_again(stage: StagePlan, size: (Diameter, Int)) -> Int {
+  cut_again_by(stage, stage.plan.layouts, size)
+}
+
+pub spec fn cut_again_by(stage: StagePlan, layouts: [Layout], size: (Diameter, Int)) -> Int {
+  layouts.sum(layout => {
+    is_kept_length = layout.stock >= stage.listed_lines
+    if is_kept_length and takes(stage.plan.job, layout, size) { layout.bars } else { 0 }
   })
 }
 
@@ -286,12 +294,17 @@ pub spec fn leaves(job: Job, layout: Layout, size: (Diameter, Int)) -> Bool {
 // Between them, the stages buy the same bars and begin the same offcuts as the whole job's plan.
 pub spec fn add_up(stages: [StagePlan], whole: Plan) -> Bool {
   stages.sum(stage => stage.plan.cost.units) == whole.cost.units and every stock: Stock {
-    stock.is_kept or stages.sum(stage => bars_of(stage.plan, stock)) == bars_of(whole, stock)
+    bars_listed(stages, stock) == bars_of(whole.job.stock, whole.layouts, stock)
   }
 }
 
-pub spec fn bars_of(cut: Plan, stock: Stock) -> Int { bars_in(cut.job, cut.layouts, stock) }
+// The bars of this line in the stages' lists. A kept length is in no list.
+pub spec fn bars_listed(stages: [StagePlan], stock: Stock) -> Int {
+  stages.sum(stage => {
+    bars_of(stage.plan.job.stock[..stage.listed_lines], stage.plan.layouts, stock)
+  })
+}
 
-pub spec fn bars_in(job: Job, layouts: [Layout], stock: Stock) -> Int {
-  layouts.sum(layout => if job.stock.get(layout.stock) == stock { layout.bars } else { 0 })
+pub spec fn bars_of(lines: [Stock], layouts: [Layout], stock: Stock) -> Int {
+  layouts.sum(layout => if lines.get(layout.stock) == stock { layout.bars } else { 0 })
 }

@@ -4,9 +4,9 @@ import ./samples
 
 fn plan_of(text: Str) -> Plan { planner.find_plan(job_file.parse(text).job, 0, none).plan }
 
-// Each text is a job that cuts one bar.
+// Each text is a job with one stock line, which cuts one bar.
 fn stages_of(texts: [Str]) -> List<StagePlan> {
-  texts.map(text => StagePlan { plan: plan_of(text), kept_ends: [0], to_keep: [] })
+  texts.map(text => StagePlan { plan: plan_of(text), listed_lines: 1, kept_ends: [0], to_keep: [] })
 }
 
 test "the stages of any house pass the checks" (seed: u64) {

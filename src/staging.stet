@@ -66,6 +66,7 @@ fn plan_of(whole: Job, pieces: [Piece], take draft: Draft) -> StagePlan {
 
   var turns = take draft.turns
   var job = Job { kerf: whole.kerf, stock: [], pieces }, layouts = List<Layout>()
+  var listed_lines = 0
   turns.sort_by(
     turn => (turn.steel.line else whole.stock.size, turn.steel.diameter, turn.steel.length)
   )
@@ -75,14 +76,10 @@ fn plan_of(whole: Job, pieces: [Piece], take draft: Draft) -> StagePlan {
     }
 
     Steel { line, diameter, length } = alike[0].steel
+    if line is not none { listed_lines += 1 }
     job.stock.push(match line {
       some(index) => whole.stock[index]
-      none => Stock {
-        diameter,
-        length,
-        source: :offcuts(alike.sum(turn => turn.bars)),
-        is_kept: true,
-      }
+      none => Stock { diameter, length, source: :offcuts(alike.sum(turn => turn.bars)) }
     })
   }
 
@@ -94,6 +91,7 @@ fn plan_of(whole: Job, pieces: [Piece], take draft: Draft) -> StagePlan {
 
   StagePlan {
     plan: Plan.checked(job, gathered.layouts) else panic("a stage's plan breaks the rules"),
+    listed_lines,
     kept_ends,
     to_keep: gather_kept(draft.to_keep),
   }

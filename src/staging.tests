@@ -18,13 +18,13 @@ test "each stage cuts and keeps just what a builder who follows each bar would" 
       stock = job.stock[bar.stock]
       var counts = List.filled(house.pieces_before(at), 0) + bar.counts
       counts.grow_to(house.job.pieces.size, 0)
-      line: Stock? = if stock.is_kept { none } else { stock }
+      line: Stock? = stage.listed_stock().get(bar.stock)
       (line, stock.diameter, Int(stock.length), counts)
     })
 
     expect are_same(bars, cuts.map(cut => (cut.line, cut.diameter, cut.length, cut.counts)))
 
-    kept_lines = job.stock.filter(stock => stock.is_kept).map(one => (one.diameter, one.length))
+    kept_lines = job.stock[stage.listed_lines..].map(one => (one.diameter, one.length))
     expect Set.of(kept_lines).size == kept_lines.size
 
     var kept = Map<(Diameter, Int, Int), Int>()
@@ -68,7 +68,7 @@ test "kept lengths are alike whatever they came from, but stay apart from an off
     layout(2, 1, [(2, 1)]),
   ])
   expect stages[0].to_keep == [Kept { diameter: 8, length: 20, stage: 1, bars: 2 }]
-  expect stages[1].plan.job.stock.map(stock => stock.is_kept) == [false, true]
+  expect stages[1].sheet(none).origins == [:offcut, :kept_length]
   expect stages[1].plan.layouts == [layout(0, 1, [(0, 1)]), layout(1, 2, [(0, 1)])]
 }
 
