@@ -170,7 +170,7 @@ Last, pieces are moved off the offcuts that can be spared (src/sparing.stet), an
 cut alike are gathered into one diagram (src/sharing.stet).
 
 The search never sees the stages or the scrap length. Its plan is split afterwards, into a small job
-and plan for each stage (src/staging.stet), which are checked (src/schedule.stet) and printed as any
+and plan for each stage (src/stages/staging.stet), which are checked (src/stages/schedule.stet) and printed as any
 other.
 
 ## Speed
@@ -200,12 +200,12 @@ panic, and prints no plan and no verdict.
   that means what's left after the last one (src/sparing.stet).
 - Each stage cuts exactly its own pieces, and they fit. It cuts only bars that it buys and steel
   that you have when it begins, so never scrap. Between them, the stages use just the whole job's
-  bars and offcuts, for the same total (src/schedule.stet).
+  bars and offcuts, for the same total (src/stages/schedule.stet).
 - `--after` prints a well-formed job, with the same kerf, scrap length and bars on sale, and exactly
   the later stages and their pieces. Its offcuts are the steel that the earlier stages leave you,
-  less their scrap (src/remainder.stet, src/job_file.stet).
+  less their scrap (src/stages/remainder.stet, src/job_file.stet).
 - `--after` lists nothing shorter than the scrap length, except offcuts that you haven't cut and
-  ends that a later stage cuts (src/schedule.stet).
+  ends that a later stage cuts (src/stages/schedule.stet).
 
 **Proved.**
 - If a job is accepted, it's read just as its lines say, and only blank lines and comments are

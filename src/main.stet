@@ -8,10 +8,10 @@ import ./job { House }
 import ./job_file
 import ./plan
 import ./planner { Answer, NoPlan }
-import ./remainder
 import ./report
-import ./schedule
 import ./search { Threads }
+import ./stages/remainder
+import ./stages/schedule
 
 // Finds a cheap way to cut reinforcing bars, and prints a shopping list and cutting diagrams.
 data Options {

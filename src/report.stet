@@ -8,7 +8,7 @@ import ./lemmas
 import ./plan { Layout, Plan }
 import ./planner { Answer }
 import ./sheet { Origin, Sheet }
-import ./stage_plan { Kept, StagePlan }
+import ./stages/stage_plan { Kept, StagePlan }
 
 // The longest bar of each diameter is drawn this many columns wide, and the others to scale.
 const diagram_width = 76

@@ -1,5 +1,5 @@
 // The job that remains once some of its stages are cut.
-import ./job { Diameter, House, Job, Stage, Stock }
+import ../job { Diameter, House, Job, Stage, Stock }
 import ./schedule { Rack }
 import ./stage_plan { StagePlan }
 

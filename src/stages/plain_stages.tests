@@ -1,8 +1,8 @@
 // A slow and obvious builder, written from the ticket. It takes every bar of a plan through every
 // stage, and calls nothing of staging.stet.
-import ./job { Diameter, House, Stock }
-import ./model
-import ./plan { Layout }
+import ../job { Diameter, House, Stock }
+import ../model
+import ../plan { Layout }
 
 // One bar that a stage cuts. `line` is the job's stock line, or none for a kept length, and
 // `counts` has one for each of the job's pieces. `next` is the index of the next stage to cut it.

@@ -1,8 +1,8 @@
 // The plan of one stage. A Plan knows nothing of stages, so what passes from one stage to another
 // is noted here, beside it.
-import ./job { Count, Diameter, Length, Stock }
-import ./plan { Plan }
-import ./sheet { Origin, Sheet }
+import ../job { Count, Diameter, Length, Stock }
+import ../plan { Plan }
+import ../sheet { Origin, Sheet }
 
 // `bars` lengths to put aside for the stage at index `stage`.
 pub data Kept { diameter: Diameter, length: Length, stage: Size, bars: Count }

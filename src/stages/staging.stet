@@ -1,8 +1,8 @@
 // Splits a plan by stage. Each stage gets a small job of its own, with its pieces and just the
 // steel that it cuts, so the work doesn't grow with the number of stages times the size of the job.
-import ./job { Count, Diameter, House, Job, Length, Piece, Stock }
-import ./plan { Layout, Plan, Run }
-import ./sharing
+import ../job { Count, Diameter, House, Job, Length, Piece, Stock }
+import ../plan { Layout, Plan, Run }
+import ../sharing
 import ./stage_plan { Kept, StagePlan }
 
 // `line` is an index in the whole job's stock, or none for a length that an earlier stage kept.

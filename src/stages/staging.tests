@@ -1,8 +1,8 @@
-import ./job_file
-import ./model
+import ../job_file
+import ../model
+import ../planner
+import ../samples { layout }
 import ./plain_stages
-import ./planner
-import ./samples { layout }
 
 // Whether the lists have the same items, in any order.
 fn are_same<T: Equal>(a: [T], b: [T]) -> Bool {

@@ -1,7 +1,7 @@
-import ./job_file
+import ../job_file
+import ../planner
+import ../samples
 import ./plain_stages
-import ./planner
-import ./samples
 
 test "what remains is the later pieces, and the steel that a builder would have" (seed: u64) {
   house = samples.staged_house(seed)

@@ -1,6 +1,6 @@
-import ./job_file
-import ./planner
-import ./samples
+import ../job_file
+import ../planner
+import ../samples
 
 fn plan_of(text: Str) -> Plan { planner.find_plan(job_file.parse(text).job, 0, none).plan }
 

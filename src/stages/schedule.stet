@@ -1,6 +1,6 @@
 // The plans of a house's stages, and the checks that they have to pass before anyone sees them.
-import ./job { Diameter, House, Job, Length, Stock }
-import ./plan { Layout, Plan }
+import ../job { Diameter, House, Job, Length, Stock }
+import ../plan { Layout, Plan }
 import ./stage_plan { StagePlan }
 import ./staging
 
