@@ -1,5 +1,6 @@
 // The job that remains once some of its stages are cut.
 import ../job { Diameter, House, Job, Stage, Stock }
+import ./rules
 import ./schedule { Rack }
 import ./stage_plan { StagePlan }
 
@@ -28,7 +29,7 @@ pub fn after(house: House, cut: [StagePlan]) -> House {
 fn offcut_lines(rack: Rack) -> List<Stock> {
   claim every line in result { line.source is :offcuts(_) }
   claim every size: (Diameter, Int) {
-    schedule.offcuts_in(result, size) == max(rack.get(size) else 0, 0)
+    rules.offcuts_in(result, size) == max(rack.get(size) else 0, 0)
   }
 
   var lines = List<Stock>()
@@ -39,7 +40,7 @@ fn offcut_lines(rack: Rack) -> List<Stock> {
     while left > 0 {
       invariant min(entry.value, 0) <= left <= entry.value
       invariant every size: (Diameter, Int) {
-        schedule.offcuts_in(lines, size)
+        rules.offcuts_in(lines, size)
           == count_in(entries[..at], size) + if size == entry.key { entry.value - left } else { 0 }
       }
 
@@ -64,7 +65,7 @@ pub spec fn is_left_of(rest: House, house: House, cut: [StagePlan]) -> Bool {
     and rest.scrap == house.scrap
     and on_sale(rest.job.stock) == on_sale(house.job.stock)
     and (every size: (Diameter, Int) {
-      schedule.offcuts_in(rest.job.stock, size) == schedule.on_hand(house, cut, size)
+      rules.offcuts_in(rest.job.stock, size) == rules.on_hand(house, cut, size)
     })
     and first <= house.job.pieces.size
     and rest.job.pieces == house.job.pieces[first..]
