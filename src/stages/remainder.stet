@@ -1,15 +1,15 @@
 // The job that remains once some of its stages are cut.
 import ../job { Diameter, House, Job, Stage, Stock }
 import ./rules
-import ./schedule { Rack }
 import ./stage_plan { StagePlan }
+import ./steel_check { Rack }
 
 // `cut` has the plans of the first stages.
 pub fn after(house: House, cut: [StagePlan]) -> House {
   require 1 <= cut.size <= house.stage_count()
   claim is_left_of(result, house, cut)
 
-  rack = schedule.steel_after(house, cut) else panic("the schedule was checked")
+  rack = steel_check.steel_after(house, cut) else panic("the schedule was checked")
   first = house.pieces_before(cut.size)
   job = Job {
     kerf: house.job.kerf,

@@ -2,6 +2,7 @@ import ../job_file
 import ../planner
 import ../samples
 import ./plain_stages
+import ./schedule
 
 test "what remains is the later pieces, and the steel that a builder would have" (seed: u64) {
   house = samples.staged_house(seed)

@@ -18,16 +18,18 @@ pub spec fn on_hand(house: House, stages: [StagePlan], size: (Diameter, Int)) ->
     + stages.sum(stage => left(stage, house.scrap, size) - taken(stage.plan, size))
 }
 
-// After any stage, I have no more short lengths than the offcuts that I listed and haven't cut, and
-// the kept lengths that later stages cut.
 pub spec fn holds_no_scrap(house: House, stages: [StagePlan]) -> Bool {
-  every done in 0..=stages.size {
-    every size: (Diameter, Int) {
-      if plan.is_too_short(size.1, house.scrap) {
-        on_hand(house, stages[..done], size)
-          <= uncut(house.job, stages[..done], size)
-            + stages[done..].sum(stage => cut_again(stage, size))
-      }
+  every done in 0..=stages.size { holds_no_scrap_after(house, stages, done) }
+}
+
+// Once so many stages are cut, I have no more short lengths than the offcuts that I listed and
+// haven't cut, and the kept lengths that later stages cut.
+pub spec fn holds_no_scrap_after(house: House, stages: [StagePlan], done: Int) -> Bool {
+  0 <= done <= stages.size and every size: (Diameter, Int) {
+    if plan.is_too_short(size.1, house.scrap) {
+      on_hand(house, stages[..done], size)
+        <= uncut(house.job, stages[..done], size)
+          + stages[done..].sum(stage => cut_again(stage, size))
     }
   }
 }
