@@ -11,6 +11,7 @@ import ./problem { Problem }
 import ./search { Threads }
 import ./sharing
 import ./sparing
+import ./sparing_check
 import ./verifier
 
 pub type Answer {
@@ -73,8 +74,8 @@ pub fn find_plan(job: Job, budget: Size, threads: Threads?) -> Answer {
 
   layouts = sharing.gather_alike(job, sparing.spare_offcuts(job, layouts)).layouts
   checked = Plan.checked(job, layouts) else panic("the search made a plan that breaks the rules")
-  if price_check.overpays(checked) { panic("a bar is bought where a cheaper one would do") }
-  if not sparing.is_kept_by(checked) { panic("an offcut that could be spared is still cut") }
+  if not price_check.passes(checked) { panic("a bar is bought where a cheaper one would do") }
+  if not sparing_check.passes(checked) { panic("an offcut that could be spared is still cut") }
   if cents > checked.cost.units { panic("the search's lower bound is above its own plan") }
   is_final = not outcome.is_finished.has(false)
   Answer { plan: checked, bound: Money.units(cents), steps: outcome.steps, is_final }

@@ -2,15 +2,15 @@
 import ./job { Job, Price, Stock }
 import ./plan { Layout, Plan }
 
-pub fn overpays(cut: Plan) -> Bool {
-  claim result == not plan.never_overpays(cut.job, cut.layouts)
+pub fn passes(cut: Plan) -> Bool {
+  claim result == plan.never_overpays(cut.job, cut.layouts)
 
   shop = Shop.of(cut.job)
   for layout in cut.layouts {
-    if shop.has_better_buy(cut.job, layout) { return true }
+    if shop.has_better_buy(cut.job, layout) { return false }
   }
 
-  false
+  true
 }
 
 // The bars on sale, thinnest first and then shortest. For each, `cheapest` has the place of the

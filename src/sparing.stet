@@ -1,7 +1,7 @@
 // Spares an offcut whose pieces all fit in a leftover that's shorter than it, by moving them there.
 import sorted { SortedSet }
 import ./job { Diameter, Job, Length }
-import ./plan { Layout, Plan, Run }
+import ./plan { Layout, Run }
 
 // A layout that may have no bars left. `sawn` is the length of its pieces, with a kerf after each.
 data Group { stock: Size, bars: Size, runs: List<Run>, sawn: Int }
@@ -21,7 +21,8 @@ pub fn spare_offcuts(job: Job, take layouts: List<Layout>) -> List<Layout> {
     }
   }
 
-  if not cuts_an_offcut(job, layouts) { return layouts }
+  cuts_an_offcut = layouts.any(layout => job.stock[layout.stock].source is :offcuts(_))
+  if not cuts_an_offcut { return layouts }
 
   var yard = Yard { groups: [], leftovers: SortedSet.new(), offcuts_to_try: SortedSet.new() }
   for done, layout in take layouts {
@@ -61,10 +62,6 @@ pub fn spare_offcuts(job: Job, take layouts: List<Layout>) -> List<Layout> {
   }
 
   spared
-}
-
-fn cuts_an_offcut(job: Job, layouts: [Layout]) -> Bool {
-  layouts.any(layout => job.stock[layout.stock].source is :offcuts(_))
 }
 
 spec fn bars_of(groups: [Group], stock: Int) -> Int {
@@ -116,80 +113,4 @@ fn Yard.take_bars(edit self, job: Job, at: Size, bars: Size) -> Group {
   _ = @leftovers.remove((stock.diameter, stock.length - group.sawn, at))
   _ = @offcuts_to_try.remove((stock.length, at))
   Group { stock: group.stock, bars, runs: replace(edit group.runs, []), sawn: group.sawn }
-}
-
-// Checks the rule afresh, of the plan that will be printed.
-pub fn is_kept_by(cut: Plan) -> Bool {
-  claim result == plan.spares_offcuts(cut.job, cut.layouts)
-
-  (job, layouts) = (cut.job, cut.layouts)
-  if not cuts_an_offcut(job, layouts) { return true }
-
-  leftovers = leftovers_in_order(cut)
-  for at, layout in layouts {
-    offcut = job.stock[layout.stock]
-    if offcut.source is :shop(_) { continue }
-    needed = layout.length_sawn(job) - job.kerf
-    own = if layout.bars > 1 { -1 } else { at }
-    if has_between(leftovers, offcut.diameter, needed, offcut.length, own) { return false }
-  }
-
-  true
-}
-
-data Leftover { diameter: Diameter, length: Int, layout: Int }
-
-fn leftovers_in_order(cut: Plan) -> List<Leftover> {
-  claim are_in_order(result)
-  claim every one in result { is_of(one, cut, one.layout) }
-  claim every at in 0..cut.layouts.size {
-    any one in result { is_of(one, cut, at) }
-  }
-
-  leftovers = List.filled_by(cut.layouts.size, at => {
-    layout = cut.layouts[at]
-    Leftover {
-      diameter: cut.job.stock[layout.stock].diameter,
-      length: layout.leftover(cut.job),
-      layout: at,
-    }
-  })
-
-  leftovers.sorted_by(one => (one.diameter, one.length))
-}
-
-spec fn is_of(one: Leftover, cut: Plan, at: Int) -> Bool {
-  one.layout == at
-    and cut.layouts.get(at) is some(layout)
-    and cut.job.stock.get(layout.stock)?.diameter == one.diameter
-    and one.length == plan.left_over(cut.job, layout)
-}
-
-spec fn are_in_order(leftovers: [Leftover]) -> Bool {
-  every j, later in leftovers {
-    every one in leftovers[..j] { (one.diameter, one.length) <= (later.diameter, later.length) }
-  }
-}
-
-// Whether any layout but `except` has a leftover that's at least `low` and shorter than `high`.
-fn has_between(
-  leftovers: [Leftover],
-  diameter: Diameter,
-  low: Int,
-  high: Int,
-  except: Int,
-) -> Bool {
-  proved require are_in_order(leftovers)
-  claim result == any one in leftovers {
-    one.diameter == diameter and low <= one.length < high and one.layout != except
-  }
-
-  first = leftovers.partition_point(one => (one.diameter, one.length) < (diameter, low))
-  for at in first..leftovers.size {
-    one = leftovers[at]
-    if one.diameter != diameter or one.length >= high { break }
-    if one.layout != except { return true }
-  }
-
-  false
 }

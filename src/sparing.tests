@@ -2,7 +2,9 @@ import random
 import ./job { Piece, Stock }
 import ./job_file
 import ./model { Bar }
+import ./plan { Plan }
 import ./samples { layout }
+import ./sparing_check
 
 // A valid plan of two diameters that's far more wasteful than the search's, so that one move often
 // allows or rules out another. Its lengths are short, so that ties and exact fits are common.
@@ -39,7 +41,8 @@ test "pieces move only as the rule says, and until it allows no more" (seed: u64
   bars = model.bars_of(job, after.layouts)
   expect leads_to(job, model.bars_of(job, before.layouts), bars)
   expect model.ways_to_spare(job, bars).is_empty()
-  expect is_kept_by(after) and is_kept_by(before) == (after.layouts == before.layouts)
+  expect sparing_check.passes(after)
+  expect sparing_check.passes(before) == (after.layouts == before.layouts)
 }
 
 test "a leftover that's shortened by one offcut's pieces can then spare a shorter offcut" {
