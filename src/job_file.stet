@@ -51,18 +51,18 @@ pub fn parse(input: [u8]) -> House {
 
   var kerf: Kerf? = none, scrap: Length? = none
   var stock = List<Stock>(), pieces = List<Piece>(), piece_count = 0
-  var stages = List<Stage>(), stage_lines = Map<Text, Int>(), first_piece_line: Int? = none
+  var outline = Outline {}, is_empty = true
   lines = lines_of(input)
   for index, line in lines {
-    invariant are_read(lines[..index], kerf, scrap, stock, pieces, stages)
-    invariant are_stages_of(stages, pieces.size + 1)
-    invariant every stage in stages { stage_lines.has(stage.name) }
-    invariant (first_piece_line is none) == pieces.is_empty()
+    invariant are_read(lines[..index], kerf, scrap, stock, pieces, outline.stages)
+    invariant outline.piece_lines == pieces.size
+    invariant is_empty == says_nothing(lines[..index])
 
     number = index + 1
     words = words_of(line) else fail BadLine { number, mistake: :not_utf8 }
     if looks_like_several(line) { fail BadLine { number, mistake: :odd_line_break } }
     entry = parse_line(words) catch mistake { fail BadLine { number, mistake } }
+    if entry is not none { is_empty = false }
     match entry else continue {
       :kerf(width) => {
         if kerf is not none { fail BadLine { number, mistake: :second_kerf } }
@@ -76,31 +76,55 @@ pub fn parse(input: [u8]) -> House {
       :piece(piece) => {
         piece_count += piece.count
         if piece_count > job.max_pieces { fail BadLine { number, mistake: :too_many_pieces } }
-        first_piece_line = first_piece_line else number
+        outline.add_piece(number)
         pieces.push(piece)
       }
-      :stage(name) => {
-        if stages.is_empty() and first_piece_line is some(earlier) {
-          fail BadLine { number: earlier, mistake: :outside_stages }
-        }
-
-        end_stage(stages, stage_lines, pieces.size)
-        if stage_lines.has(name) { fail BadLine { number, mistake: :repeated_stage } }
-        stage_lines[name] = number
-        stages.push(Stage { name, first_piece: pieces.size })
-      }
+      :stage(name) => outline.begin_stage(name, number)
     }
   }
 
-  end_stage(stages, stage_lines, pieces.size)
-  if lines.all(line => words_of(line) is some([])) { fail EmptyJob {} }
+  if is_empty { fail EmptyJob {} }
+  stages = outline.into_stages()
   House { job: Job { kerf: kerf else default_kerf, stock, pieces }, stages, scrap }
 }
 
-// Refuses the latest stage if no piece has come after it.
-fn end_stage(stages: [Stage], stage_lines: Map<Text, Int>, pieces: Size) {
-  if stages.last() is some(stage) and stage.first_piece == pieces {
-    number = stage_lines.get(stage.name) else panic("each stage's line is noted")
+// The stages that have been read so far, with the numbers of the lines to blame for a mistake.
+type Outline {
+  stages: List<Stage> = [],
+  line_of_stage: Map<Text, Int> = Map(),
+  piece_lines: Size = 0,
+  line_of_first_piece: Int? = none,
+}
+  // The latest stage may still be waiting for its first piece.
+  claim are_stages_of(@stages, @piece_lines + 1)
+  claim every stage in @stages { @line_of_stage.has(stage.name) }
+  claim (@line_of_first_piece is none) == (@piece_lines == 0)
+
+fn Outline.add_piece(edit self, number: Int) {
+  @line_of_first_piece = @line_of_first_piece else number
+  @piece_lines += 1
+}
+
+fn Outline.begin_stage(edit self, name: Str, number: Int) {
+  if @stages.is_empty() and @line_of_first_piece is some(earlier) {
+    fail BadLine { number: earlier, mistake: :outside_stages }
+  }
+
+  @refuse_empty_stage()
+  if @line_of_stage.has(name) { fail BadLine { number, mistake: :repeated_stage } }
+  @line_of_stage[name] = number
+  @stages.push(Stage { name, first_piece: @piece_lines })
+}
+
+fn Outline.into_stages(take self) -> List<Stage> {
+  @refuse_empty_stage()
+  take @stages
+}
+
+// Only the latest stage can be empty, since each is looked at when the next begins.
+fn Outline.refuse_empty_stage(self) {
+  if @stages.last() is some(stage) and stage.first_piece == @piece_lines {
+    number = @line_of_stage.get(stage.name) else panic("each stage's line is noted")
     fail BadLine { number, mistake: :empty_stage }
   }
 }
