@@ -5,6 +5,7 @@
 // Whichever it chooses, a cheapest plan is always in one of the branches.
 import ./batches { Batches }
 import ./certificate { Address, Evidence, ForkId, Note, Question, Split, Way }
+import ./dear_bars { DearBars }
 import ./draft { Draft, Shelved, Solution }
 import ./problem { Batch, Pattern, Problem }
 import ./relaxation { Relaxation, Share, tolerance }
@@ -208,18 +209,14 @@ fn Branch.children(
 
 // The longest kind that's dear or bought in a fraction, with the number of bars to divide at.
 fn next_purchase(problem: Problem, draft: Draft, shares: [Share], cutoff: Int) -> (Int, Int)? {
-  dear_price = problem.dear_price(cutoff)
+  dear = DearBars.of(problem, cutoff)
   var cut = List.filled(problem.kinds.size, 0.0)
   for share in shares { cut[share.pattern.kind] += share.bars }
   for kind, supply in reverse draft.supplies {
     bought = cut[kind] - F64(supply.in_hand)
     whole = whole_bars(bought, supply.to_buy)
     if whole < supply.to_buy and bought > F64(whole) + tolerance { return (kind, whole) }
-
-    // The relaxation can only weigh the other bars once the dear ones are paid for or ruled out.
-    if supply.to_buy > 0 and problem.kinds[kind].price >= dear_price {
-      return (kind, max(whole - 1, 0))
-    }
+    if dear.is_unsettled(problem.kinds[kind], supply) { return (kind, max(whole - 1, 0)) }
   }
 
   none

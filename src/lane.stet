@@ -2,6 +2,7 @@
 // what it does depends only on what it was given, and not on which thread runs it or when.
 import ./branch { Branch, Scope, is_more_promising }
 import ./certificate { ForkId, Note, Split }
+import ./dear_bars { DearBars }
 import ./draft { Solution }
 import ./knapsack { Knapsack }
 import ./problem { Problem }
@@ -132,12 +133,11 @@ fn Lane.begin(edit self, problem: Problem, take branch: Branch) {
   }
 }
 
-// Stops buying each dear bar that no better plan could afford. It isn't charged to the budget, so
-// the search goes on just as if those bars weren't on sale.
+// This adds nothing to the debt. dear_bars.stet says why.
 fn Lane.rule_out_dear_bars(edit self, problem: Problem, edit branch: Branch, edit scope: Scope) {
-  too_dear = max(problem.dear_price(@cutoff), @cutoff - scope.draft.spent)
+  dear = DearBars.of(problem, @cutoff)
   for index, kind in problem.kinds {
-    if kind.price < too_dear or scope.draft.supplies[index].to_buy == 0 { continue }
+    if not dear.should_rule_out(kind, scope.draft.supplies[index], scope.draft.spent) { continue }
     @notes.push(branch.buy_no_more(@next_fork, edit scope, index))
     @next_fork.number += 1
   }

@@ -6,9 +6,6 @@
 import ./job { Diameter, Job, Piece }
 import ./plan { Layout, Run }
 
-// In an ordinary shop, no bar costs this many times as much a metre as a shorter one.
-const dear_ratio = 2
-
 // All the pieces of one length. `pieces` has their indexes in the job.
 pub data Item { size: Size, count: Int, pieces: List<Size> }
 
@@ -169,17 +166,6 @@ pub fn Problem.cost_ceiling(self) -> Int {
 
   dearest = @kinds.map(kind => kind.price).max() else 0
   @items.sum(item => item.count) * dearest + 1
-}
-
-// A bar is dear if it costs at least this: as much as the plan to beat, or as much as a bar whose
-// price is out of all proportion to its length.
-pub fn Problem.dear_price(self, cutoff: Int) -> Int {
-  cheapest = @kinds.first_where(kind => kind.price > 0) else return cutoff
-  overpriced = @kinds.first_where(kind => {
-    kind.price * cheapest.room >= dear_ratio * cheapest.price * kind.room
-  })
-
-  min(overpriced?.price else cutoff, cutoff)
 }
 
 pub fn Problem.size_of(self, pattern: Pattern) -> Int {

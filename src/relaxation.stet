@@ -8,6 +8,7 @@ import ./assortment { Assortment }
 import ./batches { Batches }
 import ./certificate { Evidence }
 import ./columns { Entry }
+import ./dear_bars { DearBars }
 import ./draft { Draft }
 import ./knapsack { Knapsack }
 import ./problem { Part, Pattern, Problem }
@@ -42,13 +43,12 @@ pub data Share { pattern: Pattern, bars: F64 }
 // The price and the room that the program counts as 1.
 data Units { price: Int = 1, room: Int = 1 }
 
-// They're the largest of any kind, except for dear bars that can't be bought. Beside one of those,
-// the others' prices would all look alike.
+// They're the largest of any kind, except for the dear ones that are settled.
 fn Units.of(problem: Problem, draft: Draft, cutoff: Int) -> Units {
-  dear_price = problem.dear_price(cutoff)
+  dear = DearBars.of(problem, cutoff)
   var units = Units {}
   for index, kind in problem.kinds {
-    if kind.price >= dear_price and draft.supplies[index].to_buy == 0 { continue }
+    if dear.is_settled(kind, draft.supplies[index]) { continue }
     units = Units { price: max(units.price, kind.price), room: max(units.room, kind.room) }
   }
 

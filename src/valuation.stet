@@ -1,6 +1,7 @@
 // Values for the pieces, and the lower bound that follows from them. shopping.stet says why it
 // holds.
 import ./assortment { Assortment, Need }
+import ./dear_bars
 import ./draft { Draft }
 import ./knapsack { Knapsack }
 import ./problem { Part, Pattern, Problem }
@@ -126,7 +127,7 @@ pub fn Valuation.bound(
   }
 
   to_spend = shopping.least_cost(offers, wanted, cutoff - draft.spent, effort.shopping_visits)
-  affordable = offers.count(offer => offer.price < cutoff)
-  work += (to_spend.visits + affordable) * work_per_shopping_visit
+  visits = to_spend.visits + dear_bars.kinds_to_charge_for(problem, cutoff)
+  work += visits * work_per_shopping_visit
   draft.spent + to_spend.cost
 }
