@@ -144,7 +144,9 @@ pub fn Relaxation.new(
   relaxation
 }
 
-// Takes one pivot, or else looks for new patterns. It gives up once the bound reaches `cutoff`.
+// Does the first of three jobs that's due: it takes one pivot, it looks for better patterns at new
+// prices, or it finishes, with a last bound if bars are short. It gives up once the bound reaches
+// `cutoff`.
 pub fn Relaxation.advance(
   edit self,
   problem: Problem,
@@ -157,47 +159,51 @@ pub fn Relaxation.advance(
   if @pivots_left > 0 and @program.improve() {
     @pivots_left -= 1
     @has_new_prices = true
-    return
-  }
-
-  if @has_new_prices {
+  } else if @has_new_prices {
     @has_new_prices = false
-    prices = @program.prices[..@goods.goods.size]
-    appraisal = valuation.appraise(problem, @draft, @bans, prices, effort, edit @goods, edit sack)
-    @raise_bound(problem, appraisal, cutoff, effort, edit work)
+    appraisal = @raise_bound(problem, :every_piece, cutoff, effort, edit sack, edit work)
     @valuation = appraisal.valuation
     @is_solved = @bound >= cutoff
     for pattern in appraisal.best { @consider(problem, pattern, edit work) }
-    return
-  }
-
-  @is_solved = true
-  if @leaves_pieces_uncut() {
-    // Valuing only the pieces that lack bars shows that no number of other bars would do.
-    prices = @program.prices[..@goods.goods.size].map(price => if price < shortage_price {
-      0.0
-    } else {
-      price
-    })
-
-    appraisal = valuation.appraise(problem, @draft, @bans, prices, effort, edit @goods, edit sack)
-    @raise_bound(problem, appraisal, cutoff, effort, edit work)
+  } else {
+    @is_solved = true
+    if @leaves_pieces_uncut() {
+      _ = @raise_bound(problem, :pieces_short_of_bars, cutoff, effort, edit sack, edit work)
+    }
   }
 }
 
+type Valued = every_piece | pieces_short_of_bars
+
+// Appraises the goods at the program's prices, and keeps their bound if it's the best so far.
 fn Relaxation.raise_bound(
   edit self,
   problem: Problem,
-  appraisal: Appraisal,
+  valued: Valued,
   cutoff: Int,
   effort: Effort,
+  edit sack: Knapsack,
   edit work: Int,
-) {
+) -> Appraisal {
+  all = @program.prices[..@goods.goods.size]
+  prices: [F64] = match valued {
+    :every_piece => all
+    :pieces_short_of_bars => only_shortages(all)
+  }
+
+  appraisal = valuation.appraise(problem, @draft, @bans, prices, effort, edit @goods, edit sack)
   work += appraisal.work
   bound = appraisal.valuation.bound(problem, @draft, cutoff, effort, edit work)
   if bound > @bound {
     (@bound, @evidence) = (bound, Evidence.of(appraisal.valuation, bound))
   }
+
+  appraisal
+}
+
+// Valuing only the pieces that lack bars shows that no number of other bars would do.
+fn only_shortages(prices: [F64]) -> List<F64> {
+  prices.map(price => if price < shortage_price { 0.0 } else { price })
 }
 
 // The program's first columns are for the goods that aren't cut.
