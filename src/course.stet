@@ -6,7 +6,7 @@ import ./search { steps_per_round }
 import ./tree { Tree }
 import ./valuation { Effort }
 
-// A lane's part in one round. `seat` is its place among its problem's lanes.
+// A lane that has left its course for one round. `seat` is its place among its problem's lanes.
 pub type Turn { pub readonly course: Size, problem: Size, seat: Size, lane: Lane, taken: Int = 0 }
   claim 0 <= @taken <= steps_per_round
 

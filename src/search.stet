@@ -29,8 +29,8 @@ pub data Outcome {
   steps: Int,
 }
 
-// A lane's part in one round. `tree` is its problem's index.
-type Turn { tree: Int, lane: Lane, taken: Int = 0 }
+// A lane in a round that all the problems take together. `tree` is its problem's index.
+type DealtLane { tree: Int, lane: Lane, taken: Int = 0 }
 
 // With no limit on threads, it uses every core.
 pub fn search(
@@ -49,12 +49,12 @@ pub fn search(
       continue
     }
 
-    var turns = deal(edit trees)
-    if turns.is_empty() { break }
+    var round = deal(edit trees)
+    if round.is_empty() { break }
 
-    is_last = budget - steps < turns.size * steps_per_round
-    steps += run_round(problems, edit turns, budget - steps, threads, effort)
-    for turn in take turns { trees[turn.tree].gather(take turn.lane) }
+    is_last = budget - steps < round.size * steps_per_round
+    steps += run_round(problems, edit round, budget - steps, threads, effort)
+    for dealt in take round { trees[dealt.tree].gather(take dealt.lane) }
     for edit tree in trees { tree.share_cutoff() }
 
     // Stopping after a short round makes this search the start of any with a larger budget.
@@ -75,54 +75,54 @@ fn Outcome.of(take trees: List<Tree>, steps: Int) -> Outcome {
 // Runs each lane for its share of the steps that are left, and returns how many they took in all.
 fn run_round(
   problems: [Problem],
-  edit turns: [Turn],
+  edit round: [DealtLane],
   left: Size,
   threads: Threads?,
   effort: Effort,
 ) -> Int uses nothing {
-  require turns.size > 0
-  claim 0 <= result <= left and result == turns.sum(turn => turn.taken)
+  require round.size > 0
+  claim 0 <= result <= left and result == round.sum(dealt => dealt.taken)
 
-  // However the turns are grouped for the threads, each ends as it would by itself.
-  claim every i, turn in turns {
-    identical(turn, played(problems, old turns[i], allowances(left, turns.size)[i], effort))
+  // However the lanes are grouped for the threads, each ends as it would by itself.
+  claim every i, dealt in round {
+    identical(dealt, played(problems, old round[i], allowances(left, round.size)[i], effort))
   }
 
-  allowed = allowances(left, turns.size)
-  turns.parallel_chunks(turns.size.ceil_div(threads else turns.size), (start, edit group) => {
-    invariant every i, turn in turns {
+  allowed = allowances(left, round.size)
+  round.parallel_chunks(round.size.ceil_div(threads else round.size), (start, edit group) => {
+    invariant every i, dealt in round {
       if i < start {
-        0 <= turn.taken <= allowed[i]
-          and identical(turn, played(problems, old turns[i], allowed[i], effort))
+        0 <= dealt.taken <= allowed[i]
+          and identical(dealt, played(problems, old round[i], allowed[i], effort))
       } else {
-        identical(turn, old turns[i])
+        identical(dealt, old round[i])
       }
     }
 
-    for index, edit turn in group {
+    for index, edit dealt in group {
       invariant every i in 0..index { 0 <= group[i].taken <= allowed[start + i] }
       invariant every i in 0..index {
-        identical(group[i], played(problems, old turns[start + i], allowed[start + i], effort))
+        identical(group[i], played(problems, old round[start + i], allowed[start + i], effort))
       }
 
-      turn.taken = turn.lane.run(problems[turn.tree], allowed[start + index], effort)
+      dealt.taken = dealt.lane.run(problems[dealt.tree], allowed[start + index], effort)
     }
   })
 
   var taken = 0
-  for index, turn in turns {
-    invariant taken == turns[..index].sum(one => one.taken)
+  for index, dealt in round {
+    invariant taken == round[..index].sum(one => one.taken)
 
-    taken += turn.taken
+    taken += dealt.taken
   }
 
   taken
 }
 
 // Only claims call this.
-fn played(problems: [Problem], take turn: Turn, steps: Size, effort: Effort) -> Turn {
-  turn.taken = turn.lane.run(problems[turn.tree], steps, effort)
-  turn
+fn played(problems: [Problem], take dealt: DealtLane, steps: Size, effort: Effort) -> DealtLane {
+  dealt.taken = dealt.lane.run(problems[dealt.tree], steps, effort)
+  dealt
 }
 
 // Gives each lane a full round's steps, or an even share if too few are left.
@@ -140,13 +140,13 @@ fn allowances(left: Size, lanes: Size) -> List<Size> {
 }
 
 // Shares the lanes evenly among the problems that aren't finished.
-fn deal(edit trees: List<Tree>) -> List<Turn> {
+fn deal(edit trees: List<Tree>) -> List<DealtLane> {
   open = min(trees.count(tree => not tree.is_finished()), max_lanes)
-  var turns = List<Turn>()
+  var round = List<DealtLane>()
   for index, edit tree in trees {
-    if tree.is_finished() or turns.size >= max_lanes { continue }
-    for lane in take tree.deal(max_lanes / open) { turns.push(Turn { tree: index, lane }) }
+    if tree.is_finished() or round.size >= max_lanes { continue }
+    for lane in take tree.deal(max_lanes / open) { round.push(DealtLane { tree: index, lane }) }
   }
 
-  turns
+  round
 }

@@ -9,19 +9,22 @@ import ./stage_plan { Kept, StagePlan }
 data Steel { line: Size?, diameter: Diameter, length: Length }
 
 // What one stage cuts from each of `bars` bars. The runs are of the stage's own pieces.
-data Turn { steel: Steel, bars: Count, runs: List<Run>, is_last: Bool }
+data Portion { steel: Steel, bars: Count, runs: List<Run>, is_last: Bool }
 
-data Draft { turns: List<Turn> = [], to_keep: List<Kept> = [] }
+// All that falls to one stage, before it's sorted into a plan.
+data Workload { portions: List<Portion> = [], to_keep: List<Kept> = [] }
 
 pub fn split(house: House, layouts: [Layout]) -> List<StagePlan> {
   claim result.size == house.stage_count()
   claim every at, stage in result { is_for(stage.plan, house, at) }
 
-  var drafts = List.filled(house.stage_count(), Draft {})
-  for layout in layouts { follow_bars(house, layout, edit drafts) }
+  var workloads = List.filled(house.stage_count(), Workload {})
+  for layout in layouts { follow_bars(house, layout, edit workloads) }
 
   var stages = List<StagePlan>()
-  for at, draft in take drafts { stages.push(plan_of(house.job, house.pieces_of(at), draft)) }
+  for at, workload in take workloads {
+    stages.push(plan_of(house.job, house.pieces_of(at), workload))
+  }
 
   stages
 }
@@ -36,7 +39,7 @@ pub spec fn is_for(cut: Plan, house: House, stage: Size) -> Bool {
 }
 
 // Takes a layout's bars through each stage that has a piece on them.
-fn follow_bars(house: House, layout: Layout, edit drafts: [Draft]) {
+fn follow_bars(house: House, layout: Layout, edit workloads: [Workload]) {
   (job, bars) = (house.job, layout.bars)
   stock = job.stock[layout.stock]
   var steel = Steel { line: layout.stock, diameter: stock.diameter, length: stock.length }
@@ -45,12 +48,12 @@ fn follow_bars(house: House, layout: Layout, edit drafts: [Draft]) {
   for at, share in shares {
     stage = house.stage_of(share[0].piece)
     runs = share.map(run => Run { ..run, piece: run.piece - house.pieces_before(stage) })
-    drafts[stage].turns.push(Turn { steel, bars, runs, is_last: at == shares.size - 1 })
+    workloads[stage].portions.push(Portion { steel, bars, runs, is_last: at == shares.size - 1 })
 
     next = shares.get(at + 1) else break
     steel.line = none
     steel.length -= share.sum(run => run.count * (job.pieces[run.piece].length + job.kerf))
-    drafts[stage].to_keep.push(Kept {
+    workloads[stage].to_keep.push(Kept {
       diameter: steel.diameter,
       length: steel.length,
       stage: house.stage_of(next[0].piece),
@@ -60,40 +63,44 @@ fn follow_bars(house: House, layout: Layout, edit drafts: [Draft]) {
 }
 
 // The stage's stock lines keep the job's order. Kept lengths have one for each diameter and length.
-fn plan_of(whole: Job, pieces: [Piece], take draft: Draft) -> StagePlan {
+fn plan_of(whole: Job, pieces: [Piece], take workload: Workload) -> StagePlan {
   claim result.plan.job.kerf == whole.kerf and result.plan.job.pieces == pieces
   claim plan.has_no_repeats(result.plan.layouts)
 
-  var turns = take draft.turns
+  var portions = take workload.portions
   var job = Job { kerf: whole.kerf, stock: [], pieces }, layouts = List<Layout>()
   var listed_lines = 0
-  turns.sort_by(
-    turn => (turn.steel.line else whole.stock.size, turn.steel.diameter, turn.steel.length)
+  portions.sort_by(
+    portion => (
+      portion.steel.line else whole.stock.size,
+      portion.steel.diameter,
+      portion.steel.length,
+    )
   )
-  for alike in turns.chunks_by(turn => turn.steel) {
-    for turn in alike {
-      layouts.push(Layout { stock: job.stock.size, bars: turn.bars, runs: turn.runs })
+  for alike in portions.chunks_by(portion => portion.steel) {
+    for portion in alike {
+      layouts.push(Layout { stock: job.stock.size, bars: portion.bars, runs: portion.runs })
     }
 
     Steel { line, diameter, length } = alike[0].steel
     if line is not none { listed_lines += 1 }
     job.stock.push(match line {
       some(index) => whole.stock[index]
-      none => Stock { diameter, length, source: :offcuts(alike.sum(turn => turn.bars)) }
+      none => Stock { diameter, length, source: :offcuts(alike.sum(portion => portion.bars)) }
     })
   }
 
   gathered = sharing.gather_alike(job, layouts)
   var kept_ends = List<Size>.filled(gathered.layouts.size, 0)
-  for at, turn in turns {
-    if not turn.is_last { kept_ends[gathered.places[at]] += turn.bars }
+  for at, portion in portions {
+    if not portion.is_last { kept_ends[gathered.places[at]] += portion.bars }
   }
 
   StagePlan {
     plan: Plan.checked(job, gathered.layouts) else panic("a stage's plan breaks the rules"),
     listed_lines,
     kept_ends,
-    to_keep: gather_kept(draft.to_keep),
+    to_keep: gather_kept(workload.to_keep),
   }
 }
 
