@@ -145,7 +145,7 @@ Two kinds of short steel aren't scrap:
 Each diameter starts from a greedy plan, and is searched by branch and bound: first on how many bars
 of each length to buy, and then on how to cut them (src/branch.stet). A linear program suggests
 values for the pieces (src/relaxation.stet, src/simplex.stet), and a vectorized knapsack
-(src/knapsack.stet) turns those into a lower bound in whole numbers (src/shopping.stet), so rounding
+(src/knapsack.stet) turns those into a lower bound in whole numbers (src/lower_bound.stet), so rounding
 can't make a bound wrong. The knapsack has three tables, which give the same answers: a small one
 for lengths in coarse steps such as 25 mm, a single row for any others, and a full one to fall back
 on.

@@ -26,7 +26,7 @@ test "after every move, no plan is cheaper than the lane's bound" (seed: u64, vi
   job = small_job(seed)
   whole = problem.split(job)[0]
   cheapest = model.cheapest(job) else whole.cost_ceiling()
-  effort = Effort { filling_visits: visits % 4, shopping_visits: visits / 4 % 4 }
+  effort = Effort { filling_visits: visits % 4, bound_visits: visits / 4 % 4 }
   var lane = lane_for(whole)
   for _ in 0..2000 {
     if lane.is_idle() { break }

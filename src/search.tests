@@ -20,7 +20,7 @@ test "with enough steps, it finds the model's cheapest plan and proves it" (seed
 
 test "whenever the budget runs out, what it says is true" (seed: u64, budget: u16, visits: u8) {
   job = small_job(seed)
-  effort = Effort { ..short_steps, filling_visits: visits, shopping_visits: visits }
+  effort = Effort { ..short_steps, filling_visits: visits, bound_visits: visits }
   outcome = search(problem.split(job), budget % 3000, none, effort)
   expect outcome.steps <= budget % 3000
 
@@ -34,7 +34,7 @@ test "whenever the budget runs out, what it says is true" (seed: u64, budget: u1
 
 // Short rounds and weak bounds bring in more lanes.
 fn medium_effort(edit rng: random.Rng) -> Effort {
-  Effort { work_per_step: 2000, shopping_visits: if rng.chance(0.7) { 0 } else { 5000 } }
+  Effort { work_per_step: 2000, bound_visits: if rng.chance(0.7) { 0 } else { 5000 } }
 }
 
 test "what it says of dozens of pieces at real lengths is true" (seed: u64, scale: Scale) {

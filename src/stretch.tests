@@ -9,7 +9,7 @@ test "whichever turn ends first, the trees end up as if they'd kept in step" (se
   (rounds, threads) = (rng.between(1, 20), rng.between(1, 20))
 
   // Weak bounds make many dives, so that problems want more lanes than they can have.
-  effort = Effort { work_per_step: rng.between(2000, 9000), shopping_visits: 0 }
+  effort = Effort { work_per_step: rng.between(2000, 9000), bound_visits: 0 }
 
   var trees = problems.map(one => Tree.new(one))
   var in_step = copy trees, steps = 0

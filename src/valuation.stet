@@ -1,16 +1,16 @@
-// Values for the pieces, and the lower bound that follows from them. shopping.stet says why it
+// Values for the pieces, and the lower bound that follows from them. lower_bound.stet says why it
 // holds.
 import ./assortment { Assortment, Need }
 import ./dear_bars
 import ./draft { Draft }
 import ./knapsack { Knapsack }
+import ./lower_bound { Offer }
 import ./problem { Part, Pattern, Problem }
-import ./shopping { Offer }
 
 // Work is counted in units of about one cell of a full table. The counts decide where each round
 // ends, so changing one changes the plans.
 const work_per_filling_visit = 100
-const work_per_shopping_visit = 200
+const work_per_bound_visit = 200
 const work_per_ban = 20
 
 // The other counts allow for this many bans, which is more than a house's branches have.
@@ -24,7 +24,7 @@ pub fn work_for_bans(bans: Size) -> Int { max(bans - usual_bans, 0) * work_per_b
 pub data Effort {
   work_per_step: Int = 500_000,
   filling_visits: Int = 20_000,
-  shopping_visits: Int = 5000,
+  bound_visits: Int = 5000,
 }
 
 // `values` has one for each item. No allowed pattern of kind k is worth more than holds[k]. That
@@ -126,8 +126,8 @@ pub fn Valuation.bound(
     })
   }
 
-  to_spend = shopping.least_cost(offers, wanted, cutoff - draft.spent, effort.shopping_visits)
+  to_spend = lower_bound.least_cost(offers, wanted, cutoff - draft.spent, effort.bound_visits)
   visits = to_spend.visits + dear_bars.kinds_to_charge_for(problem, cutoff)
-  work += visits * work_per_shopping_visit
+  work += visits * work_per_bound_visit
   draft.spent + to_spend.cost
 }

@@ -26,6 +26,6 @@ test "whatever the prices, no plan is cheaper than the bound" (seed: u64, odd: F
   whole = problem.split(job)[0]
   var rng = random.new(seed)
   prices = whole.items.map(item => if rng.chance(0.1) { odd } else { F64(item.size) + rng.float() })
-  effort = if is_lazy { Effort { filling_visits: 0, shopping_visits: 0 } } else { Effort {} }
+  effort = if is_lazy { Effort { filling_visits: 0, bound_visits: 0 } } else { Effort {} }
   expect bound_at(whole, [], prices, effort) <= (model.cheapest(job) else no_cutoff)
 }

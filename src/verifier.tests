@@ -21,7 +21,7 @@ test "the search's notes bear out its bound, wherever it stops" (seed: u64) {
   effort = Effort {
     work_per_step: rng.between(400, 20_000),
     filling_visits: if rng.chance(0.3) { rng.below(5) } else { 20_000 },
-    shopping_visits: if rng.chance(0.3) { rng.below(5) } else { 5000 },
+    bound_visits: if rng.chance(0.3) { rng.below(5) } else { 5000 },
   }
 
   outcome = search.search([whole], rng.below(1 << rng.below(13)), none, effort)

@@ -7,8 +7,8 @@ import ./cutting { Bar, Cutting, made, price_of, size_of, used }
 import ./full_table { FullTable }
 import ./goal { Cut, Goal, State }
 import ./lemmas
+import ./lower_bound { Offer, Order }
 import ./problem { Problem }
-import ./shopping { Offer, Order }
 import ./valuation { Effort }
 
 // How many columns a table may have, and how far to search where the table leaves a doubt.
@@ -78,7 +78,7 @@ pub fn Worth.rules_out(self, problem: Problem, target: Int, state: State) -> Boo
   }
 
   // With a cutoff that's no higher than the search's was, this takes no more visits than it did.
-  least = shopping.least_cost(offers, wanted, target - spent, Effort {}.shopping_visits).cost
+  least = lower_bound.least_cost(offers, wanted, target - spent, Effort {}.bound_visits).cost
   proof if least >= target - spent and @is_true(problem, target, state) {
     no_plan_can_pay(self, problem, target, state, offers, wanted)
   }

@@ -97,7 +97,7 @@ proof fn value_is_held(worth: Worth, problem: Problem, target: Int, state: State
   cutting.sum_by_kinds(bars, state.quotas.size, kind => worth.of_kind(kind))
 }
 
-// A plan's new bars make a shopping list that holds the value, so it can't be under the target.
+// A plan's new bars make an order that holds the value, so it can't be under the target.
 proof fn no_plan_can_pay(
   worth: Worth,
   problem: Problem,
@@ -112,7 +112,7 @@ proof fn no_plan_can_pay(
     value_needed(worth, state, state.needed.size) - value_in_hand(worth, state, offers.size),
     0,
   )
-  require shopping.costs_at_least(offers, wanted, target - spent_on(problem, state, offers.size))
+  require lower_bound.costs_at_least(offers, wanted, target - spent_on(problem, state, offers.size))
   claim not state.has_plan(problem, target)
 
   kinds = range_list(0, offers.size)

@@ -1,7 +1,7 @@
 import random
-import ./plain_shopping as plain
+import ./plain_lower_bound as plain
 
-// The plain version tries every list.
+// The plain version tries every order.
 fn plain_cost(offers: [Offer], wanted: Int) -> Int? {
   [offer, ..] = offers else return if wanted <= 0 { 0 } else { none }
   var costs = List<Int>()
@@ -13,7 +13,7 @@ fn plain_cost(offers: [Offer], wanted: Int) -> Int? {
   costs.min()
 }
 
-test "it finds the cheapest list, as the plain version does" (seed: u64) {
+test "it finds the cheapest order, as the plain version does" (seed: u64) {
   var rng = random.new(seed), offers = List<Offer>()
   price_step = rng.between(1, 5)
   for kind in 0..rng.between(0, 4) {

@@ -1,4 +1,4 @@
-part of shopping
+part of lower_bound
 
 spec data Cents { count: Int }
 

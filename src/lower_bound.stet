@@ -2,14 +2,14 @@
 //
 // Give each piece any value at all, and work out the most value that one bar of each kind can hold.
 // The bars of a real plan hold every piece, so between them they can hold the pieces' total value.
-// No plan is therefore cheaper than the cheapest shopping list that can. Good values make the bound
+// No plan is therefore cheaper than the cheapest order of bars that can. Good values make the bound
 // tight, but no values can make it wrong, and it's all in whole numbers.
-part proofs/shopping
+part proofs/lower_bound
 
 // Up to `limit` bars of a kind are on sale, which each hold at most `holds` of value.
 pub data Offer { kind: Size, price: Size, holds: Size, limit: Size }
 
-// A shopping list, which has a number of bars for each kind.
+// How many bars to buy of each kind.
 pub spec data Order { bars: List<Int> }
 
 pub spec fn Order.of(self, kind: Int) -> Int { @bars.get(kind) else 0 }
@@ -70,7 +70,7 @@ pub fn least_cost(offers: [Offer], wanted: Int, cutoff: Int, max_visits: Int) ->
 
 fn is_better_value(a: Offer, b: Offer) -> Bool { i128(a.price) * b.holds < i128(b.price) * a.holds }
 
-// The offers are in order, best value first. Every list costs a multiple of `price_step`.
+// The offers are in order, best value first. Every order costs a multiple of `price_step`.
 type Hunt { offers: [Offer], price_step: Int, best_cost: Int, visits_left: Int }
   claim is_in_order(@offers) and is_priced_in_steps(@offers, @price_step)
 
@@ -130,7 +130,7 @@ fn divide_up(amount: i128, divisor: Int) -> i128 {
   (amount + divisor - 1) / divisor
 }
 
-// Tries each way to finish the list from offers[from..]. Returns false if it ran out of visits.
+// Tries each way to finish the order from offers[from..]. Returns false if it ran out of visits.
 fn Hunt.extend(edit self, from: Int, wanted: Int, spent: Int) -> Bool {
   proved require 0 <= from <= @offers.size and spent < @best_cost
   claim @offers == old @offers and @price_step == old @price_step and @best_cost <= old @best_cost
