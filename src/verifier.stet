@@ -11,8 +11,13 @@ import ./problem { Batch, Problem }
 import ./search { Threads }
 import ./worth { Worth }
 
-// The goals are kept in piles, which threads work on. They're shared out again after so many from
-// each, since a few goals have most of the proof below them.
+// The goals lie in piles, and a thread works on whole piles. The number is fixed, so that the same
+// work is done at any number of threads. Any number would be sound, and this one is enough to use
+// as many cores as the search does.
+const pile_count = 16
+
+// The goals are shared out again after so many from each pile, since a few have most of the proof
+// below them.
 const goals_per_round = 32
 
 // Returns true if the notes show that no plan costs less than `target`.
@@ -31,7 +36,7 @@ pub fn confirms(problem: Problem, target: Int, notes: [Note], threads: Threads?)
 
   book = Notebook { notes, by_address }
   spec has_plan = start.has_plan(problem, target)
-  var piles = List.filled(search.max_lanes, Pile {})
+  var piles = List.filled(pile_count, Pile {})
   piles[0].goals.push(Goal { address: certificate.root, state: start, bans: [] })
   loop {
     invariant if has_plan { any_is_doomed(piles, problem, target) }
@@ -78,21 +83,18 @@ fn run_round(problem: Problem, target: Int, book: Notebook, edit piles: [Pile], 
   claim if any_is_doomed(old piles, problem, target) { any_is_doomed(piles, problem, target) }
 
   spec before = piles[..]
-  piles.parallel_chunks(
-    search.max_lanes.ceil_div(threads else search.max_lanes),
-    (start, edit group) => {
-      invariant every i, pile in piles {
-        if i < start {
-          pile.is_doomed(problem, target) or not before[i].is_doomed(problem, target)
-        } else {
-          identical(pile, before[i])
-        }
+  piles.parallel_chunks(pile_count.ceil_div(threads else pile_count), (start, edit group) => {
+    invariant every i, pile in piles {
+      if i < start {
+        pile.is_doomed(problem, target) or not before[i].is_doomed(problem, target)
+      } else {
+        identical(pile, before[i])
       }
+    }
 
-      var table = FullTable.new()
-      for edit pile in group { pile.pursue(problem, target, book, edit table) }
-    },
-  )
+    var table = FullTable.new()
+    for edit pile in group { pile.pursue(problem, target, book, edit table) }
+  })
 }
 
 fn Pile.pursue(edit self, problem: Problem, target: Int, book: Notebook, edit table: FullTable) {
