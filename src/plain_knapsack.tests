@@ -1,5 +1,5 @@
-// The knapsack as it was before it was tuned, with one table of every good and every length. The
-// tuned one has to give the same fillings, and count the same cells, visits and checks.
+// A slow model of knapsack.stet, with one table of every good and every length. The real one has to
+// give the same fillings, and count the same cells, visits and checks.
 import ./problem { Part }
 
 // Values are scaled so that no bar can hold more than this, which lets a cell be 32 bits.

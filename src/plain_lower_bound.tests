@@ -1,4 +1,4 @@
-// The bound's search as it was before it was tuned. The tuned one has to take as many visits.
+// A slow model of lower_bound.stet. The real one has to find the same cost, in as many visits.
 
 // Up to `limit` bars are on sale, which each hold at most `holds` of value.
 pub data Offer { price: Int, holds: Int, limit: Int }

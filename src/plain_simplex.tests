@@ -1,5 +1,5 @@
-// The simplex solver as it was before it was tuned. The tuned one has to make the same pivots, and
-// come to the same numbers.
+// A slow model of simplex.stet. The real one has to make the same pivots, and come to the same
+// numbers.
 
 // A column is worth bringing in only if it saves more than this for each unit.
 pub const least_saving = 1e-9

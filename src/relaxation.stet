@@ -104,7 +104,7 @@ pub fn Relaxation.new(
     slack_costs.push(uncut_cost)
   }
 
-  items = targets.size  // Cutting spare pieces is free.
+  items = targets.size
 
   units = Units.of(problem, draft, cutoff)
   for kind, supply in draft.supplies {
@@ -119,6 +119,8 @@ pub fn Relaxation.new(
   }
 
   slack_costs.grow_to(targets.size, 0.0)
+
+  // The items' rows may go over their targets, since cutting a spare piece costs nothing.
   var program = Simplex.new(targets, slack_costs, items)
   for (cost, entries) in columns { program.add_column(cost, entries) }
 

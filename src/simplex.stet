@@ -60,7 +60,7 @@ pub fn Simplex.new(targets: [F64], slack_costs: [F64], spare_rows: Size) -> Simp
   var program = Simplex {
     rows,
     spare_rows,
-    slack_costs: padded(slack_costs, blocks, 0.0),
+    slack_costs: zero_padded(slack_costs, blocks),
     spare_costs: List.filled_by(blocks * 8, row => if row < spare_rows {
       0.0
     } else {
@@ -73,16 +73,16 @@ pub fn Simplex.new(targets: [F64], slack_costs: [F64], spare_rows: Size) -> Simp
     factors: List.filled(blocks * 8, 0.0),
     changed: List.filled(rows, u32(0)),
     basis: List.filled_by(rows, row => row),
-    amounts: padded(targets, blocks, 0.0),
-    prices: padded(slack_costs, blocks, 0.0),
+    amounts: zero_padded(targets, blocks),
+    prices: zero_padded(slack_costs, blocks),
   }
 
   program.reprice()
   program
 }
 
-fn padded(numbers: [F64], blocks: Int, filler: F64) -> List<F64> {
-  List.filled_by(blocks * 8, i => numbers.get(i) else filler)
+fn zero_padded(numbers: [F64], blocks: Int) -> List<F64> {
+  List.filled_by(blocks * 8, i => numbers.get(i) else 0.0)
 }
 
 pub fn Simplex.column_count(self) -> Int { @rows + @spare_rows + @added.count() }

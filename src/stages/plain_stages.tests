@@ -1,5 +1,5 @@
-// A slow and obvious builder, written from the ticket. It takes every bar of a plan through every
-// stage, and calls nothing of staging.stet.
+// A slow model of the stages, which takes every bar of a plan through every stage as a builder
+// would. It calls none of the code that it checks.
 import ../job { Diameter, House, Stock }
 import ../model
 import ../plan { Layout }
