@@ -89,7 +89,7 @@ before the first. Bars, offcuts, the kerf and the scrap length belong to the who
 they stand.
 
 ```
-$ cat house.txt
+$ cat examples/stages.txt
 bar 12 6000 7.40
 stage footings
 piece 12 2450 4 footing
@@ -104,6 +104,7 @@ first stage that takes a piece from it. If a later stage needs what's left over,
 that stage's diagrams call it a *kept length*:
 
 ```
+$ tmp/barcut examples/stages.txt | grep -A 2 'Lengths to keep'
 Lengths to keep
   Bars  Diameter   Length  For stage
      2     12 mm  1094 mm          2
@@ -115,7 +116,7 @@ Give it the job and the `--budget` that you cut from, or it may follow another p
 stage lines counts as one stage, so `--after 1` lists its leftovers.
 
 ```
-$ tmp/barcut house.txt --after 1
+$ tmp/barcut examples/stages.txt --after 1
 kerf 3
 bar 12 6000 7.40
 offcut 12 1094 2
