@@ -69,6 +69,7 @@ pub fn first_row(assortment: Assortment) -> List<u32> {
   var row = List.filled(assortment.columns, u32(0)), below = copy row
   spec goods = assortment.goods
   for at, good in reverse assortment.goods {
+    // The one row stands for the full table's row of the goods that are done.
     invariant is_row_for(row, goods[at..])
 
     spec before = row

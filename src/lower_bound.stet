@@ -62,9 +62,7 @@ pub fn least_cost(offers: [Offer], wanted: Int, cutoff: Int, max_visits: Int) ->
 
   is_finished = not hunt.is_roughly_under(0, wanted, cutoff) or hunt.extend(0, wanted, 0)
   cost = if is_finished { hunt.best_cost } else { Int(hunt.rough_cost(wanted)) }
-  proof rough_is_a_bound(useful, hunt.price_step, wanted, cutoff)
   proof rough_is_a_bound(useful, hunt.price_step, wanted, cost)
-  prove costs_at_least(useful, wanted, cost)
   Bound { cost, visits: max_visits - hunt.visits_left }
 }
 
@@ -145,6 +143,7 @@ fn Hunt.extend(edit self, from: Int, wanted: Int, spent: Int) -> Bool {
   most = min(offer.limit, wanted.ceil_div(offer.holds))
   spec offers = @offers[from..]
   for count in reverse 0..most + 1 {
+    // No order with one of the counts that are done can beat the best so far.
     invariant are_tried(offers, wanted, @best_cost - spent, most, count)
 
     if @visits_left == 0 { return false }

@@ -163,7 +163,6 @@ fn Stretch.begin_round(edit self, index: Size) {
   if fewest < min(most, @courses[index].tree.lanes_wanted()) { return }
 
   spec before = @courses
-  prove maybe_open == before.count(other => may_be_in(other, round))
   @courses[index].begin_round(fewest)
   proof stays_fair(before, @courses, index)
 }

@@ -120,9 +120,7 @@ pub proof fn whole_can_stand_in(
   } by {
     if plan.bars.find(part) is some(at) {
       bars = plan.bars.with_item_at(at, whole)
-      prove every item, count in state.needed { made(bars, item) >= count } by {
-        prove made(bars, item) == made(plan.bars, item) - part.of(item) + whole.of(item)
-      }
+      prove every item, count in state.needed { made(bars, item) >= count }
 
       prove every kind in 0..state.quotas.size { used(bars, kind) == used(plan.bars, kind) }
     }

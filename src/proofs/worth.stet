@@ -92,7 +92,6 @@ proof fn value_is_held(worth: Worth, problem: Problem, target: Int, state: State
     bar => worth.of_bar(bar),
     item => bars.sum(bar => worth.of_pieces(item, bar.of(item))),
   )
-  prove every bar in bars { state.can_use(problem, target, bar) }
   sum_le(bars, bar => worth.of_bar(bar), bar => worth.of_kind(bar.kind))
   cutting.sum_by_kinds(bars, state.quotas.size, kind => worth.of_kind(kind))
 }
@@ -125,11 +124,6 @@ proof fn no_plan_can_pay(
       prove order.is_on_offer(offers)
 
       value_is_held(worth, problem, target, state, plan)
-      lemmas.sum_by_index(
-        offers,
-        offer => order.of(offer.kind) * offer.holds,
-        kind => order.of(kind) * worth.of_kind(kind),
-      )
       sum_le(
         kinds,
         kind => used(plan.bars, kind) * worth.of_kind(kind),

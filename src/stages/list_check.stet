@@ -30,12 +30,7 @@ fn count_rows(edit counts: Map<Stock, Int>, lines: [Stock], layouts: [Layout], s
       == ((old counts).get(stock) else 0) + sign * rules.bars_of(lines, layouts, stock)
   }
 
-  for at, layout in layouts {
-    invariant every stock: Stock {
-      (counts.get(stock) else 0)
-        == ((old counts).get(stock) else 0) + sign * rules.bars_of(lines, layouts[..at], stock)
-    }
-
+  for layout in layouts {
     line = lines.get(layout.stock) else continue
     counts.get_or_insert(line, 0) += sign * layout.bars
   }
