@@ -56,6 +56,9 @@ The search stops when it has proved a plan cheapest, when it has used up its bud
 left is too large to search. If it has no proof, it prints the best plan so far, and the most that
 any other could save. A large house usually takes under a quarter of a second.
 
+An offcut is left whole if all of its pieces fit in what's left over on one other bar or offcut of
+the plan, and that leftover is shorter than the offcut. They're cut from the leftover instead.
+
 It exits with 0 for a plan, 1 if there can't be one, 2 for bad input, 3 if the output was lost, and
 4 if no plan was found, because the budget ran out or the job is too large to search.
 
@@ -77,7 +80,7 @@ with a panic and prints no plan.
   diameter, and stages that break the rules below are all refused.
 - The search takes no more steps than its budget, and never sees your `stage` and `scrap` lines.
 - The shopping list's rows and total match the checked plan, and so do each diagram's heading,
-  pieces and leftover or scrap. Bars that are cut alike share a diagram.
+  pieces and leftover or scrap. Bars that are cut alike, from the same lines, share a diagram.
 - Neither sharing diagrams nor leaving offcuts whole changes what you buy.
 
 **The rest is only tested,** mostly against slow models and by audits of what's printed.
@@ -87,8 +90,9 @@ with a panic and prints no plan.
   that is proved, and you rely on it when you use `--after`, or add `stage` or `scrap` lines.
 - A larger budget never gives a dearer plan, and a bar with a huge price doesn't spoil one.
 - A well-formed job is accepted, and its prices and diameters are read and written correctly.
-- The messages, the layout and order of the tables, the pictures of the bars, the choice of lengths
-  to keep and the speed are as described here.
+- The stages leave each piece on the bar that the whole plan gave it, and keep the right lengths.
+- The printed tables have all their rows, in order, and the pictures and messages are right.
+- Steps don't get slower as a search goes on.
 
 The proofs trust Stet's compiler, its standard library and its threads.
 
