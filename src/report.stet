@@ -127,13 +127,14 @@ fn place_of(sheet: Sheet, index: Int) -> (Diameter, Int, Int, Int) {
   (stock.diameter, Int(sheet.origins[index]), -stock.length, index)
 }
 
-fn rows_for(sheet: Sheet, origin: Origin) -> List<List<Text>> {
-  claim result.size == listed(sheet, stock_used(sheet), origin).size
-  claim every at, index in listed(sheet, stock_used(sheet), origin) {
+// A row for each of these stock lines that has the origin.
+fn rows_for(sheet: Sheet, used: [Int], origin: Origin) -> List<List<Text>> {
+  claim result.size == listed(sheet, used, origin).size
+  claim every at, index in listed(sheet, used, origin) {
     result[at] == row(sheet.plan.job.stock[index], plan.times_used(sheet.plan.layouts, index))
   }
 
-  wanted = stock_used(sheet).filter(index => sheet.origins[index] == origin)
+  wanted = used.filter(index => sheet.origins[index] == origin)
   wanted.map(index => row(sheet.plan.job.stock[index], sheet.plan.bars_used[index]))
 }
 
@@ -160,11 +161,12 @@ fn row(stock: Stock, bars: Int) -> List<Text> {
 fn shopping_list(sheet: Sheet) -> Text {
   claim result
     == "Shopping list\n"
-      + table_to_buy(rows_for(sheet, :new_bar), sheet.plan.cost)
-      + table_of_offcuts(rows_for(sheet, :offcut))
+      + table_to_buy(rows_for(sheet, stock_used(sheet), :new_bar), sheet.plan.cost)
+      + table_of_offcuts(rows_for(sheet, stock_used(sheet), :offcut))
 
-  to_buy = table_to_buy(rows_for(sheet, :new_bar), sheet.plan.cost)
-  "Shopping list\n{to_buy}{table_of_offcuts(rows_for(sheet, :offcut))}"
+  used = stock_used(sheet)
+  to_buy = table_to_buy(rows_for(sheet, used, :new_bar), sheet.plan.cost)
+  "Shopping list\n{to_buy}{table_of_offcuts(rows_for(sheet, used, :offcut))}"
 }
 
 const buying_header: List<Text> = ["Bars", "Diameter", "Length", "Price", "Cost"]

@@ -100,7 +100,8 @@ test "kept lengths are drawn after the offcuts, longest first, and are in neithe
     "8 mm steel: 1 kept length of 900 mm",
     "8 mm steel: 1 kept length of 500 mm",
   ]
-  expect (rows_for(sheet, :new_bar) + rows_for(sheet, :offcut)).map(cells => cells[2])
+  used = stock_used(sheet)
+  expect (rows_for(sheet, used, :new_bar) + rows_for(sheet, used, :offcut)).map(cells => cells[2])
     == ["200 mm", "300 mm"]
 }
 
